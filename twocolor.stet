@@ -3,10 +3,22 @@
 pub module
 
 import ./machine
-
-pub type Side = machine.Side
-
-pub type CellCount = machine.CellCount
+import ./palette
+import ./video
 
 pub type Machine = machine.Machine
 pub type BadMachine = machine.BadMachine
+pub type Side = machine.Side
+pub type CellCount = machine.CellCount
+
+pub type Color = palette.Color
+pub type ColorIndex = palette.ColorIndex
+pub type Palette = palette.Palette
+pub type BadPalette = palette.BadPalette
+
+pub type VideoUnit = video.VideoUnit
+pub type Write = video.Write
+pub type BadWrite = video.BadWrite
+pub type Picture = video.Picture
+
+pub fn rgb(red: u8, green: u8, blue: u8) -> Color { palette.rgb(red, green, blue) }
