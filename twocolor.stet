@@ -2,6 +2,7 @@
 
 pub module
 
+import ./frame
 import ./machine
 import ./palette
 import ./video
@@ -15,6 +16,9 @@ pub type Color = palette.Color
 pub type ColorIndex = palette.ColorIndex
 pub type Palette = palette.Palette
 pub type BadPalette = palette.BadPalette
+
+pub type Frame = frame.Frame
+pub type BadFrame = frame.BadFrame
 
 pub type VideoUnit = video.VideoUnit
 pub type Write = video.Write

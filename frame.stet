@@ -1,0 +1,79 @@
+// A frame of the animation as its author drew it, in full color.
+
+must only panic explicitly
+
+import ./machine { Machine, Side, cell_side }
+import ./palette { Color, rgb }
+
+pub const cell_pixels = cell_side * cell_side
+
+// A pixel's importance in the top byte, and its color below that.
+pub type Pixel = u32
+
+// The pixels of one cell, line by line.
+pub type Patch = [Pixel; cell_pixels]
+
+pub inline fn pixel(color: Color, importance: u8) -> Pixel { (u32(importance) << 24) | color }
+pub inline fn color_of(pixel: Pixel) -> Color { pixel & 0xff_ffff }
+pub inline fn importance_of(pixel: Pixel) -> u8 { u8(pixel >> 24) }
+
+// Each pixel has a color and an importance. Scenery has importance 0, and a pixel of importance n
+// counts as much as n + 1 pixels of scenery.
+pub type Frame { pub readonly width: Side, pub readonly height: Side, pixels: List<Pixel> }
+  where pixels.size == width * height
+
+// The number of bytes that were given for a frame, and the number that it needs.
+pub data BadFrame { size: Int, expected: Int }
+
+BadFrame is Shown {
+  fn text(self) -> Text { "the frame needs {@expected} bytes, and not {@size}" }
+}
+
+// A frame of plain scenery that covers the machine's screen.
+pub fn Frame.new(machine: Machine, color: Color) -> Frame {
+  width = machine.width()
+  height = machine.height()
+  Frame { width, height, pixels: List.filled(width * height, pixel(color, 0)) }
+}
+
+// Reads a screenful of scenery, line by line, with a byte each for red, green and blue.
+pub fn Frame.from_rgb(machine: Machine, bytes: [u8]) -> Frame fails BadFrame {
+  width = machine.width()
+  height = machine.height()
+  count = width * height
+  if bytes.size != 3 * count { fail BadFrame { size: bytes.size, expected: 3 * count } }
+  pixels =
+    List.filled_by(count, i => pixel(rgb(bytes[3 * i], bytes[3 * i + 1], bytes[3 * i + 2]), 0))
+  Frame { width, height, pixels }
+}
+
+// A pixel outside the frame is ignored, so that a character can walk in from the edge.
+pub fn Frame.set(edit self, x: Int, y: Int, color: Color, importance: u8 = 0) {
+  if 0 <= x < @width and 0 <= y < @height { @pixels[y * @width + x] = pixel(color, importance) }
+}
+
+pub fn Frame.color(self, x: Int, y: Int) -> Color {
+  require 0 <= x < @width, 0 <= y < @height
+
+  color_of(@pixels[y * @width + x])
+}
+
+pub fn Frame.importance(self, x: Int, y: Int) -> u8 {
+  require 0 <= x < @width, 0 <= y < @height
+
+  importance_of(@pixels[y * @width + x])
+}
+
+// Copies a cell's pixels into a patch, and returns whether that changed the patch.
+internal inline fn Frame.read_cell(self, column: Size, row: Size, edit patch: Patch) -> Bool {
+  require (column + 1) * cell_side <= @width, (row + 1) * cell_side <= @height
+
+  var changed_bits: u32 = 0
+  for y in 0..cell_side {
+    line = @pixels[(row * cell_side + y) * @width + column * cell_side..][..cell_side]
+    for x in 0..cell_side { changed_bits |= patch[y * cell_side + x] ^ line[x] }
+    for x in 0..cell_side { patch[y * cell_side + x] = line[x] }
+  }
+
+  changed_bits != 0
+}
