@@ -1,0 +1,33 @@
+// What video memory holds for one cell.
+
+must only panic explicitly
+
+import ./machine { cell_bytes, cell_side }
+import ./palette { ColorIndex }
+
+// The pattern has a bit for each pixel, line by line from its highest bit, and a 1 shows the ink.
+pub data Cell { pattern: u64 = 0, ink: ColorIndex = 0, paper: ColorIndex = 0 }
+
+// A number of bytes to write for one cell.
+pub type Cost = Int where 0 <= it <= cell_bytes
+
+pub fn Cell.pattern_byte(self, line: Int) -> u8 {
+  require 0 <= line < cell_side
+
+  u8.wrap(@pattern >> (56 - 8 * line))
+}
+
+pub fn Cell.colors_byte(self) -> u8 { (@paper << 4) | @ink }
+
+// The same picture, with the ink and the paper swapped.
+pub fn Cell.inverted(self) -> Cell { Cell { pattern: ~@pattern, ink: @paper, paper: @ink } }
+
+// Only the bytes that differ have to be written.
+pub fn Cell.cost_from(self, before: Cell) -> Cost {
+  var cost = Int(@colors_byte() != before.colors_byte())
+  for line in 0..cell_side {
+    cost += Int(@pattern_byte(line) != before.pattern_byte(line))
+  }
+
+  cost
+}

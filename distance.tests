@@ -1,0 +1,13 @@
+import ./plain
+
+test "the tables give each color's distance" (colors: [Color; 16], color: Color) {
+  distances = Tables.new(Palette.new(colors)).distances(color)
+  for index, other in colors { expect distances[index] == plain.distance(color, other) }
+}
+
+test "only the same color is at no distance" {
+  tables = Tables.new(Palette.new([0x808080, 0]))
+  expect tables.distances(0x808080)[0] == 0
+  expect tables.distances(each(0x818080, 0x807f80, 0x808081))[0] == 1
+  expect tables.distances(0xffffff)[1] == 36_579
+}

@@ -1,0 +1,94 @@
+import random
+import ./frame { pixel }
+import ./palette { Color, Palette }
+import ./plain { Dot }
+
+type Colors = List<Color> where 1 <= it.size <= 16
+
+const black = 0
+const green = 2
+const red = 4
+const sky = 11
+
+fn fitted(dots: [Dot], current: Cell = Cell {}, palette: Palette = Palette.cga()) -> Cell {
+  var patch: Patch = [0; cell_pixels]
+  for at, dot in dots { patch[at] = pixel(dot.color, dot.importance) }
+  var fitter = Fitter.new(Tables.new(palette))
+  fitter.fit(patch, current)
+}
+
+fn dots_of(index: ColorIndex, count: Size, importance: u8 = 0) -> List<Dot> {
+  List.filled(count, Dot { color: Palette.cga().color(index), importance })
+}
+
+// Draws the pixels from a few colors, or from many.
+fn random_dots(edit rng: random.Rng) -> List<Dot> {
+  kinds = List.filled_by(1 << rng.below(7), _ => Dot {
+    color: u32(rng.below(1 << 24)),
+    importance: u8(rng.below(1 << rng.below(9))),
+  })
+
+  List.filled_by(cell_pixels, _ => kinds[rng.below(kinds.size)])
+}
+
+test "a cell gets the pair with the least error" (colors: Colors, seed: u32) {
+  var rng = random.new(seed)
+  dots = random_dots(edit rng)
+  errors = plain.error_table(dots, colors)
+  (a, b) = plain.best_pair(errors)
+  expect plain.looks(fitted(dots, Cell {}, Palette.new(colors)))
+    == errors.map(row => if row[b] < row[a] { b } else { a })
+}
+
+test "every pair of the palette's colors can be shown exactly" {
+  for a in 0..max_colors {
+    for b in 0..max_colors {
+      cell = fitted(dots_of(u8(a), 63, importance: 255) + dots_of(u8(b), 1))
+      expect plain.looks(cell) == List.filled(63, a) + [b]
+    }
+  }
+}
+
+test "two colors that fit come out exactly" (
+  colors: Colors,
+  shape: Cell,
+  current: Cell,
+  importance: [u8; 64],
+) {
+  wanted = plain.looks(shape).map(index => colors[index % colors.size])
+  dots = List.filled_by(cell_pixels, at => Dot { color: wanted[at], importance: importance[at] })
+  palette = Palette.new(colors)
+  expect plain.looks(fitted(dots, current, palette)).map(index => palette.color(u8(index)))
+    == wanted
+}
+
+test "colors that are one level apart are told apart" {
+  palette = Palette.new([0x000001, 0x000002, 0x000003])
+  dots = List.filled(63, Dot { color: 3, importance: 255 }) + [Dot { color: 2, importance: 0 }]
+  expect plain.looks(fitted(dots, Cell {}, palette)) == List.filled(63, 2) + [1]
+}
+
+test "the largest errors don't overflow" {
+  dots = List.filled(cell_pixels, Dot { color: 0xffffff, importance: 255 })
+  expect plain.looks(fitted(dots, Cell {}, Palette.new([0, 0, 0x010101]))) == List.filled(64, 2)
+}
+
+test "a character keeps its color in front of a tree only if it's important" {
+  scenery = dots_of(green, 30) + dots_of(sky, 30)
+  expect not plain.looks(fitted(scenery + dots_of(red, 4))).has(red)
+  expect plain.looks(fitted(scenery + dots_of(red, 4, importance: 20)))[60..]
+    .all(index => index == red)
+}
+
+test "a cell of one color takes one write" {
+  current = Cell { pattern: 0x0102_0304_0506_0708, ink: red, paper: green }
+  index = each(u8(black), red, sky)
+  expect fitted(dots_of(index, 64), current) == Cell { ..current, ink: index, paper: index }
+}
+
+test "a recolored shape keeps its pattern" {
+  pattern = each(u64(0xffff_ffff), 0xffff_ffff_0000_0000)
+  cell = fitted(dots_of(red, 32) + dots_of(sky, 32), Cell { pattern, ink: green, paper: black })
+  expect cell.pattern == pattern
+    and plain.looks(cell) == List.filled(32, red) + List.filled(32, sky)
+}
