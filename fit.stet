@@ -2,7 +2,8 @@
 //
 // A pixel's error is its distance from the color that shows it, times its importance plus one. A
 // pair's score is the sum of the errors when each pixel takes the nearer of the two, and the lowest
-// score wins.
+// score wins. To limit flicker, a cell keeps its pair while that scores nearly as well as the best,
+// and each of its pixels then keeps its color in the same way.
 
 must only panic explicitly
 
@@ -22,20 +23,57 @@ type Error = u32 where it < 1 << 24
 // any turn onward are the other colors of that turn's pairs.
 type Errors = [Error; 2 * max_colors]
 
-// The fields other than the tables are scratch space for the patch that's being fitted.
-pub type Fitter { tables: Tables, errors: [Errors; cell_pixels] }
+pub type Fitter {
+  tables: Tables,
+  steadiness: u8,  // How many percent more error is accepted, to leave things as they are.
+  errors: [Errors; cell_pixels],  // Scratch space for the patch that's being fitted.
+}
 
-pub fn Fitter.new(tables: Tables) -> Fitter {
-  Fitter { tables, errors: [[0; 2 * max_colors]; cell_pixels] }
+pub fn Fitter.new(tables: Tables, steadiness: u8) -> Fitter {
+  Fitter { tables, steadiness, errors: [[0; 2 * max_colors]; cell_pixels] }
 }
 
 // Returns what a cell should hold to show the patch, given what it holds now.
 pub simd fn Fitter.fit(edit self, patch: Patch, current: Cell) -> Cell {
   @measure(patch)
-  (paper, ink) = @best_pair()
+  (paper, ink, lowest) = @best_pair()
+  if @is_good_enough(@score(current.ink, current.paper), lowest) {
+    pattern = @steady_pattern(current)
+    if pattern == current.pattern { return current }
+    return cheapest_form(Cell { ..current, pattern }, current)
+  }
+
+  cheapest_form(Cell { pattern: @nearest_pattern(ink, paper), ink, paper }, current)
+}
+
+// The margin is a share of the best error, and not a fixed amount. So where an exact fit exists,
+// nothing less is good enough.
+inline fn Fitter.is_good_enough(self, error: u32, best: u32) -> Bool {
+  Int(error) * 100 <= Int(best) * (100 + Int(@steadiness))
+}
+
+inline fn Fitter.nearest_pattern(self, ink: ColorIndex, paper: ColorIndex) -> u64 {
   var pattern: u64 = 0
   for errors in @errors { pattern = (pattern <<% 1) | u64(errors[ink] < errors[paper]) }
-  cheapest_form(Cell { pattern, ink, paper }, current)
+  pattern
+}
+
+// Flips only the pixels that the cell's other color would show clearly better.
+inline fn Fitter.steady_pattern(self, current: Cell) -> u64 {
+  var may_be_ink: u64 = 0, must_be_ink: u64 = 0
+  for errors in @errors {
+    (ink, paper) = (errors[current.ink], errors[current.paper])
+    may_be_ink = (may_be_ink <<% 1) | u64(@is_good_enough(ink, paper))
+    must_be_ink = (must_be_ink <<% 1) | u64(not @is_good_enough(paper, ink))
+  }
+
+  (current.pattern & may_be_ink) | must_be_ink
+}
+
+inline fn Fitter.score(self, a: ColorIndex, b: ColorIndex) -> u32 {
+  var total: u32 = 0
+  for errors in @errors { total += min(errors[a], errors[b]) }
+  total
 }
 
 inline fn Fitter.measure(edit self, patch: Patch) {
@@ -64,9 +102,9 @@ fn make_pair_codes() -> [[u32; max_colors]; turns] {
   codes
 }
 
-// Of pairs with the same score, the one with the earliest colors wins. So the copies that fill up a
-// short palette are never shown.
-inline fn Fitter.best_pair(self) -> (ColorIndex, ColorIndex) {
+// Returns the best pair and its score. Of pairs with the same score, the one with the earliest
+// colors wins. So the copies that fill up a short palette are never shown.
+inline fn Fitter.best_pair(self) -> (ColorIndex, ColorIndex, u32) {
   var scores = [[u32(0); max_colors]; turns]
   for errors in @errors {
     for turn in 0..turns {
@@ -89,7 +127,7 @@ inline fn Fitter.best_pair(self) -> (ColorIndex, ColorIndex) {
     }
   }
 
-  (u8(code >> 4), u8(code & 15))
+  (u8(code >> 4), u8(code & 15), lowest)
 }
 
 // Of the ways to store a cell's picture, returns one that takes the fewest writes.

@@ -10,10 +10,15 @@ const green = 2
 const red = 4
 const sky = 11
 
-fn fitted(dots: [Dot], current: Cell = Cell {}, palette: Palette = Palette.cga()) -> Cell {
+fn fitted(
+  dots: [Dot],
+  current: Cell = Cell {},
+  palette: Palette = Palette.cga(),
+  steadiness: u8 = 0,
+) -> Cell {
   var patch: Patch = [0; cell_pixels]
   for at, dot in dots { patch[at] = pixel(dot.color, dot.importance) }
-  var fitter = Fitter.new(Tables.new(palette))
+  var fitter = Fitter.new(Tables.new(palette), steadiness)
   fitter.fit(patch, current)
 }
 
@@ -54,11 +59,13 @@ test "two colors that fit come out exactly" (
   shape: Cell,
   current: Cell,
   importance: [u8; 64],
+  steadiness: u8,
 ) {
   wanted = plain.looks(shape).map(index => colors[index % colors.size])
   dots = List.filled_by(cell_pixels, at => Dot { color: wanted[at], importance: importance[at] })
   palette = Palette.new(colors)
-  expect plain.looks(fitted(dots, current, palette)).map(index => palette.color(u8(index)))
+  expect plain.looks(fitted(dots, current, palette, steadiness))
+      .map(index => palette.color(u8(index)))
     == wanted
 }
 
@@ -91,4 +98,33 @@ test "a recolored shape keeps its pattern" {
   cell = fitted(dots_of(red, 32) + dots_of(sky, 32), Cell { pattern, ink: green, paper: black })
   expect cell.pattern == pattern
     and plain.looks(cell) == List.filled(32, red) + List.filled(32, sky)
+}
+
+test "steadiness agrees with the plain version" (colors: Colors, seed: u32, steadiness: u8) {
+  var rng = random.new(seed), dots = random_dots(edit rng)
+  var current = Cell { pattern: rng.next(), ink: u8(rng.below(16)), paper: u8(rng.below(16)) }
+
+  // The source drifts, so that the cell's pair is often nearly the best.
+  for _ in 0..4 {
+    next = fitted(dots, current, Palette.new(colors), steadiness)
+    expect plain.looks(next) == plain.fit(dots, colors, current, steadiness)
+    expect (next == current) == (plain.looks(next) == plain.looks(current))
+    current = next
+    for edit dot in dots { dot.color ^= u32(rng.below(1 << 24)) & 0x3f1f3f }
+  }
+}
+
+fn gray(level: u8) -> List<Dot> {
+  List.filled(32, Dot { color: u32(level) * 0x010101, importance: 0 })
+}
+
+test "a shade that wavers between two colors doesn't flicker" {
+  palette = Palette.new([0x000000, 0xffffff, 0xff0000])
+
+  // The other half of the cell decides whether it's the pair or the pattern that could change.
+  other_half = List.filled(32, Dot { color: each(u32(0xff0000), 0xffffff), importance: 0 })
+  dark = fitted(gray(120) + other_half, Cell {}, palette)
+  expect fitted(gray(130) + other_half, dark, palette, steadiness: 0) != dark
+  expect fitted(gray(130) + other_half, dark, palette, steadiness: 25) == dark
+  expect plain.looks(fitted(gray(150) + other_half, dark, palette, steadiness: 25))[0] == 1
 }

@@ -47,3 +47,23 @@ pub fn looks(cell: Cell) -> List<Int> {
     at => Int(if (cell.pattern >> (63 - at)) % 2 == 1 { cell.ink } else { cell.paper }),
   )
 }
+
+// What a cell should look like next.
+pub fn fit(dots: [Dot], colors: [Color], current: Cell, steadiness: u8) -> List<Int> {
+  // Any index past the palette's end means its first color.
+  errors = error_table(dots, List.filled_by(16, i => colors[if i < colors.size { i } else { 0 }]))
+  (a, b) = best_pair(errors)
+  (ink, paper) = (Int(current.ink), Int(current.paper))
+  percent = 100 + Int(steadiness)
+  if score(errors, ink, paper) * 100 > score(errors, a, b) * percent {
+    return errors.map(row => if row[b] < row[a] { b } else { a })
+  }
+
+  var next = looks(current)
+  for at, row in errors {
+    other = ink + paper - next[at]
+    if row[next[at]] * 100 > row[other] * percent { next[at] = other }
+  }
+
+  next
+}
