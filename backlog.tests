@@ -1,0 +1,71 @@
+const stripes = Cell { pattern: 0x5555_5555_5555_5555, ink: 1 }
+
+fn row_of(cells: Size) -> (Machine, List<Entry>) {
+  (Machine.new(8 * cells, 8), List.filled(cells, Entry {}))
+}
+
+fn pending(entries: [Entry]) -> List<Bool> { entries.map(entry => entry.is_pending()) }
+
+test "the more important cell goes first, and then the more visible" {
+  var (machine, entries) = row_of(3)
+  entries[0].want(Content { cell: stripes }, 100)
+  entries[1].want(Content { cell: stripes }, 1_000_000)
+  entries[2].want(Content { cell: stripes, importance: 50 }, 100)
+  for expected in [[true, true, false], [true, false, false], [false, false, false]] {
+    expect serve(edit entries, machine, 9).size == 9
+    expect pending(entries) == expected
+  }
+
+  expect serve(edit entries, machine, 9).is_empty()
+}
+
+test "the cell that a character has left is as urgent as the character" {
+  var (machine, entries) = row_of(2)
+  entries[1].want(Content { cell: stripes, importance: 50 }, 100)
+  _ = serve(edit entries, machine, 9)
+  entries[0].want(Content { cell: stripes }, 1_000_000)
+  entries[1].want(Content {}, 100)
+  _ = serve(edit entries, machine, 9)
+  expect pending(entries) == [true, false]
+}
+
+test "a cheap cell uses the room that a dear one can't" {
+  var (machine, entries) = row_of(3)
+  entries[0].want(Content { cell: stripes, importance: 9 }, 100)
+  entries[1].want(Content { cell: stripes, importance: 5 }, 100)
+  entries[2].want(Content { cell: Cell { paper: 1 } }, 100)
+  expect serve(edit entries, machine, 10).size == 10
+  expect pending(entries) == [false, true, false]
+}
+
+test "a postponed cell keeps its place if it changes again, unless it changes back" {
+  var (machine, entries) = row_of(2)
+  entries[0].want(Content { cell: stripes, importance: 9 }, 100)
+  entries[1].want(Content { cell: stripes }, 100)
+  _ = serve(edit entries, machine, 9)
+  entries[1].want(Content { cell: stripes.inverted() }, 100)
+  expect entries[1].wait.frames == 1
+  entries[1].want(Content {}, 0)
+  expect entries[1].wait.priority() == 0 and serve(edit entries, machine, 9).is_empty()
+}
+
+test "the faintest cell is served while the most urgent ones change in every frame" {
+  // With n rivals taking turns, it wins at the first t for which t + t * t > 4096 * n + n * n.
+  (cells, expected_frames) = each((2, 64), (16, 248))
+  var (machine, entries) = row_of(cells)
+  entries[cells - 1].want(Content { cell: stripes }, 1)
+  var frames = 0
+  while entries[cells - 1].is_pending() and frames < 1000 {
+    for edit entry in entries[..cells - 1] {
+      cell = if entry.current.cell == stripes { stripes.inverted() } else { stripes }
+      entry.want(Content { cell, importance: 255 }, 64 * 36_579)
+    }
+
+    before = entries[cells - 1].wait.priority()
+    _ = serve(edit entries, machine, 9)
+    expect not entries[cells - 1].is_pending() or entries[cells - 1].wait.priority() > before
+    frames += 1
+  }
+
+  expect frames == expected_frames
+}
