@@ -9,7 +9,7 @@ import ./video { Write }
 import ./wait { Urgency, Wait, urgency }
 
 // With less, a cell that changed in every byte could never be written.
-pub type Allowance = Size where it >= cell_bytes
+pub type Allowance = Int where it >= cell_bytes
 
 // The importance is that of the most important pixel in the source that the cell was fitted to.
 pub data Content { cell: Cell = Cell {}, importance: u8 = 0 }

@@ -2,6 +2,7 @@
 
 must only panic explicitly
 
+import ./cell { Cell }
 import ./palette { Color, ColorIndex, Palette, max_colors }
 
 // The eye is most sensitive to green, and least to blue.
@@ -20,10 +21,11 @@ pub type Distances = [u16; max_colors]
 // For each level of a channel, that channel's part of the distance to each of the palette's colors.
 type ChannelTable = [[Part; max_colors]; 256]
 
-pub type Tables { red: ChannelTable, green: ChannelTable, blue: ChannelTable }
+pub type Tables { palette: Palette, red: ChannelTable, green: ChannelTable, blue: ChannelTable }
 
 pub fn Tables.new(palette: Palette) -> Tables {
   Tables {
+    palette,
     red: channel_table(palette, 16, red_weight),
     green: channel_table(palette, 8, green_weight),
     blue: channel_table(palette, 0, blue_weight),
@@ -51,4 +53,16 @@ pub inline fn Tables.distances(self, color: Color) -> Distances {
   var sums: Distances = [0; max_colors]
   for index in 0..max_colors { sums[index] = red[index] + green[index] + blue[index] }
   sums
+}
+
+// The sum of the distances between two cells' pixels.
+pub fn Tables.difference(self, a: Cell, b: Cell) -> Size {
+  var total: Size = 0
+  for (color, places) in [(a.ink, a.pattern), (a.paper, ~a.pattern)] {
+    distances = @distances(@palette.color(color))
+    total += (places & b.pattern).count_ones() * Int(distances[b.ink])
+    total += (places & ~b.pattern).count_ones() * Int(distances[b.paper])
+  }
+
+  total
 }

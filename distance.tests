@@ -11,3 +11,13 @@ test "only the same color is at no distance" {
   expect tables.distances(each(0x818080, 0x807f80, 0x808081))[0] == 1
   expect tables.distances(0xffffff)[1] == 36_579
 }
+
+test "two cells differ by the sum of their pixels' distances" (
+  colors: [Color; 16],
+  a: Cell,
+  b: Cell,
+) {
+  var total = 0, others = plain.looks(b)
+  for at, index in plain.looks(a) { total += plain.distance(colors[index], colors[others[at]]) }
+  expect Tables.new(Palette.new(colors)).difference(a, b) == total
+}

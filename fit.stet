@@ -24,7 +24,7 @@ type Error = u32 where it < 1 << 24
 type Errors = [Error; 2 * max_colors]
 
 pub type Fitter {
-  tables: Tables,
+  pub readonly tables: Tables,
   steadiness: u8,  // How many percent more error is accepted, to leave things as they are.
   errors: [Errors; cell_pixels],  // Scratch space for the patch that's being fitted.
 }

@@ -17,6 +17,12 @@ pub inline fn pixel(color: Color, importance: u8) -> Pixel { (u32(importance) <<
 pub inline fn color_of(pixel: Pixel) -> Color { pixel & 0xff_ffff }
 pub inline fn importance_of(pixel: Pixel) -> u8 { u8(pixel >> 24) }
 
+pub inline fn highest_importance(patch: Patch) -> u8 {
+  var highest: Pixel = 0
+  for each in patch { highest = max(highest, each) }
+  importance_of(highest)
+}
+
 // Each pixel has a color and an importance. Scenery has importance 0, and a pixel of importance n
 // counts as much as n + 1 pixels of scenery.
 pub type Frame { pub readonly width: Side, pub readonly height: Side, pixels: List<Pixel> }

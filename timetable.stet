@@ -16,13 +16,15 @@ pub fn Change.cost(self) -> Cost { @after.cost_from(@before) }
 pub type Timetable {
   pub readonly machine: Machine,
   pub readonly changes: List<Change>,
-  bytes_left: Size,
+  bytes_left: Int where it >= 0,
 
   // For each row, the ticks after the beam leaves it that it and the rows below haven't booked.
   ticks_left: List<Int>,
 } where ticks_left.size == machine.rows
 
-pub fn Timetable.new(machine: Machine, allowance: Size) -> Timetable {
+pub fn Timetable.new(machine: Machine, allowance: Int) -> Timetable {
+  require allowance >= 0
+
   Timetable {
     machine,
     changes: [],

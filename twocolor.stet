@@ -2,10 +2,14 @@
 
 pub module
 
+import ./animator
 import ./frame
 import ./machine
 import ./palette
 import ./video
+import ./backlog
+
+pub type Allowance = backlog.Allowance
 
 pub type Machine = machine.Machine
 pub type BadMachine = machine.BadMachine
@@ -19,6 +23,11 @@ pub type BadPalette = palette.BadPalette
 
 pub type Frame = frame.Frame
 pub type BadFrame = frame.BadFrame
+
+pub type Animator = animator.Animator
+pub type Step = animator.Step
+pub type SmallAllowance = animator.SmallAllowance
+pub type WrongSize = animator.WrongSize
 
 pub type VideoUnit = video.VideoUnit
 pub type Write = video.Write

@@ -1,0 +1,118 @@
+// Turns each full-color frame into timed writes, and runs them on a simulated video unit.
+
+must only panic explicitly
+
+import ./backlog { Allowance, Content, Entry, serve }
+import ./distance { Tables }
+import ./fit { Fitter }
+import ./frame { Frame, Patch, cell_pixels, highest_importance, pixel }
+import ./machine { Machine, Side, cell_bytes }
+import ./palette { Palette }
+import ./video { Picture, VideoUnit, Write }
+
+// One frame of the video unit's time.
+pub data Step {
+  // In order of their ticks. They're all behind the beam, so they're first seen in the next step.
+  writes: List<Write>,
+
+  // What the beam drew while those writes were made.
+  shown: Picture,
+
+  // How many cells still have to be written.
+  postponed: Size,
+}
+
+pub type Animator {
+  pub readonly machine: Machine,
+  pub readonly allowance: Allowance,
+  unit: VideoUnit,
+  fitter: Fitter,
+  sources: List<Patch>,  // The pixels that each cell was last fitted to.
+  entries: List<Entry>,
+} where sources.size == machine.cell_count() and entries.size == machine.cell_count()
+
+pub data SmallAllowance { allowance: Int }
+
+SmallAllowance is Shown {
+  fn text(self) -> Text {
+    "the allowance is {@allowance} bytes, but one cell can take {cell_bytes}"
+  }
+}
+
+// The size that a frame has, in pixels, when that isn't the screen's.
+pub data WrongSize { width: Side, height: Side }
+
+WrongSize is Shown {
+  fn text(self) -> Text {
+    "a frame of {@width} by {@height} pixels isn't the size of the screen"
+  }
+}
+
+// The allowance is how many bytes of video memory may be written in one frame. Steadiness is how
+// many percent more error a cell or a pixel accepts to keep the colors that it has. The screen
+// starts with its memory at zero, which shows the palette's first color.
+pub fn Animator.new(
+  machine: Machine,
+  palette: Palette,
+  allowance: Int,
+  steadiness: u8 = 25,
+) -> Animator fails SmallAllowance {
+  Animator {
+    machine,
+    allowance: Allowance.of(allowance) else fail SmallAllowance { allowance },
+    unit: VideoUnit.new(machine),
+    fitter: Fitter.new(Tables.new(palette), steadiness),
+    sources: List.filled(machine.cell_count(), [pixel(palette.color(0), 0); cell_pixels]),
+    entries: List.filled(machine.cell_count(), Entry {}),
+  }
+}
+
+// Runs one frame, in which the screen is brought as close to the source as the allowance lets it.
+pub fn Animator.step(edit self, source: Frame) -> Step fails WrongSize {
+  if source.width != @machine.width() or source.height != @machine.height() {
+    fail WrongSize { width: source.width, height: source.height }
+  }
+
+  refit(source, @machine, edit @fitter, edit @sources, edit @entries)
+  @hold()
+}
+
+// Runs one more frame with the last source, in which postponed cells catch up.
+pub fn Animator.hold(edit self) -> Step {
+  writes = serve(edit @entries, @machine, @allowance)
+  shown = @unit.scan(writes) catch problem {
+    panic("a timetable's writes are valid, but {problem}")
+  }
+
+  Step { writes, shown, postponed: @entries.count(entry => entry.is_pending()) }
+}
+
+// A postponed cell's priority, or 0 for one that's up to date.
+pub fn Animator.priority(self, column: Int, row: Int) -> Int {
+  require 0 <= column < @machine.columns, 0 <= row < @machine.rows
+
+  @entries[row * @machine.columns + column].wait.priority()
+}
+
+// Only the cells whose source has changed are fitted again, so a still picture can't flicker.
+simd fn refit(
+  source: Frame,
+  machine: Machine,
+  edit fitter: Fitter,
+  edit sources: [Patch],
+  edit entries: [Entry],
+) {
+  require source.width == machine.width(), source.height == machine.height()
+  require sources.size == machine.cell_count(), entries.size == machine.cell_count()
+
+  for row in 0..machine.rows {
+    for column in 0..machine.columns {
+      index = row * machine.columns + column
+      if not source.read_cell(column, row, edit sources[index]) { continue }
+      current = entries[index].current.cell
+      cell = fitter.fit(sources[index], current)
+      content = Content { cell, importance: highest_importance(sources[index]) }
+      entries[index].want(content, fitter.tables.difference(current, cell))
+    }
+  }
+}
