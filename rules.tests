@@ -1,0 +1,172 @@
+// Plays random animations through the package as a caller would, and checks the rules in NOTES.md
+// against a screen that's simulated here, a tick at a time.
+
+import random
+import ./cell { Cell }
+import ./plain { Dot }
+import ./twocolor { Animator, Color, Frame, Machine, Palette, Write }
+
+type Cells = Int where 1 <= it <= 3
+type Speed = Int where 1 <= it <= 3
+type Allowance = Int where 9 <= it <= 60
+type Colors = List<Color> where 1 <= it.size <= 16
+
+data Setup {
+  columns: Cells,
+  rows: Cells,
+  speed: Speed,
+  allowance: Allowance,
+  colors: Colors,
+  steadiness: u8,
+}
+
+// The blank is as short as it may be, so that time often runs out before the allowance does.
+fn Setup.blank_lines(self) -> Int { 9.ceil_div(@speed) }
+
+type Screen { setup: Setup, memory: List<u8> }
+
+fn Screen.cell(self, column: Int, row: Int) -> Cell {
+  columns = @setup.columns
+  var pattern: u64 = 0
+  for y in row * 8..row * 8 + 8 { pattern = pattern * 256 + u64(@memory[y * columns + column]) }
+  colors = @memory[8 * columns * @setup.rows + row * columns + column]
+  Cell { pattern, ink: colors % 16, paper: colors / 16 }
+}
+
+fn Screen.line(self, y: Int) -> List<Int> {
+  var line = List<Int>()
+  for column in 0..@setup.columns {
+    line.extend(plain.looks(@cell(column, y / 8))[y % 8 * 8..][..8])
+  }
+
+  line
+}
+
+fn Screen.picture(self) -> List<Int> { List.filled_by(@setup.rows * 8, y => @line(y)).flatten() }
+
+// Returns what the beam drew. It has to be the same whenever in a line's time the beam reads it.
+fn Screen.play(edit self, writes: [Write]) -> List<Int> {
+  height = @setup.rows * 8
+  var drawn = List<Int>(), next = 0
+  for y in 0..height + @setup.blank_lines() {
+    line = if y < height { @line(y) } else { [] }
+    drawn.extend(line)
+    for tick in y * @setup.speed..(y + 1) * @setup.speed {
+      if writes.get(next) is some(write) and write.tick == tick {
+        expect @memory[write.address] != write.value
+        @memory[write.address] = write.value
+        next += 1
+        expect y >= height or @line(y) == line
+      }
+    }
+  }
+
+  // Each write had a tick of its own inside the frame.
+  expect next == writes.size
+  drawn
+}
+
+fn dots_in(frame: Frame, column: Int, row: Int) -> List<Dot> {
+  List.filled_by(64, at => {
+    (x, y) = (column * 8 + at % 8, row * 8 + at / 8)
+    Dot { color: frame.color(x, y), importance: frame.importance(x, y) }
+  })
+}
+
+// Sprinkles two colors over some cells. They're mostly the palette's, and often cover the cell.
+fn scribble(edit frame: Frame, setup: Setup, edit rng: random.Rng) {
+  for _ in 0..rng.below(2 * setup.columns * setup.rows) {
+    (left, top) = (8 * rng.below(setup.columns), 8 * rng.below(setup.rows))
+    pair: List<Color> = List.filled_by(2, _ => {
+      if rng.below(4) == 0 {
+        u32(rng.below(1 << 24))
+      } else {
+        setup.colors[rng.below(setup.colors.size)]
+      }
+    })
+
+    importance = u8(rng.below(1 << rng.below(9)))
+    sparseness = if rng.below(2) == 0 { 1 } else { 1 + rng.below(30) }
+    for at in 0..64 {
+      if rng.below(sparseness) == 0 {
+        frame.set(left + at % 8, top + at / 8, pair[rng.below(2)], importance)
+      }
+    }
+  }
+}
+
+// Everything that a caller can see of one cell, between two steps.
+data Seen { dots: List<Dot>, cell: Cell, priority: Int }
+
+fn check_cell(setup: Setup, before: Seen, after: Seen) {
+  looks = plain.looks(after.cell)
+  is_written = after.cell != before.cell
+  is_postponed = after.priority > 0
+
+  // Rule 6.
+  if after.dots == before.dots and before.priority == 0 {
+    expect not is_written and not is_postponed
+    return
+  }
+
+  // Rules 1 and 3: a cell is written whole, or it's left whole and its priority grows.
+  wanted = plain.fit(after.dots, setup.colors, before.cell, setup.steadiness)
+  if is_postponed {
+    expect not is_written and after.priority > before.priority and looks != wanted
+    return
+  }
+
+  expect looks == wanted
+
+  // Rule 4.
+  source = after.dots.map(dot => dot.color)
+  if Set.of(source).size <= 2 and source.all(color => setup.colors.has(color)) {
+    expect looks.map(index => setup.colors[index]) == source
+  }
+}
+
+test "any animation keeps every rule" (setup: Setup, seed: u32) {
+  set_time_limit(120s)
+  machine = Machine.new(setup.columns * 8, setup.rows * 8, setup.blank_lines(), setup.speed)
+  var animator = Animator.new(machine, Palette.new(setup.colors), setup.allowance, setup.steadiness)
+  var screen = Screen { setup, memory: List.filled(9 * setup.columns * setup.rows, u8(0)) }
+  var rng = random.new(seed), frame = Frame.new(machine, setup.colors[0])
+  cells = setup.columns * setup.rows
+  var seen = List.filled(cells, Seen { dots: dots_in(frame, 0, 0), cell: Cell {}, priority: 0 })
+
+  // Once the animation stops, a frame for each cell is enough to catch up.
+  moving_frames = 6
+  for number in 0..moving_frames + cells {
+    if number < moving_frames { scribble(edit frame, setup, edit rng) }
+    step = if number < moving_frames or number % 2 == 0 {
+      animator.step(frame)
+    } else {
+      animator.hold()
+    }
+
+    // Rule 2.
+    expect step.writes.size <= setup.allowance
+
+    // Rules 1 and 5: the beam sees none of this frame's writes, and all of the last one's.
+    start = screen.picture()
+    expect screen.play(step.writes) == start
+    expect step.shown.pixels.map(index => Int(index)) == start
+    expect start.all(index => index < setup.colors.size)
+
+    for index in 0..cells {
+      (column, row) = (index % setup.columns, index / setup.columns)
+      now = Seen {
+        dots: dots_in(frame, column, row),
+        cell: screen.cell(column, row),
+        priority: animator.priority(column, row),
+      }
+
+      check_cell(setup, seen[index], now)
+      seen[index] = now
+    }
+
+    expect step.postponed == seen.count(each => each.priority > 0)
+  }
+
+  expect seen.all(each => each.priority == 0)
+}
