@@ -55,7 +55,7 @@ pub fn Animator.new(
   machine: Machine,
   palette: Palette,
   allowance: Int,
-  steadiness: u8 = 25,
+  steadiness: u8 = 12,
 ) -> Animator fails SmallAllowance {
   Animator {
     machine,

@@ -24,7 +24,7 @@ pub data Entry {
 pub fn Entry.is_pending(self) -> Bool { @wanted.cell != @current.cell }
 
 // The difference measures how wrong the cell looks until it's written, as `urgency` describes.
-pub fn Entry.want(edit self, content: Content, difference: Size) {
+pub fn Entry.want(edit self, content: Content, difference: u16) {
   @wanted = content
 
   // Erasing a character is as urgent as drawing it, or it would leave copies of itself behind.

@@ -9,7 +9,7 @@ fn pending(entries: [Entry]) -> List<Bool> { entries.map(entry => entry.is_pendi
 test "the more important cell goes first, and then the more visible" {
   var (machine, entries) = row_of(3)
   entries[0].want(Content { cell: stripes }, 100)
-  entries[1].want(Content { cell: stripes }, 1_000_000)
+  entries[1].want(Content { cell: stripes }, 30_000)
   entries[2].want(Content { cell: stripes, importance: 50 }, 100)
   for expected in [[true, true, false], [true, false, false], [false, false, false]] {
     expect serve(edit entries, machine, 9).size == 9
@@ -23,7 +23,7 @@ test "the cell that a character has left is as urgent as the character" {
   var (machine, entries) = row_of(2)
   entries[1].want(Content { cell: stripes, importance: 50 }, 100)
   _ = serve(edit entries, machine, 9)
-  entries[0].want(Content { cell: stripes }, 1_000_000)
+  entries[0].want(Content { cell: stripes }, 30_000)
   entries[1].want(Content {}, 100)
   _ = serve(edit entries, machine, 9)
   expect pending(entries) == [true, false]
@@ -58,7 +58,7 @@ test "the faintest cell is served while the most urgent ones change in every fra
   while entries[cells - 1].is_pending() and frames < 1000 {
     for edit entry in entries[..cells - 1] {
       cell = if entry.current.cell == stripes { stripes.inverted() } else { stripes }
-      entry.want(Content { cell, importance: 255 }, 64 * 36_579)
+      entry.want(Content { cell, importance: 255 }, 65_280)
     }
 
     before = entries[cells - 1].wait.priority()

@@ -1,45 +1,46 @@
 // How different two colors look, and tables that give a color's distance from a whole palette.
+//
+// A distance is the difference in red, plus twice that in green, plus that in blue. The differences
+// aren't squared, because squares favor compromises: a cell of tree and sky would come out gray.
 
 must only panic explicitly
 
 import ./cell { Cell }
-import ./palette { Color, ColorIndex, Palette, max_colors }
+import ./palette { Color, Palette, max_colors }
 
-// The eye is most sensitive to green, and least to blue.
-const red_weight = 3
-const green_weight = 4
-const blue_weight = 2
+// From black to white. A whole cell of these still adds up to less than 2^16.
+pub const max_distance = 4 * 255
 
-// Squared differences are divided by this, so that a distance fits in 16 bits.
-const scale = 16
-
-type Part = u16 where it <= 16_257
+pub type Distance = u16 where it <= max_distance
 
 // The distances from one color to each of a palette's.
-pub type Distances = [u16; max_colors]
+pub type Distances = [Distance; max_colors]
 
-// For each level of a channel, that channel's part of the distance to each of the palette's colors.
-type ChannelTable = [[Part; max_colors]; 256]
+// For each level of a channel, how far that is from the same channel of each of the palette's
+// colors.
+type ChannelTable = [[u8; max_colors]; 256]
 
-pub type Tables { palette: Palette, red: ChannelTable, green: ChannelTable, blue: ChannelTable }
+pub type Tables {
+  pub readonly palette: Palette,
+  red: ChannelTable,
+  green: ChannelTable,
+  blue: ChannelTable,
+}
 
 pub fn Tables.new(palette: Palette) -> Tables {
   Tables {
     palette,
-    red: channel_table(palette, 16, red_weight),
-    green: channel_table(palette, 8, green_weight),
-    blue: channel_table(palette, 0, blue_weight),
+    red: channel_table(palette, 16),
+    green: channel_table(palette, 8),
+    blue: channel_table(palette, 0),
   }
 }
 
-inline fn channel_table(palette: Palette, shift: Int, weight: Int) -> ChannelTable {
+inline fn channel_table(palette: Palette, shift: Int) -> ChannelTable {
   var table: ChannelTable = [[0; max_colors]; 256]
   for level in 0..256 {
     for index in 0..max_colors {
-      difference = (level - Int(u8.wrap(palette.color(u8(index)) >> shift))).abs()
-
-      // Rounding up keeps 0 for equal levels alone, which is what makes an exact fit win.
-      table[level][index] = u16((weight * difference * difference).ceil_div(scale))
+      table[level][index] = u8((level - Int(u8.wrap(palette.color(u8(index)) >> shift))).abs())
     }
   }
 
@@ -51,18 +52,18 @@ pub inline fn Tables.distances(self, color: Color) -> Distances {
   green = @green[u8.wrap(color >> 8)]
   blue = @blue[u8.wrap(color)]
   var sums: Distances = [0; max_colors]
-  for index in 0..max_colors { sums[index] = red[index] + green[index] + blue[index] }
+  for k in 0..max_colors { sums[k] = u16(red[k]) + 2 * u16(green[k]) + u16(blue[k]) }
   sums
 }
 
 // The sum of the distances between two cells' pixels.
-pub fn Tables.difference(self, a: Cell, b: Cell) -> Size {
-  var total: Size = 0
+pub fn Tables.difference(self, a: Cell, b: Cell) -> u16 {
+  var total = 0
   for (color, places) in [(a.ink, a.pattern), (a.paper, ~a.pattern)] {
     distances = @distances(@palette.color(color))
     total += (places & b.pattern).count_ones() * Int(distances[b.ink])
     total += (places & ~b.pattern).count_ones() * Int(distances[b.paper])
   }
 
-  total
+  u16.of(total) else panic("each of the 64 pixels is counted once")
 }

@@ -8,8 +8,8 @@ test "the tables give each color's distance" (colors: [Color; 16], color: Color)
 test "only the same color is at no distance" {
   tables = Tables.new(Palette.new([0x808080, 0]))
   expect tables.distances(0x808080)[0] == 0
-  expect tables.distances(each(0x818080, 0x807f80, 0x808081))[0] == 1
-  expect tables.distances(0xffffff)[1] == 36_579
+  expect tables.distances(each(0x818080, 0x808081))[0] == 1 and tables.distances(0x807f80)[0] == 2
+  expect tables.distances(0xffffff)[1] == 1020
 }
 
 test "two cells differ by the sum of their pixels' distances" (

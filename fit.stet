@@ -1,43 +1,59 @@
 // Chooses the two colors and the pattern that best stand for a cell's pixels.
 //
-// A pixel's error is its distance from the color that shows it, times its importance plus one. A
-// pair's score is the sum of the errors when each pixel takes the nearer of the two, and the lowest
-// score wins. To limit flicker, a cell keeps its pair while that scores nearly as well as the best,
-// and each of its pixels then keeps its color in the same way.
+// A pair's score is the sum of each pixel's distance from the nearer of the two, and the lowest
+// score wins.
+//
+// The important pixels vote for a lead color. A pair that lacks it pays a penalty, and scenery is
+// kept from borrowing it. Importance can't win the second color too, or a character in red and pink
+// would turn the tree behind it red and pink.
+//
+// To limit flicker, a cell keeps its pair while that scores nearly as well as the best, and each of
+// its pixels then keeps its color in the same way.
 
 must only panic explicitly
 
 import ./cell { Cell }
-import ./distance { Tables }
-import ./frame { Patch, cell_pixels, color_of, importance_of }
+import ./distance { Distance, Tables, max_distance }
+import ./frame { Patch, cell_pixels, color_of, highest_importance, importance_of }
 import ./palette { ColorIndex, max_colors }
 
 // Color k is paired with color k + turn, around the palette. Half a circle of turns reaches every
 // pair, and each turn scores 16 pairs at once in the lanes of a vector.
 const turns = max_colors / 2
 
-// 64 of these add up to less than 2^30.
-type Error = u32 where it < 1 << 24
+// An item for each of the palette's colors, and then the same again. So the 16 items from any turn
+// onward are for the other colors of that turn's pairs.
+type Ring<T> = [T; 2 * max_colors]
 
-// A pixel's error for each of the palette's colors. They're there twice, so that the 16 items from
-// any turn onward are the other colors of that turn's pairs.
-type Errors = [Error; 2 * max_colors]
+// With a pair's distances added, this still fits in 24 bits.
+type Penalty = u32 where it <= cell_pixels * max_distance * 255
 
 pub type Fitter {
   pub readonly tables: Tables,
-  steadiness: u8,  // How many percent more error is accepted, to leave things as they are.
-  errors: [Errors; cell_pixels],  // Scratch space for the patch that's being fitted.
+
+  // How many percent worse than the best a choice may be, if it leaves things as they are.
+  steadiness: u8,
+
+  // Scratch space for the patch that's being fitted. A pair pays the lower of its two penalties.
+  distances: [Ring<Distance>; cell_pixels] = [[0; 2 * max_colors]; cell_pixels],
+  penalties: Ring<Penalty> = [0; 2 * max_colors],
 }
 
-pub fn Fitter.new(tables: Tables, steadiness: u8) -> Fitter {
-  Fitter { tables, steadiness, errors: [[0; 2 * max_colors]; cell_pixels] }
-}
+pub fn Fitter.new(tables: Tables, steadiness: u8) -> Fitter { Fitter { tables, steadiness } }
 
 // Returns what a cell should hold to show the patch, given what it holds now.
 pub simd fn Fitter.fit(edit self, patch: Patch, current: Cell) -> Cell {
   @measure(patch)
-  (paper, ink, lowest) = @best_pair()
-  if @is_good_enough(@score(current.ink, current.paper), lowest) {
+  @penalties = [0; 2 * max_colors]
+  if highest_importance(patch) > 0 {
+    choices = @nearest_colors()
+    lead = lead_color(patch, choices)
+    @penalize_others(patch, choices, lead)
+    @keep_from_scenery(patch, choices, lead)
+  }
+
+  (paper, ink) = @best_pair()
+  if @should_keep_pair(current, ink, paper) {
     pattern = @steady_pattern(current)
     if pattern == current.pattern { return current }
     return cheapest_form(Cell { ..current, pattern }, current)
@@ -46,44 +62,64 @@ pub simd fn Fitter.fit(edit self, patch: Patch, current: Cell) -> Cell {
   cheapest_form(Cell { pattern: @nearest_pattern(ink, paper), ink, paper }, current)
 }
 
-// The margin is a share of the best error, and not a fixed amount. So where an exact fit exists,
-// nothing less is good enough.
-inline fn Fitter.is_good_enough(self, error: u32, best: u32) -> Bool {
-  Int(error) * 100 <= Int(best) * (100 + Int(@steadiness))
-}
-
-inline fn Fitter.nearest_pattern(self, ink: ColorIndex, paper: ColorIndex) -> u64 {
-  var pattern: u64 = 0
-  for errors in @errors { pattern = (pattern <<% 1) | u64(errors[ink] < errors[paper]) }
-  pattern
-}
-
-// Flips only the pixels that the cell's other color would show clearly better.
-inline fn Fitter.steady_pattern(self, current: Cell) -> u64 {
-  var may_be_ink: u64 = 0, must_be_ink: u64 = 0
-  for errors in @errors {
-    (ink, paper) = (errors[current.ink], errors[current.paper])
-    may_be_ink = (may_be_ink <<% 1) | u64(@is_good_enough(ink, paper))
-    must_be_ink = (must_be_ink <<% 1) | u64(not @is_good_enough(paper, ink))
-  }
-
-  (current.pattern & may_be_ink) | must_be_ink
-}
-
-inline fn Fitter.score(self, a: ColorIndex, b: ColorIndex) -> u32 {
-  var total: u32 = 0
-  for errors in @errors { total += min(errors[a], errors[b]) }
-  total
-}
-
 inline fn Fitter.measure(edit self, patch: Patch) {
   for at, pixel in patch {
     distances = @tables.distances(color_of(pixel))
-    weight = u32(importance_of(pixel)) + 1
-    var errors: [Error; max_colors] = [0; max_colors]
-    for k in 0..max_colors { errors[k] = u32(distances[k]) * weight }
-    for k in 0..max_colors { @errors[at][k] = errors[k] }
-    for k in 0..max_colors { @errors[at][max_colors + k] = errors[k] }
+    for k in 0..max_colors { @distances[at][k] = distances[k] }
+    for k in 0..max_colors { @distances[at][max_colors + k] = distances[k] }
+  }
+}
+
+type Choices = [ColorIndex; cell_pixels]
+
+inline fn Fitter.nearest_colors(self) -> Choices {
+  var choices: Choices = [0; cell_pixels]
+  for at, distances in @distances {
+    var lowest = u16.max_value()
+    for k in 0..max_colors { lowest = min(lowest, (distances[k] << 4) | u16(k)) }
+    choices[at] = u8(lowest & 15)
+  }
+
+  choices
+}
+
+// Each pixel gives as many votes as its importance to the color that's nearest to it.
+inline fn lead_color(patch: Patch, choices: Choices) -> ColorIndex {
+  var votes = [u32(0); max_colors], lead: ColorIndex = 0
+  for at, pixel in patch { votes[choices[at]] += u32(importance_of(pixel)) }
+  for index in 1..max_colors {
+    if votes[index] > votes[lead] { lead = u8(index) }
+  }
+
+  lead
+}
+
+// A color's penalty is how much further it is than the lead from the lead's voters, for each vote.
+inline fn Fitter.penalize_others(edit self, patch: Patch, choices: Choices, lead: ColorIndex) {
+  var totals = [u32(0); max_colors]
+  for at, pixel in patch {
+    votes: u32 = if choices[at] == lead { importance_of(pixel) } else { 0 }
+    for k in 0..max_colors { totals[k] += u32(@distances[at][k]) * votes }
+  }
+
+  for k in 0..2 * max_colors {
+    @penalties[k] = Penalty.of(Int(totals[k % max_colors]) - Int(totals[lead]))
+      else panic("no color is nearer to the voters than the lead")
+  }
+}
+
+// Puts the lead, and any copy of it in the palette, as far as can be from the scenery that didn't
+// choose it.
+inline fn Fitter.keep_from_scenery(edit self, patch: Patch, choices: Choices, lead: ColorIndex) {
+  from_lead = @tables.distances(@tables.palette.color(lead))
+  var floors: Ring<Distance> = [0; 2 * max_colors]
+  for k in 0..2 * max_colors {
+    floors[k] = if from_lead[k % max_colors] == 0 { max_distance } else { 0 }
+  }
+
+  for at, pixel in patch {
+    if importance_of(pixel) > 0 or choices[at] == lead { continue }
+    for k in 0..2 * max_colors { @distances[at][k] = max(@distances[at][k], floors[k]) }
   }
 }
 
@@ -102,32 +138,72 @@ fn make_pair_codes() -> [[u32; max_colors]; turns] {
   codes
 }
 
-// Returns the best pair and its score. Of pairs with the same score, the one with the earliest
+// Of pairs with the same score, the one with the earliest
 // colors wins. So the copies that fill up a short palette are never shown.
-inline fn Fitter.best_pair(self) -> (ColorIndex, ColorIndex, u32) {
-  var scores = [[u32(0); max_colors]; turns]
-  for errors in @errors {
+inline fn Fitter.best_pair(self) -> (ColorIndex, ColorIndex) {
+  var sums = [[u16(0); max_colors]; turns]
+  for distances in @distances {
     for turn in 0..turns {
-      // These sums never wrap, as Error says. A guard on each would slow the hottest loop.
+      // These never wrap, as max_distance says. A guard on each would slow the hottest loop.
       for k in 0..max_colors {
-        scores[turn][k] = scores[turn][k] +% min(errors[k], errors[k + turn + 1])
+        sums[turn][k] = sums[turn][k] +% min(distances[k], distances[k + turn + 1])
       }
     }
   }
 
-  var lowest = u32.max_value()
-  for turn in 0..turns {
-    for k in 0..max_colors { lowest = min(lowest, scores[turn][k]) }
-  }
-
-  var code: u32 = 0xff
+  // A score is above its pair's code, so that one minimum finds both.
+  var best = u32.max_value()
   for turn in 0..turns {
     for k in 0..max_colors {
-      code = min(code, if scores[turn][k] == lowest { pair_codes[turn][k] } else { 0xff })
+      score = u32(sums[turn][k]) + min(@penalties[k], @penalties[k + turn + 1])
+      best = min(best, (score << 8) | pair_codes[turn][k])
     }
   }
 
-  (u8(code >> 4), u8(code & 15), lowest)
+  (u8((best >> 4) & 15), u8(best & 15))
+}
+
+// Pixels that do as well with either pair are left out. They would widen the margin, and a few
+// specks of a character's color could then stay behind for good.
+inline fn Fitter.should_keep_pair(self, current: Cell, ink: ColorIndex, paper: ColorIndex) -> Bool {
+  var kept: u32 = min(@penalties[current.ink], @penalties[current.paper])
+  var best: u32 = min(@penalties[ink], @penalties[paper])
+  for distances in @distances {
+    with_current = min(distances[current.ink], distances[current.paper])
+    with_best = min(distances[ink], distances[paper])
+    differs = u32(with_current != with_best)
+    kept += differs * u32(with_current)
+    best += differs * u32(with_best)
+  }
+
+  @is_good_enough(kept, best)
+}
+
+// The margin is a share of the best, and not a fixed amount. So where an exact fit exists, nothing
+// less is good enough.
+inline fn Fitter.is_good_enough(self, error: u32, best: u32) -> Bool {
+  Int(error) * 100 <= Int(best) * (100 + Int(@steadiness))
+}
+
+inline fn Fitter.nearest_pattern(self, ink: ColorIndex, paper: ColorIndex) -> u64 {
+  var pattern: u64 = 0
+  for distances in @distances {
+    pattern = (pattern <<% 1) | u64(distances[ink] < distances[paper])
+  }
+
+  pattern
+}
+
+// Flips only the pixels that the cell's other color would show clearly better.
+inline fn Fitter.steady_pattern(self, current: Cell) -> u64 {
+  var may_be_ink: u64 = 0, must_be_ink: u64 = 0
+  for distances in @distances {
+    (ink, paper) = (distances[current.ink], distances[current.paper])
+    may_be_ink = (may_be_ink <<% 1) | u64(@is_good_enough(ink, paper))
+    must_be_ink = (must_be_ink <<% 1) | u64(not @is_good_enough(paper, ink))
+  }
+
+  (current.pattern & may_be_ink) | must_be_ink
 }
 
 // Of the ways to store a cell's picture, returns one that takes the fewest writes.

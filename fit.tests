@@ -39,10 +39,10 @@ fn random_dots(edit rng: random.Rng) -> List<Dot> {
 test "a cell gets the pair with the least error" (colors: Colors, seed: u32) {
   var rng = random.new(seed)
   dots = random_dots(edit rng)
-  errors = plain.error_table(dots, colors)
-  (a, b) = plain.best_pair(errors)
+  errors = plain.errors(dots, colors)
+  (a, b) = errors.best_pair()
   expect plain.looks(fitted(dots, Cell {}, Palette.new(colors)))
-    == errors.map(row => if row[b] < row[a] { b } else { a })
+    == errors.distances.map(row => if row[b] < row[a] { b } else { a })
 }
 
 test "every pair of the palette's colors can be shown exactly" {
@@ -127,4 +127,30 @@ test "a shade that wavers between two colors doesn't flicker" {
   expect fitted(gray(130) + other_half, dark, palette, steadiness: 0) != dark
   expect fitted(gray(130) + other_half, dark, palette, steadiness: 25) == dark
   expect plain.looks(fitted(gray(150) + other_half, dark, palette, steadiness: 25))[0] == 1
+}
+
+test "a character of two colors doesn't turn the tree red" {
+  importance = each(u8(20), 255)
+  character = dots_of(red, 10, importance) + dots_of(15, 8, importance)
+  looks = plain.looks(fitted(dots_of(green, 46) + character))
+  expect looks[..56] == List.filled(46, green) + List.filled(10, red)
+}
+
+test "the tree gets its color back while an important character is still in the cell" {
+  character = List.filled(20, Dot { color: 0xd02020, importance: 255 })
+  before = fitted(dots_of(sky, 44) + character)
+  after = fitted(dots_of(green, 44) + character, before, steadiness: 25)
+  expect plain.looks(after) == List.filled(44, green) + List.filled(20, red)
+}
+
+test "the edge of a tree doesn't borrow the character's red, though it's nearer than the sky" {
+  looks = plain.looks(fitted(dots_of(sky, 44) + dots_of(6, 10) + dots_of(red, 10, importance: 20)))
+  expect looks == List.filled(54, sky) + List.filled(10, red)
+}
+
+test "no specks of a character's color stay behind in a cell that can't be exact" {
+  murky = List.filled(62, Dot { color: 0x409040, importance: 0 })
+  passing = fitted(murky + dots_of(red, 2, importance: 20))
+  expect plain.looks(passing)[63] == red
+  expect plain.looks(fitted(murky + dots_of(6, 2), passing, steadiness: 255))[63] == 6
 }

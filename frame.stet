@@ -23,8 +23,8 @@ pub inline fn highest_importance(patch: Patch) -> u8 {
   importance_of(highest)
 }
 
-// Each pixel has a color and an importance. Scenery has importance 0, and a pixel of importance n
-// counts as much as n + 1 pixels of scenery.
+// Each pixel has a color and an importance, which is 0 for scenery. A pixel of importance n can
+// outweigh about n pixels of scenery.
 pub type Frame { pub readonly width: Side, pub readonly height: Side, pixels: List<Pixel> }
   where pixels.size == width * height
 

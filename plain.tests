@@ -8,31 +8,52 @@ pub data Dot { color: Color, importance: u8 }
 
 pub fn distance(a: Color, b: Color) -> Int {
   var total = 0
-  for (place, weight) in [(65_536, 3), (256, 4), (1, 2)] {
-    difference = Int(a) / place % 256 - Int(b) / place % 256
-    total += (weight * difference * difference + 15) / 16
+  for (place, weight) in [(65_536, 1), (256, 2), (1, 1)] {
+    total += weight * (Int(a) / place % 256 - Int(b) / place % 256).abs()
   }
 
   total
 }
 
-pub fn error(dot: Dot, shown: Color) -> Int {
-  distance(dot.color, shown) * (Int(dot.importance) + 1)
+// Each dot's distance from each color, and each color's penalty.
+pub data Errors { distances: List<List<Int>>, penalties: List<Int> }
+
+fn first_lowest(numbers: [Int]) -> Int {
+  numbers.find_min_by(n => n) else panic("a palette isn't empty")
 }
 
-// Each dot's error for each color.
-pub fn error_table(dots: [Dot], colors: [Color]) -> List<List<Int>> {
-  dots.map(dot => colors.map(color => error(dot, color)))
+pub fn errors(dots: [Dot], colors: [Color]) -> Errors {
+  var distances = dots.map(dot => colors.map(color => distance(dot.color, color)))
+  var votes = List.filled(colors.size, 0), penalties = List.filled(colors.size, 0)
+  for at, dot in dots { votes[first_lowest(distances[at])] += dot.importance }
+  lead = first_lowest(votes.map(count => -count))
+  for at, row in distances {
+    if first_lowest(row) != lead { continue }
+    for index, edit penalty in penalties {
+      penalty += Int(dots[at].importance) * (row[index] - row[lead])
+    }
+  }
+
+  for at, edit row in distances {
+    if votes[lead] == 0 or dots[at].importance > 0 or first_lowest(row) == lead { continue }
+    for index, color in colors {
+      if color == colors[lead] { row[index] = 1020 }
+    }
+  }
+
+  Errors { distances, penalties }
 }
 
-pub fn score(errors: [List<Int>], a: Int, b: Int) -> Int { errors.sum(row => min(row[a], row[b])) }
+fn Errors.score(self, a: Int, b: Int) -> Int {
+  @distances.sum(row => min(row[a], row[b])) + min(@penalties[a], @penalties[b])
+}
 
 // The first pair with the lowest score.
-pub fn best_pair(errors: [List<Int>]) -> (Int, Int) {
+pub fn Errors.best_pair(self) -> (Int, Int) {
   var best = (0, 0), lowest = Int.max_value()
-  for a in 0..errors[0].size {
-    for b in a + 1..errors[0].size {
-      total = score(errors, a, b)
+  for a in 0..@penalties.size {
+    for b in a + 1..@penalties.size {
+      total = @score(a, b)
       if total < lowest { (best, lowest) = ((a, b), total) }
     }
   }
@@ -51,16 +72,21 @@ pub fn looks(cell: Cell) -> List<Int> {
 // What a cell should look like next.
 pub fn fit(dots: [Dot], colors: [Color], current: Cell, steadiness: u8) -> List<Int> {
   // Any index past the palette's end means its first color.
-  errors = error_table(dots, List.filled_by(16, i => colors[if i < colors.size { i } else { 0 }]))
-  (a, b) = best_pair(errors)
+  table = errors(dots, List.filled_by(16, i => colors[if i < colors.size { i } else { 0 }]))
+  (a, b) = table.best_pair()
   (ink, paper) = (Int(current.ink), Int(current.paper))
   percent = 100 + Int(steadiness)
-  if score(errors, ink, paper) * 100 > score(errors, a, b) * percent {
-    return errors.map(row => if row[b] < row[a] { b } else { a })
+  disputed = Errors {
+    distances: table.distances.filter(row => min(row[ink], row[paper]) != min(row[a], row[b])),
+    penalties: table.penalties,
+  }
+
+  if disputed.score(ink, paper) * 100 > disputed.score(a, b) * percent {
+    return table.distances.map(row => if row[b] < row[a] { b } else { a })
   }
 
   var next = looks(current)
-  for at, row in errors {
+  for at, row in table.distances {
     other = ink + paper - next[at]
     if row[next[at]] * 100 > row[other] * percent { next[at] = other }
   }

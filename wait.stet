@@ -10,8 +10,8 @@ pub type Urgency = Int where 1 <= it <= max_urgency
 
 // The difference is the sum of the distances between the pixels that the cell shows and those that
 // it should. Its severity goes from 1, for a few faint pixels, to 16, for black in place of white.
-pub fn urgency(importance: u8, difference: Size) -> Urgency {
-  severity = min(1 + difference.isqrt() / 100, max_severity)
+pub fn urgency(importance: u8, difference: u16) -> Urgency {
+  severity = 1 + Int(difference).isqrt() / 16
   (Int(importance) + 1) * severity
 }
 

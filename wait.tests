@@ -5,11 +5,11 @@ fn waited(frames: Size, each_frame: Urgency) -> Wait {
 }
 
 test urgency {
-  0, 1             => 1
-  0, 36_579        => 2
-  0, 64 * 36_579   => 16
-  9, 36_579        => 20
-  255, 64 * 36_579 => 4096
+  0, 1        => 1
+  0, 1020     => 2
+  0, 65_280   => 16
+  9, 1020     => 20
+  255, 65_280 => 4096
 }
 
 test "priority grows with each frame, even as urgency falls" {

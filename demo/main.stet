@@ -18,7 +18,7 @@ fn main() {
   // What's written in one step is shown in the next, so each source is kept for a step.
   var previous = List.filled(scene.width * scene.height, palette.color(0))
   for time in 0..scene.frames {
-    source = scene.draw(machine, time, importance: 200)
+    source = scene.draw(machine, time, importance: 100)
     step = favored.step(source)
     plain_step = plain.step(scene.draw(machine, time, importance: 0))
     pictures.push(side_by_side([

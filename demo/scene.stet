@@ -12,6 +12,8 @@ pub const palette: List<Color> = [
 ]
 
 const horizon = 72
+const clothes = 0xe83020
+const skin = 0xffcc99
 
 const body = [
   "...rrrr...",
@@ -48,8 +50,9 @@ pub fn draw(machine: Machine, time: Size, importance: u8) -> Frame {
   tree(edit frame, 112, 57, 12)
   for y, line in body.list() + strides[time / 5 % 2].list() {
     for x, letter in line.bytes {
-      color: Color = if letter == 'r' { 0xe83020 } else { 0xffcc99 }
-      if letter != '.' { frame.set(time - 10 + x, 60 + y, color, importance) }
+      // The clothes count for more than the skin, so they lead in a cell that has both.
+      if letter == 'r' { frame.set(time - 10 + x, 60 + y, clothes, importance) }
+      if letter == 's' { frame.set(time - 10 + x, 60 + y, skin, importance / 20) }
     }
   }
 
