@@ -24,10 +24,18 @@ pub fn Cell.inverted(self) -> Cell { Cell { pattern: ~@pattern, ink: @paper, pap
 
 // Only the bytes that differ have to be written.
 pub fn Cell.cost_from(self, before: Cell) -> Cost {
+  claim result == @lines_differing(before, cell_side) + Int(@colors_byte() != before.colors_byte())
+
   var cost = Int(@colors_byte() != before.colors_byte())
   for line in 0..cell_side {
     cost += Int(@pattern_byte(line) != before.pattern_byte(line))
   }
 
   cost
+}
+
+// How many of the first lines of two patterns differ.
+pub spec fn Cell.lines_differing(self, other: Cell, lines: Int) -> Int {
+  range_list(0, lines)
+    .count(line => 0 <= line < cell_side and @pattern_byte(line) != other.pattern_byte(line))
 }

@@ -67,11 +67,15 @@ pub fn Machine.frame_ticks(self) -> Int { (@height() + @blank_lines) * @writes_p
 pub fn Machine.pattern_address(self, column: Int, y: Int) -> Size {
   require 0 <= column < @columns, 0 <= y < @height()
 
+  claim result < @memory_size() and @row_of(result) == y / cell_side
+
   y * @columns + column
 }
 
 pub fn Machine.colors_address(self, column: Int, row: Int) -> Size {
   require 0 <= column < @columns, 0 <= row < @rows
+
+  claim result < @memory_size() and @row_of(result) == row
 
   (@height() + row) * @columns + column
 }
@@ -81,4 +85,17 @@ pub fn Machine.tick_after_row(self, row: Int) -> Int {
   require 0 <= row < @rows
 
   (row + 1) * cell_side * @writes_per_line
+}
+
+// The row of cells that an address belongs to.
+pub spec fn Machine.row_of(self, address: Int) -> Int {
+  line = address / @columns
+  if line < @rows * cell_side { line / cell_side } else { line - @rows * cell_side }
+}
+
+// The beam has left the address's row of cells for good in this frame, and the frame hasn't ended.
+pub spec fn Machine.is_behind_beam(self, address: Int, tick: Int) -> Bool {
+  0 <= address < @columns * @rows * cell_bytes
+    and tick >= (@row_of(address) + 1) * cell_side * @writes_per_line
+    and tick < (@rows * cell_side + @blank_lines) * @writes_per_line
 }

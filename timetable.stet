@@ -6,7 +6,7 @@
 must only panic explicitly
 
 import ./cell { Cell, Cost }
-import ./machine { Machine, cell_side }
+import ./machine { Machine, cell_bytes, cell_side }
 import ./video { Write }
 
 pub data Change { column: Size, row: Size, before: Cell, after: Cell }
@@ -15,18 +15,44 @@ pub fn Change.cost(self) -> Cost { @after.cost_from(@before) }
 
 pub type Timetable {
   pub readonly machine: Machine,
+  pub readonly allowance: Int,
   pub readonly changes: List<Change>,
   bytes_left: Int where it >= 0,
 
   // For each row, the ticks after the beam leaves it that it and the rows below haven't booked.
   ticks_left: List<Int>,
 } where ticks_left.size == machine.rows
+  claim every change in @changes {
+    change.column < @machine.columns and change.row < @machine.rows
+  }
+  claim @bytes_left == @allowance - bytes_from_row(@changes, 0)
+  claim every row, left in @ticks_left {
+    left >= 0 and left == ticks_after_row(@machine, row) - bytes_from_row(@changes, row)
+  }
+
+spec fn ticks_after_row(machine: Machine, row: Int) -> Int {
+  machine.frame_ticks() - (row + 1) * cell_side * machine.writes_per_line
+}
+
+// The bytes that the changes write in a row and those below it.
+spec fn bytes_from_row(changes: [Change], row: Int) -> Int {
+  changes.sum(change => if change.row >= row { change.cost() } else { 0 })
+}
+
+// One write at a time, each behind the beam.
+pub spec fn is_well_timed(machine: Machine, writes: [Write]) -> Bool {
+  (every write in writes { machine.is_behind_beam(write.address, write.tick) })
+    and every at in 1..writes.size { writes[at - 1].tick < writes[at].tick }
+}
 
 pub fn Timetable.new(machine: Machine, allowance: Int) -> Timetable {
   require allowance >= 0
 
+  claim result.machine == machine and result.allowance == allowance and result.changes.is_empty()
+
   Timetable {
     machine,
+    allowance,
     changes: [],
     bytes_left: allowance,
     ticks_left: List.filled_by(
@@ -40,6 +66,12 @@ pub fn Timetable.new(machine: Machine, allowance: Int) -> Timetable {
 pub fn Timetable.book(edit self, change: Change) -> Bool {
   require change.column < @machine.columns, change.row < @machine.rows
 
+  claim @machine == old @machine and @allowance == old @allowance
+  claim @changes == if result { old @changes + [change] } else { old @changes }
+
+  // The first change of a frame always fits.
+  claim if (old @changes).is_empty() and @allowance >= cell_bytes { result }
+
   // The ticks that are open to this row are open to the rows above it too, so each has to spare
   // them.
   cost = change.cost()
@@ -52,11 +84,28 @@ pub fn Timetable.book(edit self, change: Change) -> Bool {
 
 // The writes for the booked changes, each as soon as the beam and the writes before it allow.
 pub fn Timetable.writes(self) -> List<Write> {
+  claim result.size <= @allowance and result.size == bytes_from_row(@changes, 0)
+  claim is_well_timed(@machine, result)
+
   machine = @machine
   var changes = copy @changes
   changes.sort_by_int(change => change.row)
+  prove every row in 0..machine.rows {
+    bytes_from_row(changes, row) == bytes_from_row(@changes, row)
+  }
+
   var writes = List<Write>(), tick = 0
-  for change in changes {
+  for at, change in changes {
+    invariant writes.size == bytes_from_row(changes[..at], 0)
+    invariant 0 <= tick and tick + bytes_from_row(changes[at..], 0) <= machine.frame_ticks()
+    invariant is_well_timed(machine, writes)
+    invariant every write in writes { write.tick < tick }
+
+    proof rest_is_below(changes, at)
+    prove bytes_from_row(changes, change.row) <= ticks_after_row(machine, change.row) by {
+      prove @ticks_left[change.row] >= 0
+    }
+
     tick = max(tick, machine.tick_after_row(change.row))
     write_change(machine, change, tick, edit writes)
     tick += change.cost()
@@ -65,11 +114,39 @@ pub fn Timetable.writes(self) -> List<Write> {
   writes
 }
 
+// In a list that's sorted by row, the changes from one onward are all in its row or below.
+proof fn rest_is_below(changes: [Change], at: Int) {
+  require 0 <= at < changes.size
+  require every later in at..changes.size { changes[at].row <= changes[later].row }
+
+  claim changes[at].cost() + bytes_from_row(changes[at + 1..], 0)
+    == bytes_from_row(changes[at..], 0)
+  claim 0 <= bytes_from_row(changes[at + 1..], 0)
+  claim bytes_from_row(changes[at..], 0) <= bytes_from_row(changes, changes[at].row)
+
+  row = changes[at].row
+  prove bytes_from_row(changes[at..], 0) == bytes_from_row(changes[at..], row)
+  prove bytes_from_row(changes, row)
+    == bytes_from_row(changes[..at], row) + bytes_from_row(changes[at..], row)
+}
+
 fn write_change(machine: Machine, change: Change, start: Int, edit writes: List<Write>) {
   require change.column < machine.columns, change.row < machine.rows
+  proved require machine.tick_after_row(change.row)
+    <= start
+    <= machine.frame_ticks() - change.cost()
+  proved require is_well_timed(machine, writes) and every write in writes { write.tick < start }
+
+  claim writes.size == old writes.size + change.cost()
+  claim is_well_timed(machine, writes)
+  claim every write in writes { write.tick < start + change.cost() }
 
   var tick = start
   for line in 0..cell_side {
+    invariant tick == start + change.after.lines_differing(change.before, line)
+    invariant writes.size == old writes.size + tick - start
+    invariant is_well_timed(machine, writes) and every write in writes { write.tick < tick }
+
     value = change.after.pattern_byte(line)
     if value != change.before.pattern_byte(line) {
       address = machine.pattern_address(change.column, change.row * cell_side + line)
