@@ -2,12 +2,13 @@
 
 must only panic explicitly
 
-import ./backlog { Allowance, Content, Entry, serve }
+import ./backlog { Allowance, Content, Entry, is_served_or_raised, serve }
 import ./distance { Tables }
 import ./fit { Fitter }
 import ./frame { Frame, Patch, cell_pixels, highest_importance, pixel }
 import ./machine { Machine, Side, cell_bytes }
 import ./palette { Palette }
+import ./timetable { is_well_timed }
 import ./video { Picture, VideoUnit, Write }
 
 // One frame of the video unit's time.
@@ -30,6 +31,7 @@ pub type Animator {
   sources: List<Patch>,  // The pixels that each cell was last fitted to.
   entries: List<Entry>,
 } where sources.size == machine.cell_count() and entries.size == machine.cell_count()
+  claim every method { @machine == old @machine and @allowance == old @allowance }
 
 pub data SmallAllowance { allowance: Int }
 
@@ -57,6 +59,9 @@ pub fn Animator.new(
   allowance: Int,
   steadiness: u8 = 12,
 ) -> Animator fails SmallAllowance {
+  claim fails == (allowance < cell_bytes)
+  claim if succeeds { result.machine == machine and result.allowance == allowance }
+
   Animator {
     machine,
     allowance: Allowance.of(allowance) else fail SmallAllowance { allowance },
@@ -69,6 +74,11 @@ pub fn Animator.new(
 
 // Runs one frame, in which the screen is brought as close to the source as the allowance lets it.
 pub fn Animator.step(edit self, source: Frame) -> Step fails WrongSize {
+  claim fails == (source.width != @machine.width() or source.height != @machine.height())
+  claim if succeeds {
+    result.writes.size <= @allowance and is_well_timed(@machine, result.writes)
+  }
+
   if source.width != @machine.width() or source.height != @machine.height() {
     fail WrongSize { width: source.width, height: source.height }
   }
@@ -79,6 +89,9 @@ pub fn Animator.step(edit self, source: Frame) -> Step fails WrongSize {
 
 // Runs one more frame with the last source, in which postponed cells catch up.
 pub fn Animator.hold(edit self) -> Step {
+  claim result.writes.size <= @allowance and is_well_timed(@machine, result.writes)
+  claim every index, entry in @entries { is_served_or_raised((old @entries)[index], entry) }
+
   writes = serve(edit @entries, @machine, @allowance)
   shown = @unit.scan(writes) catch problem {
     panic("a timetable's writes are valid, but {problem}")

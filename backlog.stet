@@ -4,7 +4,7 @@ must only panic explicitly
 
 import ./cell { Cell }
 import ./machine { Machine, cell_bytes }
-import ./timetable { Change, Timetable }
+import ./timetable { Change, Timetable, is_well_timed }
 import ./video { Write }
 import ./wait { Urgency, Wait, urgency }
 
@@ -25,16 +25,27 @@ pub fn Entry.is_pending(self) -> Bool { @wanted.cell != @current.cell }
 
 // The difference measures how wrong the cell looks until it's written, as `urgency` describes.
 pub fn Entry.want(edit self, content: Content, difference: u16) {
+  claim @wanted == content and @current.cell == old @current.cell
+
+  // A postponed cell doesn't lose its place by changing again.
+  claim if @is_pending() { @wait == old @wait }
+
   @wanted = content
 
   // Erasing a character is as urgent as drawing it, or it would leave copies of itself behind.
   @urgency = urgency(max(@current.importance, content.importance), difference)
-  if not @is_pending() { @settle() }
+  if not @is_pending() { self = @settled() }
 }
 
-fn Entry.settle(edit self) {
-  @current = @wanted
-  @wait = Wait.new()
+fn Entry.settled(self) -> Entry { Entry { ..self, current: @wanted, wait: Wait.new() } }
+
+// What a frame may do to a cell: leave it alone if it's up to date, and otherwise either give it
+// all that it wants, or give it nothing and raise its priority.
+pub spec fn is_served_or_raised(before: Entry, after: Entry) -> Bool {
+  if not before.is_pending() { return after == before }
+  after.wanted == before.wanted
+    and (after.current == before.wanted
+      or (after.current == before.current and after.wait.priority() > before.wait.priority()))
 }
 
 // Returns one frame's writes. There's an entry for each cell, row by row. A cell that doesn't fit
@@ -42,17 +53,37 @@ fn Entry.settle(edit self) {
 pub fn serve(edit entries: [Entry], machine: Machine, allowance: Allowance) -> List<Write> {
   require entries.size == machine.cell_count()
 
-  var queue = List<Size>()
-  for index, edit entry in entries {
+  claim result.size <= allowance and is_well_timed(machine, result)
+  claim every index, entry in entries { is_served_or_raised((old entries)[index], entry) }
+
+  // A cell is only postponed in a frame that serves one of at least its priority.
+  claim every entry in entries {
     if entry.is_pending() {
-      entry.wait.add_frame(entry.urgency)
-      queue.push(index)
+      any index, before in old entries {
+        before.is_pending()
+          and not entries[index].is_pending()
+          and before.wait.longer(before.urgency).priority() >= entry.wait.priority()
+      }
     }
   }
 
-  queue.sort_by_int(index => -entries[index].wait.priority())
+  raise_priorities(edit entries)
+  queue = by_priority(entries)
+  spec raised = entries
   var timetable = Timetable.new(machine, allowance)
-  for index in queue {
+  for at, index in queue {
+    invariant entries.size == raised.size
+    invariant timetable.machine == machine and timetable.allowance == allowance
+    invariant if at == 0 {
+      timetable.changes.is_empty()
+    } else {
+      not entries[queue[0]].is_pending()
+    }
+
+    invariant every each, entry in entries {
+      entry == raised[each] or (raised[each].is_pending() and entry == raised[each].settled())
+    }
+
     edit entry = entries[index]
     change = Change {
       column: index % machine.columns,
@@ -61,8 +92,53 @@ pub fn serve(edit entries: [Entry], machine: Machine, allowance: Allowance) -> L
       after: entry.wanted.cell,
     }
 
-    if timetable.book(change) { entry.settle() }
+    if timetable.book(change) { entry = entry.settled() }
   }
 
   timetable.writes()
+}
+
+fn raise_priorities(edit entries: [Entry]) {
+  claim every index, before in old entries {
+    entries[index]
+      == if before.is_pending() {
+        Entry { ..before, wait: before.wait.longer(before.urgency) }
+      } else {
+        before
+      }
+  }
+
+  for edit entry in entries {
+    if entry.is_pending() { entry.wait = entry.wait.longer(entry.urgency) }
+  }
+}
+
+// The positions of the pending entries, with the highest priority first.
+fn by_priority(entries: [Entry]) -> List<Size> {
+  claim every index in result { index < entries.size and entries[index].is_pending() }
+  claim every entry in entries {
+    if entry.is_pending() {
+      result.size > 0 and entries[result[0]].wait.priority() >= entry.wait.priority()
+    }
+  }
+
+  var queue = List<(Size, Int)>()
+  for index, entry in entries {
+    invariant every item in queue {
+      item.0 < entries.size
+        and entries[item.0].is_pending()
+        and item.1 == -entries[item.0].wait.priority()
+    }
+
+    invariant every each in 0..index {
+      if entries[each].is_pending() {
+        any item in queue { item.0 == each }
+      }
+    }
+
+    if entry.is_pending() { queue.push((index, -entry.wait.priority())) }
+  }
+
+  queue.sort_by_int(item => item.1)
+  queue.map(item => item.0)
 }

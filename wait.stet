@@ -15,15 +15,29 @@ pub fn urgency(importance: u8, difference: u16) -> Urgency {
   (Int(importance) + 1) * severity
 }
 
-pub type Wait { pub readonly frames: Size, total_urgency: Size }
+// This is far beyond the longest wait: a frame for each cell, after the 2,048 of `long_wait_wins`.
+type Frames = Int where 0 <= it <= 1 << 31
+
+pub type Wait { pub readonly frames: Frames, total_urgency: Size }
+  where total_urgency <= frames * max_urgency
 
 pub fn Wait.new() -> Wait { Wait { frames: 0, total_urgency: 0 } }
 
-pub fn Wait.add_frame(edit self, urgency: Urgency) {
-  @frames += 1
-  @total_urgency += urgency
+// The wait as it will be a frame later.
+pub fn Wait.longer(self, urgency: Urgency) -> Wait {
+  claim result.frames == @frames + 1 and result.priority() > @priority()
+
+  frames = Frames.of(@frames + 1) else panic("every cell is served long before this")
+  Wait { frames, total_urgency: @total_urgency + urgency }
 }
 
 // Urgency decides among cells that changed lately. The square outgrows any urgency in the end, so
 // important cells can't keep the others waiting forever.
 pub fn Wait.priority(self) -> Int { @total_urgency + @frames * @frames }
+
+// A cell that has waited 2,048 frames longer than another goes first, however urgent the other is.
+pub proof fn long_wait_wins(a: Wait, b: Wait) {
+  require a.frames >= b.frames + 2048
+
+  claim a.priority() > b.priority()
+}

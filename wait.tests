@@ -1,6 +1,6 @@
 fn waited(frames: Size, each_frame: Urgency) -> Wait {
   var wait = Wait.new()
-  for _ in 0..frames { wait.add_frame(each_frame) }
+  for _ in 0..frames { wait = wait.longer(each_frame) }
   wait
 }
 
@@ -15,7 +15,7 @@ test urgency {
 test "priority grows with each frame, even as urgency falls" {
   var wait = waited(1, max_urgency)
   expect wait.priority() == 4097
-  wait.add_frame(1)
+  wait = wait.longer(1)
   expect wait.priority() == 4101
 }
 
