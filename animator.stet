@@ -9,7 +9,7 @@ import ./frame { Frame, Patch, cell_pixels, highest_importance, pixel }
 import ./machine { Machine, Side, cell_bytes }
 import ./palette { Palette }
 import ./timetable { is_well_timed }
-import ./video { Picture, VideoUnit, Write }
+import ./video { Picture, VideoUnit, Write, shows_line }
 
 // One frame of the video unit's time.
 pub data Step {
@@ -31,6 +31,7 @@ pub type Animator {
   sources: List<Patch>,  // The pixels that each cell was last fitted to.
   entries: List<Entry>,
 } where sources.size == machine.cell_count() and entries.size == machine.cell_count()
+  claim @unit.machine == @machine
   claim every method { @machine == old @machine and @allowance == old @allowance }
 
 pub data SmallAllowance { allowance: Int }
@@ -79,6 +80,8 @@ pub fn Animator.step(edit self, source: Frame) -> Step fails WrongSize {
     result.writes.size <= @allowance and is_well_timed(@machine, result.writes)
   }
 
+  claim if succeeds { @shows_all_of(old @unit, result.shown) }
+
   if source.width != @machine.width() or source.height != @machine.height() {
     fail WrongSize { width: source.width, height: source.height }
   }
@@ -91,6 +94,7 @@ pub fn Animator.step(edit self, source: Frame) -> Step fails WrongSize {
 pub fn Animator.hold(edit self) -> Step {
   claim result.writes.size <= @allowance and is_well_timed(@machine, result.writes)
   claim every index, entry in @entries { is_served_or_raised((old @entries)[index], entry) }
+  claim @shows_all_of(old @unit, result.shown)
 
   writes = serve(edit @entries, @machine, @allowance)
   shown = @unit.scan(writes) catch problem {
@@ -98,6 +102,11 @@ pub fn Animator.hold(edit self) -> Step {
   }
 
   Step { writes, shown, postponed: @entries.count(entry => entry.is_pending()) }
+}
+
+// The picture is of the unit's memory at one moment, with nothing of an earlier or a later one.
+spec fn Animator.shows_all_of(self, unit: VideoUnit, picture: Picture) -> Bool {
+  every y in 0..@machine.height() { shows_line(picture.pixels, @machine, unit.memory, y) }
 }
 
 // A postponed cell's priority, or 0 for one that's up to date.

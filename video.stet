@@ -50,12 +50,37 @@ pub fn VideoUnit.new(machine: Machine) -> VideoUnit {
 // whole line just before the line's first tick, so badly timed writes tear the picture as they
 // would on a real screen. If a write is refused, none is made.
 pub fn VideoUnit.scan(edit self, writes: [Write]) -> Picture fails BadWrite {
+  claim @machine == old @machine
+  claim succeeds == are_possible(@machine, writes)
+  claim if fails { @memory == old @memory }
+
+  // None of the writes that are behind the beam shows in this frame, even in part.
+  spec is_hidden = every write in writes {
+    (old @machine).is_behind_beam(write.address, write.tick)
+  }
+
+  claim if succeeds and is_hidden {
+    every y in 0..@machine.height() { shows_line(result.pixels, @machine, old @memory, y) }
+  }
+
   machine = @machine
   check_writes(machine, writes)
   width = machine.width()
   var pixels = List<ColorIndex>.filled(width * machine.height(), 0), next: Size = 0
   for y in 0..machine.height() {
+    invariant if is_hidden {
+      is_same_from_row(machine, @memory, old @memory, y / cell_side)
+    }
+
+    invariant if is_hidden {
+      every done in 0..y { shows_line(pixels, machine, old @memory, done) }
+    }
+
     while next < writes.size and writes[next].tick < y * machine.writes_per_line {
+      invariant if is_hidden {
+        is_same_from_row(machine, @memory, old @memory, y / cell_side)
+      }
+
       @memory[writes[next].address] = writes[next].value
       next += 1
     }
@@ -70,6 +95,8 @@ pub fn VideoUnit.scan(edit self, writes: [Write]) -> Picture fails BadWrite {
 }
 
 fn check_writes(machine: Machine, writes: [Write]) fails BadWrite {
+  claim succeeds == are_possible(machine, writes)
+
   for at, write in writes {
     if not 0 <= write.tick < machine.frame_ticks() { fail :outside_frame(at) }
     if at > 0 and write.tick <= writes[at - 1].tick { fail :out_of_order(at) }
@@ -82,11 +109,45 @@ fn check_writes(machine: Machine, writes: [Write]) fails BadWrite {
 simd fn draw_line(patterns: [u8], colors: [u8], edit line: [ColorIndex]) {
   require colors.size == patterns.size, line.size == patterns.size * cell_side
 
+  claim every x, index in line {
+    index == color_at(patterns[x / cell_side], colors[x / cell_side], x % cell_side)
+  }
+
   for column, pattern in patterns {
     ink = colors[column] & 15
     paper = colors[column] >> 4
     for x in 0..cell_side {
       line[column * cell_side + x] = if pattern & (u8(0x80) >> x) != 0 { ink } else { paper }
     }
+  }
+}
+
+spec fn are_possible(machine: Machine, writes: [Write]) -> Bool {
+  (every write in writes {
+    0 <= write.tick < machine.frame_ticks() and write.address < machine.memory_size()
+  }) and every at in 1..writes.size { writes[at - 1].tick < writes[at].tick }
+}
+
+spec fn color_at(pattern: u8, colors: u8, x: Int) -> Int {
+  if 0 <= x < cell_side and pattern & (u8(0x80) >> x) != 0 { colors % 16 } else { colors / 16 }
+}
+
+// Line y of the pixels is what the memory holds for it.
+pub spec fn shows_line(pixels: [ColorIndex], machine: Machine, memory: [u8], y: Int) -> Bool {
+  0 <= y < machine.height()
+    and memory.size == machine.memory_size()
+    and pixels.size == machine.width() * machine.height()
+    and every x in 0..machine.width() {
+      pixels[y * machine.width() + x] == color_at(
+        memory[machine.pattern_address(x / cell_side, y)],
+        memory[machine.colors_address(x / cell_side, y / cell_side)],
+        x % cell_side,
+      )
+    }
+}
+
+spec fn is_same_from_row(machine: Machine, a: [u8], b: [u8], row: Int) -> Bool {
+  a.size == b.size and every address in 0..a.size {
+    if machine.row_of(address) >= row { a[address] == b[address] }
   }
 }
