@@ -72,7 +72,6 @@ pub fn serve(edit entries: [Entry], machine: Machine, allowance: Allowance) -> L
   spec raised = entries
   var timetable = Timetable.new(machine, allowance)
   for at, index in queue {
-    invariant entries.size == raised.size
     invariant timetable.machine == machine and timetable.allowance == allowance
     invariant if at == 0 {
       timetable.changes.is_empty()

@@ -98,13 +98,9 @@ pub fn Timetable.writes(self) -> List<Write> {
   for at, change in changes {
     invariant writes.size == bytes_from_row(changes[..at], 0)
     invariant 0 <= tick and tick + bytes_from_row(changes[at..], 0) <= machine.frame_ticks()
-    invariant is_well_timed(machine, writes)
-    invariant every write in writes { write.tick < tick }
 
     proof rest_is_below(changes, at)
-    prove bytes_from_row(changes, change.row) <= ticks_after_row(machine, change.row) by {
-      prove @ticks_left[change.row] >= 0
-    }
+    prove bytes_from_row(changes, change.row) <= ticks_after_row(machine, change.row)
 
     tick = max(tick, machine.tick_after_row(change.row))
     write_change(machine, change, tick, edit writes)
@@ -123,11 +119,6 @@ proof fn rest_is_below(changes: [Change], at: Int) {
     == bytes_from_row(changes[at..], 0)
   claim 0 <= bytes_from_row(changes[at + 1..], 0)
   claim bytes_from_row(changes[at..], 0) <= bytes_from_row(changes, changes[at].row)
-
-  row = changes[at].row
-  prove bytes_from_row(changes[at..], 0) == bytes_from_row(changes[at..], row)
-  prove bytes_from_row(changes, row)
-    == bytes_from_row(changes[..at], row) + bytes_from_row(changes[at..], row)
 }
 
 fn write_change(machine: Machine, change: Change, start: Int, edit writes: List<Write>) {

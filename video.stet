@@ -68,6 +68,7 @@ pub fn VideoUnit.scan(edit self, writes: [Write]) -> Picture fails BadWrite {
   width = machine.width()
   var pixels = List<ColorIndex>.filled(width * machine.height(), 0), next: Size = 0
   for y in 0..machine.height() {
+    // Nothing that the beam has yet to draw has been written.
     invariant if is_hidden {
       is_same_from_row(machine, @memory, old @memory, y / cell_side)
     }
