@@ -18,3 +18,21 @@
 5. The frames that I'm given are the ones that the video unit shows when it gets those updates.
 6. What stands still doesn't flicker: a cell that has been served isn't written again until I
    change it.
+7. My character doesn't turn the tree red: importance wins it one of a cell's colors, and never both.
+
+## Other rules
+- A frame's writes also have to fit in its time. The bottom row has only the blank lines, so cells
+  can be postponed while some of the allowance is unused. What's unused isn't carried over.
+- A cell that doesn't fit is postponed whole, and a cheaper one of lower priority may go instead.
+- A postponed cell is written from its latest source, and keeps its priority when that changes. If it
+  comes to need no write, it counts as served, so a brief change may never be shown.
+- A change of importance alone counts as a change of a cell's source.
+- Erasing a character is as urgent as drawing it was.
+- Scenery does show a cell's lead color if that's the nearest color to it in the whole palette.
+  Steadiness can also keep it there, if the cell's other color is very far from the scenery's.
+- A cell that becomes one color gets that color as both ink and paper, and keeps its old pattern.
+- A screen's sides are multiples of 8, up to 65,536 pixels. A machine is refused if its blank lines
+  are too short to write one whole cell.
+- `frame.set` ignores a pixel that's outside the frame.
+- In a palette of fewer than 16 colors, the spare indexes mean the first color. The animator never
+  uses them.

@@ -1,3 +1,94 @@
 # twocolor
 
-Fits full-color animation to a screen with one bit per pixel and two colors per cell.
+Fits full-color animation to a screen with one bit per pixel and two colors in each 8 by 8 cell. Give
+it a frame, and it returns timed writes for video memory, within a byte allowance, and the picture
+that a simulated beam drew while they were made.
+
+Add it to a project with `stet add DIR toys/twocolor`, where DIR is this folder.
+
+```stet
+import toys/twocolor { Animator, Frame, Machine, Palette }
+
+fn main() {
+  machine = Machine.new(256, 192)
+  var animator = Animator.new(machine, Palette.cga(), allowance: 600)
+  for x in 0..5 {
+    var frame = Frame.new(machine, 0x10a020)
+    frame.set(100 + x, 80, 0xc01010, importance: 100)  // A very small character.
+    step = animator.step(frame)
+    Console.print("{step.writes.size} bytes written, {step.postponed} cells postponed")
+  }
+
+  // A step's writes are behind the beam, so they're first seen in the step after it.
+  shown = animator.hold().shown
+  Console.print("color {shown.at(104, 80)} on color {shown.at(103, 80)}")  // 4 on 2: red on green.
+}
+```
+
+The demo walks a character past two trees, and writes walk.gif. From the left, that shows the source, a
+fit with no importance or steadiness, and a fit with both.
+
+    stet build demo/main.stet -o tmp/demo && tmp/demo
+
+## The calls
+
+| Call | What it does |
+|-|-|
+| `Machine.new(width, height, blank_lines, writes_per_line)` | Describes a screen. The timing is optional, and defaults to 120 blank lines and 14 writes a line. |
+| `Palette.new(colors)`, `Palette.cga()` | From 1 to 16 colors, each as 0xRRGGBB. |
+| `Frame.new(machine, color)`, `Frame.from_rgb(machine, bytes)` | Makes a source frame. |
+| `frame.set(x, y, color, importance)` | Draws a pixel. Importance goes from 0, for scenery, to 255. |
+| `Animator.new(machine, palette, allowance, steadiness)` | The allowance is at least 9 bytes, which is one whole cell. Steadiness is optional. |
+| `animator.step(frame)` | Runs one frame, and returns its `writes`, the picture `shown` and how many cells are `postponed`. |
+| `animator.hold()` | Runs one more frame with the same source, so that postponed cells catch up. |
+| `animator.priority(column, row)` | A postponed cell's priority, or 0. |
+| `picture.at(x, y)`, `picture.colors(palette)` | One pixel's index in the palette, or every pixel's color. |
+| `VideoUnit.new(machine)`, `unit.scan(writes)` | The video unit alone, to replay writes or try your own. Badly timed ones tear. |
+
+A write is a `tick`, an `address` and a `value`. A tick is the time that one write takes, counted from
+the top of the frame. Memory starts as zeros, and begins with the patterns, line by line, with the
+leftmost pixel in a byte's highest bit. Then comes a byte for each cell, whose low half is the color of
+its 1s, and whose high half is the color of its 0s.
+
+## How it chooses
+
+- **Colors.** All 120 pairs are scored for each cell whose source has changed, from tables of integer
+  distances. Each pixel takes the nearer of the two, with no dithering.
+- **Characters.** A cell's important pixels vote for one lead color. Pairs without it score worse, and
+  scenery doesn't borrow it, so the tree doesn't turn red. A character's other colors take their
+  chances, so give the most importance to the one that matters most.
+- **Flicker.** A cell keeps its pair, and a pixel its color, while that's within `steadiness` percent of
+  the best. The default is 12.
+- **Order.** Cells are served by a priority that rises with importance, with how wrong they look, and
+  with the square of their wait. Only the bytes that differ are written.
+
+On one core of a recent Xeon, a 256 by 192 frame takes 0.03 ms if only a character moves, and 1 ms at
+worst, when every pixel is new and important. bench/main.stet measures that.
+
+## What's proved
+
+These hold for every call that returns.
+
+- A step's writes never outnumber the allowance. Each has a tick of its own, after the beam has left
+  its cell's row and before the frame ends.
+- The picture that a step returns is exactly what video memory held when the step began, so no part of
+  that step's writes shows in it.
+- In each frame, a waiting cell is either marked as served or gains priority, and one with the highest
+  priority is always served. A cell that has waited 2,048 frames longer than another has the higher
+  priority, whatever their importance.
+
+## What's only tested
+
+The tests compare the package with a plain version and a separate simulated screen, on random
+animations.
+
+- The writes put all of a served cell's new bytes in memory, and none of a postponed cell's. With the
+  second proof above, that's why a new pattern never appears with its old colors.
+- A cell in at most two of the palette's colors comes out exactly, whatever its importance and the
+  steadiness. The choice of colors is as described above.
+- Every postponed cell is served in the end, and a served cell isn't written again until its source
+  changes.
+
+Some things are checked at run time, and would panic: that two sums of distances are in range, that no
+cell waits 2^31 frames, that the video unit accepts the animator's writes, and that a pixel or a cell
+that you ask about is on the screen.
