@@ -62,3 +62,64 @@ test "a frame of another shape is refused, and no time passes" {
   expect animator.step(filled(Machine.new(8, 160), red)) fails WrongSize { width: 8, height: 160 }
   expect animator.hold().postponed == 2
 }
+
+const yellow = 14
+const white = 15
+
+// Pixels in a row, in reading order: how many, their index in the CGA palette, and their
+// importance.
+type Run = (Size, ColorIndex, u8)
+
+// Writes each source in turn to a screen of one cell, and returns what that then shows, as runs of
+// a count and a color.
+fn shown_after(sources: [List<Run>], steadiness: u8 = 12) -> List<(Int, Int)> {
+  machine = Machine.new(8, 8)
+  var animator = Animator.new(machine, Palette.cga(), 9, steadiness)
+  for runs in sources {
+    var frame = filled(machine, black), start = 0
+    for (count, index, importance) in runs {
+      for at in start..start + count {
+        frame.set(at % 8, at / 8, Palette.cga().color(index), importance)
+      }
+
+      start += count
+    }
+
+    expect start == 64 and animator.step(frame).postponed == 0
+  }
+
+  pixels = animator.hold().shown.pixels
+  pixels.chunks_by(index => index).map(run => (run.size, Int(run[0])))
+}
+
+test "a character's second color doesn't turn the tree red" {
+  expect shown_after([[(4, white, 100), (32, red, 5), (28, green, 0)]]) == [(4, white), (60, green)]
+  expect shown_after([[(24, white, 100), (22, red, 100), (18, green, 0)]])
+    == [(24, white), (40, green)]
+}
+
+test "eight pixels of scenery keep their color" {
+  expect shown_after([[(32, white, 100), (24, red, 100), (8, green, 0)]])
+    == [(32, white), (32, green)]
+}
+
+test "seven pixels of scenery aren't worth a character's second color" {
+  expect shown_after([[(32, white, 100), (25, red, 100), (7, green, 0)]])
+    == [(32, white), (32, red)]
+}
+
+test "steadiness doesn't leave a character's colors on the tree" {
+  before: List<Run> = [(32, white, 100), (32, red, 100)]
+  expect shown_after([before, [(24, white, 100), (22, red, 100), (18, green, 0)]], steadiness: 255)
+    == [(24, white), (40, green)]
+}
+
+test "a character keeps both its colors if one of them is the scenery's" {
+  expect shown_after([[(30, black, 100), (14, yellow, 100), (20, black, 0)]])
+    == [(30, black), (14, yellow), (20, black)]
+}
+
+test "a cell with no important pixel gets the two colors that fit it best" {
+  expect shown_after([[(4, white, 0), (32, red, 0), (28, green, 0)]])
+    == [(4, green), (32, red), (28, green)]
+}
