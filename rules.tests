@@ -4,7 +4,7 @@
 import random
 import ./cell { Cell }
 import ./plain { Dot }
-import ./twocolor { Animator, Color, Frame, Machine, Palette, Write }
+import ./twocolor { Animator, Color, Frame, Machine, Palette, Write, rgb }
 
 type Cells = Int where 1 <= it <= 3
 type Speed = Int where 1 <= it <= 3
@@ -123,6 +123,23 @@ fn check_cell(setup: Setup, before: Seen, after: Seen) {
   if Set.of(source).size <= 2 and source.all(color => setup.colors.has(color)) {
     expect looks.map(index => setup.colors[index]) == source
   }
+
+  check_scenery(after.dots, setup.colors, looks)
+}
+
+// Rule 7. This says what scenery may show, and knows nothing of how a pair is chosen.
+fn check_scenery(dots: [Dot], colors: [Color], looks: [Int]) {
+  scenery = dots.filter(dot => dot.importance == 0)
+  if scenery.size < 8 or scenery.size == dots.size { return }
+  var own = Set<Color>()
+  for dot in scenery {
+    least = colors.map(color => plain.distance(dot.color, color)).min()
+    own.extend(colors.filter(color => plain.distance(dot.color, color) == least))
+  }
+
+  for at, dot in dots {
+    if dot.importance == 0 { expect own.has(colors[looks[at]]) }
+  }
 }
 
 test "any animation keeps every rule" (setup: Setup, seed: u32) {
@@ -169,4 +186,59 @@ test "any animation keeps every rule" (setup: Setup, seed: u32) {
   }
 
   expect seen.all(each => each.priority == 0)
+}
+
+// With few levels in each channel, colors are often equal, equally near, or as far as can be.
+fn coarse_color(edit rng: random.Rng) -> Color {
+  levels: [u8; 5] = [0, 0x40, 0x80, 0xc0, 0xff]
+  rgb(levels[rng.below(5)], levels[rng.below(5)], levels[rng.below(5)])
+}
+
+// A cell with a character of up to four of these colors, in front of scenery of up to three.
+fn character_and_scenery(colors: [Color], edit rng: random.Rng) -> List<Dot> {
+  character = List.filled_by(1 + rng.below(4), _ => Dot {
+    color: colors[rng.below(colors.size)],
+    importance: u8(1 + rng.below((2 << rng.below(8)) - 1)),
+  })
+
+  scenery = List.filled_by(1 + rng.below(3), _ => Dot {
+    color: colors[rng.below(colors.size)],
+    importance: 0,
+  })
+
+  // The scenery is often near its limit of 8 pixels, and its later colors are often just specks.
+  count = if rng.below(2) == 0 { 6 + rng.below(5) } else { rng.below(65) }
+  var dots = List.filled_by(64, at => {
+    if at >= count { return character[rng.below(character.size)] }
+    scenery[if rng.below(4) == 0 { rng.below(scenery.size) } else { 0 }]
+  })
+
+  rng.shuffle(edit dots)
+  dots
+}
+
+test "any character leaves the scenery its own colors, whatever the cell showed before" (
+  seed: u32,
+  steadiness: u8,
+) {
+  var rng = random.new(seed)
+  colors: Colors = List.filled_by(1 + rng.below(16), _ => coarse_color(edit rng))
+  setup = Setup { columns: 1, rows: 1, speed: 1, allowance: 9, colors, steadiness }
+  machine = Machine.new(8, 8, setup.blank_lines(), setup.speed)
+  var animator = Animator.new(machine, Palette.new(colors), setup.allowance, steadiness)
+  var screen = Screen { setup, memory: List.filled(9, u8(0)) }
+  var frame = Frame.new(machine, colors[0])
+
+  // All the frames are drawn in the same few colors, so that the cell's old pair is often tempting.
+  paints: List<Color> = List.filled_by(5, _ => {
+    if rng.below(2) == 0 { coarse_color(edit rng) } else { colors[rng.below(colors.size)] }
+  })
+
+  for _ in 0..8 {
+    before = Seen { dots: dots_in(frame, 0, 0), cell: screen.cell(0, 0), priority: 0 }
+    dots = character_and_scenery(paints, edit rng)
+    for at, dot in dots { frame.set(at % 8, at / 8, dot.color, dot.importance) }
+    _ = screen.play(animator.step(frame).writes)
+    check_cell(setup, before, Seen { dots, cell: screen.cell(0, 0), priority: 0 })
+  }
 }
