@@ -1,6 +1,10 @@
 # Notes
 
 ## Open questions
+- **May scenery borrow the lead color if other scenery in its cell has that color?** Rule 7 would
+  allow it, but the ticket also says that scenery doesn't borrow the lead. So here, with 8 or more
+  pixels of scenery, it never does. A red and white character over 7 red pixels and 1 green one
+  loses its white, so that the green pixel doesn't turn red.
 - **What does the allowance count?** Here it counts the bytes that are written to video memory. The
   address and the time that come with each byte are free, so a caller that stores or sends the
   updates needs more room than the allowance.
@@ -18,7 +22,9 @@
 5. The frames that I'm given are the ones that the video unit shows when it gets those updates.
 6. What stands still doesn't flicker: a cell that has been served isn't written again until I
    change it.
-7. My character doesn't turn the tree red: importance wins it one of a cell's colors, and never both.
+7. My character doesn't turn the tree red: where 8 or more pixels of scenery share a cell with it,
+   they show only that scenery's own colors once the cell is written. Those are the palette's
+   colors that are nearest to at least one of those pixels, counting every color in a tie.
 
 ## Other rules
 - A frame's writes also have to fit in its time. The bottom row has only the blank lines, so cells
@@ -28,8 +34,9 @@
   comes to need no write, it counts as served, so a brief change may never be shown.
 - A change of importance alone counts as a change of a cell's source.
 - Erasing a character is as urgent as drawing it was.
-- Scenery does show a cell's lead color if that's the nearest color to it in the whole palette.
-  Steadiness can also keep it there, if the cell's other color is very far from the scenery's.
+- A pixel of scenery does show a cell's lead color if that's the nearest color to it in the whole
+  palette. In a cell with fewer than 8 such pixels, steadiness can also keep it there, if the cell's
+  other color is very far from the scenery's.
 - A cell that becomes one color gets that color as both ink and paper, and keeps its old pattern.
 - A screen's sides are multiples of 8, up to 65,536 pixels. A machine is refused if its blank lines
   are too short to write one whole cell.

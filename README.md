@@ -53,17 +53,22 @@ its 1s, and whose high half is the color of its 0s.
 ## How it chooses
 
 - **Colors.** All 120 pairs are scored for each cell whose source has changed, from tables of integer
-  distances. Each pixel takes the nearer of the two, with no dithering.
+  distances. Each pixel takes the nearer of the two that it may show, with no dithering.
 - **Characters.** A cell's important pixels vote for one lead color. Pairs without it score worse, and
-  scenery doesn't borrow it, so the tree doesn't turn red. A character's other colors take their
-  chances, so give the most importance to the one that matters most.
+  scenery doesn't borrow it. A character's other colors take their chances, so give the most
+  importance to the one that matters most.
+- **Scenery.** Where 8 or more pixels of scenery share a cell with a character, they show only that
+  scenery's own colors, at any steadiness, so the tree doesn't turn red. Its own colors are those of
+  the palette that are nearest to at least one of those pixels. Fewer than 8 aren't worth a
+  character's second color, so they may show that color.
 - **Flicker.** A cell keeps its pair, and a pixel its color, while that's within `steadiness` percent of
   the best. The default is 12.
 - **Order.** Cells are served by a priority that rises with importance, with how wrong they look, and
   with the square of their wait. Only the bytes that differ are written.
 
 On one core of a recent Xeon, a 256 by 192 frame takes 0.03 ms if only a character moves, and 1 ms at
-worst, when every pixel is new and important. bench/main.stet measures that.
+worst, when every pixel is new and every cell has both a character and scenery. bench/main.stet
+measures that.
 
 ## What's proved
 
@@ -86,6 +91,8 @@ animations.
   second proof above, that's why a new pattern never appears with its old colors.
 - A cell in at most two of the palette's colors comes out exactly, whatever its importance and the
   steadiness. The choice of colors is as described above.
+- 8 or more pixels of scenery that share a cell with a character show only their own colors, whatever
+  the cell showed before.
 - Every postponed cell is served in the end, and a served cell isn't written again until its source
   changes.
 

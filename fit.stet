@@ -4,8 +4,8 @@
 // score wins.
 //
 // The important pixels vote for a lead color. A pair that lacks it pays a penalty, and scenery is
-// kept from borrowing it. Importance can't win the second color too, or a character in red and pink
-// would turn the tree behind it red and pink.
+// kept from borrowing it. A character's other colors could still outweigh the tree behind it, so
+// scenery that's more than a sliver is barred from all colors but its own.
 //
 // To limit flicker, a cell keeps its pair while that scores nearly as well as the best, and each of
 // its pixels then keeps its color in the same way.
@@ -25,6 +25,16 @@ const turns = max_colors / 2
 // onward are for the other colors of that turn's pairs.
 type Ring<T> = [T; 2 * max_colors]
 
+// Fewer pixels of scenery than this aren't worth a character's second color.
+const min_scenery = 8
+
+// Stands for a pixel's distance from a color that it mustn't show. No steadiness makes that good
+// enough, since the most accepts 355% of a real distance.
+const barred = 4 * max_distance
+
+type DistanceOrBarred = u16 where it <= barred
+type Row = [DistanceOrBarred; max_colors]
+
 // With a pair's distances added, this still fits in 24 bits.
 type Penalty = u32 where it <= cell_pixels * max_distance * 255
 
@@ -35,8 +45,12 @@ pub type Fitter {
   steadiness: u8,
 
   // Scratch space for the patch that's being fitted. A pair pays the lower of its two penalties.
-  distances: [Ring<Distance>; cell_pixels] = [[0; 2 * max_colors]; cell_pixels],
+  distances: [Ring<DistanceOrBarred>; cell_pixels] = [[0; 2 * max_colors]; cell_pixels],
   penalties: Ring<Penalty> = [0; 2 * max_colors],
+
+  // All ones for each color that's barred to any pixel. Two such colors can't be a pair, because
+  // some pixel could show neither.
+  bans: Ring<u32> = [0; 2 * max_colors],
 }
 
 pub fn Fitter.new(tables: Tables, steadiness: u8) -> Fitter { Fitter { tables, steadiness } }
@@ -45,10 +59,12 @@ pub fn Fitter.new(tables: Tables, steadiness: u8) -> Fitter { Fitter { tables, s
 pub simd fn Fitter.fit(edit self, patch: Patch, current: Cell) -> Cell {
   @measure(patch)
   @penalties = [0; 2 * max_colors]
+  @bans = [0; 2 * max_colors]
   if highest_importance(patch) > 0 {
     choices = @nearest_colors()
     lead = lead_color(patch, choices)
     @penalize_others(patch, choices, lead)
+    if scenery_count(patch) >= min_scenery { @bar_foreign_colors(patch, choices, lead) }
     @keep_from_scenery(patch, choices, lead)
   }
 
@@ -108,6 +124,44 @@ inline fn Fitter.penalize_others(edit self, patch: Patch, choices: Choices, lead
   }
 }
 
+inline fn scenery_count(patch: Patch) -> Int { patch.count(pixel => importance_of(pixel) == 0) }
+
+// Leaves each pixel of scenery the colors that are nearest to it, and those that are nearest to any
+// other, except that it can't borrow the lead or a copy of it.
+inline fn Fitter.bar_foreign_colors(edit self, patch: Patch, choices: Choices, lead: ColorIndex) {
+  from_lead = @tables.distances(@tables.palette.color(lead))
+  var floors: Row = [barred; max_colors]
+  for at, pixel in patch {
+    if importance_of(pixel) > 0 { continue }
+    nearest = @distances[at][choices[at]]
+    for k in 0..max_colors {
+      floors[k] = if @distances[at][k] == nearest and from_lead[k] > 0 { 0 } else { floors[k] }
+    }
+  }
+
+  var furthest: Row = [0; max_colors]
+  for at, pixel in patch {
+    if importance_of(pixel) > 0 { continue }
+    nearest = @distances[at][choices[at]]
+    var row: Row = [0; max_colors]
+    for k in 0..max_colors {
+      row[k] = if @distances[at][k] == nearest {
+        nearest
+      } else {
+        max(@distances[at][k], floors[k])
+      }
+
+      furthest[k] = max(furthest[k], row[k])
+    }
+
+    for k in 0..2 * max_colors { @distances[at][k] = row[k % max_colors] }
+  }
+
+  for k in 0..2 * max_colors {
+    @bans[k] = if furthest[k % max_colors] == barred { u32.max_value() } else { 0 }
+  }
+}
+
 // Puts the lead, and any copy of it in the palette, as far as can be from the scenery that didn't
 // choose it.
 inline fn Fitter.keep_from_scenery(edit self, patch: Patch, choices: Choices, lead: ColorIndex) {
@@ -144,7 +198,8 @@ inline fn Fitter.best_pair(self) -> (ColorIndex, ColorIndex) {
   var sums = [[u16(0); max_colors]; turns]
   for distances in @distances {
     for turn in 0..turns {
-      // These never wrap, as max_distance says. A guard on each would slow the hottest loop.
+      // As max_distance says, only a banned pair's sum can wrap, and that isn't used. A guard on
+      // each would slow the hottest loop.
       for k in 0..max_colors {
         sums[turn][k] = sums[turn][k] +% min(distances[k], distances[k + turn + 1])
       }
@@ -156,7 +211,8 @@ inline fn Fitter.best_pair(self) -> (ColorIndex, ColorIndex) {
   for turn in 0..turns {
     for k in 0..max_colors {
       score = u32(sums[turn][k]) + min(@penalties[k], @penalties[k + turn + 1])
-      best = min(best, (score << 8) | pair_codes[turn][k])
+      ban = @bans[k] & @bans[k + turn + 1]
+      best = min(best, (score << 8) | pair_codes[turn][k] | ban)
     }
   }
 
@@ -166,6 +222,7 @@ inline fn Fitter.best_pair(self) -> (ColorIndex, ColorIndex) {
 // Pixels that do as well with either pair are left out. They would widen the margin, and a few
 // specks of a character's color could then stay behind for good.
 inline fn Fitter.should_keep_pair(self, current: Cell, ink: ColorIndex, paper: ColorIndex) -> Bool {
+  if (@bans[current.ink] & @bans[current.paper]) != 0 { return false }
   var kept: u32 = min(@penalties[current.ink], @penalties[current.paper])
   var best: u32 = min(@penalties[ink], @penalties[paper])
   for distances in @distances {

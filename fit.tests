@@ -154,3 +154,22 @@ test "no specks of a character's color stay behind in a cell that can't be exact
   expect plain.looks(passing)[63] == red
   expect plain.looks(fitted(murky + dots_of(6, 2), passing, steadiness: 255))[63] == 6
 }
+
+test "the tree doesn't turn brown as a compromise with the character's second color" {
+  character = dots_of(15, 4, importance: 100) + dots_of(6, 26, 5) + dots_of(red, 18, 5)
+  looks = plain.looks(fitted(character + dots_of(green, 16)))
+  expect looks == List.filled(4, 15) + List.filled(60, green)
+}
+
+test "scenery that's equally near two colors may show either" {
+  second = each(u8(black), green)
+  between = List.filled(8, Dot { color: 0x005500, importance: 0 })
+  looks = plain.looks(fitted(dots_of(15, 32, importance: 100) + dots_of(second, 24, 100) + between))
+  expect looks == List.filled(32, 15) + List.filled(32, Int(second))
+}
+
+test "scenery shows one of its own colors, even if that's as far from it as can be" {
+  character = dots_of(red, 8, importance: 100)
+  looks = plain.looks(fitted(character + dots_of(15, 55) + dots_of(black, 1)))
+  expect looks == List.filled(8, red) + List.filled(56, 15)
+}

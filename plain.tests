@@ -15,6 +15,9 @@ pub fn distance(a: Color, b: Color) -> Int {
   total
 }
 
+// A distance that nothing can make up for.
+const out_of_the_question = 1_000_000_000_000
+
 // Each dot's distance from each color, and each color's penalty.
 pub data Errors { distances: List<List<Int>>, penalties: List<Int> }
 
@@ -34,10 +37,24 @@ pub fn errors(dots: [Dot], colors: [Color]) -> Errors {
     }
   }
 
+  nearest = distances.map(row => row.map(each => each == row[first_lowest(row)]))
   for at, edit row in distances {
     if votes[lead] == 0 or dots[at].importance > 0 or first_lowest(row) == lead { continue }
     for index, color in colors {
       if color == colors[lead] { row[index] = 1020 }
+    }
+  }
+
+  // Eight pixels of scenery behind a character show only the scenery's colors, and don't borrow
+  // the lead.
+  scenery = List.filled_by(dots.size, at => at).filter(at => dots[at].importance == 0)
+  if 8 <= scenery.size < dots.size {
+    for index, color in colors {
+      is_scenery_color = scenery.any(at => nearest[at][index])
+      for at in scenery {
+        is_borrowed = color == colors[lead] and not nearest[at][index]
+        if is_borrowed or not is_scenery_color { distances[at][index] = out_of_the_question }
+      }
     }
   }
 

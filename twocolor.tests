@@ -123,3 +123,10 @@ test "a cell with no important pixel gets the two colors that fit it best" {
   expect shown_after([[(4, white, 0), (32, red, 0), (28, green, 0)]])
     == [(4, green), (32, red), (28, green)]
 }
+
+test "the tree doesn't borrow the lead color, though other scenery has it" {
+  before: List<Run> = [(30, red, 100), (26, white, 100), (8, red, 0)]
+  after: List<Run> = [(30, red, 100), (26, white, 100), (7, red, 0), (1, green, 0)]
+  expect shown_after([before, after], steadiness: each(u8(0), 12, 255))
+    == [(30, red), (26, green), (7, red), (1, green)]
+}

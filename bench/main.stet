@@ -23,6 +23,16 @@ fn with_character(take backdrop: Frame, left: Int) -> Frame {
   frame
 }
 
+// Makes every other pixel scenery, so that each cell has both kinds.
+fn with_scenery(take characters: Frame) -> Frame {
+  var frame = take characters
+  for y in 0..frame.height {
+    for x in 0..frame.width by 2 { frame.set(x, y, frame.color(x, y)) }
+  }
+
+  frame
+}
+
 // The source alternates between two frames, for about 200 million pixels in all.
 fn measure(name: Str, machine: Machine, frames: [Frame; 2]) {
   var animator = Animator.new(machine, Palette.cga(), machine.memory_size()), bytes = 0
@@ -42,5 +52,9 @@ fn main() {
     measure("character", machine, [with_character(still, 40), with_character(still, 43)])
     measure("noise", machine, [still, noise(machine, 2, false)])
     measure("important noise", machine, [noise(machine, 1, true), noise(machine, 2, true)])
+    measure("mixed noise", machine, [
+      with_scenery(noise(machine, 1, true)),
+      with_scenery(noise(machine, 2, true)),
+    ])
   }
 }
