@@ -5,11 +5,6 @@
   allow it, but the ticket also says that scenery doesn't borrow the lead. So here, with 8 or more
   pixels of scenery, it never does. A red and white character over 7 red pixels and 1 green one
   loses its white, so that the green pixel doesn't turn red.
-- **What does the allowance count?** Here it counts the bytes that are written to video memory. The
-  address and the time that come with each byte are free, so a caller that stores or sends the
-  updates needs more room than the allowance.
-- **Which machine?** The spec names none. Here a cell is 8 by 8 pixels, and can have any two of up to
-  16 colors. The caller chooses the palette, the screen's size and the beam's timing.
 
 ## Rules that must always hold
 1. I never see a half-written cell: its new pattern never appears with its old colors, nor the
@@ -27,6 +22,8 @@
    colors that are nearest to at least one of those pixels, counting every color in a tie.
 
 ## Other rules
+- The allowance counts only the bytes that are written to video memory. The address and the time that
+  come with each byte are free, so a caller that stores or sends the updates needs more room.
 - A frame's writes also have to fit in its time. The bottom row has only the blank lines, so cells
   can be postponed while some of the allowance is unused. What's unused isn't carried over.
 - A cell that doesn't fit is postponed whole, and a cheaper one of lower priority may go instead.
