@@ -52,7 +52,7 @@ pub fn VideoUnit.new(machine: Machine) -> VideoUnit {
 pub fn VideoUnit.scan(edit self, writes: [Write]) -> Picture fails BadWrite {
   claim @machine == old @machine
   claim succeeds == are_possible(@machine, writes)
-  claim if fails { @memory == old @memory }
+  claim @memory == if succeeds { after_writes(old @memory, writes) } else { old @memory }
 
   // None of the writes that are behind the beam shows in this frame, even in part.
   spec is_hidden = every write in writes {
@@ -68,6 +68,8 @@ pub fn VideoUnit.scan(edit self, writes: [Write]) -> Picture fails BadWrite {
   width = machine.width()
   var pixels = List<ColorIndex>.filled(width * machine.height(), 0), next: Size = 0
   for y in 0..machine.height() {
+    invariant next <= writes.size and @memory == after_writes(old @memory, writes[..next])
+
     // Nothing that the beam has yet to draw has been written.
     invariant if is_hidden {
       is_same_from_row(machine, @memory, old @memory, y / cell_side)
@@ -78,6 +80,7 @@ pub fn VideoUnit.scan(edit self, writes: [Write]) -> Picture fails BadWrite {
     }
 
     while next < writes.size and writes[next].tick < y * machine.writes_per_line {
+      invariant next <= writes.size and @memory == after_writes(old @memory, writes[..next])
       invariant if is_hidden {
         is_same_from_row(machine, @memory, old @memory, y / cell_side)
       }
@@ -91,7 +94,12 @@ pub fn VideoUnit.scan(edit self, writes: [Write]) -> Picture fails BadWrite {
     draw_line(patterns, colors, edit pixels[y * width..][..width])
   }
 
-  for write in writes[next..] { @memory[write.address] = write.value }
+  for at, write in writes[next..] {
+    invariant @memory == after_writes(old @memory, writes[..next + at])
+
+    @memory[write.address] = write.value
+  }
+
   Picture { width, height: machine.height(), pixels }
 }
 
@@ -121,6 +129,15 @@ simd fn draw_line(patterns: [u8], colors: [u8], edit line: [ColorIndex]) {
       line[column * cell_side + x] = if pattern & (u8(0x80) >> x) != 0 { ink } else { paper }
     }
   }
+}
+
+// What memory holds once the writes have been made in order.
+pub spec fn after_writes(memory: [u8], writes: [Write]) -> [u8] {
+  claim result.size == memory.size
+
+  last = writes.last() else return memory
+  before = after_writes(memory, writes[..writes.size - 1])
+  if last.address < before.size { before.with_item_at(last.address, last.value) } else { before }
 }
 
 spec fn are_possible(machine: Machine, writes: [Write]) -> Bool {
