@@ -19,6 +19,11 @@ pub fn Cell.pattern_byte(self, line: Int) -> u8 {
 
 pub fn Cell.colors_byte(self) -> u8 { (@paper << 4) | @ink }
 
+// One of the cell's bytes, numbered as by `Machine.part_of`.
+pub spec fn Cell.byte(self, part: Int) -> u8 {
+  if 0 <= part < cell_side { @pattern_byte(part) } else { @colors_byte() }
+}
+
 // The same picture, with the ink and the paper swapped.
 pub fn Cell.inverted(self) -> Cell { Cell { pattern: ~@pattern, ink: @paper, paper: @ink } }
 

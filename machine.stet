@@ -68,6 +68,7 @@ pub fn Machine.pattern_address(self, column: Int, y: Int) -> Size {
   require 0 <= column < @columns, 0 <= y < @height()
 
   claim result < @memory_size() and @row_of(result) == y / cell_side
+  claim @column_of(result) == column and @part_of(result) == y % cell_side
 
   y * @columns + column
 }
@@ -76,6 +77,7 @@ pub fn Machine.colors_address(self, column: Int, row: Int) -> Size {
   require 0 <= column < @columns, 0 <= row < @rows
 
   claim result < @memory_size() and @row_of(result) == row
+  claim @column_of(result) == column and @part_of(result) == cell_side
 
   (@height() + row) * @columns + column
 }
@@ -91,6 +93,14 @@ pub fn Machine.tick_after_row(self, row: Int) -> Int {
 pub spec fn Machine.row_of(self, address: Int) -> Int {
   line = address / @columns
   if line < @rows * cell_side { line / cell_side } else { line - @rows * cell_side }
+}
+
+pub spec fn Machine.column_of(self, address: Int) -> Int { address % @columns }
+
+// Which of its cell's bytes an address is: a line of the pattern, or after those, the colors.
+pub spec fn Machine.part_of(self, address: Int) -> Int {
+  line = address / @columns
+  if line < @rows * cell_side { line % cell_side } else { cell_side }
 }
 
 // The beam has left the address's row of cells for good in this frame, and the frame hasn't ended.

@@ -7,11 +7,30 @@ must only panic explicitly
 
 import ./cell { Cell, Cost }
 import ./machine { Machine, cell_bytes, cell_side }
-import ./video { Write }
+import ./video { Write, is_written }
 
 pub data Change { column: Size, row: Size, before: Cell, after: Cell }
 
 pub fn Change.cost(self) -> Cost { @after.cost_from(@before) }
+
+// The address is one of the cell's, and the change alters its byte.
+pub spec fn Change.alters(self, machine: Machine, address: Int) -> Bool {
+  part = machine.part_of(address)
+  0 <= address < machine.memory_size()
+    and machine.column_of(address) == @column
+    and machine.row_of(address) == @row
+    and @after.byte(part) != @before.byte(part)
+}
+
+pub spec fn Change.needs(self, machine: Machine, write: Write) -> Bool {
+  @alters(machine, write.address) and write.value == @after.byte(machine.part_of(write.address))
+}
+
+pub spec fn Change.is_covered_by(self, machine: Machine, writes: [Write]) -> Bool {
+  every address in 0..machine.memory_size() {
+    if @alters(machine, address) { is_written(writes, address) }
+  }
+}
 
 pub type Timetable {
   pub readonly machine: Machine,
@@ -87,6 +106,12 @@ pub fn Timetable.writes(self) -> List<Write> {
   claim result.size <= @allowance and result.size == bytes_from_row(@changes, 0)
   claim is_well_timed(@machine, result)
 
+  // The writes are the new bytes of the booked changes: all of them, and no others.
+  claim every change in @changes { change.is_covered_by(@machine, result) }
+  claim every write in result {
+    any change in @changes { change.needs(@machine, write) }
+  }
+
   machine = @machine
   var changes = copy @changes
   changes.sort_by_int(change => change.row)
@@ -98,6 +123,10 @@ pub fn Timetable.writes(self) -> List<Write> {
   for at, change in changes {
     invariant writes.size == bytes_from_row(changes[..at], 0)
     invariant 0 <= tick and tick + bytes_from_row(changes[at..], 0) <= machine.frame_ticks()
+    invariant every done in 0..at { changes[done].is_covered_by(machine, writes) }
+    invariant every write in writes {
+      any each in changes { each.needs(machine, write) }
+    }
 
     proof rest_is_below(changes, at)
     prove bytes_from_row(changes, change.row) <= ticks_after_row(machine, change.row)
@@ -131,12 +160,21 @@ fn write_change(machine: Machine, change: Change, start: Int, edit writes: List<
   claim writes.size == old writes.size + change.cost()
   claim is_well_timed(machine, writes)
   claim every write in writes { write.tick < start + change.cost() }
+  claim (old writes).is_prefix_of(writes) and change.is_covered_by(machine, writes)
+  claim every at in (old writes).size..writes.size { change.needs(machine, writes[at]) }
 
   var tick = start
   for line in 0..cell_side {
     invariant tick == start + change.after.lines_differing(change.before, line)
     invariant writes.size == old writes.size + tick - start
     invariant is_well_timed(machine, writes) and every write in writes { write.tick < tick }
+    invariant (old writes).is_prefix_of(writes)
+    invariant every at in (old writes).size..writes.size { change.needs(machine, writes[at]) }
+    invariant every address in 0..machine.memory_size() {
+      if change.alters(machine, address) and machine.part_of(address) < line {
+        is_written(writes, address)
+      }
+    }
 
     value = change.after.pattern_byte(line)
     if value != change.before.pattern_byte(line) {

@@ -131,6 +131,10 @@ simd fn draw_line(patterns: [u8], colors: [u8], edit line: [ColorIndex]) {
   }
 }
 
+pub spec fn is_written(writes: [Write], address: Int) -> Bool {
+  any write in writes { write.address == address }
+}
+
 // What memory holds once the writes have been made in order.
 pub spec fn after_writes(memory: [u8], writes: [Write]) -> [u8] {
   claim result.size == memory.size
