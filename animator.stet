@@ -2,14 +2,14 @@
 
 must only panic explicitly
 
-import ./backlog { Allowance, Content, Entry, is_served_or_raised, serve }
+import ./backlog { Allowance, Content, Entry, is_in_memory, is_served_or_raised, serve }
 import ./distance { Tables }
 import ./fit { Fitter }
 import ./frame { Frame, Patch, cell_pixels, highest_importance, pixel }
 import ./machine { Machine, Side, cell_bytes }
 import ./palette { Palette }
 import ./timetable { is_well_timed }
-import ./video { Picture, VideoUnit, Write, shows_line }
+import ./video { Picture, VideoUnit, Write, after_writes, shows_line }
 
 // One frame of the video unit's time.
 pub data Step {
@@ -32,6 +32,7 @@ pub type Animator {
   entries: List<Entry>,
 } where sources.size == machine.cell_count() and entries.size == machine.cell_count()
   claim @unit.machine == @machine
+  claim is_in_memory(@machine, @entries, @unit.memory)
   claim every method { @machine == old @machine and @allowance == old @allowance }
 
 pub data SmallAllowance { allowance: Int }
@@ -81,6 +82,9 @@ pub fn Animator.step(edit self, source: Frame) -> Step fails WrongSize {
   }
 
   claim if succeeds { @shows_all_of(old @unit, result.shown) }
+  claim if succeeds {
+    @unit.memory == after_writes(old @unit.memory, result.writes)
+  }
 
   if source.width != @machine.width() or source.height != @machine.height() {
     fail WrongSize { width: source.width, height: source.height }
@@ -95,6 +99,7 @@ pub fn Animator.hold(edit self) -> Step {
   claim result.writes.size <= @allowance and is_well_timed(@machine, result.writes)
   claim every index, entry in @entries { is_served_or_raised((old @entries)[index], entry) }
   claim @shows_all_of(old @unit, result.shown)
+  claim @unit.memory == after_writes(old @unit.memory, result.writes)
 
   writes = serve(edit @entries, @machine, @allowance)
   shown = @unit.scan(writes) catch problem {
@@ -126,6 +131,8 @@ simd fn refit(
 ) {
   require source.width == machine.width(), source.height == machine.height()
   require sources.size == machine.cell_count(), entries.size == machine.cell_count()
+
+  claim every index, entry in entries { entry.current.cell == (old entries)[index].current.cell }
 
   for row in 0..machine.rows {
     for column in 0..machine.columns {

@@ -5,7 +5,7 @@ must only panic explicitly
 import ./cell { Cell }
 import ./machine { Machine, cell_bytes }
 import ./timetable { Change, Timetable, is_well_timed }
-import ./video { Write }
+import ./video { Write, after_writes, is_written }
 import ./wait { Urgency, Wait, urgency }
 
 // With less, a cell that changed in every byte could never be written.
@@ -48,12 +48,34 @@ pub spec fn is_served_or_raised(before: Entry, after: Entry) -> Bool {
       or (after.current == before.current and after.wait.priority() > before.wait.priority()))
 }
 
+// The byte that the entries believe to be at an address.
+spec fn believed_byte(machine: Machine, entries: [Entry], address: Int) -> u8 {
+  entry = entries.get(machine.cell_of(address)) else return 0
+  entry.current.cell.byte(machine.part_of(address))
+}
+
+// Every byte of memory is what the entries believe.
+pub spec fn is_in_memory(machine: Machine, entries: [Entry], memory: [u8]) -> Bool {
+  memory.size == machine.memory_size()
+    and every address, byte in memory { byte == believed_byte(machine, entries, address) }
+}
+
+// The writes give its new value to each byte that differs, and touch no other.
+pub spec fn is_update(machine: Machine, before: [Entry], after: [Entry], writes: [Write]) -> Bool {
+  (every write in writes { write.value == believed_byte(machine, after, write.address) })
+    and every address in 0..machine.memory_size() {
+      is_written(writes, address)
+        == (believed_byte(machine, after, address) != believed_byte(machine, before, address))
+    }
+}
+
 // Returns one frame's writes. There's an entry for each cell, row by row. A cell that doesn't fit
 // is postponed whole, and cells of lower priority may use the room that's left.
 pub fn serve(edit entries: [Entry], machine: Machine, allowance: Allowance) -> List<Write> {
   require entries.size == machine.cell_count()
 
   claim result.size <= allowance and is_well_timed(machine, result)
+  claim is_update(machine, old entries, entries, result)
   claim every index, entry in entries { is_served_or_raised((old entries)[index], entry) }
 
   // A cell is only postponed in a frame that serves one of at least its priority.
@@ -70,6 +92,12 @@ pub fn serve(edit entries: [Entry], machine: Machine, allowance: Allowance) -> L
   raise_priorities(edit entries)
   queue = by_priority(entries)
   spec raised = entries
+
+  // Stating this here keeps the search short.
+  prove every index, before in old entries {
+    if before.is_pending() { raised[index].wait.priority() > before.wait.priority() }
+  }
+
   var timetable = Timetable.new(machine, allowance)
   for at, index in queue {
     invariant timetable.machine == machine and timetable.allowance == allowance
@@ -83,6 +111,8 @@ pub fn serve(edit entries: [Entry], machine: Machine, allowance: Allowance) -> L
       entry == raised[each] or (raised[each].is_pending() and entry == raised[each].settled())
     }
 
+    invariant is_booked_as_served(machine, raised, entries, timetable.changes)
+
     edit entry = entries[index]
     change = Change {
       column: index % machine.columns,
@@ -95,6 +125,29 @@ pub fn serve(edit entries: [Entry], machine: Machine, allowance: Allowance) -> L
   }
 
   timetable.writes()
+}
+
+// Each cell that was served has its change booked, and no other booked change alters anything.
+spec fn is_booked_as_served(
+  machine: Machine,
+  before: [Entry],
+  after: [Entry],
+  changes: [Change],
+) -> Bool {
+  before.size == after.size
+    and (every change in changes {
+      index = change.row * machine.columns + change.column
+      index < after.size
+        and change.after == after[index].current.cell
+        and not after[index].is_pending()
+        and (change.before == before[index].current.cell or change.before == change.after)
+    })
+    and every index, entry in after {
+      entry.current.cell == before[index].current.cell or any change in changes {
+        change.row * machine.columns + change.column == index
+          and change.before == before[index].current.cell
+      }
+    }
 }
 
 fn raise_priorities(edit entries: [Entry]) {

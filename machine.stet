@@ -97,6 +97,13 @@ pub spec fn Machine.row_of(self, address: Int) -> Int {
 
 pub spec fn Machine.column_of(self, address: Int) -> Int { address % @columns }
 
+// The cell that an address belongs to, counting row by row.
+pub spec fn Machine.cell_of(self, address: Int) -> Int {
+  claim if 0 <= address < @memory_size() { 0 <= result < @cell_count() }
+
+  @row_of(address) * @columns + @column_of(address)
+}
+
 // Which of its cell's bytes an address is: a line of the pattern, or after those, the colors.
 pub spec fn Machine.part_of(self, address: Int) -> Int {
   line = address / @columns

@@ -138,6 +138,13 @@ pub spec fn is_written(writes: [Write], address: Int) -> Bool {
 // What memory holds once the writes have been made in order.
 pub spec fn after_writes(memory: [u8], writes: [Write]) -> [u8] {
   claim result.size == memory.size
+  claim every address, byte in result {
+    if is_written(writes, address) {
+      any write in writes { write.address == address and write.value == byte }
+    } else {
+      byte == memory[address]
+    }
+  }
 
   last = writes.last() else return memory
   before = after_writes(memory, writes[..writes.size - 1])
