@@ -2,14 +2,17 @@
 
 must only panic explicitly
 
+part proofs/animator
+
 import ./backlog { Allowance, Content, Entry, is_in_memory, is_served_or_raised, serve }
+import ./cell { Cell }
 import ./distance { Tables }
 import ./fit { Fitter }
 import ./frame { Frame, Patch, cell_pixels, highest_importance, pixel }
-import ./machine { Machine, Side, cell_bytes }
+import ./machine { Machine, Side, cell_bytes, cell_side }
 import ./palette { Palette }
 import ./timetable { is_well_timed }
-import ./video { Picture, VideoUnit, Write, after_writes, shows_line }
+import ./video { Picture, VideoUnit, Write, after_writes, color_at, shows_line }
 
 // One frame of the video unit's time.
 pub data Step {
@@ -82,6 +85,7 @@ pub fn Animator.step(edit self, source: Frame) -> Step fails WrongSize {
   }
 
   claim if succeeds { @shows_all_of(old @unit, result.shown) }
+  claim if succeeds { shows_whole_cells(result.shown, @machine, old @entries) }
   claim if succeeds {
     @unit.memory == after_writes(old @unit.memory, result.writes)
   }
@@ -99,6 +103,7 @@ pub fn Animator.hold(edit self) -> Step {
   claim result.writes.size <= @allowance and is_well_timed(@machine, result.writes)
   claim every index, entry in @entries { is_served_or_raised((old @entries)[index], entry) }
   claim @shows_all_of(old @unit, result.shown)
+  claim shows_whole_cells(result.shown, @machine, old @entries)
   claim @unit.memory == after_writes(old @unit.memory, result.writes)
 
   writes = serve(edit @entries, @machine, @allowance)
@@ -106,12 +111,26 @@ pub fn Animator.hold(edit self) -> Step {
     panic("a timetable's writes are valid, but {problem}")
   }
 
+  proof memory_shows_cells(shown, @machine, old @entries, old @unit.memory)
   Step { writes, shown, postponed: @entries.count(entry => entry.is_pending()) }
 }
 
 // The picture is of the unit's memory at one moment, with nothing of an earlier or a later one.
 spec fn Animator.shows_all_of(self, unit: VideoUnit, picture: Picture) -> Bool {
   every y in 0..@machine.height() { shows_line(picture.pixels, @machine, unit.memory, y) }
+}
+
+// Each cell of the picture has the pattern and the colors of one entry's current content.
+spec fn shows_whole_cells(picture: Picture, machine: Machine, entries: [Entry]) -> Bool {
+  picture.width == machine.width()
+    and picture.height == machine.height()
+    and entries.size == machine.cell_count()
+    and every y in 0..picture.height {
+      every x in 0..picture.width {
+        cell = entries[y / cell_side * machine.columns + x / cell_side].current.cell
+        picture.at(x, y) == cell.color_at(y % cell_side * cell_side + x % cell_side)
+      }
+    }
 }
 
 // A postponed cell's priority, or 0 for one that's up to date.

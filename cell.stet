@@ -19,6 +19,11 @@ pub fn Cell.pattern_byte(self, line: Int) -> u8 {
 
 pub fn Cell.colors_byte(self) -> u8 { (@paper << 4) | @ink }
 
+// The color of a pixel, counting line by line from the top left.
+pub spec fn Cell.color_at(self, at: Int) -> ColorIndex {
+  if has_bit(@pattern, 63 - at) { @ink } else { @paper }
+}
+
 // One of the cell's bytes, numbered as by `Machine.part_of`.
 pub spec fn Cell.byte(self, part: Int) -> u8 {
   if 0 <= part < cell_side { @pattern_byte(part) } else { @colors_byte() }

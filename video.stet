@@ -51,6 +51,10 @@ pub fn VideoUnit.new(machine: Machine) -> VideoUnit {
 // would on a real screen. If a write is refused, none is made.
 pub fn VideoUnit.scan(edit self, writes: [Write]) -> Picture fails BadWrite {
   claim @machine == old @machine
+  claim if succeeds {
+    result.width == @machine.width() and result.height == @machine.height()
+  }
+
   claim succeeds == are_possible(@machine, writes)
   claim @memory == if succeeds { after_writes(old @memory, writes) } else { old @memory }
 
@@ -157,7 +161,7 @@ spec fn are_possible(machine: Machine, writes: [Write]) -> Bool {
   }) and every at in 1..writes.size { writes[at - 1].tick < writes[at].tick }
 }
 
-spec fn color_at(pattern: u8, colors: u8, x: Int) -> Int {
+pub spec fn color_at(pattern: u8, colors: u8, x: Int) -> Int {
   if 0 <= x < cell_side and pattern & (u8(0x80) >> x) != 0 { colors % 16 } else { colors / 16 }
 }
 

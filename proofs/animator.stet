@@ -1,0 +1,31 @@
+// The lemmas that carry what's known of each cell over to the whole screen.
+
+part of animator
+
+proof fn memory_shows_cells(picture: Picture, machine: Machine, entries: [Entry], memory: [u8]) {
+  require picture.width == machine.width(), picture.height == machine.height()
+  require entries.size == machine.cell_count(), is_in_memory(machine, entries, memory)
+  require every y in 0..machine.height() { shows_line(picture.pixels, machine, memory, y) }
+
+  claim shows_whole_cells(picture, machine, entries)
+
+  prove every y in 0..picture.height {
+    every x in 0..picture.width {
+      cell = entries[y / cell_side * machine.columns + x / cell_side].current.cell
+      picture.at(x, y) == cell.color_at(y % cell_side * cell_side + x % cell_side)
+    }
+  } by {
+    column = x / cell_side
+    cell = entries[y / cell_side * machine.columns + column].current.cell
+    prove memory[machine.pattern_address(column, y)] == cell.pattern_byte(y % cell_side)
+    prove memory[machine.colors_address(column, y / cell_side)] == cell.colors_byte()
+    bytes_show_cell(cell, x % cell_side, y % cell_side)
+  }
+}
+
+// A cell's bytes mean to the video unit what the cell means to the fitter.
+proof fn bytes_show_cell(cell: Cell, x: Int, y: Int) {
+  require 0 <= x < cell_side, 0 <= y < cell_side
+
+  claim color_at(cell.pattern_byte(y), cell.colors_byte(), x) == cell.color_at(y * cell_side + x)
+}
