@@ -4,7 +4,10 @@ must only panic explicitly
 
 part proofs/animator
 
-import ./backlog { Allowance, Content, Entry, is_in_memory, is_served_or_raised, serve }
+import ./backlog {
+  Allowance, Content, Entry, is_in_memory, is_served_or_raised, keeps_places, raises_postponed,
+  serve, serves_highest, waits_only_if_pending,
+}
 import ./cell { Cell }
 import ./distance { Tables }
 import ./fit { Fitter }
@@ -36,6 +39,7 @@ pub type Animator {
 } where sources.size == machine.cell_count() and entries.size == machine.cell_count()
   claim @unit.machine == @machine
   claim is_in_memory(@machine, @entries, @unit.memory)
+  claim waits_only_if_pending(@entries)
   claim every method { @machine == old @machine and @allowance == old @allowance }
 
 pub data SmallAllowance { allowance: Int }
@@ -85,6 +89,15 @@ pub fn Animator.step(edit self, source: Frame) -> Step fails WrongSize {
   }
 
   claim if succeeds { @shows_all_of(old @unit, result.shown) }
+  claim if succeeds {
+    raises_postponed(old @entries, @entries) and serves_highest(old @entries, @entries)
+  }
+
+  claim if succeeds {
+    result.postponed == @entries.count(entry => entry.wait.priority() > 0)
+  }
+
+  claim if fails { identical(self, old self) }
   claim if succeeds { shows_whole_cells(result.shown, @machine, old @entries) }
   claim if succeeds {
     @unit.memory == after_writes(old @unit.memory, result.writes)
@@ -102,6 +115,8 @@ pub fn Animator.step(edit self, source: Frame) -> Step fails WrongSize {
 pub fn Animator.hold(edit self) -> Step {
   claim result.writes.size <= @allowance and is_well_timed(@machine, result.writes)
   claim every index, entry in @entries { is_served_or_raised((old @entries)[index], entry) }
+  claim raises_postponed(old @entries, @entries) and serves_highest(old @entries, @entries)
+  claim result.postponed == @entries.count(entry => entry.wait.priority() > 0)
   claim @shows_all_of(old @unit, result.shown)
   claim shows_whole_cells(result.shown, @machine, old @entries)
   claim @unit.memory == after_writes(old @unit.memory, result.writes)
@@ -151,10 +166,20 @@ simd fn refit(
   require source.width == machine.width(), source.height == machine.height()
   require sources.size == machine.cell_count(), entries.size == machine.cell_count()
 
-  claim every index, entry in entries { entry.current.cell == (old entries)[index].current.cell }
+  claim keeps_places(old entries, entries)
 
   for row in 0..machine.rows {
+    invariant keeps_places(old entries, entries)
+    invariant every later in row * machine.columns..entries.size {
+      entries[later] == (old entries)[later]
+    }
+
     for column in 0..machine.columns {
+      invariant keeps_places(old entries, entries)
+      invariant every later in row * machine.columns + column..entries.size {
+        entries[later] == (old entries)[later]
+      }
+
       index = row * machine.columns + column
       if not source.read_cell(column, row, edit sources[index]) { continue }
       current = entries[index].current.cell

@@ -28,7 +28,7 @@ pub fn Entry.want(edit self, content: Content, difference: u16) {
   claim @wanted == content and @current.cell == old @current.cell
 
   // A postponed cell doesn't lose its place by changing again.
-  claim if @is_pending() { @wait == old @wait }
+  claim @wait == if @is_pending() { old @wait } else { Wait.new() }
 
   @wanted = content
 
@@ -39,6 +39,15 @@ pub fn Entry.want(edit self, content: Content, difference: u16) {
 
 fn Entry.settled(self) -> Entry { Entry { ..self, current: @wanted, wait: Wait.new() } }
 
+// What `want` may do to the cells between two frames: nothing is written, and a wait can only end.
+pub spec fn keeps_places(before: [Entry], after: [Entry]) -> Bool {
+  before.size == after.size and every index, entry in after {
+    entry.current.cell == before[index].current.cell
+      and (entry == before[index]
+        or entry.wait == if entry.is_pending() { before[index].wait } else { Wait.new() })
+  }
+}
+
 // What a frame may do to a cell: leave it alone if it's up to date, and otherwise either give it
 // all that it wants, or give it nothing and raise its priority.
 pub spec fn is_served_or_raised(before: Entry, after: Entry) -> Bool {
@@ -46,6 +55,37 @@ pub spec fn is_served_or_raised(before: Entry, after: Entry) -> Bool {
   after.wanted == before.wanted
     and (after.current == before.wanted
       or (after.current == before.current and after.wait.priority() > before.wait.priority()))
+}
+
+pub spec fn waits_only_if_pending(entries: [Entry]) -> Bool {
+  every entry in entries { entry.is_pending() or entry.wait.frames == 0 }
+}
+
+// After a frame, a cell is up to date and has no priority, or else it's untouched and has gained
+// some. This and `serves_highest` hold even if the frame began by changing what the cells want.
+pub spec fn raises_postponed(before: [Entry], after: [Entry]) -> Bool {
+  before.size == after.size and every index, entry in after {
+    if entry.is_pending() {
+      entry.current.cell == before[index].current.cell
+        and entry.wait.frames == before[index].wait.frames + 1
+        and entry.wait.priority() > before[index].wait.priority()
+    } else {
+      entry.wait.priority() == 0
+    }
+  }
+}
+
+// A cell is only postponed in a frame that writes one of at least its priority.
+pub spec fn serves_highest(before: [Entry], after: [Entry]) -> Bool {
+  before.size == after.size and every entry in after {
+    if entry.is_pending() {
+      any index, served in after {
+        not served.is_pending()
+          and served.current.cell != before[index].current.cell
+          and before[index].wait.next_priority(served.urgency) >= entry.wait.priority()
+      }
+    }
+  }
 }
 
 // The byte that the entries believe to be at an address.
@@ -77,27 +117,12 @@ pub fn serve(edit entries: [Entry], machine: Machine, allowance: Allowance) -> L
   claim result.size <= allowance and is_well_timed(machine, result)
   claim is_update(machine, old entries, entries, result)
   claim every index, entry in entries { is_served_or_raised((old entries)[index], entry) }
-
-  // A cell is only postponed in a frame that serves one of at least its priority.
-  claim every entry in entries {
-    if entry.is_pending() {
-      any index, before in old entries {
-        before.is_pending()
-          and not entries[index].is_pending()
-          and before.wait.longer(before.urgency).priority() >= entry.wait.priority()
-      }
-    }
-  }
+  claim serves_highest(old entries, entries)
+  claim if waits_only_if_pending(old entries) { raises_postponed(old entries, entries) }
 
   raise_priorities(edit entries)
   queue = by_priority(entries)
   spec raised = entries
-
-  // Stating this here keeps the search short.
-  prove every index, before in old entries {
-    if before.is_pending() { raised[index].wait.priority() > before.wait.priority() }
-  }
-
   var timetable = Timetable.new(machine, allowance)
   for at, index in queue {
     invariant timetable.machine == machine and timetable.allowance == allowance
@@ -152,12 +177,14 @@ spec fn is_booked_as_served(
 
 fn raise_priorities(edit entries: [Entry]) {
   claim every index, before in old entries {
-    entries[index]
-      == if before.is_pending() {
-        Entry { ..before, wait: before.wait.longer(before.urgency) }
-      } else {
-        before
-      }
+    after = entries[index]
+    if before.is_pending() {
+      after == Entry { ..before, wait: after.wait }
+        and after.wait.frames == before.wait.frames + 1
+        and after.wait.priority() == before.wait.next_priority(before.urgency)
+    } else {
+      after == before
+    }
   }
 
   for edit entry in entries {

@@ -26,6 +26,7 @@ pub fn Wait.new() -> Wait { Wait { frames: 0, total_urgency: 0 } }
 // The wait as it will be a frame later.
 pub fn Wait.longer(self, urgency: Urgency) -> Wait {
   claim result.frames == @frames + 1 and result.priority() > @priority()
+  claim result.priority() == @next_priority(urgency)
 
   frames = Frames.of(@frames + 1) else panic("every cell is served long before this")
   Wait { frames, total_urgency: @total_urgency + urgency }
@@ -34,6 +35,11 @@ pub fn Wait.longer(self, urgency: Urgency) -> Wait {
 // Urgency decides among cells that changed lately. The square outgrows any urgency in the end, so
 // important cells can't keep the others waiting forever.
 pub fn Wait.priority(self) -> Int { @total_urgency + @frames * @frames }
+
+// The priority with which a cell competes in the next frame.
+pub spec fn Wait.next_priority(self, urgency: Urgency) -> Int {
+  @total_urgency + urgency + (@frames + 1) * (@frames + 1)
+}
 
 // A cell that has waited 2,048 frames longer than another goes first, however urgent the other is.
 pub proof fn long_wait_wins(a: Wait, b: Wait) {
