@@ -5,8 +5,8 @@ must only panic explicitly
 part proofs/animator
 
 import ./backlog {
-  Allowance, Content, Entry, is_in_memory, is_served_or_raised, keeps_places, raises_postponed,
-  serve, serves_highest, waits_only_if_pending,
+  Allowance, Content, Entry, is_fair, is_in_memory, is_served_or_raised, keeps_places,
+  raises_postponed, serve, serves_highest, waits_only_if_pending,
 }
 import ./cell { Cell }
 import ./distance { Tables }
@@ -16,6 +16,7 @@ import ./machine { Machine, Side, cell_bytes, cell_side }
 import ./palette { Palette }
 import ./timetable { is_well_timed }
 import ./video { Picture, VideoUnit, Write, after_writes, color_at, shows_line }
+import ./wait { decisive_lead }
 
 // One frame of the video unit's time.
 pub data Step {
@@ -39,7 +40,10 @@ pub type Animator {
 } where sources.size == machine.cell_count() and entries.size == machine.cell_count()
   claim @unit.machine == @machine
   claim is_in_memory(@machine, @entries, @unit.memory)
-  claim waits_only_if_pending(@entries)
+  claim waits_only_if_pending(@entries) and is_fair(@entries)
+
+  // Each frame that postpones a cell adds to its wait, so every cell is served in the end.
+  claim every entry in @entries { entry.wait.frames < decisive_lead + @machine.cell_count() }
   claim every method { @machine == old @machine and @allowance == old @allowance }
 
 pub data SmallAllowance { allowance: Int }
@@ -108,6 +112,7 @@ pub fn Animator.step(edit self, source: Frame) -> Step fails WrongSize {
   }
 
   refit(source, @machine, edit @fitter, edit @sources, edit @entries)
+  proof backlog.wanting_is_fair(old @entries, @entries)
   @hold()
 }
 
@@ -117,6 +122,7 @@ pub fn Animator.hold(edit self) -> Step {
   claim every index, entry in @entries { is_served_or_raised((old @entries)[index], entry) }
   claim raises_postponed(old @entries, @entries) and serves_highest(old @entries, @entries)
   claim result.postponed == @entries.count(entry => entry.wait.priority() > 0)
+  claim result.postponed <= max((old @entries).count(entry => entry.is_pending()) - 1, 0)
   claim @shows_all_of(old @unit, result.shown)
   claim shows_whole_cells(result.shown, @machine, old @entries)
   claim @unit.memory == after_writes(old @unit.memory, result.writes)
@@ -126,6 +132,9 @@ pub fn Animator.hold(edit self) -> Step {
     panic("a timetable's writes are valid, but {problem}")
   }
 
+  proof backlog.serving_is_fair(old @entries, @entries)
+  proof backlog.fair_waits_are_short(@entries)
+  proof backlog.serving_shrinks_backlog(old @entries, @entries)
   proof memory_shows_cells(shown, @machine, old @entries, old @unit.memory)
   Step { writes, shown, postponed: @entries.count(entry => entry.is_pending()) }
 }

@@ -2,11 +2,13 @@
 
 must only panic explicitly
 
+part proofs/backlog
+
 import ./cell { Cell }
 import ./machine { Machine, cell_bytes }
 import ./timetable { Change, Timetable, is_well_timed }
 import ./video { Write, after_writes, is_written }
-import ./wait { Urgency, Wait, urgency }
+import ./wait { Urgency, Wait, decisive_lead, long_wait_wins, urgency }
 
 // With less, a cell that changed in every byte could never be written.
 pub type Allowance = Int where it >= cell_bytes
@@ -85,6 +87,19 @@ pub spec fn serves_highest(before: [Entry], after: [Entry]) -> Bool {
           and before[index].wait.next_priority(served.urgency) >= entry.wait.priority()
       }
     }
+  }
+}
+
+// How many cells could go ahead of one that has waited so many frames, counting that cell too.
+spec fn rivals(entries: [Entry], frames: Int) -> Int {
+  entries.count(entry => entry.wait.frames + decisive_lead > frames)
+}
+
+// Once a cell has waited for the decisive lead, each frame that postpones it serves a rival, which
+// is then too far behind to be one again. So it runs out of rivals.
+pub spec fn is_fair(entries: [Entry]) -> Bool {
+  every entry in entries {
+    entry.wait.frames + rivals(entries, entry.wait.frames) <= decisive_lead + entries.size
   }
 }
 

@@ -50,6 +50,27 @@ test "a character is drawn before the scenery" {
   expect animator.hold().shown.at(30, 38) == red
 }
 
+test "a faint speck is shown in the end, beside a character that takes the whole allowance" {
+  machine = Machine.new(16, 8)
+  colors: List<Color> = [0x000000, 0xffffff, 0x000001, 0xfffffe]
+  var animator = Animator.new(machine, Palette.new(colors), 9), source = Frame.new(machine, 0)
+  source.set(8, 0, colors[2])
+
+  // Half of the character's pixels change between dark and light in each frame, which gives it a
+  // priority of 3,073. The speck's is t + t * t after t frames.
+  for t in 1..=55 {
+    for at in 0..64 {
+      index = if t % 2 == 0 { at % 2 } else { 2 + at / 4 % 2 }
+      source.set(at % 8, at / 8, colors[index], importance: 255)
+    }
+
+    expect animator.step(source).postponed == 1
+    expect animator.priority(1, 0) == if t < 55 { t + t * t } else { 0 }
+  }
+
+  expect animator.hold().shown.at(8, 0) == 2
+}
+
 test "an allowance has to cover a whole cell" {
   allowance = each(Int.min_value(), 0, 8)
   expect Animator.new(Machine.new(8, 8), Palette.cga(), allowance) fails SmallAllowance { .. }

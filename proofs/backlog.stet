@@ -1,0 +1,87 @@
+// Why no cell is postponed forever.
+
+part of backlog
+
+pub proof fn fair_waits_are_short(entries: [Entry]) {
+  require is_fair(entries)
+
+  claim every entry in entries { entry.wait.frames < decisive_lead + entries.size }
+}
+
+pub proof fn wanting_is_fair(before: [Entry], after: [Entry]) {
+  require is_fair(before), keeps_places(before, after)
+
+  claim is_fair(after)
+
+  prove every entry in after {
+    rivals(after, entry.wait.frames) <= rivals(before, entry.wait.frames)
+  } by {
+    frames = entry.wait.frames
+    count_falls(
+      before,
+      after,
+      each => each.wait.frames + decisive_lead > frames,
+      each => each.wait.frames + decisive_lead > frames,
+    )
+  }
+}
+
+pub proof fn serving_is_fair(before: [Entry], after: [Entry]) {
+  require is_fair(before), raises_postponed(before, after), serves_highest(before, after)
+
+  claim is_fair(after)
+
+  prove every entry in after {
+    if entry.wait.frames > decisive_lead {
+      rivals(after, entry.wait.frames) < rivals(before, entry.wait.frames - 1)
+    }
+  } by {
+    frames = entry.wait.frames
+
+    // The cell that was served in its place was a rival.
+    prove every other in before {
+      every urgency: Urgency {
+        if other.wait.next_priority(urgency) >= entry.wait.priority() {
+          other.wait.frames + decisive_lead >= frames
+        }
+      }
+    } by {
+      if frames >= other.wait.frames + decisive_lead { long_wait_wins(entry.wait, other.wait) }
+    }
+
+    count_falls(
+      before,
+      after,
+      each => each.wait.frames + decisive_lead > frames - 1,
+      each => each.wait.frames + decisive_lead > frames,
+    )
+  }
+}
+
+pub proof fn serving_shrinks_backlog(before: [Entry], after: [Entry]) {
+  require serves_highest(before, after)
+  require every index, entry in after { is_served_or_raised(before[index], entry) }
+
+  claim after.count(entry => entry.is_pending())
+    <= max(before.count(entry => entry.is_pending()) - 1, 0)
+
+  count_falls(before, after, entry => entry.is_pending(), entry => entry.is_pending())
+}
+
+// If no entry joins a group, the group gets no larger, and it gets smaller if one leaves.
+proof fn count_falls(
+  before: [Entry],
+  after: [Entry],
+  was_in: fn(Entry) -> Bool,
+  is_in: fn(Entry) -> Bool,
+) {
+  require before.size == after.size
+  require every index, entry in after {
+    if is_in(entry) { was_in(before[index]) }
+  }
+
+  claim after.count(is_in) <= before.count(was_in)
+  claim every index, entry in after {
+    if was_in(before[index]) and not is_in(entry) { after.count(is_in) < before.count(was_in) }
+  }
+}
