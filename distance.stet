@@ -13,6 +13,19 @@ pub const max_distance = 4 * 255
 
 pub type Distance = u16 where it <= max_distance
 
+pub spec fn distance(a: Color, b: Color) -> Int {
+  opaque
+
+  claim 0 <= result <= max_distance and (result == 0) == (a == b)
+
+  channel_distance(level_of(a, 16), level_of(b, 16))
+    + 2 * channel_distance(level_of(a, 8), level_of(b, 8))
+    + channel_distance(level_of(a, 0), level_of(b, 0))
+}
+
+spec fn level_of(color: Color, shift: Int) -> Int { (color >> shift) % 256 }
+spec fn channel_distance(a: Int, b: Int) -> Int { max(a - b, b - a) }
+
 // The distances from one color to each of a palette's.
 pub type Distances = [Distance; max_colors]
 
@@ -26,8 +39,21 @@ pub type Tables {
   green: ChannelTable,
   blue: ChannelTable,
 }
+  claim is_table_of(@red, @palette, 16)
+    and is_table_of(@green, @palette, 8)
+    and is_table_of(@blue, @palette, 0)
+
+spec fn is_table_of(table: ChannelTable, palette: Palette, shift: Int) -> Bool {
+  every level in 0..256 {
+    every index in 0..max_colors {
+      table[level][index] == channel_distance(level, level_of(palette.color(u8(index)), shift))
+    }
+  }
+}
 
 pub fn Tables.new(palette: Palette) -> Tables {
+  claim result.palette == palette
+
   Tables {
     palette,
     red: channel_table(palette, 16),
@@ -37,6 +63,9 @@ pub fn Tables.new(palette: Palette) -> Tables {
 }
 
 inline fn channel_table(palette: Palette, shift: Int) -> ChannelTable {
+  proved require shift is 0 | 8 | 16
+  claim is_table_of(result, palette, shift)
+
   var table: ChannelTable = [[0; max_colors]; 256]
   for level in 0..256 {
     for index in 0..max_colors {
@@ -48,6 +77,8 @@ inline fn channel_table(palette: Palette, shift: Int) -> ChannelTable {
 }
 
 pub inline fn Tables.distances(self, color: Color) -> Distances {
+  claim every k in 0..max_colors { result[k] == distance(color, @palette.color(u8(k))) }
+
   red = @red[u8.wrap(color >> 16)]
   green = @green[u8.wrap(color >> 8)]
   blue = @blue[u8.wrap(color)]

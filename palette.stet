@@ -11,6 +11,7 @@ pub type ColorIndex = u8 where it < max_colors
 
 // A short palette is filled up with its first color, so that every index has a meaning.
 pub type Palette { colors: [Color; max_colors], pub readonly size: Int where 1 <= it <= max_colors }
+  claim every spare in @size..max_colors { @colors[spare] == @colors[0] }
 
 pub data BadPalette { size: Int }
 
@@ -21,6 +22,11 @@ BadPalette is Shown {
 }
 
 pub fn Palette.new(colors: [Color]) -> Palette fails BadPalette {
+  claim succeeds == (1 <= colors.size <= 16)
+  claim if succeeds {
+    result.size == colors.size and every index, color in colors { result.color(u8(index)) == color }
+  }
+
   if not 1 <= colors.size <= max_colors { fail BadPalette { size: colors.size } }
   var filled: [Color; max_colors] = [colors[0]; max_colors]
   for index, color in colors { filled[index] = color }
