@@ -12,10 +12,13 @@
 
 must only panic explicitly
 
+part proofs/fit
+
 import ./cell { Cell }
 import ./distance { Distance, Tables, max_distance }
+import ./fidelity { gap, is_nearest, is_scenery, is_scenery_color }
 import ./frame { Patch, cell_pixels, color_of, highest_importance, importance_of }
-import ./palette { ColorIndex, max_colors }
+import ./palette { ColorIndex, Palette, max_colors }
 
 // Color k is paired with color k + turn, around the palette. Half a circle of turns reaches every
 // pair, and each turn scores 16 pairs at once in the lanes of a vector.
@@ -57,17 +60,7 @@ pub fn Fitter.new(tables: Tables, steadiness: u8) -> Fitter { Fitter { tables, s
 
 // Returns what a cell should hold to show the patch, given what it holds now.
 pub simd fn Fitter.fit(edit self, patch: Patch, current: Cell) -> Cell {
-  @measure(patch)
-  @penalties = [0; 2 * max_colors]
-  @bans = [0; 2 * max_colors]
-  if highest_importance(patch) > 0 {
-    choices = @nearest_colors()
-    lead = lead_color(patch, choices)
-    @penalize_others(patch, choices, lead)
-    if scenery_count(patch) >= min_scenery { @bar_foreign_colors(patch, choices, lead) }
-    @keep_from_scenery(patch, choices, lead)
-  }
-
+  @prepare(patch)
   (paper, ink) = @best_pair()
   if @should_keep_pair(current, ink, paper) {
     pattern = @steady_pattern(current)
@@ -78,7 +71,29 @@ pub simd fn Fitter.fit(edit self, patch: Patch, current: Cell) -> Cell {
   cheapest_form(Cell { pattern: @nearest_pattern(ink, paper), ink, paper }, current)
 }
 
+// Fills the scratch space for a patch.
+inline fn Fitter.prepare(edit self, patch: Patch) {
+  claim @is_ready()
+
+  @measure(patch)
+  @penalties = [0; 2 * max_colors]
+  @bans = [0; 2 * max_colors]
+  if highest_importance(patch) > 0 {
+    choices = @nearest_colors()
+    lead = lead_color(patch, choices)
+    @penalize_others(patch, choices, lead)
+    if scenery_count(patch) >= min_scenery {
+      @bar_foreign_colors(patch, choices, lead)
+      proof one_color_is_open(patch, @tables.palette, choices, lead)
+    }
+
+    @keep_from_scenery(patch, choices, lead)
+  }
+}
+
 inline fn Fitter.measure(edit self, patch: Patch) {
+  claim @is_measured(patch)
+
   for at, pixel in patch {
     distances = @tables.distances(color_of(pixel))
     for k in 0..max_colors { @distances[at][k] = distances[k] }
@@ -89,10 +104,19 @@ inline fn Fitter.measure(edit self, patch: Patch) {
 type Choices = [ColorIndex; cell_pixels]
 
 inline fn Fitter.nearest_colors(self) -> Choices {
+  claim every at, row in @distances { is_first_lowest(row, result[at]) }
+
   var choices: Choices = [0; cell_pixels]
   for at, distances in @distances {
+    invariant every done in 0..at { is_first_lowest(@distances[done], choices[done]) }
+
     var lowest = u16.max_value()
-    for k in 0..max_colors { lowest = min(lowest, (distances[k] << 4) | u16(k)) }
+    for k in 0..max_colors {
+      invariant is_lowest_code(lowest, distances, k)
+
+      lowest = min(lowest, (distances[k] << 4) | u16(k))
+    }
+
     choices[at] = u8(lowest & 15)
   }
 
@@ -112,6 +136,8 @@ inline fn lead_color(patch: Patch, choices: Choices) -> ColorIndex {
 
 // A color's penalty is how much further it is than the lead from the lead's voters, for each vote.
 inline fn Fitter.penalize_others(edit self, patch: Patch, choices: Choices, lead: ColorIndex) {
+  claim every k in 0..max_colors { @penalties[k] == @penalties[k + max_colors] }
+
   var totals = [u32(0); max_colors]
   for at, pixel in patch {
     votes: u32 = if choices[at] == lead { importance_of(pixel) } else { 0 }
@@ -129,9 +155,15 @@ inline fn scenery_count(patch: Patch) -> Int { patch.count(pixel => importance_o
 // Leaves each pixel of scenery the colors that are nearest to it, and those that are nearest to any
 // other, except that it can't borrow the lead or a copy of it.
 inline fn Fitter.bar_foreign_colors(edit self, patch: Patch, choices: Choices, lead: ColorIndex) {
+  proved require @is_measured(patch) and are_choices(patch, @tables.palette, choices)
+  claim @has_barred(patch, lead, cell_pixels) and @has_bans(patch, lead)
+
+  spec palette = @tables.palette
   from_lead = @tables.distances(@tables.palette.color(lead))
   var floors: Row = [barred; max_colors]
   for at, pixel in patch {
+    invariant are_floors(floors, patch, palette, lead, at)
+
     if importance_of(pixel) > 0 { continue }
     nearest = @distances[at][choices[at]]
     for k in 0..max_colors {
@@ -141,6 +173,11 @@ inline fn Fitter.bar_foreign_colors(edit self, patch: Patch, choices: Choices, l
 
   var furthest: Row = [0; max_colors]
   for at, pixel in patch {
+    invariant @has_barred(patch, lead, at)
+    invariant every k in 0..max_colors {
+      (furthest[k] == barred) == is_barred_before(patch, palette, lead, at, k)
+    }
+
     if importance_of(pixel) > 0 { continue }
     nearest = @distances[at][choices[at]]
     var row: Row = [0; max_colors]
@@ -154,6 +191,7 @@ inline fn Fitter.bar_foreign_colors(edit self, patch: Patch, choices: Choices, l
       furthest[k] = max(furthest[k], row[k])
     }
 
+    proof bars_row(row, @distances[at], floors, patch, palette, lead, at, choices[at])
     for k in 0..2 * max_colors { @distances[at][k] = row[k % max_colors] }
   }
 
@@ -165,6 +203,8 @@ inline fn Fitter.bar_foreign_colors(edit self, patch: Patch, choices: Choices, l
 // Puts the lead, and any copy of it in the palette, as far as can be from the scenery that didn't
 // choose it.
 inline fn Fitter.keep_from_scenery(edit self, patch: Patch, choices: Choices, lead: ColorIndex) {
+  claim @has_kept(old @distances, patch, choices, lead, cell_pixels)
+
   from_lead = @tables.distances(@tables.palette.color(lead))
   var floors: Ring<Distance> = [0; 2 * max_colors]
   for k in 0..2 * max_colors {
@@ -172,6 +212,8 @@ inline fn Fitter.keep_from_scenery(edit self, patch: Patch, choices: Choices, le
   }
 
   for at, pixel in patch {
+    invariant @has_kept(old @distances, patch, choices, lead, at)
+
     if importance_of(pixel) > 0 or choices[at] == lead { continue }
     for k in 0..2 * max_colors { @distances[at][k] = max(@distances[at][k], floors[k]) }
   }
@@ -192,15 +234,30 @@ fn make_pair_codes() -> [[u32; max_colors]; turns] {
   codes
 }
 
-// Of pairs with the same score, the one with the earliest
-// colors wins. So the copies that fill up a short palette are never shown.
+// Of pairs with the same score, the one with the earliest colors wins. So the copies that fill up a
+// short palette are never shown.
 inline fn Fitter.best_pair(self) -> (ColorIndex, ColorIndex) {
+  proved require @is_ready()
+
+  // A score's sum is exact, so these claims couldn't hold if a wrapped one were used.
+  claim result.0 < result.1 and not @is_banned(result.0, result.1)
+  claim every a in 0..max_colors {
+    every b in a + 1..max_colors {
+      @is_banned(a, b) or @score(result.0, result.1) <= @score(a, b)
+    }
+  }
+
   var sums = [[u16(0); max_colors]; turns]
-  for distances in @distances {
+  for at, distances in @distances {
+    invariant @are_sums(sums, at, 0, 0)
+
     for turn in 0..turns {
-      // As max_distance says, only a banned pair's sum can wrap, and that isn't used. A guard on
-      // each would slow the hottest loop.
+      invariant @are_sums(sums, at, turn, 0)
+
+      // Only a banned pair's sum can wrap. A guard on each would slow the hottest loop.
       for k in 0..max_colors {
+        invariant @are_sums(sums, at, turn, k)
+
         sums[turn][k] = sums[turn][k] +% min(distances[k], distances[k + turn + 1])
       }
     }
@@ -209,13 +266,19 @@ inline fn Fitter.best_pair(self) -> (ColorIndex, ColorIndex) {
   // A score is above its pair's code, so that one minimum finds both.
   var best = u32.max_value()
   for turn in 0..turns {
+    invariant @is_lowest_key(best, turn, 0)
+
     for k in 0..max_colors {
+      invariant @is_lowest_key(best, turn, k)
+
       score = u32(sums[turn][k]) + min(@penalties[k], @penalties[k + turn + 1])
       ban = @bans[k] & @bans[k + turn + 1]
+      proof @packs_key(turn, k, score)
       best = min(best, (score << 8) | pair_codes[turn][k] | ban)
     }
   }
 
+  proof @lowest_key_is_best(best)
   (u8((best >> 4) & 15), u8(best & 15))
 }
 

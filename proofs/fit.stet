@@ -1,0 +1,285 @@
+// What each stage of the fitter leaves in its scratch space, and the lemmas that join the stages.
+
+part of fit
+
+spec fn Fitter.is_measured(self, patch: Patch) -> Bool {
+  every at, row in @distances {
+    every k in 0..2 * max_colors { row[k] == gap(patch[at], @tables.palette, k % max_colors) }
+  }
+}
+
+spec fn is_first_lowest(row: Ring<DistanceOrBarred>, choice: ColorIndex) -> Bool {
+  every k in 0..max_colors {
+    row[choice] < row[k] or (row[choice] == row[k] and choice <= k)
+  }
+}
+
+// The lowest of the first few distances, with its color in the low four bits.
+spec fn is_lowest_code(lowest: u16, row: Ring<DistanceOrBarred>, colors: Int) -> Bool {
+  if colors == 0 { return lowest == u16.max_value() }
+  lowest == row[lowest % 16] * 16 + lowest % 16
+    and every k in 0..max_colors { k >= colors or lowest <= row[k] * 16 + k }
+}
+
+// Each pixel's choice is the first of the colors that are nearest to it.
+spec fn are_choices(patch: Patch, palette: Palette, choices: Choices) -> Bool {
+  every at, pixel in patch {
+    is_nearest(pixel, palette, choices[at])
+      and every k in 0..choices[at] { gap(pixel, palette, k) > gap(pixel, palette, choices[at]) }
+  }
+}
+
+spec fn is_copy(palette: Palette, lead: ColorIndex, k: Int) -> Bool {
+  palette.color(u8(k.floor_mod(max_colors))) == palette.color(lead)
+}
+
+spec fn is_barred(patch: Patch, palette: Palette, lead: ColorIndex, at: Int, k: Int) -> Bool {
+  0 <= at < cell_pixels
+    and is_scenery(patch[at])
+    and not is_nearest(patch[at], palette, k)
+    and (is_copy(palette, lead, k) or not is_scenery_color(patch, palette, k))
+}
+
+// The color is barred to one of the first few pixels.
+spec fn is_barred_before(
+  patch: Patch,
+  palette: Palette,
+  lead: ColorIndex,
+  pixels: Int,
+  k: Int,
+) -> Bool {
+  any at in 0..pixels { is_barred(patch, palette, lead, at, k) }
+}
+
+// A color's floor is 0 once it's known to be the scenery's, from one of the first few pixels.
+spec fn are_floors(
+  floors: Row,
+  patch: Patch,
+  palette: Palette,
+  lead: ColorIndex,
+  pixels: Int,
+) -> Bool {
+  every k in 0..max_colors {
+    is_own = any at, pixel in patch {
+      at < pixels and is_scenery(pixel) and is_nearest(pixel, palette, k)
+    }
+
+    floors[k] == if is_own and not is_copy(palette, lead, k) { 0 } else { barred }
+  }
+}
+
+// The first few pixels have had their colors barred, and the rest are as they were measured.
+spec fn Fitter.has_barred(self, patch: Patch, lead: ColorIndex, pixels: Int) -> Bool {
+  every at, row in @distances {
+    every k in 0..2 * max_colors {
+      is_out = at < pixels and is_barred(patch, @tables.palette, lead, at, k % max_colors)
+      row[k] == if is_out { barred } else { gap(patch[at], @tables.palette, k % max_colors) }
+    }
+  }
+}
+
+spec fn Fitter.has_bans(self, patch: Patch, lead: ColorIndex) -> Bool {
+  every k, ban in @bans {
+    is_out = is_barred_before(patch, @tables.palette, lead, cell_pixels, k % max_colors)
+    ban == if is_out { u32.max_value() } else { 0 }
+  }
+}
+
+// The lead has been kept from the first few pixels.
+spec fn Fitter.has_kept(
+  self,
+  before: [Ring<DistanceOrBarred>; cell_pixels],
+  patch: Patch,
+  choices: Choices,
+  lead: ColorIndex,
+  pixels: Int,
+) -> Bool {
+  every at, row in @distances {
+    is_kept = at < pixels and is_scenery(patch[at]) and choices[at] != lead
+    every k in 0..2 * max_colors {
+      is_far = is_kept and is_copy(@tables.palette, lead, k % max_colors)
+      row[k] == if is_far { max(before[at][k], max_distance) } else { before[at][k] }
+    }
+  }
+}
+
+proof fn bars_row(
+  row: Row,
+  before: Ring<DistanceOrBarred>,
+  floors: Row,
+  patch: Patch,
+  palette: Palette,
+  lead: ColorIndex,
+  at: Int,
+  choice: ColorIndex,
+) {
+  require 0 <= at < cell_pixels, is_scenery(patch[at]), is_nearest(patch[at], palette, choice)
+  require are_floors(floors, patch, palette, lead, cell_pixels)
+  require every k in 0..max_colors {
+    before[k] == gap(patch[at], palette, k)
+      and row[k] == if before[k] == before[choice] { before[k] } else { max(before[k], floors[k]) }
+  }
+
+  claim every k in 0..max_colors {
+    row[k] == if is_barred(patch, palette, lead, at, k) { barred } else { before[k] }
+  }
+}
+
+// Either the scenery has a color that isn't the lead, or the lead is nearest to all of it.
+proof fn one_color_is_open(patch: Patch, palette: Palette, choices: Choices, lead: ColorIndex) {
+  require are_choices(patch, palette, choices)
+
+  claim any k in 0..max_colors { not is_barred_before(patch, palette, lead, cell_pixels, k) }
+
+  prove every at in 0..cell_pixels {
+    if is_barred(patch, palette, lead, at, lead) {
+      not is_barred_before(patch, palette, lead, cell_pixels, choices[at])
+    }
+  }
+}
+
+// The scratch space is fit to choose a pair from.
+spec fn Fitter.is_ready(self) -> Bool {
+  (every row in @distances {
+    every k in 0..max_colors { row[k] == row[k + max_colors] }
+  })
+    and (every k in 0..max_colors {
+      @penalties[k] == @penalties[k + max_colors]
+        and @bans[k] == @bans[k + max_colors]
+        and (@bans[k] == u32.max_value()
+          or (@bans[k] == 0 and every row in @distances { row[k] <= max_distance }))
+    })
+    and any k in 0..max_colors { @bans[k] == 0 }
+}
+
+spec fn Fitter.is_banned(self, a: Int, b: Int) -> Bool {
+  require 0 <= a < 2 * max_colors, 0 <= b < 2 * max_colors
+
+  @bans[a] != 0 and @bans[b] != 0
+}
+
+// The exact sum of the first few pixels' distances from the nearer of two colors.
+spec fn Fitter.error(self, a: Int, b: Int, pixels: Int) -> Int {
+  require 0 <= a < 2 * max_colors, 0 <= b < 2 * max_colors, 0 <= pixels <= cell_pixels
+
+  claim result >= 0
+
+  if pixels == 0 { return 0 }
+  @error(a, b, pixels - 1) + min(@distances[pixels - 1][a], @distances[pixels - 1][b])
+}
+
+spec fn Fitter.score(self, a: Int, b: Int) -> Int {
+  require 0 <= a < 2 * max_colors, 0 <= b < 2 * max_colors
+
+  @error(a, b, cell_pixels) + min(@penalties[a], @penalties[b])
+}
+
+// The sums have the pixels before one, and have that one too before a lane of a turn.
+spec fn Fitter.are_sums(
+  self,
+  sums: [[u16; max_colors]; turns],
+  at: Int,
+  turn: Int,
+  k: Int,
+) -> Bool {
+  every t in 0..turns {
+    every j in 0..max_colors {
+      pixels = at + Int(t < turn or (t == turn and j < k))
+      0 <= pixels <= cell_pixels and sums[t][j] == @error(j, j + t + 1, pixels) % 65_536
+    }
+  }
+}
+
+// A pair's place in the order that `best_pair` goes by.
+spec fn Fitter.key(self, a: Int, b: Int) -> Int {
+  require 0 <= a < max_colors, 0 <= b < max_colors
+
+  if @is_banned(a, b) { u32.max_value() } else { @score(a, b) * 256 + a * 16 + b }
+}
+
+spec fn Fitter.lane_key(self, turn: Int, k: Int) -> Int {
+  require 0 <= turn < turns, 0 <= k < max_colors
+
+  other = (k + turn + 1) % max_colors
+  @key(min(k, other), max(k, other))
+}
+
+// The lowest key of the pairs before a lane of a turn.
+spec fn Fitter.is_lowest_key(self, best: u32, turn: Int, k: Int) -> Bool {
+  (best == u32.max_value() or any t in 0..turns {
+    any j in 0..max_colors { best == @lane_key(t, j) }
+  })
+    and every t in 0..turns {
+      every j in 0..max_colors {
+        if t < turn or (t == turn and j < k) { best <= @lane_key(t, j) }
+      }
+    }
+}
+
+proof fn Fitter.unbanned_error_fits(self, a: Int, b: Int, pixels: Int) {
+  require @is_ready(), 0 <= a < max_colors, 0 <= b < max_colors, 0 <= pixels <= cell_pixels
+  require not @is_banned(a, b)
+
+  claim @error(a, b, pixels) <= pixels * max_distance
+}
+
+proof fn Fitter.error_goes_round(self, a: Int, b: Int, pixels: Int) {
+  require @is_ready(), 0 <= a < max_colors, 0 <= b < 2 * max_colors, 0 <= pixels <= cell_pixels
+
+  claim @error(a, b, pixels) == @error(min(a, b % max_colors), max(a, b % max_colors), pixels)
+}
+
+proof fn codes_name_pairs(turn: Int, k: Int) {
+  require 0 <= turn < turns, 0 <= k < max_colors
+
+  spec other = (k + turn + 1) % max_colors
+  claim pair_codes[turn][k] == min(k, other) * 16 + max(k, other)
+}
+
+proof fn Fitter.packs_key(self, turn: Int, k: Int, score: u32) {
+  require @is_ready(), 0 <= turn < turns, 0 <= k < max_colors
+  require score
+    == @error(k, k + turn + 1, cell_pixels) % 65_536 + min(@penalties[k], @penalties[k + turn + 1])
+
+  claim ((score <<% 8) | pair_codes[turn][k] | (@bans[k] & @bans[k + turn + 1]))
+    == @lane_key(turn, k)
+
+  other = (k + turn + 1) % max_colors
+  codes_name_pairs(turn, k)
+  @error_goes_round(k, k + turn + 1, cell_pixels)
+  if not @is_banned(k, other) {
+    @unbanned_error_fits(min(k, other), max(k, other), cell_pixels)
+  }
+}
+
+proof fn Fitter.lowest_key_is_best(self, best: u32) {
+  require @is_ready(), @is_lowest_key(best, turns, 0)
+
+  spec a = best / 16 % 16
+  spec b = best % 16
+  claim a < b and not @is_banned(a, b) and best == @key(a, b)
+  claim every c in 0..max_colors {
+    every d in c + 1..max_colors { best <= @key(c, d) }
+  }
+
+  // Half a circle of turns reaches every pair.
+  prove every c in 0..max_colors {
+    every d in c + 1..max_colors { best <= @key(c, d) }
+  } by {
+    prove @key(c, d)
+      == if d - c <= turns {
+        @lane_key(d - c - 1, c)
+      } else {
+        @lane_key(max_colors - (d - c) - 1, d)
+      }
+  }
+
+  // A color that isn't banned is in some pair, whose key is below any banned one's.
+  prove every k in 0..max_colors {
+    if @bans[k] == 0 { best < u32.max_value() }
+  } by {
+    other = (k + 1) % max_colors
+    @unbanned_error_fits(min(k, other), max(k, other), cell_pixels)
+    prove best <= @lane_key(0, k)
+  }
+}
