@@ -1,6 +1,7 @@
 // What a cell owes the pixels that were drawn in it. The claims are stated in these terms, which
 // know nothing of how the fitter chooses.
 
+import ./cell { Cell }
 import ./distance { distance }
 import ./frame { Patch, Pixel, color_of, importance_of }
 import ./palette { Palette, max_colors }
@@ -19,4 +20,17 @@ pub spec fn is_scenery(pixel: Pixel) -> Bool { importance_of(pixel) == 0 }
 
 pub spec fn is_scenery_color(patch: Patch, palette: Palette, index: Int) -> Bool {
   any pixel in patch { is_scenery(pixel) and is_nearest(pixel, palette, index) }
+}
+
+// A character shares the cell with 8 or more pixels of scenery.
+pub spec fn has_character_and_scenery(patch: Patch) -> Bool {
+  patch.count(pixel => is_scenery(pixel)) >= 8 and any pixel in patch { not is_scenery(pixel) }
+}
+
+// The character doesn't turn the tree red.
+pub spec fn spares_scenery(cell: Cell, patch: Patch, palette: Palette) -> Bool {
+  if not has_character_and_scenery(patch) { return true }
+  every at, pixel in patch {
+    if is_scenery(pixel) { is_scenery_color(patch, palette, cell.color_at(at)) }
+  }
 }

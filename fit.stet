@@ -16,7 +16,9 @@ part proofs/fit
 
 import ./cell { Cell }
 import ./distance { Distance, Tables, max_distance }
-import ./fidelity { gap, is_nearest, is_scenery, is_scenery_color }
+import ./fidelity {
+  gap, has_character_and_scenery, is_nearest, is_scenery, is_scenery_color, spares_scenery,
+}
 import ./frame { Patch, cell_pixels, color_of, highest_importance, importance_of }
 import ./palette { ColorIndex, Palette, max_colors }
 
@@ -60,6 +62,8 @@ pub fn Fitter.new(tables: Tables, steadiness: u8) -> Fitter { Fitter { tables, s
 
 // Returns what a cell should hold to show the patch, given what it holds now.
 pub simd fn Fitter.fit(edit self, patch: Patch, current: Cell) -> Cell {
+  claim spares_scenery(result, patch, @tables.palette)
+
   @prepare(patch)
   (paper, ink) = @best_pair()
   if @should_keep_pair(current, ink, paper) {
@@ -74,6 +78,7 @@ pub simd fn Fitter.fit(edit self, patch: Patch, current: Cell) -> Cell {
 // Fills the scratch space for a patch.
 inline fn Fitter.prepare(edit self, patch: Patch) {
   claim @is_ready()
+  claim if has_character_and_scenery(patch) { @leaves_only_own_colors(patch) }
 
   @measure(patch)
   @penalties = [0; 2 * max_colors]
@@ -285,6 +290,9 @@ inline fn Fitter.best_pair(self) -> (ColorIndex, ColorIndex) {
 // Pixels that do as well with either pair are left out. They would widen the margin, and a few
 // specks of a character's color could then stay behind for good.
 inline fn Fitter.should_keep_pair(self, current: Cell, ink: ColorIndex, paper: ColorIndex) -> Bool {
+  proved require @is_ready()
+  claim if result { not @is_banned(current.ink, current.paper) }
+
   if (@bans[current.ink] & @bans[current.paper]) != 0 { return false }
   var kept: u32 = min(@penalties[current.ink], @penalties[current.paper])
   var best: u32 = min(@penalties[ink], @penalties[paper])
@@ -306,8 +314,15 @@ inline fn Fitter.is_good_enough(self, error: u32, best: u32) -> Bool {
 }
 
 inline fn Fitter.nearest_pattern(self, ink: ColorIndex, paper: ColorIndex) -> u64 {
+  claim every at, row in @distances { has_bit(result, 63 - at) == (row[ink] < row[paper]) }
+
   var pattern: u64 = 0
-  for distances in @distances {
+  for at, distances in @distances {
+    invariant every done, row in @distances {
+      done >= at or has_bit(pattern, at - 1 - done) == (row[ink] < row[paper])
+    }
+
+    proof shift_in(pattern, distances[ink] < distances[paper])
     pattern = (pattern <<% 1) | u64(distances[ink] < distances[paper])
   }
 
@@ -316,18 +331,27 @@ inline fn Fitter.nearest_pattern(self, ink: ColorIndex, paper: ColorIndex) -> u6
 
 // Flips only the pixels that the cell's other color would show clearly better.
 inline fn Fitter.steady_pattern(self, current: Cell) -> u64 {
+  claim @shows_good_enough(Cell { ..current, pattern: result })
+
   var may_be_ink: u64 = 0, must_be_ink: u64 = 0
-  for distances in @distances {
+  for at, distances in @distances {
+    invariant @are_masks(may_be_ink, must_be_ink, current, at)
+
     (ink, paper) = (distances[current.ink], distances[current.paper])
+    proof shift_in(may_be_ink, @is_good_enough(ink, paper))
+    proof shift_in(must_be_ink, not @is_good_enough(paper, ink))
     may_be_ink = (may_be_ink <<% 1) | u64(@is_good_enough(ink, paper))
     must_be_ink = (must_be_ink <<% 1) | u64(not @is_good_enough(paper, ink))
   }
 
+  proof mix_bits(current.pattern, may_be_ink, must_be_ink)
   (current.pattern & may_be_ink) | must_be_ink
 }
 
 // Of the ways to store a cell's picture, returns one that takes the fewest writes.
 fn cheapest_form(wanted: Cell, current: Cell) -> Cell {
+  claim every at in 0..cell_pixels { result.color_at(at) == wanted.color_at(at) }
+
   // With the same ink and paper, any pattern will do.
   if wanted.pattern == 0 {
     return Cell { ..current, ink: wanted.paper, paper: wanted.paper }

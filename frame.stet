@@ -18,6 +18,9 @@ pub inline fn color_of(pixel: Pixel) -> Color { pixel & 0xff_ffff }
 pub inline fn importance_of(pixel: Pixel) -> u8 { u8(pixel >> 24) }
 
 pub inline fn highest_importance(patch: Patch) -> u8 {
+  claim every each in patch { importance_of(each) <= result }
+  claim any each in patch { importance_of(each) == result }
+
   var highest: Pixel = 0
   for each in patch { highest = max(highest, each) }
   importance_of(highest)

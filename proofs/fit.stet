@@ -283,3 +283,43 @@ proof fn Fitter.lowest_key_is_best(self, best: u32) {
     prove best <= @lane_key(0, k)
   }
 }
+
+// Any color that's within reach of a pixel of scenery is one of the scenery's own.
+spec fn Fitter.leaves_only_own_colors(self, patch: Patch) -> Bool {
+  every at, row in @distances {
+    every k in 0..max_colors {
+      if is_scenery(patch[at]) and row[k] < barred { is_scenery_color(patch, @tables.palette, k) }
+    }
+  }
+}
+
+// The lowest bits of the masks are for the first few pixels.
+spec fn Fitter.are_masks(self, may_be_ink: u64, must_be_ink: u64, cell: Cell, pixels: Int) -> Bool {
+  every at, row in @distances {
+    (ink, paper) = (row[cell.ink], row[cell.paper])
+    if at < pixels {
+      has_bit(may_be_ink, pixels - 1 - at) == @is_good_enough(ink, paper)
+        and has_bit(must_be_ink, pixels - 1 - at) != @is_good_enough(paper, ink)
+    }
+  }
+}
+
+// Each pixel shows the nearer of the cell's colors, or one that steadiness accepts in its place.
+spec fn Fitter.shows_good_enough(self, cell: Cell) -> Bool {
+  every at, row in @distances {
+    @is_good_enough(row[cell.color_at(at)], min(row[cell.ink], row[cell.paper]))
+  }
+}
+
+proof fn shift_in(word: u64, bit: Bool) {
+  spec shifted = (word <<% 1) | u64(bit)
+
+  claim has_bit(shifted, 0) == bit
+  claim every k in 1..64 { has_bit(shifted, k) == has_bit(word, k - 1) }
+}
+
+proof fn mix_bits(word: u64, keep: u64, set: u64) {
+  claim every k in 0..64 {
+    has_bit((word & keep) | set, k) == ((has_bit(word, k) and has_bit(keep, k)) or has_bit(set, k))
+  }
+}
