@@ -4,7 +4,7 @@
 import ./cell { Cell }
 import ./distance { distance }
 import ./frame { Patch, Pixel, color_of, importance_of }
-import ./palette { Palette, max_colors }
+import ./palette { ColorIndex, Palette, max_colors }
 
 // How far a pixel is from one of the palette's colors. The index goes around the palette.
 pub spec fn gap(pixel: Pixel, palette: Palette, index: Int) -> Int {
@@ -33,4 +33,21 @@ pub spec fn spares_scenery(cell: Cell, patch: Patch, palette: Palette) -> Bool {
   every at, pixel in patch {
     if is_scenery(pixel) { is_scenery_color(patch, palette, cell.color_at(at)) }
   }
+}
+
+pub spec fn is_drawn_in(patch: Patch, palette: Palette, a: ColorIndex, b: ColorIndex) -> Bool {
+  every pixel in patch {
+    color_of(pixel) == palette.color(a) or color_of(pixel) == palette.color(b)
+  }
+}
+
+// The two may be the same color.
+pub spec fn is_two_colored(patch: Patch, palette: Palette) -> Bool {
+  any a: ColorIndex {
+    any b: ColorIndex { is_drawn_in(patch, palette, a, b) }
+  }
+}
+
+pub spec fn is_exact(cell: Cell, patch: Patch, palette: Palette) -> Bool {
+  every at, pixel in patch { palette.color(cell.color_at(at)) == color_of(pixel) }
 }

@@ -17,7 +17,8 @@ part proofs/fit
 import ./cell { Cell }
 import ./distance { Distance, Tables, max_distance }
 import ./fidelity {
-  gap, has_character_and_scenery, is_nearest, is_scenery, is_scenery_color, spares_scenery,
+  gap, has_character_and_scenery, is_drawn_in, is_exact, is_nearest, is_scenery, is_scenery_color,
+  is_two_colored, spares_scenery,
 }
 import ./frame { Patch, cell_pixels, color_of, highest_importance, importance_of }
 import ./palette { ColorIndex, Palette, max_colors }
@@ -62,10 +63,12 @@ pub fn Fitter.new(tables: Tables, steadiness: u8) -> Fitter { Fitter { tables, s
 
 // Returns what a cell should hold to show the patch, given what it holds now.
 pub simd fn Fitter.fit(edit self, patch: Patch, current: Cell) -> Cell {
+  claim if is_two_colored(patch, @tables.palette) { is_exact(result, patch, @tables.palette) }
   claim spares_scenery(result, patch, @tables.palette)
 
   @prepare(patch)
   (paper, ink) = @best_pair()
+  proof @best_is_perfect(paper, ink)
   if @should_keep_pair(current, ink, paper) {
     pattern = @steady_pattern(current)
     if pattern == current.pattern { return current }
@@ -78,6 +81,8 @@ pub simd fn Fitter.fit(edit self, patch: Patch, current: Cell) -> Cell {
 // Fills the scratch space for a patch.
 inline fn Fitter.prepare(edit self, patch: Patch) {
   claim @is_ready()
+  claim @never_flatters(patch)
+  claim if is_two_colored(patch, @tables.palette) { @has_perfect_pair() }
   claim if has_character_and_scenery(patch) { @leaves_only_own_colors(patch) }
 
   @measure(patch)
@@ -92,7 +97,11 @@ inline fn Fitter.prepare(edit self, patch: Patch) {
       proof one_color_is_open(patch, @tables.palette, choices, lead)
     }
 
+    spec before = @distances
     @keep_from_scenery(patch, choices, lead)
+    proof @lead_is_in_perfect_pair(before, patch, choices, lead)
+  } else {
+    proof @scenery_has_perfect_pair(patch)
   }
 }
 
@@ -130,8 +139,16 @@ inline fn Fitter.nearest_colors(self) -> Choices {
 
 // Each pixel gives as many votes as its importance to the color that's nearest to it.
 inline fn lead_color(patch: Patch, choices: Choices) -> ColorIndex {
+  claim if any pixel in patch { not is_scenery(pixel) } { choices.has(result) }
+
   var votes = [u32(0); max_colors], lead: ColorIndex = 0
-  for at, pixel in patch { votes[choices[at]] += u32(importance_of(pixel)) }
+  for at, pixel in patch {
+    invariant every k in 0..max_colors { votes[k] == 0 or choices.has(u8(k)) }
+    invariant every done in 0..at { is_scenery(patch[done]) or votes[choices[done]] > 0 }
+
+    votes[choices[at]] += u32(importance_of(pixel))
+  }
+
   for index in 1..max_colors {
     if votes[index] > votes[lead] { lead = u8(index) }
   }
@@ -142,6 +159,7 @@ inline fn lead_color(patch: Patch, choices: Choices) -> ColorIndex {
 // A color's penalty is how much further it is than the lead from the lead's voters, for each vote.
 inline fn Fitter.penalize_others(edit self, patch: Patch, choices: Choices, lead: ColorIndex) {
   claim every k in 0..max_colors { @penalties[k] == @penalties[k + max_colors] }
+  claim @penalties[lead] == 0
 
   var totals = [u32(0); max_colors]
   for at, pixel in patch {
@@ -292,11 +310,16 @@ inline fn Fitter.best_pair(self) -> (ColorIndex, ColorIndex) {
 inline fn Fitter.should_keep_pair(self, current: Cell, ink: ColorIndex, paper: ColorIndex) -> Bool {
   proved require @is_ready()
   claim if result { not @is_banned(current.ink, current.paper) }
+  claim if result and @is_perfect(ink, paper) { @fits_every_pixel(current.ink, current.paper) }
 
   if (@bans[current.ink] & @bans[current.paper]) != 0 { return false }
   var kept: u32 = min(@penalties[current.ink], @penalties[current.paper])
   var best: u32 = min(@penalties[ink], @penalties[paper])
-  for distances in @distances {
+  for at, distances in @distances {
+    invariant if @is_perfect(ink, paper) {
+      best == 0 and kept >= @error(current.ink, current.paper, at)
+    }
+
     with_current = min(distances[current.ink], distances[current.paper])
     with_best = min(distances[ink], distances[paper])
     differs = u32(with_current != with_best)
@@ -304,6 +327,7 @@ inline fn Fitter.should_keep_pair(self, current: Cell, ink: ColorIndex, paper: C
     best += differs * u32(with_best)
   }
 
+  proof @no_error_fits(current.ink, current.paper, cell_pixels)
   @is_good_enough(kept, best)
 }
 

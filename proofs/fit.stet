@@ -323,3 +323,99 @@ proof fn mix_bits(word: u64, keep: u64, set: u64) {
     has_bit((word & keep) | set, k) == ((has_bit(word, k) and has_bit(keep, k)) or has_bit(set, k))
   }
 }
+
+// No distance is less than the real one.
+spec fn Fitter.never_flatters(self, patch: Patch) -> Bool {
+  every at, row in @distances {
+    every k in 0..max_colors { row[k] >= gap(patch[at], @tables.palette, k) }
+  }
+}
+
+spec fn Fitter.fits_every_pixel(self, a: ColorIndex, b: ColorIndex) -> Bool {
+  every row in @distances { row[a] == 0 or row[b] == 0 }
+}
+
+spec fn Fitter.is_perfect(self, a: ColorIndex, b: ColorIndex) -> Bool {
+  @fits_every_pixel(a, b) and min(@penalties[a], @penalties[b]) == 0 and not @is_banned(a, b)
+}
+
+spec fn Fitter.has_perfect_pair(self) -> Bool {
+  any a: ColorIndex {
+    any b: ColorIndex { @is_perfect(a, b) }
+  }
+}
+
+proof fn Fitter.no_error_fits(self, a: ColorIndex, b: ColorIndex, pixels: Int) {
+  require 0 <= pixels <= cell_pixels
+
+  claim (@error(a, b, pixels) == 0)
+    == every at in 0..pixels { @distances[at][a] == 0 or @distances[at][b] == 0 }
+}
+
+proof fn Fitter.scenery_has_perfect_pair(self, patch: Patch) {
+  require @is_measured(patch), every k in 0..max_colors { @penalties[k] == 0 and @bans[k] == 0 }
+
+  claim if is_two_colored(patch, @tables.palette) { @has_perfect_pair() }
+
+  prove every a: ColorIndex {
+    every b: ColorIndex {
+      if is_drawn_in(patch, @tables.palette, a, b) { @is_perfect(a, b) }
+    }
+  }
+}
+
+// The lead is one of the two colors, so it pays no penalty, and no pixel is kept from its own.
+proof fn Fitter.lead_is_in_perfect_pair(
+  self,
+  before: [Ring<DistanceOrBarred>; cell_pixels],
+  patch: Patch,
+  choices: Choices,
+  lead: ColorIndex,
+) {
+  spec palette = @tables.palette
+
+  require are_choices(patch, palette, choices), choices.has(lead), @penalties[lead] == 0
+  require every at, row in before { row[choices[at]] == gap(patch[at], palette, choices[at]) }
+  require @has_kept(before, patch, choices, lead, cell_pixels)
+  require @has_bans(patch, lead) or @bans[lead] == 0
+
+  claim if is_two_colored(patch, palette) { @has_perfect_pair() }
+
+  if is_two_colored(patch, palette) {
+    other = choices.first_where(choice => choice != lead) else lead
+    prove every at, pixel in patch { palette.color(choices[at]) == color_of(pixel) }
+    prove every at, pixel in patch {
+      every each in 0..cell_pixels {
+        if color_of(patch[each]) == color_of(pixel) { choices[each] == choices[at] }
+      }
+    }
+
+    prove every choice in choices { choice == lead or choice == other }
+    prove every at, row in @distances { row[choices[at]] == 0 }
+    prove not @is_banned(lead, other)
+    prove @is_perfect(lead, other)
+  }
+}
+
+// No score is below 0, so if any pair is perfect, the best one is.
+proof fn Fitter.best_is_perfect(self, a: ColorIndex, b: ColorIndex) {
+  require not @is_banned(a, b)
+  require every c in 0..max_colors {
+    every d in c + 1..max_colors { @is_banned(c, d) or @score(a, b) <= @score(c, d) }
+  }
+
+  claim if @has_perfect_pair() { @is_perfect(b, a) }
+
+  prove every c: ColorIndex {
+    every d: ColorIndex {
+      if @is_perfect(c, d) { @score(a, b) == 0 }
+    }
+  } by {
+    // One color is perfect with any other.
+    other = if c != d { d } else { (c + 1) % max_colors }
+    @no_error_fits(min(c, other), max(c, other), cell_pixels)
+    prove @score(min(c, other), max(c, other)) == 0
+  }
+
+  @no_error_fits(a, b, cell_pixels)
+}
