@@ -40,6 +40,9 @@ BadFrame is Shown {
 
 // A frame of plain scenery that covers the machine's screen.
 pub fn Frame.new(machine: Machine, color: Color) -> Frame {
+  claim result.width == machine.width() and result.height == machine.height()
+  claim every each in result.pixels { color_of(each) == color and importance_of(each) == 0 }
+
   width = machine.width()
   height = machine.height()
   Frame { width, height, pixels: List.filled(width * height, pixel(color, 0)) }
@@ -47,6 +50,17 @@ pub fn Frame.new(machine: Machine, color: Color) -> Frame {
 
 // Reads a screenful of scenery, line by line, with a byte each for red, green and blue.
 pub fn Frame.from_rgb(machine: Machine, bytes: [u8]) -> Frame fails BadFrame {
+  claim succeeds == (bytes.size == 3 * machine.width() * machine.height())
+  claim if succeeds {
+    result.width == machine.width() and result.height == machine.height()
+  }
+
+  claim if succeeds {
+    every i, each in result.pixels {
+      each == bytes[3 * i] * 65_536 + bytes[3 * i + 1] * 256 + bytes[3 * i + 2]
+    }
+  }
+
   width = machine.width()
   height = machine.height()
   count = width * height
@@ -58,6 +72,18 @@ pub fn Frame.from_rgb(machine: Machine, bytes: [u8]) -> Frame fails BadFrame {
 
 // A pixel outside the frame is ignored, so that a character can walk in from the edge.
 pub fn Frame.set(edit self, x: Int, y: Int, color: Color, importance: u8 = 0) {
+  claim @width == old @width and @height == old @height
+  claim every row in 0..@height {
+    every column in 0..@width {
+      (@color(column, row), @importance(column, row))
+        == if column == x and row == y {
+          (color, importance)
+        } else {
+          ((old self).color(column, row), (old self).importance(column, row))
+        }
+    }
+  }
+
   if 0 <= x < @width and 0 <= y < @height { @pixels[y * @width + x] = pixel(color, importance) }
 }
 
@@ -73,12 +99,36 @@ pub fn Frame.importance(self, x: Int, y: Int) -> u8 {
   importance_of(@pixels[y * @width + x])
 }
 
+// The patch has a cell's pixels, as `color` and `importance` give them.
+internal spec fn Frame.has_patch(self, column: Int, row: Int, patch: Patch) -> Bool {
+  every at, each in patch {
+    (x, y) = (column * cell_side + at % cell_side, row * cell_side + at / cell_side)
+    0 <= x < @width
+      and 0 <= y < @height
+      and color_of(each) == @color(x, y)
+      and importance_of(each) == @importance(x, y)
+  }
+}
+
 // Copies a cell's pixels into a patch, and returns whether that changed the patch.
 internal inline fn Frame.read_cell(self, column: Size, row: Size, edit patch: Patch) -> Bool {
   require (column + 1) * cell_side <= @width, (row + 1) * cell_side <= @height
 
+  claim @has_patch(column, row, patch) and result == (patch != old patch)
+
   var changed_bits: u32 = 0
   for y in 0..cell_side {
+    invariant every at, each in patch {
+      each
+        == if at < y * cell_side {
+          @pixels[(row * cell_side + at / cell_side) * @width + column * cell_side + at % cell_side]
+        } else {
+          (old patch)[at]
+        }
+    }
+
+    invariant (changed_bits == 0) == (patch == old patch)
+
     line = @pixels[(row * cell_side + y) * @width + column * cell_side..][..cell_side]
     for x in 0..cell_side { changed_bits |= patch[y * cell_side + x] ^ line[x] }
     for x in 0..cell_side { patch[y * cell_side + x] = line[x] }
