@@ -5,11 +5,12 @@ must only panic explicitly
 part proofs/animator
 
 import ./backlog {
-  Allowance, Content, Entry, is_fair, is_in_memory, is_served_or_raised, keeps_places,
+  Allowance, Content, Entry, is_fair, is_in_memory, is_served_or_raised, is_update, keeps_places,
   raises_postponed, serve, serves_highest, waits_only_if_pending,
 }
 import ./cell { Cell }
 import ./distance { Tables }
+import ./fidelity { is_faithful }
 import ./fit { Fitter }
 import ./frame { Frame, Patch, cell_pixels, highest_importance, pixel }
 import ./machine { Machine, Side, cell_bytes, cell_side }
@@ -40,11 +41,22 @@ pub type Animator {
 } where sources.size == machine.cell_count() and entries.size == machine.cell_count()
   claim @unit.machine == @machine
   claim is_in_memory(@machine, @entries, @unit.memory)
+  claim are_fitted(@entries, @sources, @palette())
   claim waits_only_if_pending(@entries) and is_fair(@entries)
 
   // Each frame that postpones a cell adds to its wait, so every cell is served in the end.
   claim every entry in @entries { entry.wait.frames < decisive_lead + @machine.cell_count() }
-  claim every method { @machine == old @machine and @allowance == old @allowance }
+  claim every method {
+    @machine == old @machine and @allowance == old @allowance and @palette() == (old self).palette()
+  }
+
+internal spec fn Animator.palette(self) -> Palette { @fitter.tables.palette }
+
+// What each cell wants, and so what it holds unless it's postponed, is true to its source.
+spec fn are_fitted(entries: [Entry], sources: [Patch], palette: Palette) -> Bool {
+  entries.size == sources.size
+    and every index, entry in entries { is_faithful(entry.wanted.cell, sources[index], palette) }
+}
 
 pub data SmallAllowance { allowance: Int }
 
@@ -74,6 +86,9 @@ pub fn Animator.new(
 ) -> Animator fails SmallAllowance {
   claim fails == (allowance < cell_bytes)
   claim if succeeds { result.machine == machine and result.allowance == allowance }
+  claim if succeeds {
+    result.palette() == palette and result.unit == VideoUnit.new(machine)
+  }
 
   Animator {
     machine,
@@ -88,24 +103,9 @@ pub fn Animator.new(
 // Runs one frame, in which the screen is brought as close to the source as the allowance lets it.
 pub fn Animator.step(edit self, source: Frame) -> Step fails WrongSize {
   claim fails == (source.width != @machine.width() or source.height != @machine.height())
-  claim if succeeds {
-    result.writes.size <= @allowance and is_well_timed(@machine, result.writes)
-  }
-
-  claim if succeeds { @shows_all_of(old @unit, result.shown) }
-  claim if succeeds {
-    raises_postponed(old @entries, @entries) and serves_highest(old @entries, @entries)
-  }
-
-  claim if succeeds {
-    result.postponed == @entries.count(entry => entry.wait.priority() > 0)
-  }
-
   claim if fails { identical(self, old self) }
-  claim if succeeds { shows_whole_cells(result.shown, @machine, old @entries) }
-  claim if succeeds {
-    @unit.memory == after_writes(old @unit.memory, result.writes)
-  }
+  claim if succeeds { @ran_frame(old self, result) }
+  claim if succeeds { are_cells_of(source, @machine, @sources, @sources.size) }
 
   if source.width != @machine.width() or source.height != @machine.height() {
     fail WrongSize { width: source.width, height: source.height }
@@ -118,14 +118,9 @@ pub fn Animator.step(edit self, source: Frame) -> Step fails WrongSize {
 
 // Runs one more frame with the last source, in which postponed cells catch up.
 pub fn Animator.hold(edit self) -> Step {
-  claim result.writes.size <= @allowance and is_well_timed(@machine, result.writes)
+  claim @ran_frame(old self, result) and @sources == old @sources
   claim every index, entry in @entries { is_served_or_raised((old @entries)[index], entry) }
-  claim raises_postponed(old @entries, @entries) and serves_highest(old @entries, @entries)
-  claim result.postponed == @entries.count(entry => entry.wait.priority() > 0)
   claim result.postponed <= max((old @entries).count(entry => entry.is_pending()) - 1, 0)
-  claim @shows_all_of(old @unit, result.shown)
-  claim shows_whole_cells(result.shown, @machine, old @entries)
-  claim @unit.memory == after_writes(old @unit.memory, result.writes)
 
   writes = serve(edit @entries, @machine, @allowance)
   shown = @unit.scan(writes) catch problem {
@@ -137,6 +132,42 @@ pub fn Animator.hold(edit self) -> Step {
   proof backlog.serving_shrinks_backlog(old @entries, @entries)
   proof memory_shows_cells(shown, @machine, old @entries, old @unit.memory)
   Step { writes, shown, postponed: @entries.count(entry => entry.is_pending()) }
+}
+
+// What's true of every frame, whether `step` or `hold` ran it.
+spec fn Animator.ran_frame(self, before: Animator, step: Step) -> Bool {
+  is_in_budget = step.writes.size <= @allowance and is_well_timed(@machine, step.writes)
+
+  // The writes are the served cells' new bytes, and are all that reaches video memory.
+  is_written_whole = is_update(@machine, before.entries, @entries, step.writes)
+    and @unit.memory == after_writes(before.unit.memory, step.writes)
+
+  is_shown_whole = @shows_all_of(before.unit, step.shown)
+    and shows_whole_cells(step.shown, @machine, before.entries)
+
+  is_by_priority = raises_postponed(before.entries, @entries)
+    and serves_highest(before.entries, @entries)
+    and step.postponed == @entries.count(entry => entry.wait.priority() > 0)
+
+  // A cell that's up to date stays as it is until its source changes.
+  is_steady = every index, entry in before.entries {
+    if index < @entries.size
+        and not entry.is_pending()
+        and @sources[index] == before.sources[index] {
+      @entries[index] == entry
+    }
+  }
+
+  is_in_budget and is_written_whole and is_shown_whole and is_by_priority and is_steady
+}
+
+// The first few patches are a frame's cells, row by row.
+spec fn are_cells_of(source: Frame, machine: Machine, patches: [Patch], count: Int) -> Bool {
+  every index, patch in patches {
+    if index < count {
+      source.has_patch(index % machine.columns, index / machine.columns, patch)
+    }
+  }
 }
 
 // The picture is of the unit's memory at one moment, with nothing of an earlier or a later one.
@@ -175,19 +206,27 @@ simd fn refit(
   require source.width == machine.width(), source.height == machine.height()
   require sources.size == machine.cell_count(), entries.size == machine.cell_count()
 
-  claim keeps_places(old entries, entries)
+  proved require are_fitted(entries, sources, fitter.tables.palette)
+
+  claim fitter.tables == old fitter.tables and are_fitted(entries, sources, fitter.tables.palette)
+  claim keeps_places(old entries, entries) and are_cells_of(source, machine, sources, sources.size)
+  claim every index, patch in sources {
+    patch != (old sources)[index] or entries[index] == (old entries)[index]
+  }
 
   for row in 0..machine.rows {
-    invariant keeps_places(old entries, entries)
-    invariant every later in row * machine.columns..entries.size {
-      entries[later] == (old entries)[later]
-    }
+    invariant fitter.tables == old fitter.tables
+      and are_fitted(entries, sources, fitter.tables.palette)
+    invariant are_cells_of(source, machine, sources, row * machine.columns)
+    invariant is_refitted(old entries, entries, old sources, sources, row * machine.columns)
 
     for column in 0..machine.columns {
-      invariant keeps_places(old entries, entries)
-      invariant every later in row * machine.columns + column..entries.size {
-        entries[later] == (old entries)[later]
-      }
+      spec done = row * machine.columns + column
+
+      invariant fitter.tables == old fitter.tables
+        and are_fitted(entries, sources, fitter.tables.palette)
+      invariant are_cells_of(source, machine, sources, done)
+      invariant is_refitted(old entries, entries, old sources, sources, done)
 
       index = row * machine.columns + column
       if not source.read_cell(column, row, edit sources[index]) { continue }

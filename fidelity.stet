@@ -51,3 +51,9 @@ pub spec fn is_two_colored(patch: Patch, palette: Palette) -> Bool {
 pub spec fn is_exact(cell: Cell, patch: Patch, palette: Palette) -> Bool {
   every at, pixel in patch { palette.color(cell.color_at(at)) == color_of(pixel) }
 }
+
+// Rules 4 and 7 of NOTES.md.
+pub spec fn is_faithful(cell: Cell, patch: Patch, palette: Palette) -> Bool {
+  (is_exact(cell, patch, palette) or not is_two_colored(patch, palette))
+    and spares_scenery(cell, patch, palette)
+}

@@ -29,3 +29,19 @@ proof fn bytes_show_cell(cell: Cell, x: Int, y: Int) {
 
   claim color_at(cell.pattern_byte(y), cell.colors_byte(), x) == cell.color_at(y * cell_side + x)
 }
+
+// The first few cells have been fitted again if their source changed, and no others have.
+spec fn is_refitted(
+  before: [Entry],
+  after: [Entry],
+  old_sources: [Patch],
+  sources: [Patch],
+  count: Int,
+) -> Bool {
+  keeps_places(before, after)
+    and old_sources.size == after.size
+    and sources.size == after.size
+    and every index, patch in sources {
+      if patch == old_sources[index] { after[index] == before[index] } else { index < count }
+    }
+}
