@@ -50,7 +50,17 @@ pub type Animator {
     @machine == old @machine and @allowance == old @allowance and @palette() == (old self).palette()
   }
 
+// What proved.stet needs to see of an animator.
 internal spec fn Animator.palette(self) -> Palette { @fitter.tables.palette }
+internal spec fn Animator.video_unit(self) -> VideoUnit { @unit }
+
+internal spec fn Animator.has_source(self, source: Frame) -> Bool {
+  are_cells_of(source, @machine, @sources, @sources.size)
+}
+
+internal spec fn Animator.entry(self, column: Int, row: Int) -> Entry {
+  @entries.get(row * @machine.columns + column) else Entry {}
+}
 
 // What each cell wants, and so what it holds unless it's postponed, is true to its source.
 spec fn are_fitted(entries: [Entry], sources: [Patch], palette: Palette) -> Bool {
@@ -105,7 +115,7 @@ pub fn Animator.step(edit self, source: Frame) -> Step fails WrongSize {
   claim fails == (source.width != @machine.width() or source.height != @machine.height())
   claim if fails { identical(self, old self) }
   claim if succeeds { @ran_frame(old self, result) }
-  claim if succeeds { are_cells_of(source, @machine, @sources, @sources.size) }
+  claim if succeeds { @has_source(source) }
 
   if source.width != @machine.width() or source.height != @machine.height() {
     fail WrongSize { width: source.width, height: source.height }

@@ -184,3 +184,24 @@ spec fn is_same_from_row(machine: Machine, a: [u8], b: [u8], row: Int) -> Bool {
     if machine.row_of(address) >= row { a[address] == b[address] }
   }
 }
+
+// Memory decides every pixel of a picture.
+pub proof fn same_memory_shows_the_same(
+  a: [ColorIndex],
+  b: [ColorIndex],
+  machine: Machine,
+  memory: [u8],
+) {
+  require every y in 0..machine.height() {
+    shows_line(a, machine, memory, y) and shows_line(b, machine, memory, y)
+  }
+
+  claim a == b
+
+  prove shows_line(a, machine, memory, 0) and shows_line(b, machine, memory, 0)
+  prove every at in 0..a.size { a[at] == b[at] } by {
+    (x, y) = (at % machine.width(), at / machine.width())
+    prove shows_line(a, machine, memory, y) and shows_line(b, machine, memory, y)
+    prove a[y * machine.width() + x] == b[y * machine.width() + x]
+  }
+}

@@ -45,3 +45,43 @@ spec fn is_refitted(
       if patch == old_sources[index] { after[index] == before[index] } else { index < count }
     }
 }
+
+internal proof fn Animator.wants_faithful_cell(
+  self,
+  source: Frame,
+  column: Int,
+  row: Int,
+  patch: Patch,
+) {
+  require 0 <= column < @machine.columns, 0 <= row < @machine.rows
+  require @has_source(source), source.has_patch(column, row, patch)
+
+  claim is_faithful(@entry(column, row).wanted.cell, patch, @palette())
+
+  index = row * @machine.columns + column
+  prove index % @machine.columns == column and index / @machine.columns == row
+  prove source.has_patch(column, row, @sources[index])
+  prove @sources[index] == patch
+}
+
+internal proof fn Animator.picture_shows_cell(self, picture: Picture, column: Int, row: Int) {
+  require 0 <= column < @machine.columns, 0 <= row < @machine.rows
+  require shows_whole_cells(picture, @machine, @entries)
+
+  claim every at in 0..cell_pixels {
+    (x, y) = (column * cell_side + at % cell_side, row * cell_side + at / cell_side)
+    picture.at(x, y) == @entry(column, row).current.cell.color_at(at)
+  } by {
+    (x, y) = (column * cell_side + at % cell_side, row * cell_side + at / cell_side)
+    picture_shows_pixel(picture, @machine, @entries, x, y)
+  }
+}
+
+proof fn picture_shows_pixel(picture: Picture, machine: Machine, entries: [Entry], x: Int, y: Int) {
+  require shows_whole_cells(picture, machine, entries),
+    0 <= x < picture.width,
+    0 <= y < picture.height
+
+  spec cell = entries[y / cell_side * machine.columns + x / cell_side].current.cell
+  claim picture.at(x, y) == cell.color_at(y % cell_side * cell_side + x % cell_side)
+}

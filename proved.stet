@@ -1,0 +1,108 @@
+// The rules that take several calls to state. Each function makes those calls as a user would, and
+// its claims are proved for all arguments. Nothing runs them.
+
+import ./animator { Animator }
+import ./fidelity { has_character_and_scenery, is_scenery_color, is_two_colored }
+import ./frame { Frame, Patch, cell_pixels }
+import ./machine { Machine }
+import ./palette { Palette }
+import ./video { Picture, VideoUnit }
+
+// Rule 3: however busy the sources are, no cell is postponed in all of this many frames in a row.
+pub fn is_served_in_time(
+  edit animator: Animator,
+  sources: [Frame],
+  column: Size,
+  row: Size,
+) -> Bool {
+  require column < animator.machine.columns, row < animator.machine.rows
+  require sources.size >= 2048 + animator.machine.cell_count()
+
+  claim if succeeds { result }
+
+  for at, source in sources {
+    invariant animator.machine == (old animator).machine
+      and animator.entry(column, row).wait.frames >= at
+
+    _ = animator.step(source)
+    if animator.priority(column, row) == 0 { return true }
+  }
+
+  false
+}
+
+// Rules 4 and 7: draws a frame and holds it for a while. If a cell isn't postponed then, this
+// returns the next picture, whatever the next source is. The patch is just a name for that cell's
+// pixels.
+pub fn picture_once_served(
+  edit animator: Animator,
+  source: Frame,
+  holds: Size,
+  next: Frame,
+  column: Size,
+  row: Size,
+  patch: Patch,
+) -> Picture? {
+  require column < animator.machine.columns, row < animator.machine.rows
+  proved require source.has_patch(column, row, patch)
+
+  spec palette = (old animator).palette()
+
+  claim if succeeds and result is some(picture) {
+    every at in 0..cell_pixels {
+      (x, y) = (column * 8 + at % 8, row * 8 + at / 8)
+      if is_two_colored(patch, palette) { palette.color(picture.at(x, y)) == source.color(x, y) }
+    }
+  }
+
+  claim if succeeds and result is some(picture) {
+    every at in 0..cell_pixels {
+      (x, y) = (column * 8 + at % 8, row * 8 + at / 8)
+      if has_character_and_scenery(patch) and source.importance(x, y) == 0 {
+        is_scenery_color(patch, palette, picture.at(x, y))
+      }
+    }
+  }
+
+  _ = animator.step(source)
+  for _ in 0..holds {
+    invariant animator.machine == (old animator).machine
+      and animator.palette() == palette
+      and animator.has_source(source)
+    invariant animator.entry(column, row).is_pending() == (animator.priority(column, row) > 0)
+
+    _ = animator.hold()
+  }
+
+  if animator.priority(column, row) > 0 { return none }
+  spec served = animator
+  shown = animator.step(next).shown
+  proof served.wants_faithful_cell(source, column, row, patch)
+  proof served.picture_shows_cell(shown, column, row)
+  shown
+}
+
+// Rule 5: a new video unit accepts an animator's writes, and shows the same pictures.
+pub fn is_replayed(
+  machine: Machine,
+  palette: Palette,
+  allowance: Int,
+  steadiness: u8,
+  sources: [Frame?],
+) -> Bool {
+  claim if succeeds { result }
+
+  var animator = Animator.new(machine, palette, allowance, steadiness)
+  var unit = VideoUnit.new(machine)
+  for next in sources {
+    invariant unit == animator.video_unit()
+
+    spec memory = unit.memory
+    step = if next is some(source) { animator.step(source) } else { animator.hold() }
+    shown = unit.scan(step.writes) catch _ { return false }
+    proof video.same_memory_shows_the_same(shown.pixels, step.shown.pixels, machine, memory)
+    if shown.pixels != step.shown.pixels { return false }
+  }
+
+  true
+}
