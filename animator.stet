@@ -113,6 +113,7 @@ pub fn Animator.new(
 // Runs one frame, in which the screen is brought as close to the source as the allowance lets it.
 pub fn Animator.step(edit self, source: Frame) -> Step fails WrongSize {
   claim fails == (source.width != @machine.width() or source.height != @machine.height())
+  claim never panics
   claim if fails { identical(self, old self) }
   claim if succeeds { @ran_frame(old self, result) }
   claim if succeeds { @has_source(source) }
@@ -128,6 +129,7 @@ pub fn Animator.step(edit self, source: Frame) -> Step fails WrongSize {
 
 // Runs one more frame with the last source, in which postponed cells catch up.
 pub fn Animator.hold(edit self) -> Step {
+  claim never panics
   claim @ran_frame(old self, result) and @sources == old @sources
   claim every index, entry in @entries { is_served_or_raised((old @entries)[index], entry) }
   claim result.postponed <= max((old @entries).count(entry => entry.is_pending()) - 1, 0)

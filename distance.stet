@@ -89,6 +89,9 @@ pub inline fn Tables.distances(self, color: Color) -> Distances {
 
 // The sum of the distances between two cells' pixels.
 pub fn Tables.difference(self, a: Cell, b: Cell) -> u16 {
+  claim never panics
+
+  proof four_parts_make_a_cell(a.pattern, b.pattern)
   var total = 0
   for (color, places) in [(a.ink, a.pattern), (a.paper, ~a.pattern)] {
     distances = @distances(@palette.color(color))
@@ -97,4 +100,16 @@ pub fn Tables.difference(self, a: Cell, b: Cell) -> u16 {
   }
 
   u16.of(total) else panic("each of the 64 pixels is counted once")
+}
+
+proof fn four_parts_make_a_cell(a: u64, b: u64) {
+  claim (a & b).count_ones()
+      + (a & ~b).count_ones()
+      + (~a & b).count_ones()
+      + (~a & ~b).count_ones()
+    == 64
+
+  prove (a & b).count_ones() + (a & ~b).count_ones() == a.count_ones() by bits
+  prove (~a & b).count_ones() + (~a & ~b).count_ones() == (~a).count_ones() by bits
+  prove a.count_ones() + (~a).count_ones() == 64 by bits
 }

@@ -158,11 +158,19 @@ inline fn lead_color(patch: Patch, choices: Choices) -> ColorIndex {
 
 // A color's penalty is how much further it is than the lead from the lead's voters, for each vote.
 inline fn Fitter.penalize_others(edit self, patch: Patch, choices: Choices, lead: ColorIndex) {
+  proved require every at, row in @distances { is_first_lowest(row, choices[at]) }
+  proved require every row in @distances {
+    every k in 0..max_colors { row[k] <= max_distance }
+  }
+
+  claim never panics
   claim every k in 0..max_colors { @penalties[k] == @penalties[k + max_colors] }
   claim @penalties[lead] == 0
 
   var totals = [u32(0); max_colors]
   for at, pixel in patch {
+    invariant every k in 0..max_colors { totals[lead] <= totals[k] <= at * max_distance * 255 }
+
     votes: u32 = if choices[at] == lead { importance_of(pixel) } else { 0 }
     for k in 0..max_colors { totals[k] += u32(@distances[at][k]) * votes }
   }
