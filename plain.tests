@@ -110,3 +110,46 @@ pub fn fit(dots: [Dot], colors: [Color], current: Cell, steadiness: u8) -> List<
 
   next
 }
+
+// The fewest bytes that have to be written for a cell to get these looks.
+pub fn cost(current: Cell, wanted: [Int]) -> Int {
+  if wanted == looks(current) { return 0 }
+  other = wanted.first_where(index => index != wanted[0]) else return 1
+  min(cost_as(current, wanted, wanted[0], other), cost_as(current, wanted, other, wanted[0]))
+}
+
+fn cost_as(current: Cell, wanted: [Int], ink: Int, paper: Int) -> Int {
+  bits = looks(Cell { ..current, ink: 1, paper: 0 })
+  var bytes = Int(current.ink != ink or current.paper != paper)
+  for start in 0..64 by 8 {
+    bytes += Int(bits[start..][..8] != wanted[start..][..8].map(index => Int(index == ink)))
+  }
+
+  bytes
+}
+
+// A cell's place in the queue for video memory.
+pub data Place {
+  wanted: List<Int> = List.filled(64, 0),
+  wanted_importance: Int = 0,
+  shown_importance: Int = 0,
+  urgency: Int = 0,
+
+  // The cell's urgency in each frame that it has waited.
+  history: List<Int> = [],
+}
+
+pub fn Place.priority(self) -> Int { @history.sum() + @history.size * @history.size }
+
+pub fn Place.redraw(edit self, dots: [Dot], colors: [Color], current: Cell, steadiness: u8) {
+  @wanted = fit(dots, colors, current, steadiness)
+  @wanted_importance = dots.map(dot => dot.importance).max() else panic("a cell has pixels")
+  var difference = 0
+  for at, index in looks(current) { difference += distance(colors[index], colors[@wanted[at]]) }
+  @urgency = (1 + max(@shown_importance, @wanted_importance)) * (1 + difference.isqrt() / 16)
+}
+
+pub fn Place.serve(edit self) {
+  @shown_importance = @wanted_importance
+  @history.clear()
+}

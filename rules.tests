@@ -3,7 +3,7 @@
 
 import random
 import ./cell { Cell }
-import ./plain { Dot }
+import ./plain { Dot, Place }
 import ./twocolor { Animator, Color, Frame, Machine, Palette, Write, rgb }
 
 type Cells = Int where 1 <= it <= 3
@@ -186,6 +186,68 @@ test "any animation keeps every rule" (setup: Setup, seed: u32) {
   }
 
   expect seen.all(each => each.priority == 0)
+}
+
+// Plays a frame a tick at a time, and sees whether bytes in these rows all get behind the beam.
+fn Setup.has_room_for(self, byte_rows: [Int]) -> Bool {
+  var left = copy byte_rows
+  for tick in 0..(@rows * 8 + @blank_lines()) * @speed {
+    if left.find_where(row => tick / @speed / 8 > row) is some(at) { left.remove(at) }
+  }
+
+  left.is_empty() and byte_rows.size <= @allowance
+}
+
+// Goes through the cells by priority, and serves each that there's still room for. Returns how many
+// bytes that takes.
+fn serve_plainly(edit places: [Place], screen: Screen) -> Int {
+  columns = screen.setup.columns
+  for edit place in places { place.history.push(place.urgency) }
+  var byte_rows = List<Int>()
+  for index in List.filled_by(places.size, at => at).sorted_by(at => -places[at].priority()) {
+    cost = plain.cost(screen.cell(index % columns, index / columns), places[index].wanted)
+    with_cell = byte_rows + List.filled(cost, index / columns)
+    if screen.setup.has_room_for(with_cell) {
+      byte_rows = with_cell
+      places[index].serve()
+    }
+  }
+
+  byte_rows.size
+}
+
+// The claims would let an animator serve just one cell in each frame, or in more bytes than it
+// needs.
+test "any animation is served in the order of a plain queue, and as cheaply" (
+  setup: Setup,
+  seed: u32,
+) {
+  set_time_limit(120s)
+  machine = Machine.new(setup.columns * 8, setup.rows * 8, setup.blank_lines(), setup.speed)
+  var animator = Animator.new(machine, Palette.new(setup.colors), setup.allowance, setup.steadiness)
+  cells = setup.columns * setup.rows
+  var screen = Screen { setup, memory: List.filled(9 * cells, u8(0)) }
+  var rng = random.new(seed), frame = Frame.new(machine, setup.colors[0])
+  var places = List.filled(cells, Place {})
+  for _ in 0..10 {
+    last = copy frame
+    if rng.below(4) > 0 { scribble(edit frame, setup, edit rng) }
+    for index, edit place in places {
+      (column, row) = (index % setup.columns, index / setup.columns)
+      dots = dots_in(frame, column, row)
+      if dots != dots_in(last, column, row) {
+        place.redraw(dots, setup.colors, screen.cell(column, row), setup.steadiness)
+      }
+    }
+
+    writes = animator.step(frame).writes
+    expect writes.size == serve_plainly(edit places, screen)
+    for index, place in places {
+      expect animator.priority(index % setup.columns, index / setup.columns) == place.priority()
+    }
+
+    for write in writes { screen.memory[write.address] = write.value }
+  }
 }
 
 // With few levels in each channel, colors are often equal, equally near, or as far as can be.
