@@ -47,6 +47,17 @@ pub fn Machine.new(
   blank_lines: Int = 120,
   writes_per_line: Int = 14,
 ) -> Machine fails BadMachine {
+  claim succeeds
+    == ([width, height].all(side => 8 <= side <= 65_536 and side % 8 == 0)
+      and [blank_lines, writes_per_line].all(count => 1 <= count <= 1 << 30)
+      and blank_lines * writes_per_line >= 9)
+  claim if succeeds {
+    result.width() == width
+      and result.height() == height
+      and result.blank_lines == blank_lines
+      and result.writes_per_line == writes_per_line
+  }
+
   if not (is_whole_cells(width) and is_whole_cells(height)) { fail :size }
   if not (1 <= blank_lines <= max_timing and 1 <= writes_per_line <= max_timing) { fail :timing }
 
