@@ -227,9 +227,6 @@ simd fn refit(
   }
 
   for row in 0..machine.rows {
-    invariant fitter.tables == old fitter.tables
-      and are_fitted(entries, sources, fitter.tables.palette)
-    invariant are_cells_of(source, machine, sources, row * machine.columns)
     invariant is_refitted(old entries, entries, old sources, sources, row * machine.columns)
 
     for column in 0..machine.columns {

@@ -122,8 +122,6 @@ inline fn Fitter.nearest_colors(self) -> Choices {
 
   var choices: Choices = [0; cell_pixels]
   for at, distances in @distances {
-    invariant every done in 0..at { is_first_lowest(@distances[done], choices[done]) }
-
     var lowest = u16.max_value()
     for k in 0..max_colors {
       invariant is_lowest_code(lowest, distances, k)
@@ -280,11 +278,7 @@ inline fn Fitter.best_pair(self) -> (ColorIndex, ColorIndex) {
 
   var sums = [[u16(0); max_colors]; turns]
   for at, distances in @distances {
-    invariant @are_sums(sums, at, 0, 0)
-
     for turn in 0..turns {
-      invariant @are_sums(sums, at, turn, 0)
-
       // Only a banned pair's sum can wrap. A guard on each would slow the hottest loop.
       for k in 0..max_colors {
         invariant @are_sums(sums, at, turn, k)
@@ -297,8 +291,6 @@ inline fn Fitter.best_pair(self) -> (ColorIndex, ColorIndex) {
   // A score is above its pair's code, so that one minimum finds both.
   var best = u32.max_value()
   for turn in 0..turns {
-    invariant @is_lowest_key(best, turn, 0)
-
     for k in 0..max_colors {
       invariant @is_lowest_key(best, turn, k)
 
@@ -335,7 +327,6 @@ inline fn Fitter.should_keep_pair(self, current: Cell, ink: ColorIndex, paper: C
     best += differs * u32(with_best)
   }
 
-  proof @no_error_fits(current.ink, current.paper, cell_pixels)
   @is_good_enough(kept, best)
 }
 
@@ -354,7 +345,6 @@ inline fn Fitter.nearest_pattern(self, ink: ColorIndex, paper: ColorIndex) -> u6
       done >= at or has_bit(pattern, at - 1 - done) == (row[ink] < row[paper])
     }
 
-    proof shift_in(pattern, distances[ink] < distances[paper])
     pattern = (pattern <<% 1) | u64(distances[ink] < distances[paper])
   }
 
@@ -370,13 +360,10 @@ inline fn Fitter.steady_pattern(self, current: Cell) -> u64 {
     invariant @are_masks(may_be_ink, must_be_ink, current, at)
 
     (ink, paper) = (distances[current.ink], distances[current.paper])
-    proof shift_in(may_be_ink, @is_good_enough(ink, paper))
-    proof shift_in(must_be_ink, not @is_good_enough(paper, ink))
     may_be_ink = (may_be_ink <<% 1) | u64(@is_good_enough(ink, paper))
     must_be_ink = (must_be_ink <<% 1) | u64(not @is_good_enough(paper, ink))
   }
 
-  proof mix_bits(current.pattern, may_be_ink, must_be_ink)
   (current.pattern & may_be_ink) | must_be_ink
 }
 

@@ -66,9 +66,6 @@ pub fn picture_once_served(
 
   _ = animator.step(source)
   for _ in 0..holds {
-    invariant animator.machine == (old animator).machine
-      and animator.palette() == palette
-      and animator.has_source(source)
     invariant animator.entry(column, row).is_pending() == (animator.priority(column, row) > 0)
 
     _ = animator.hold()

@@ -168,8 +168,6 @@ fn write_change(machine: Machine, change: Change, start: Int, edit writes: List<
     invariant tick == start + change.after.lines_differing(change.before, line)
     invariant writes.size == old writes.size + tick - start
     invariant is_well_timed(machine, writes) and every write in writes { write.tick < tick }
-    invariant (old writes).is_prefix_of(writes)
-    invariant every at in (old writes).size..writes.size { change.needs(machine, writes[at]) }
     invariant every address in 0..machine.memory_size() {
       if change.alters(machine, address) and machine.part_of(address) < line {
         is_written(writes, address)

@@ -198,10 +198,8 @@ pub proof fn same_memory_shows_the_same(
 
   claim a == b
 
-  prove shows_line(a, machine, memory, 0) and shows_line(b, machine, memory, 0)
   prove every at in 0..a.size { a[at] == b[at] } by {
     (x, y) = (at % machine.width(), at / machine.width())
     prove shows_line(a, machine, memory, y) and shows_line(b, machine, memory, y)
-    prove a[y * machine.width() + x] == b[y * machine.width() + x]
   }
 }

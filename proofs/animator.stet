@@ -60,7 +60,6 @@ internal proof fn Animator.wants_faithful_cell(
 
   index = row * @machine.columns + column
   prove index % @machine.columns == column and index / @machine.columns == row
-  prove source.has_patch(column, row, @sources[index])
   prove @sources[index] == patch
 }
 

@@ -12,18 +12,6 @@ pub proof fn wanting_is_fair(before: [Entry], after: [Entry]) {
   require is_fair(before), keeps_places(before, after)
 
   claim is_fair(after)
-
-  prove every entry in after {
-    rivals(after, entry.wait.frames) <= rivals(before, entry.wait.frames)
-  } by {
-    frames = entry.wait.frames
-    count_falls(
-      before,
-      after,
-      each => each.wait.frames + decisive_lead > frames,
-      each => each.wait.frames + decisive_lead > frames,
-    )
-  }
 }
 
 pub proof fn serving_is_fair(before: [Entry], after: [Entry]) {
@@ -46,9 +34,11 @@ pub proof fn serving_is_fair(before: [Entry], after: [Entry]) {
         }
       }
     } by {
+      // Any other would have lost to this one.
       if frames >= other.wait.frames + decisive_lead { long_wait_wins(entry.wait, other.wait) }
     }
 
+    // That rival has left, and no cell has joined.
     count_falls(
       before,
       after,

@@ -131,6 +131,7 @@ proof fn one_color_is_open(patch: Patch, palette: Palette, choices: Choices, lea
 
   claim any k in 0..max_colors { not is_barred_before(patch, palette, lead, cell_pixels, k) }
 
+  // If the lead is barred to a pixel, that pixel's own choice is open to all.
   prove every at in 0..cell_pixels {
     if is_barred(patch, palette, lead, at, lead) {
       not is_barred_before(patch, palette, lead, cell_pixels, choices[at])
@@ -223,12 +224,6 @@ proof fn Fitter.unbanned_error_fits(self, a: Int, b: Int, pixels: Int) {
   claim @error(a, b, pixels) <= pixels * max_distance
 }
 
-proof fn Fitter.error_goes_round(self, a: Int, b: Int, pixels: Int) {
-  require @is_ready(), 0 <= a < max_colors, 0 <= b < 2 * max_colors, 0 <= pixels <= cell_pixels
-
-  claim @error(a, b, pixels) == @error(min(a, b % max_colors), max(a, b % max_colors), pixels)
-}
-
 proof fn codes_name_pairs(turn: Int, k: Int) {
   require 0 <= turn < turns, 0 <= k < max_colors
 
@@ -246,7 +241,6 @@ proof fn Fitter.packs_key(self, turn: Int, k: Int, score: u32) {
 
   other = (k + turn + 1) % max_colors
   codes_name_pairs(turn, k)
-  @error_goes_round(k, k + turn + 1, cell_pixels)
   if not @is_banned(k, other) {
     @unbanned_error_fits(min(k, other), max(k, other), cell_pixels)
   }
@@ -280,7 +274,6 @@ proof fn Fitter.lowest_key_is_best(self, best: u32) {
   } by {
     other = (k + 1) % max_colors
     @unbanned_error_fits(min(k, other), max(k, other), cell_pixels)
-    prove best <= @lane_key(0, k)
   }
 }
 
@@ -308,19 +301,6 @@ spec fn Fitter.are_masks(self, may_be_ink: u64, must_be_ink: u64, cell: Cell, pi
 spec fn Fitter.shows_good_enough(self, cell: Cell) -> Bool {
   every at, row in @distances {
     @is_good_enough(row[cell.color_at(at)], min(row[cell.ink], row[cell.paper]))
-  }
-}
-
-proof fn shift_in(word: u64, bit: Bool) {
-  spec shifted = (word <<% 1) | u64(bit)
-
-  claim has_bit(shifted, 0) == bit
-  claim every k in 1..64 { has_bit(shifted, k) == has_bit(word, k - 1) }
-}
-
-proof fn mix_bits(word: u64, keep: u64, set: u64) {
-  claim every k in 0..64 {
-    has_bit((word & keep) | set, k) == ((has_bit(word, k) and has_bit(keep, k)) or has_bit(set, k))
   }
 }
 
@@ -390,10 +370,8 @@ proof fn Fitter.lead_is_in_perfect_pair(
       }
     }
 
-    prove every choice in choices { choice == lead or choice == other }
     prove every at, row in @distances { row[choices[at]] == 0 }
     prove not @is_banned(lead, other)
-    prove @is_perfect(lead, other)
   }
 }
 
@@ -414,8 +392,5 @@ proof fn Fitter.best_is_perfect(self, a: ColorIndex, b: ColorIndex) {
     // One color is perfect with any other.
     other = if c != d { d } else { (c + 1) % max_colors }
     @no_error_fits(min(c, other), max(c, other), cell_pixels)
-    prove @score(min(c, other), max(c, other)) == 0
   }
-
-  @no_error_fits(a, b, cell_pixels)
 }
