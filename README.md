@@ -72,30 +72,45 @@ measures that.
 
 ## What's proved
 
-These hold for every call that returns.
+These hold for `step` and `hold` alike, on any machine, with any palette, allowance and steadiness,
+and whatever was drawn before.
 
-- A step's writes never outnumber the allowance. Each has a tick of its own, after the beam has left
-  its cell's row and before the frame ends.
-- The picture that a step returns is exactly what video memory held when the step began, so no part of
-  that step's writes shows in it.
-- In each frame, a waiting cell is either marked as served or gains priority, and one with the highest
-  priority is always served. A cell that has waited 2,048 frames longer than another has the higher
-  priority, whatever their importance.
+- **No half-written cells.** A frame writes every byte that a served cell needs, with its new value,
+  and no other byte. Each cell of a picture has the pattern and the colors that were chosen for it
+  together, and nothing of that step's writes shows in it.
+- **The allowance.** A frame's writes never outnumber it. Each has a tick of its own, after the beam
+  has left its cell's row and before the frame ends.
+- **Priority.** A postponed cell's priority grows in every frame, even if its source changes. A cell is
+  only postponed in a frame that serves one of at least its priority.
+- **Every cell is served.** On a screen of n cells, none is postponed for 2,048 + n frames in a row,
+  however busy the rest is. Each `hold` leaves fewer cells postponed, until there are none.
+- **Two colors come out exactly.** If a cell is drawn in at most two of the palette's colors, and isn't
+  postponed, the next picture shows it just as it was drawn, whatever its importance.
+- **The tree doesn't turn red.** If 8 or more pixels of scenery share a cell with a character, and the
+  cell isn't postponed, the next picture shows them only in that scenery's own colors.
+- **The pictures are real.** A new `VideoUnit` accepts an animator's writes, and shows the same
+  pictures.
+- **No flicker.** A cell that's up to date isn't written again until its source changes.
+- **No panics.** `step` and `hold` never panic, though they could run out of memory. `step` fails only
+  for a frame of the wrong size, and then changes nothing.
+
+The claims are on `Animator` in animator.stet, and proved.stet has those that take several calls.
+fidelity.stet defines the two rules about colors, and proofs/ has the longer lemmas.
 
 ## What's only tested
 
 The tests compare the package with a plain version and a separate simulated screen, on random
 animations.
 
-- The writes put all of a served cell's new bytes in memory, and none of a postponed cell's. With the
-  second proof above, that's why a new pattern never appears with its old colors.
-- A cell in at most two of the palette's colors comes out exactly, whatever its importance and the
-  steadiness. The choice of colors is as described above.
-- 8 or more pixels of scenery that share a cell with a character show only their own colors, whatever
-  the cell showed before.
-- Every postponed cell is served in the end, and a served cell isn't written again until its source
-  changes.
+- **The rest of the choice of colors.** The pair that's found is proved to have the lowest score of
+  those that the scenery allows, and there's always one. But the lead color, the penalties in that
+  score, ties and the effect of steadiness are only tested. So is that the animator never uses a short
+  palette's spare indexes.
+- **The rest of the order.** The proofs would let a frame serve just one cell. It's only tested that
+  the others are served by priority while there's room, that a cell takes as few bytes as it can, and
+  how importance and wrongness add to its priority.
+- **The video unit's design.** The proofs take the memory's layout and the beam's timing from the
+  package's own definitions. That those are as described above is only tested, as are the tearing of
+  badly timed writes, `picture.colors`, the colors of `Palette.cga()`, and the demo.
 
-Some things are checked at run time, and would panic: that two sums of distances are in range, that no
-cell waits 2^31 frames, that the video unit accepts the animator's writes, and that a pixel or a cell
-that you ask about is on the screen.
+Asking about a pixel or a cell that isn't on the screen is checked at run time, and panics.
