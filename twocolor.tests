@@ -165,3 +165,35 @@ test "the tree doesn't borrow the lead color, though other scenery has it" {
   expect shown_after([before, after], steadiness: each(u8(0), 12, 255))
     == [(30, red), (26, green), (7, red), (1, green)]
 }
+
+const brown = 6
+const sky = 11
+
+test "the tree doesn't turn red when the character leaves" {
+  trunk: List<Run> = [(12, brown, 0), (12, black, 0)]
+  open_sky: List<Run> = [(40, sky, 0)]
+  character: List<Run> = [(8, red, 100), (32, sky, 0)]
+  sources = [open_sky + trunk, character + trunk, open_sky + trunk]
+  expect shown_after(sources, steadiness: each(u8(12), 0, 255)) == [(40, sky), (24, black)]
+}
+
+// Walks a red character right across a plain wall of one cell, and returns what's then shown.
+fn wall_after_walk(color: Color) -> List<ColorIndex> {
+  machine = Machine.new(8, 8)
+  var animator = Animator.new(machine, Palette.cga(), 9)
+  for x in -1..=8 {
+    var frame = Frame.new(machine, color)
+    for y in 0..8 { frame.set(x, y, 0xaa0000, importance: 100) }
+    _ = animator.step(frame)
+  }
+
+  animator.hold().shown.pixels
+}
+
+test "a character leaves no copy of itself on a brown that's nearly as close to its red" {
+  expect wall_after_walk(0x8b2c13).count(index => index != brown) == 0
+}
+
+test "a character leaves no red trail on a dark wall that steadiness had kept black" {
+  expect wall_after_walk(0x580000).count(index => index != black) == 0
+}
