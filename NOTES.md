@@ -20,6 +20,8 @@
 7. My character doesn't turn the tree red: where 8 or more pixels of scenery share a cell with it,
    they show only that scenery's own colors once the cell is written. Those are the palette's
    colors that are nearest to at least one of those pixels, counting every color in a tie.
+8. My character leaves no trace: once it has left a cell and the cell is written, the same scenery
+   looks just as it did before the character came.
 
 ## Other rules
 - The allowance counts only the bytes that are written to video memory. The address and the time that

@@ -110,6 +110,14 @@ internal spec fn Frame.has_patch(self, column: Int, row: Int, patch: Patch) -> B
   }
 }
 
+// One of a cell's pixels is important.
+internal spec fn Frame.has_character(self, column: Int, row: Int) -> Bool {
+  any at in 0..cell_pixels {
+    (x, y) = (column * cell_side + at % cell_side, row * cell_side + at / cell_side)
+    0 <= x < @width and 0 <= y < @height and @importance(x, y) > 0
+  }
+}
+
 // Copies a cell's pixels into a patch, and returns whether that changed the patch.
 internal inline fn Frame.read_cell(self, column: Size, row: Size, edit patch: Patch) -> Bool {
   require (column + 1) * cell_side <= @width, (row + 1) * cell_side <= @height

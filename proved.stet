@@ -2,7 +2,7 @@
 // its claims are proved for all arguments. Nothing runs them.
 
 import ./animator { Animator }
-import ./fidelity { has_character_and_scenery, is_scenery_color, is_two_colored }
+import ./fidelity { has_character_and_scenery, is_scenery, is_scenery_color, is_two_colored }
 import ./frame { Frame, Patch, cell_pixels }
 import ./machine { Machine }
 import ./palette { Palette }
@@ -77,6 +77,46 @@ pub fn picture_once_served(
   proof served.wants_faithful_cell(source, column, row, patch)
   proof served.picture_shows_cell(shown, column, row)
   shown
+}
+
+// Rule 8: a cell of scenery is shown, characters come and go in it, and the same scenery is drawn
+// again. This returns the pictures from before and after that visit, unless the cell was postponed
+// in one of them. The rest of the screen may do anything, and none in the visit stands for a hold.
+pub fn pictures_around_visit(
+  edit animator: Animator,
+  first: Frame,
+  visit: [Frame?],
+  last: Frame,
+  column: Size,
+  row: Size,
+  patch: Patch,
+) -> (Picture, Picture)? {
+  require column < animator.machine.columns, row < animator.machine.rows
+  proved require every pixel in patch { is_scenery(pixel) }
+  proved require first.has_patch(column, row, patch) and last.has_patch(column, row, patch)
+  proved require every next in visit {
+    if next is some(source) {
+      source.has_patch(column, row, patch) or source.has_character(column, row)
+    }
+  }
+
+  claim if succeeds and result is some((before, after)) {
+    every at in 0..cell_pixels {
+      (x, y) = (column * 8 + at % 8, row * 8 + at / 8)
+      after.at(x, y) == before.at(x, y)
+    }
+  }
+
+  _ = animator.step(first)
+  if animator.priority(column, row) > 0 { return none }
+  before = animator.hold().shown
+  for next in visit {
+    _ = if next is some(source) { animator.step(source) } else { animator.hold() }
+  }
+
+  _ = animator.step(last)
+  if animator.priority(column, row) > 0 { return none }
+  (before, animator.hold().shown)
 }
 
 // Rule 5: a new video unit accepts an animator's writes, and shows the same pictures.

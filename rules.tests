@@ -304,3 +304,36 @@ test "any character leaves the scenery its own colors, whatever the cell showed 
     check_cell(setup, before, Seen { dots, cell: screen.cell(0, 0), priority: 0 })
   }
 }
+
+// Rule 8. Its claim leaves out scenery that changes while a character is in front of it.
+test "any scenery looks the same whether or not characters have passed" (
+  seed: u32,
+  steadiness: u8,
+) {
+  var rng = random.new(seed)
+  palette = Palette.new(List.filled_by(1 + rng.below(16), _ => coarse_color(edit rng)))
+  paints = List.filled_by(4, _ => coarse_color(edit rng))
+  machine = Machine.new(8, 8)
+  var visited = Animator.new(machine, palette, 9, steadiness), alone = copy visited
+  var scenery = Frame.new(machine, palette.color(0))
+  for _ in 0..8 {
+    if rng.below(2) == 0 {
+      paint = paints[rng.below(paints.size)]
+      for _ in 0..1 << rng.below(9) { scenery.set(rng.below(8), rng.below(8), paint) }
+    }
+
+    for _ in 0..rng.below(3) {
+      var frame = copy scenery
+      color = palette.color(u8(rng.below(palette.size)))
+      for _ in 0..1 << rng.below(9) {
+        frame.set(rng.below(8), rng.below(8), color, u8(1 + rng.below(255)))
+      }
+
+      _ = visited.step(frame)
+    }
+
+    _ = visited.step(scenery)
+    _ = alone.step(scenery)
+    expect visited.hold().shown.pixels == alone.hold().shown.pixels
+  }
+}
