@@ -62,7 +62,8 @@ its 1s, and whose high half is the color of its 0s.
   the palette that are nearest to at least one of those pixels. Fewer than 8 aren't worth a
   character's second color, so they may show that color.
 - **Flicker.** A cell keeps its pair, and a pixel its color, while that's within `steadiness` percent of
-  the best. The default is 12.
+  the best. The default is 12. When a character leaves a cell, that applies to the colors from before
+  it came, and not to those that it brought.
 - **Order.** Cells are served by a priority that rises with importance, with how wrong they look, and
   with the square of their wait. Only the bytes that differ are written.
 
@@ -88,6 +89,8 @@ and whatever was drawn before.
   postponed, the next picture shows it just as it was drawn, whatever its importance.
 - **The tree doesn't turn red.** If 8 or more pixels of scenery share a cell with a character, and the
   cell isn't postponed, the next picture shows them only in that scenery's own colors.
+- **A character leaves no trace.** If a cell of scenery is shown, a character passes through it, and
+  the same scenery is drawn again, it looks just as it did before, once it isn't postponed.
 - **The pictures are real.** A new `VideoUnit` accepts an animator's writes, and shows the same
   pictures.
 - **No flicker.** A cell that's up to date isn't written again until its source changes.
@@ -105,7 +108,7 @@ animations.
 - **The rest of the choice of colors.** The pair that's found is proved to have the lowest score of
   those that the scenery allows, and there's always one. But the lead color, the penalties in that
   score, ties and the effect of steadiness are only tested. So is that the animator never uses a short
-  palette's spare indexes.
+  palette's spare indexes, and that a character leaves no trace on scenery that changes behind it.
 - **The rest of the order.** The proofs would let a frame serve just one cell. It's only tested that
   the others are served by priority while there's room, that a cell takes as few bytes as it can, and
   how importance and wrongness add to its priority.

@@ -4,15 +4,16 @@ must only panic explicitly
 
 part proofs/animator
 
+import ./backdrop { Backdrop }
 import ./backlog {
-  Allowance, Content, Entry, is_fair, is_in_memory, is_served_or_raised, is_update, keeps_places,
+  Allowance, Entry, is_fair, is_in_memory, is_served_or_raised, is_update, keeps_places,
   raises_postponed, serve, serves_highest, waits_only_if_pending,
 }
 import ./cell { Cell }
 import ./distance { Tables }
 import ./fidelity { is_faithful }
 import ./fit { Fitter }
-import ./frame { Frame, Patch, cell_pixels, highest_importance, pixel }
+import ./frame { Frame, Patch, cell_pixels, pixel }
 import ./machine { Machine, Side, cell_bytes, cell_side }
 import ./palette { Palette }
 import ./timetable { is_well_timed }
@@ -37,11 +38,15 @@ pub type Animator {
   unit: VideoUnit,
   fitter: Fitter,
   sources: List<Patch>,  // The pixels that each cell was last fitted to.
+  backdrops: List<Backdrop>,
   entries: List<Entry>,
-} where sources.size == machine.cell_count() and entries.size == machine.cell_count()
+}
+  where sources.size == machine.cell_count()
+    and backdrops.size == machine.cell_count()
+    and entries.size == machine.cell_count()
   claim @unit.machine == @machine
   claim is_in_memory(@machine, @entries, @unit.memory)
-  claim are_fitted(@entries, @sources, @palette())
+  claim are_fitted(@entries, @sources, @backdrops, @palette())
   claim waits_only_if_pending(@entries) and is_fair(@entries)
 
   // Each frame that postpones a cell adds to its wait, so every cell is served in the end.
@@ -62,10 +67,33 @@ internal spec fn Animator.entry(self, column: Int, row: Int) -> Entry {
   @entries.get(row * @machine.columns + column) else Entry {}
 }
 
-// What each cell wants, and so what it holds unless it's postponed, is true to its source.
-spec fn are_fitted(entries: [Entry], sources: [Patch], palette: Palette) -> Bool {
+internal spec fn Animator.backdrop(self, column: Int, row: Int) -> Backdrop {
+  @backdrops.get(row * @machine.columns + column) else @backdrops[0]
+}
+
+// What each cell wants, and so what it holds unless it's postponed, is true to its source, and
+// to its backdrop.
+spec fn are_fitted(
+  entries: [Entry],
+  sources: [Patch],
+  backdrops: [Backdrop],
+  palette: Palette,
+) -> Bool {
   entries.size == sources.size
-    and every index, entry in entries { is_faithful(entry.wanted.cell, sources[index], palette) }
+    and entries.size == backdrops.size
+    and every index, entry in entries {
+      backdrop = backdrops[index]
+      is_faithful(entry.wanted.cell, sources[index], palette)
+        and is_faithful(backdrop.cell, backdrop.patch, palette)
+        and backdrop.is_behind(sources[index], entry.wanted.cell)
+    }
+}
+
+// No cell loses its backdrop, except to other scenery in its source.
+spec fn keeps_backdrops(before: [Backdrop], after: [Backdrop], sources: [Patch]) -> Bool {
+  before.size == after.size
+    and sources.size == after.size
+    and every index, backdrop in after { backdrop.follows(before[index], sources[index]) }
 }
 
 pub data SmallAllowance { allowance: Int }
@@ -100,12 +128,14 @@ pub fn Animator.new(
     result.palette() == palette and result.unit == VideoUnit.new(machine)
   }
 
+  blank: Patch = [pixel(palette.color(0), 0); cell_pixels]
   Animator {
     machine,
     allowance: Allowance.of(allowance) else fail SmallAllowance { allowance },
     unit: VideoUnit.new(machine),
     fitter: Fitter.new(Tables.new(palette), steadiness),
-    sources: List.filled(machine.cell_count(), [pixel(palette.color(0), 0); cell_pixels]),
+    sources: List.filled(machine.cell_count(), blank),
+    backdrops: List.filled(machine.cell_count(), Backdrop { patch: blank, cell: Cell {} }),
     entries: List.filled(machine.cell_count(), Entry {}),
   }
 }
@@ -117,12 +147,13 @@ pub fn Animator.step(edit self, source: Frame) -> Step fails WrongSize {
   claim if fails { identical(self, old self) }
   claim if succeeds { @ran_frame(old self, result) }
   claim if succeeds { @has_source(source) }
+  claim keeps_backdrops(old @backdrops, @backdrops, @sources)
 
   if source.width != @machine.width() or source.height != @machine.height() {
     fail WrongSize { width: source.width, height: source.height }
   }
 
-  refit(source, @machine, edit @fitter, edit @sources, edit @entries)
+  refit(source, @machine, edit @fitter, edit @sources, edit @backdrops, edit @entries)
   proof backlog.wanting_is_fair(old @entries, @entries)
   @hold()
 }
@@ -130,7 +161,7 @@ pub fn Animator.step(edit self, source: Frame) -> Step fails WrongSize {
 // Runs one more frame with the last source, in which postponed cells catch up.
 pub fn Animator.hold(edit self) -> Step {
   claim never panics
-  claim @ran_frame(old self, result) and @sources == old @sources
+  claim @ran_frame(old self, result) and @sources == old @sources and @backdrops == old @backdrops
   claim every index, entry in @entries { is_served_or_raised((old @entries)[index], entry) }
   claim result.postponed <= max((old @entries).count(entry => entry.is_pending()) - 1, 0)
 
@@ -213,36 +244,45 @@ simd fn refit(
   machine: Machine,
   edit fitter: Fitter,
   edit sources: [Patch],
+  edit backdrops: [Backdrop],
   edit entries: [Entry],
 ) {
   require source.width == machine.width(), source.height == machine.height()
   require sources.size == machine.cell_count(), entries.size == machine.cell_count()
+  require backdrops.size == machine.cell_count()
 
-  proved require are_fitted(entries, sources, fitter.tables.palette)
+  proved require are_fitted(entries, sources, backdrops, fitter.tables.palette)
 
-  claim fitter.tables == old fitter.tables and are_fitted(entries, sources, fitter.tables.palette)
+  claim fitter.tables == old fitter.tables
+    and are_fitted(entries, sources, backdrops, fitter.tables.palette)
   claim keeps_places(old entries, entries) and are_cells_of(source, machine, sources, sources.size)
+  claim keeps_backdrops(old backdrops, backdrops, sources)
   claim every index, patch in sources {
     patch != (old sources)[index] or entries[index] == (old entries)[index]
   }
 
   for row in 0..machine.rows {
     invariant is_refitted(old entries, entries, old sources, sources, row * machine.columns)
+    invariant keeps_backdrops(old backdrops, backdrops, sources)
+    invariant every later in row * machine.columns..backdrops.size {
+      backdrops[later] == (old backdrops)[later]
+    }
 
     for column in 0..machine.columns {
       spec done = row * machine.columns + column
 
       invariant fitter.tables == old fitter.tables
-        and are_fitted(entries, sources, fitter.tables.palette)
+        and are_fitted(entries, sources, backdrops, fitter.tables.palette)
       invariant are_cells_of(source, machine, sources, done)
       invariant is_refitted(old entries, entries, old sources, sources, done)
+      invariant keeps_backdrops(old backdrops, backdrops, sources)
+      invariant every later in done..backdrops.size { backdrops[later] == (old backdrops)[later] }
 
       index = row * machine.columns + column
       if not source.read_cell(column, row, edit sources[index]) { continue }
-      current = entries[index].current.cell
-      cell = fitter.fit(sources[index], current)
-      content = Content { cell, importance: highest_importance(sources[index]) }
-      entries[index].want(content, fitter.tables.difference(current, cell))
+      current = entries[index].current
+      content = backdrops[index].fit(sources[index], current, edit fitter)
+      entries[index].want(content, fitter.tables.difference(current.cell, content.cell))
     }
   }
 }

@@ -24,6 +24,10 @@ pub spec fn Cell.color_at(self, at: Int) -> ColorIndex {
   if has_bit(@pattern, 63 - at) { @ink } else { @paper }
 }
 
+pub spec fn Cell.looks_like(self, other: Cell) -> Bool {
+  every at in 0..cell_side * cell_side { @color_at(at) == other.color_at(at) }
+}
+
 // One of the cell's bytes, numbered as by `Machine.part_of`.
 pub spec fn Cell.byte(self, part: Int) -> u8 {
   if 0 <= part < cell_side { @pattern_byte(part) } else { @colors_byte() }

@@ -18,6 +18,10 @@ pub spec fn is_nearest(pixel: Pixel, palette: Palette, index: Int) -> Bool {
 
 pub spec fn is_scenery(pixel: Pixel) -> Bool { importance_of(pixel) == 0 }
 
+pub spec fn is_only_scenery(patch: Patch) -> Bool {
+  every pixel in patch { is_scenery(pixel) }
+}
+
 pub spec fn is_scenery_color(patch: Patch, palette: Palette, index: Int) -> Bool {
   any pixel in patch { is_scenery(pixel) and is_nearest(pixel, palette, index) }
 }

@@ -368,11 +368,11 @@ inline fn Fitter.steady_pattern(self, current: Cell) -> u64 {
 }
 
 // Of the ways to store a cell's picture, returns one that takes the fewest writes.
-fn cheapest_form(wanted: Cell, current: Cell) -> Cell {
-  claim every at in 0..cell_pixels { result.color_at(at) == wanted.color_at(at) }
+pub fn cheapest_form(wanted: Cell, current: Cell) -> Cell {
+  claim result.looks_like(wanted)
 
   // With the same ink and paper, any pattern will do.
-  if wanted.pattern == 0 {
+  if wanted.pattern == 0 or wanted.ink == wanted.paper {
     return Cell { ..current, ink: wanted.paper, paper: wanted.paper }
   }
 

@@ -86,6 +86,14 @@ pub fn looks(cell: Cell) -> List<Int> {
   )
 }
 
+fn cell_with(indexes: [Int]) -> Cell {
+  paper = indexes[0]
+  ink = indexes.first_where(index => index != paper) else paper
+  var pattern: u64 = 0
+  for index in indexes { pattern = pattern * 2 + u64(index != paper) }
+  Cell { pattern, ink: u8(ink), paper: u8(paper) }
+}
+
 // What a cell should look like next.
 pub fn fit(dots: [Dot], colors: [Color], current: Cell, steadiness: u8) -> List<Int> {
   // Any index past the palette's end means its first color.
@@ -137,13 +145,25 @@ pub data Place {
 
   // The cell's urgency in each frame that it has waited.
   history: List<Int> = [],
+
+  // Its latest source with no character, and what it wanted then.
+  scenery: List<Dot>,
+  scenery_looks: List<Int> = List.filled(64, 0),
+}
+
+pub fn Place.new(colors: [Color]) -> Place {
+  Place { scenery: List.filled(64, Dot { color: colors[0], importance: 0 }) }
 }
 
 pub fn Place.priority(self) -> Int { @history.sum() + @history.size * @history.size }
 
 pub fn Place.redraw(edit self, dots: [Dot], colors: [Color], current: Cell, steadiness: u8) {
-  @wanted = fit(dots, colors, current, steadiness)
   @wanted_importance = dots.map(dot => dot.importance).max() else panic("a cell has pixels")
+  has_left = @shown_importance > 0 and @wanted_importance == 0
+  steady = if has_left { cell_with(@scenery_looks) } else { current }
+  @wanted = if dots == @scenery { @scenery_looks } else { fit(dots, colors, steady, steadiness) }
+  if @wanted_importance == 0 { (@scenery, @scenery_looks) = (dots, @wanted) }
+
   var difference = 0
   for at, index in looks(current) { difference += distance(colors[index], colors[@wanted[at]]) }
   @urgency = (1 + max(@shown_importance, @wanted_importance)) * (1 + difference.isqrt() / 16)

@@ -2,7 +2,7 @@
 // its claims are proved for all arguments. Nothing runs them.
 
 import ./animator { Animator }
-import ./fidelity { has_character_and_scenery, is_scenery, is_scenery_color, is_two_colored }
+import ./fidelity { has_character_and_scenery, is_only_scenery, is_scenery_color, is_two_colored }
 import ./frame { Frame, Patch, cell_pixels }
 import ./machine { Machine }
 import ./palette { Palette }
@@ -92,7 +92,7 @@ pub fn pictures_around_visit(
   patch: Patch,
 ) -> (Picture, Picture)? {
   require column < animator.machine.columns, row < animator.machine.rows
-  proved require every pixel in patch { is_scenery(pixel) }
+  proved require is_only_scenery(patch)
   proved require first.has_patch(column, row, patch) and last.has_patch(column, row, patch)
   proved require every next in visit {
     if next is some(source) {
@@ -109,14 +109,30 @@ pub fn pictures_around_visit(
 
   _ = animator.step(first)
   if animator.priority(column, row) > 0 { return none }
+  spec found = animator
   before = animator.hold().shown
+  proof found.wants_backdrop(first, column, row, patch)
+  proof found.picture_shows_cell(before, column, row)
   for next in visit {
-    _ = if next is some(source) { animator.step(source) } else { animator.hold() }
+    invariant animator.machine == found.machine
+    invariant animator.backdrop(column, row) == found.backdrop(column, row)
+
+    if next is some(source) {
+      spec earlier = animator
+      _ = animator.step(source)
+      proof animator.keeps_backdrop(earlier, source, column, row)
+    } else {
+      _ = animator.hold()
+    }
   }
 
   _ = animator.step(last)
   if animator.priority(column, row) > 0 { return none }
-  (before, animator.hold().shown)
+  spec left = animator
+  after = animator.hold().shown
+  proof left.wants_backdrop(last, column, row, patch)
+  proof left.picture_shows_cell(after, column, row)
+  (before, after)
 }
 
 // Rule 5: a new video unit accepts an animator's writes, and shows the same pictures.

@@ -98,7 +98,7 @@ fn scribble(edit frame: Frame, setup: Setup, edit rng: random.Rng) {
 // Everything that a caller can see of one cell, between two steps.
 data Seen { dots: List<Dot>, cell: Cell, priority: Int }
 
-fn check_cell(setup: Setup, before: Seen, after: Seen) {
+fn check_cell(setup: Setup, before: Seen, after: Seen, edit place: Place) {
   looks = plain.looks(after.cell)
   is_written = after.cell != before.cell
   is_postponed = after.priority > 0
@@ -110,13 +110,17 @@ fn check_cell(setup: Setup, before: Seen, after: Seen) {
   }
 
   // Rules 1 and 3: a cell is written whole, or it's left whole and its priority grows.
-  wanted = plain.fit(after.dots, setup.colors, before.cell, setup.steadiness)
+  if after.dots != before.dots {
+    place.redraw(after.dots, setup.colors, before.cell, setup.steadiness)
+  }
+
   if is_postponed {
-    expect not is_written and after.priority > before.priority and looks != wanted
+    expect not is_written and after.priority > before.priority and looks != place.wanted
     return
   }
 
-  expect looks == wanted
+  expect looks == place.wanted
+  place.serve()
 
   // Rule 4.
   source = after.dots.map(dot => dot.color)
@@ -150,6 +154,7 @@ test "any animation keeps every rule" (setup: Setup, seed: u32) {
   var rng = random.new(seed), frame = Frame.new(machine, setup.colors[0])
   cells = setup.columns * setup.rows
   var seen = List.filled(cells, Seen { dots: dots_in(frame, 0, 0), cell: Cell {}, priority: 0 })
+  var places = List.filled(cells, Place.new(setup.colors))
 
   // Once the animation stops, a frame for each cell is enough to catch up.
   moving_frames = 6
@@ -178,7 +183,7 @@ test "any animation keeps every rule" (setup: Setup, seed: u32) {
         priority: animator.priority(column, row),
       }
 
-      check_cell(setup, seen[index], now)
+      check_cell(setup, seen[index], now, edit places[index])
       seen[index] = now
     }
 
@@ -228,7 +233,7 @@ test "any animation is served in the order of a plain queue, and as cheaply" (
   cells = setup.columns * setup.rows
   var screen = Screen { setup, memory: List.filled(9 * cells, u8(0)) }
   var rng = random.new(seed), frame = Frame.new(machine, setup.colors[0])
-  var places = List.filled(cells, Place {})
+  var places = List.filled(cells, Place.new(setup.colors))
   for _ in 0..10 {
     last = copy frame
     if rng.below(4) > 0 { scribble(edit frame, setup, edit rng) }
@@ -289,7 +294,7 @@ test "any character leaves the scenery its own colors, whatever the cell showed 
   machine = Machine.new(8, 8, setup.blank_lines(), setup.speed)
   var animator = Animator.new(machine, Palette.new(colors), setup.allowance, steadiness)
   var screen = Screen { setup, memory: List.filled(9, u8(0)) }
-  var frame = Frame.new(machine, colors[0])
+  var frame = Frame.new(machine, colors[0]), place = Place.new(colors)
 
   // All the frames are drawn in the same few colors, so that the cell's old pair is often tempting.
   paints: List<Color> = List.filled_by(5, _ => {
@@ -301,7 +306,7 @@ test "any character leaves the scenery its own colors, whatever the cell showed 
     dots = character_and_scenery(paints, edit rng)
     for at, dot in dots { frame.set(at % 8, at / 8, dot.color, dot.importance) }
     _ = screen.play(animator.step(frame).writes)
-    check_cell(setup, before, Seen { dots, cell: screen.cell(0, 0), priority: 0 })
+    check_cell(setup, before, Seen { dots, cell: screen.cell(0, 0), priority: 0 }, edit place)
   }
 }
 

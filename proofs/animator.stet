@@ -63,6 +63,44 @@ internal proof fn Animator.wants_faithful_cell(
   prove @sources[index] == patch
 }
 
+internal proof fn Animator.wants_backdrop(
+  self,
+  source: Frame,
+  column: Int,
+  row: Int,
+  patch: Patch,
+) {
+  require 0 <= column < @machine.columns, 0 <= row < @machine.rows
+  require @has_source(source), source.has_patch(column, row, patch)
+
+  claim @backdrop(column, row).is_behind(patch, @entry(column, row).wanted.cell)
+
+  index = row * @machine.columns + column
+  prove index % @machine.columns == column and index / @machine.columns == row
+  prove @sources[index] == patch
+}
+
+// A frame that has a character in a cell, or the same scenery, leaves the cell's backdrop alone.
+internal proof fn Animator.keeps_backdrop(
+  self,
+  before: Animator,
+  source: Frame,
+  column: Int,
+  row: Int,
+) {
+  require 0 <= column < @machine.columns, 0 <= row < @machine.rows, before.machine == @machine
+  require @has_source(source), keeps_backdrops(before.backdrops, @backdrops, @sources)
+  require source.has_character(column, row)
+    or source.has_patch(column, row, before.backdrop(column, row).patch)
+
+  claim @backdrop(column, row) == before.backdrop(column, row)
+
+  index = row * @machine.columns + column
+  prove index % @machine.columns == column and index / @machine.columns == row
+  prove source.has_patch(column, row, @sources[index])
+  prove source.has_character(column, row) or @sources[index] == before.backdrops[index].patch
+}
+
 internal proof fn Animator.picture_shows_cell(self, picture: Picture, column: Int, row: Int) {
   require 0 <= column < @machine.columns, 0 <= row < @machine.rows
   require shows_whole_cells(picture, @machine, @entries)
