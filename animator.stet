@@ -274,9 +274,6 @@ simd fn refit(
       invariant fitter.tables == old fitter.tables
         and are_fitted(entries, sources, backdrops, fitter.tables.palette)
       invariant are_cells_of(source, machine, sources, done)
-      invariant is_refitted(old entries, entries, old sources, sources, done)
-      invariant keeps_backdrops(old backdrops, backdrops, sources)
-      invariant every later in done..backdrops.size { backdrops[later] == (old backdrops)[later] }
 
       index = row * machine.columns + column
       if not source.read_cell(column, row, edit sources[index]) { continue }

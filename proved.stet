@@ -114,7 +114,6 @@ pub fn pictures_around_visit(
   proof found.wants_backdrop(first, column, row, patch)
   proof found.picture_shows_cell(before, column, row)
   for next in visit {
-    invariant animator.machine == found.machine
     invariant animator.backdrop(column, row) == found.backdrop(column, row)
 
     if next is some(source) {

@@ -59,7 +59,6 @@ internal proof fn Animator.wants_faithful_cell(
   claim is_faithful(@entry(column, row).wanted.cell, patch, @palette())
 
   index = row * @machine.columns + column
-  prove index % @machine.columns == column and index / @machine.columns == row
   prove @sources[index] == patch
 }
 
@@ -76,7 +75,6 @@ internal proof fn Animator.wants_backdrop(
   claim @backdrop(column, row).is_behind(patch, @entry(column, row).wanted.cell)
 
   index = row * @machine.columns + column
-  prove index % @machine.columns == column and index / @machine.columns == row
   prove @sources[index] == patch
 }
 
@@ -96,9 +94,7 @@ internal proof fn Animator.keeps_backdrop(
   claim @backdrop(column, row) == before.backdrop(column, row)
 
   index = row * @machine.columns + column
-  prove index % @machine.columns == column and index / @machine.columns == row
   prove source.has_patch(column, row, @sources[index])
-  prove source.has_character(column, row) or @sources[index] == before.backdrops[index].patch
 }
 
 internal proof fn Animator.picture_shows_cell(self, picture: Picture, column: Int, row: Int) {
