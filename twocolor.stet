@@ -34,4 +34,8 @@ pub type Write = video.Write
 pub type BadWrite = video.BadWrite
 pub type Picture = video.Picture
 
-pub fn rgb(red: u8, green: u8, blue: u8) -> Color { palette.rgb(red, green, blue) }
+pub fn rgb(red: u8, green: u8, blue: u8) -> Color {
+  claim result == red * 0x1_0000 + green * 0x100 + blue
+
+  palette.rgb(red, green, blue)
+}
