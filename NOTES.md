@@ -5,6 +5,18 @@
   allow it, but the ticket also says that scenery doesn't borrow the lead. So here, with 8 or more
   pixels of scenery, it never does. A red and white character over 7 red pixels and 1 green one
   loses its white, so that the green pixel doesn't turn red.
+- **Should one pixel make a color the scenery's own?** By rule 7 it does. So 27 pixels of green tree
+  with 1 red berry all turn red behind a character that has a white lead and 32 red pixels. The
+  alternative is to allow only the scenery's commonest color, besides each pixel's nearest.
+- **Should fewer than 8 pixels of scenery ever borrow the lead?** The ticket left such cells as they
+  were, so they can, as "Other rules" says. 7 black pixels behind a red and white character turn red.
+  The alternative is that they always take its second color, here white.
+- **Is it borrowing if the lead ties for a pixel's nearest color?** Here it is, unless the lead comes
+  first in the palette. So on 005500, which is as near to black as to green, a black and white
+  character keeps its white, and a green and white one can lose it. The alternative is to count every
+  color in a tie, as rule 7 does.
+- **Should a blinking cell keep its priority between blinks?** Here it doesn't. So beside a character
+  that takes the whole allowance, a dot that's on for 25 frames and off for 25 may never be shown.
 
 ## Rules that must always hold
 1. I never see a half-written cell: its new pattern never appears with its old colors, nor the
@@ -33,9 +45,10 @@
   comes to need no write, it counts as served, so a brief change may never be shown.
 - A change of importance alone counts as a change of a cell's source.
 - Erasing a character is as urgent as drawing it was.
-- A pixel of scenery does show a cell's lead color if that's the nearest color to it in the whole
-  palette. In a cell with fewer than 8 such pixels, steadiness can also keep it there, if the cell's
-  other color is very far from the scenery's.
+- A pixel of scenery may show a cell's lead color if that's the first of the palette's colors that
+  are nearest to it. In a cell with fewer than 8 pixels of scenery, it also may if the cell's other
+  color is as far from it as white is from black, or if it already shows the lead and steadiness
+  covers the difference. Green stays red in place of white from a steadiness of 50.
 - A cell that becomes one color gets that color as both ink and paper, and keeps its old pattern.
 - A screen's sides are multiples of 8, up to 65,536 pixels. A machine is refused if its blank lines
   are too short to write one whole cell.
