@@ -53,14 +53,15 @@ its 1s, and whose high half is the color of its 0s.
 ## How it chooses
 
 - **Colors.** All 120 pairs are scored for each cell whose source has changed, from tables of integer
-  distances. Each pixel takes the nearer of the two that it may show, with no dithering.
+  distances: the difference in red, plus twice that in green, plus that in blue. Each pixel takes the
+  nearer of the two that it may show, with no dithering.
 - **Characters.** A cell's important pixels vote for one lead color. Pairs without it score worse, and
   scenery doesn't borrow it. A character's other colors take their chances, so give the most
   importance to the one that matters most.
 - **Scenery.** Where 8 or more pixels of scenery share a cell with a character, they show only that
   scenery's own colors, at any steadiness, so the tree doesn't turn red. Its own colors are those of
   the palette that are nearest to at least one of those pixels. Fewer than 8 aren't worth a
-  character's second color, so they may show that color.
+  character's second color, so they may show that color, or in rare cases the lead.
 - **Flicker.** A cell keeps its pair, and a pixel its color, while that's within `steadiness` percent of
   the best. The default is 12. When a character leaves a cell, that applies to the colors from before
   it came, and not to those that it brought.
@@ -84,7 +85,8 @@ and whatever was drawn before.
 - **Priority.** A postponed cell's priority grows in every frame, even if its source changes. A cell is
   only postponed in a frame that serves one of at least its priority.
 - **Every cell is served.** On a screen of n cells, none is postponed for 2,048 + n frames in a row,
-  however busy the rest is. Each `hold` leaves fewer cells postponed, until there are none.
+  however busy the rest is. Each `hold` leaves fewer cells postponed, until there are none. A cell
+  that changes back before it's written counts as served, so a blink may never be shown.
 - **Two colors come out exactly.** If a cell is drawn in at most two of the palette's colors, and isn't
   postponed, the next picture shows it just as it was drawn, whatever its importance.
 - **The tree doesn't turn red.** If 8 or more pixels of scenery share a cell with a character, and the
@@ -105,10 +107,11 @@ fidelity.stet defines the two rules about colors, and proofs/ has the longer lem
 The tests compare the package with a plain version and a separate simulated screen, on random
 animations.
 
-- **The rest of the choice of colors.** The pair that's found is proved to have the lowest score of
-  those that the scenery allows, and there's always one. But the lead color, the penalties in that
-  score, ties and the effect of steadiness are only tested. So is that the animator never uses a short
-  palette's spare indexes, and that a character leaves no trace on scenery that changes behind it.
+- **The rest of the choice of colors.** It's only tested that a cell that can't be exact comes out
+  close to its source. The search is proved to find the allowed pair with the lowest score, but the
+  proofs would let steadiness keep the old pair, however bad. The lead color, the penalties in that
+  score and ties are only tested too. So is that the animator never uses a short palette's spare
+  indexes, and that a character leaves no trace on scenery that changes behind it.
 - **The rest of the order.** The proofs would let a frame serve just one cell. It's only tested that
   the others are served by priority while there's room, that a cell takes as few bytes as it can, and
   how importance and wrongness add to its priority.
@@ -116,4 +119,5 @@ animations.
   package's own definitions. That those are as described above is only tested, as are the tearing of
   badly timed writes, `picture.colors`, the colors of `Palette.cga()`, and the demo.
 
-Asking about a pixel or a cell that isn't on the screen is checked at run time, and panics.
+Asking about a pixel or a cell that isn't on the screen is checked at run time, and panics. So does
+a color above 0xffffff, such as one with an alpha byte.
