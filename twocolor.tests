@@ -108,15 +108,18 @@ type Run = (Size, ColorIndex, u8)
 // Writes each source in turn to a screen of one cell, and returns what that then shows, as runs of
 // a count and a color.
 fn shown_after(sources: [List<Run>], steadiness: u8 = 12) -> List<(Int, Int)> {
+  in_full_color = sources.map(runs => runs.map(run => (run.0, Palette.cga().color(run.1), run.2)))
+  shown_after_colors(in_full_color, steadiness)
+}
+
+// The same, for runs of any color.
+fn shown_after_colors(sources: [List<(Size, Color, u8)>], steadiness: u8 = 12) -> List<(Int, Int)> {
   machine = Machine.new(8, 8)
   var animator = Animator.new(machine, Palette.cga(), 9, steadiness)
   for runs in sources {
     var frame = filled(machine, black), start = 0
-    for (count, index, importance) in runs {
-      for at in start..start + count {
-        frame.set(at % 8, at / 8, Palette.cga().color(index), importance)
-      }
-
+    for (count, color, importance) in runs {
+      for at in start..start + count { frame.set(at % 8, at / 8, color, importance) }
       start += count
     }
 
@@ -196,4 +199,27 @@ test "a character leaves no copy of itself on a brown that's nearly as close to 
 
 test "a character leaves no red trail on a dark wall that steadiness had kept black" {
   expect wall_after_walk(0x580000).count(index => index != black) == 0
+}
+
+// As near to black as to green.
+const dark_green = 0x005500
+
+test "a character keeps its white on scenery that's as near to its lead as to another color" {
+  lead = each(u8(green), black)
+  source: List<(Size, Color, u8)> = [
+    (20, Palette.cga().color(lead), 100),
+    (12, 0xffffff, 100),
+    (32, dark_green, 0),
+  ]
+  expect shown_after_colors([source]) == [(20, Int(lead)), (12, white), (32, Int(lead))]
+}
+
+test "a sliver of scenery shows the lead if that ties for its nearest color" {
+  lead = each(u8(green), black)
+  source: List<(Size, Color, u8)> = [
+    (45, Palette.cga().color(lead), 100),
+    (12, 0xffffff, 100),
+    (7, dark_green, 0),
+  ]
+  expect shown_after_colors([source]) == [(45, Int(lead)), (12, white), (7, Int(lead))]
 }
