@@ -81,7 +81,7 @@ pub simd fn Fitter.fit(edit self, patch: Patch, current: Cell) -> Cell {
 // Fills the scratch space for a patch.
 inline fn Fitter.prepare(edit self, patch: Patch) {
   claim @is_ready()
-  claim @never_flatters(patch)
+  claim @never_flatters(patch) and @offers_nearest_colors(patch)
   claim if is_two_colored(patch, @tables.palette) { @has_perfect_pair() }
   claim if has_character_and_scenery(patch) { @leaves_only_own_colors(patch) }
 

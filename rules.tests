@@ -131,16 +131,17 @@ fn check_cell(setup: Setup, before: Seen, after: Seen, edit place: Place) {
   check_scenery(after.dots, setup.colors, looks)
 }
 
+fn nearest_colors(paint: Color, colors: [Color]) -> List<Color> {
+  least = colors.map(color => plain.distance(paint, color)).min()
+  colors.filter(color => plain.distance(paint, color) == least)
+}
+
 // Rule 7. This says what scenery may show, and knows nothing of how a pair is chosen.
 fn check_scenery(dots: [Dot], colors: [Color], looks: [Int]) {
   scenery = dots.filter(dot => dot.importance == 0)
   if scenery.size < 8 or scenery.size == dots.size { return }
   var own = Set<Color>()
-  for dot in scenery {
-    least = colors.map(color => plain.distance(dot.color, color)).min()
-    own.extend(colors.filter(color => plain.distance(dot.color, color) == least))
-  }
-
+  for dot in scenery { own.extend(nearest_colors(dot.color, colors)) }
   for at, dot in dots {
     if dot.importance == 0 { expect own.has(colors[looks[at]]) }
   }
@@ -307,6 +308,40 @@ test "any character leaves the scenery its own colors, whatever the cell showed 
     for at, dot in dots { frame.set(at % 8, at / 8, dot.color, dot.importance) }
     _ = screen.play(animator.step(frame).writes)
     check_cell(setup, before, Seen { dots, cell: screen.cell(0, 0), priority: 0 }, edit place)
+  }
+}
+
+// The colors that a new screen of one cell shows for these pixels, with no steadiness.
+fn shown_colors(dots: [Dot], colors: [Color]) -> List<Color> {
+  (machine, palette) = (Machine.new(8, 8), Palette.new(colors))
+  var animator = Animator.new(machine, palette, 9, steadiness: 0), frame = Frame.new(machine, 0)
+  for at, dot in dots { frame.set(at % 8, at / 8, dot.color, dot.importance) }
+  _ = animator.step(frame)
+  animator.hold().shown.colors(palette)
+}
+
+// Fills the rest of a cell with a character that has more of its lead than of its second color.
+fn with_character(scenery: [Color], lead: Color, second: Color, edit rng: random.Rng) -> List<Dot> {
+  size = 64 - scenery.size
+  (seconds, importance) = (rng.below(size.ceil_div(2)), u8(1 + rng.below(255)))
+  scenery.map(color => Dot { color, importance: 0 }) + List.filled_by(size, at => Dot {
+    color: if at < seconds { second } else { lead },
+    importance,
+  })
+}
+
+test "any character keeps two colors that are as near to its scenery as any others" (seed: u32) {
+  var rng = random.new(seed)
+  colors = List.filled_by(1 + rng.below(16), _ => coarse_color(edit rng))
+  (lead, second) = (colors[rng.below(colors.size)], colors[rng.below(colors.size)])
+  paints = List
+      .filled_by(20, _ => coarse_color(edit rng))
+      .filter(paint => nearest_colors(paint, colors).any(color => color == lead or color == second))
+    + [lead]
+  scenery = List.filled_by(rng.below(1 << rng.below(7)), _ => paints[rng.below(paints.size)])
+  dots = with_character(scenery, lead, second, edit rng)
+  for at, color in shown_colors(dots, colors) {
+    expect nearest_colors(dots[at].color, colors).has(color)
   }
 }
 

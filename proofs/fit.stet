@@ -311,6 +311,15 @@ spec fn Fitter.never_flatters(self, patch: Patch) -> Bool {
   }
 }
 
+// No pixel is kept from any of its nearest colors.
+spec fn Fitter.offers_nearest_colors(self, patch: Patch) -> Bool {
+  every at, row in @distances {
+    every k in 0..max_colors {
+      if is_nearest(patch[at], @tables.palette, k) { row[k] == gap(patch[at], @tables.palette, k) }
+    }
+  }
+}
+
 spec fn Fitter.fits_every_pixel(self, a: ColorIndex, b: ColorIndex) -> Bool {
   every row in @distances { row[a] == 0 or row[b] == 0 }
 }
