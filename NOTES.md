@@ -11,10 +11,6 @@
 - **Should fewer than 8 pixels of scenery ever borrow the lead?** The ticket left such cells as they
   were, so they can, as "Other rules" says. 7 black pixels behind a red and white character turn red.
   The alternative is that they always take its second color, here white.
-- **Is it borrowing if the lead ties for a pixel's nearest color?** Here it is, unless the lead comes
-  first in the palette. So on 005500, which is as near to black as to green, a black and white
-  character keeps its white, and a green and white one can lose it. The alternative is to count every
-  color in a tie, as rule 7 does.
 - **Should a blinking cell keep its priority between blinks?** Here it doesn't. So beside a character
   that takes the whole allowance, a dot that's on for 25 frames and off for 25 may never be shown.
 
@@ -45,8 +41,7 @@
   comes to need no write, it counts as served, so a brief change may never be shown.
 - A change of importance alone counts as a change of a cell's source.
 - Erasing a character is as urgent as drawing it was.
-- A pixel of scenery may show a cell's lead color if that's the first of the palette's colors that
-  are nearest to it. In a cell with fewer than 8 pixels of scenery, it also may if the cell's other
+- In a cell with fewer than 8 pixels of scenery, one of them may borrow the lead if the cell's other
   color is as far from it as white is from black, or if it already shows the lead and steadiness
   covers the difference. Green stays red in place of white from a steadiness of 50.
 - A cell that becomes one color gets that color as both ink and paper, and keeps its old pattern.

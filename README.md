@@ -56,8 +56,9 @@ its 1s, and whose high half is the color of its 0s.
   distances: the difference in red, plus twice that in green, plus that in blue. Each pixel takes the
   nearer of the two that it may show, with no dithering.
 - **Characters.** A cell's important pixels vote for one lead color. Pairs without it score worse, and
-  scenery doesn't borrow it. A character's other colors take their chances, so give the most
-  importance to the one that matters most.
+  scenery is kept from borrowing it. A pixel isn't borrowing if the lead is one of its nearest colors,
+  which are all those of the palette at the least distance from it. A character's other colors take
+  their chances, so give the most importance to the one that matters most.
 - **Scenery.** Where 8 or more pixels of scenery share a cell with a character, they show only that
   scenery's own colors, at any steadiness, so the tree doesn't turn red. Its own colors are those of
   the palette that are nearest to at least one of those pixels. Fewer than 8 aren't worth a

@@ -229,8 +229,8 @@ inline fn Fitter.bar_foreign_colors(edit self, patch: Patch, choices: Choices, l
   }
 }
 
-// Puts the lead, and any copy of it in the palette, as far as can be from the scenery that didn't
-// choose it.
+// Puts the lead, and any copy of it in the palette, as far as can be from the scenery that has a
+// nearer color.
 inline fn Fitter.keep_from_scenery(edit self, patch: Patch, choices: Choices, lead: ColorIndex) {
   claim @has_kept(old @distances, patch, choices, lead, cell_pixels)
 
@@ -243,7 +243,8 @@ inline fn Fitter.keep_from_scenery(edit self, patch: Patch, choices: Choices, le
   for at, pixel in patch {
     invariant @has_kept(old @distances, patch, choices, lead, at)
 
-    if importance_of(pixel) > 0 or choices[at] == lead { continue }
+    nearest = @distances[at][choices[at]]
+    if importance_of(pixel) > 0 or @distances[at][lead] == nearest { continue }
     for k in 0..2 * max_colors { @distances[at][k] = max(@distances[at][k], floors[k]) }
   }
 }

@@ -39,7 +39,7 @@ pub fn errors(dots: [Dot], colors: [Color]) -> Errors {
 
   nearest = distances.map(row => row.map(each => each == row[first_lowest(row)]))
   for at, edit row in distances {
-    if votes[lead] == 0 or dots[at].importance > 0 or first_lowest(row) == lead { continue }
+    if votes[lead] == 0 or dots[at].importance > 0 or nearest[at][lead] { continue }
     for index, color in colors {
       if color == colors[lead] { row[index] = 1020 }
     }

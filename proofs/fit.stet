@@ -95,7 +95,7 @@ spec fn Fitter.has_kept(
   pixels: Int,
 ) -> Bool {
   every at, row in @distances {
-    is_kept = at < pixels and is_scenery(patch[at]) and choices[at] != lead
+    is_kept = at < pixels and is_scenery(patch[at]) and before[at][lead] != before[at][choices[at]]
     every k in 0..2 * max_colors {
       is_far = is_kept and is_copy(@tables.palette, lead, k % max_colors)
       row[k] == if is_far { max(before[at][k], max_distance) } else { before[at][k] }
