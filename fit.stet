@@ -34,12 +34,11 @@ type Ring<T> = [T; 2 * max_colors]
 // Fewer pixels of scenery than this aren't worth a character's second color.
 const min_scenery = 8
 
-// Stands for a pixel's distance from a color that it mustn't show. No steadiness makes that good
-// enough, since the most accepts 355% of a real distance.
-const barred = 4 * max_distance
+// Stands for a pixel's distance from a color that it mustn't show. It's more than a whole cell's
+// real distances add up to, and more than any steadiness accepts in place of one.
+const barred = u16.max_value()
 
-type DistanceOrBarred = u16 where it <= barred
-type Row = [DistanceOrBarred; max_colors]
+type Row = [u16; max_colors]
 
 // With a pair's distances added, this still fits in 24 bits.
 type Penalty = u32 where it <= cell_pixels * max_distance * 255
@@ -51,12 +50,8 @@ pub type Fitter {
   steadiness: u8,
 
   // Scratch space for the patch that's being fitted. A pair pays the lower of its two penalties.
-  distances: [Ring<DistanceOrBarred>; cell_pixels] = [[0; 2 * max_colors]; cell_pixels],
+  distances: [Ring<u16>; cell_pixels] = [[0; 2 * max_colors]; cell_pixels],
   penalties: Ring<Penalty> = [0; 2 * max_colors],
-
-  // All ones for each color that's barred to any pixel. Two such colors can't be a pair, because
-  // some pixel could show neither.
-  bans: Ring<u32> = [0; 2 * max_colors],
 }
 
 pub fn Fitter.new(tables: Tables, steadiness: u8) -> Fitter { Fitter { tables, steadiness } }
@@ -87,7 +82,7 @@ inline fn Fitter.prepare(edit self, patch: Patch) {
 
   @measure(patch)
   @penalties = [0; 2 * max_colors]
-  @bans = [0; 2 * max_colors]
+  prove not @is_banned(0, 0)
   if highest_importance(patch) > 0 {
     choices = @nearest_colors()
     lead = lead_color(patch, choices)
@@ -97,6 +92,7 @@ inline fn Fitter.prepare(edit self, patch: Patch) {
       proof one_color_is_open(patch, @tables.palette, choices, lead)
     }
 
+    prove any k in 0..max_colors { not @is_banned(k, k) }
     spec before = @distances
     @keep_from_scenery(patch, choices, lead)
     proof @lead_is_in_perfect_pair(before, patch, choices, lead)
@@ -118,6 +114,7 @@ inline fn Fitter.measure(edit self, patch: Patch) {
 type Choices = [ColorIndex; cell_pixels]
 
 inline fn Fitter.nearest_colors(self) -> Choices {
+  proved require @has_real_distances()
   claim every at, row in @distances { is_first_lowest(row, result[at]) }
 
   var choices: Choices = [0; cell_pixels]
@@ -157,9 +154,7 @@ inline fn lead_color(patch: Patch, choices: Choices) -> ColorIndex {
 // A color's penalty is how much further it is than the lead from the lead's voters, for each vote.
 inline fn Fitter.penalize_others(edit self, patch: Patch, choices: Choices, lead: ColorIndex) {
   proved require every at, row in @distances { is_first_lowest(row, choices[at]) }
-  proved require every row in @distances {
-    every k in 0..max_colors { row[k] <= max_distance }
-  }
+  proved require @has_real_distances()
 
   claim never panics
   claim every k in 0..max_colors { @penalties[k] == @penalties[k + max_colors] }
@@ -185,7 +180,7 @@ inline fn scenery_count(patch: Patch) -> Int { patch.count(pixel => importance_o
 // other, except that it can't borrow the lead or a copy of it.
 inline fn Fitter.bar_foreign_colors(edit self, patch: Patch, choices: Choices, lead: ColorIndex) {
   proved require @is_measured(patch) and are_choices(patch, @tables.palette, choices)
-  claim @has_barred(patch, lead, cell_pixels) and @has_bans(patch, lead)
+  claim @has_barred(patch, lead, cell_pixels)
 
   spec palette = @tables.palette
   from_lead = @tables.distances(@tables.palette.color(lead))
@@ -200,12 +195,8 @@ inline fn Fitter.bar_foreign_colors(edit self, patch: Patch, choices: Choices, l
     }
   }
 
-  var furthest: Row = [0; max_colors]
   for at, pixel in patch {
     invariant @has_barred(patch, lead, at)
-    invariant every k in 0..max_colors {
-      (furthest[k] == barred) == is_barred_before(patch, palette, lead, at, k)
-    }
 
     if importance_of(pixel) > 0 { continue }
     nearest = @distances[at][choices[at]]
@@ -216,16 +207,10 @@ inline fn Fitter.bar_foreign_colors(edit self, patch: Patch, choices: Choices, l
       } else {
         max(@distances[at][k], floors[k])
       }
-
-      furthest[k] = max(furthest[k], row[k])
     }
 
     proof bars_row(row, @distances[at], floors, patch, palette, lead, at, choices[at])
     for k in 0..2 * max_colors { @distances[at][k] = row[k % max_colors] }
-  }
-
-  for k in 0..2 * max_colors {
-    @bans[k] = if furthest[k % max_colors] == barred { u32.max_value() } else { 0 }
   }
 }
 
@@ -269,7 +254,7 @@ fn make_pair_codes() -> [[u32; max_colors]; turns] {
 inline fn Fitter.best_pair(self) -> (ColorIndex, ColorIndex) {
   proved require @is_ready()
 
-  // A score's sum is exact, so these claims couldn't hold if a wrapped one were used.
+  // A score's sum is exact, so these claims couldn't hold if a saturated one were used.
   claim result.0 < result.1 and not @is_banned(result.0, result.1)
   claim every a in 0..max_colors {
     every b in a + 1..max_colors {
@@ -280,11 +265,11 @@ inline fn Fitter.best_pair(self) -> (ColorIndex, ColorIndex) {
   var sums = [[u16(0); max_colors]; turns]
   for at, distances in @distances {
     for turn in 0..turns {
-      // Only a banned pair's sum can wrap. A guard on each would slow the hottest loop.
+      // A sum stops at `barred`, so it ends there just if some pixel may show neither color.
       for k in 0..max_colors {
         invariant @are_sums(sums, at, turn, k)
 
-        sums[turn][k] = sums[turn][k] +% min(distances[k], distances[k + turn + 1])
+        sums[turn][k] = sums[turn][k].saturating_add(min(distances[k], distances[k + turn + 1]))
       }
     }
   }
@@ -296,8 +281,8 @@ inline fn Fitter.best_pair(self) -> (ColorIndex, ColorIndex) {
       invariant @is_lowest_key(best, turn, k)
 
       score = u32(sums[turn][k]) + min(@penalties[k], @penalties[k + turn + 1])
-      ban = @bans[k] & @bans[k + turn + 1]
-      proof @packs_key(turn, k, score)
+      ban: u32 = if sums[turn][k] == barred { u32.max_value() } else { 0 }
+      proof @packs_key(turn, k, sums[turn][k], score, ban)
       best = min(best, (score << 8) | pair_codes[turn][k] | ban)
     }
   }
@@ -313,10 +298,11 @@ inline fn Fitter.should_keep_pair(self, current: Cell, ink: ColorIndex, paper: C
   claim if result { not @is_banned(current.ink, current.paper) }
   claim if result and @is_perfect(ink, paper) { @fits_every_pixel(current.ink, current.paper) }
 
-  if (@bans[current.ink] & @bans[current.paper]) != 0 { return false }
+  var furthest: u16 = 0
   var kept: u32 = min(@penalties[current.ink], @penalties[current.paper])
   var best: u32 = min(@penalties[ink], @penalties[paper])
   for at, distances in @distances {
+    invariant (furthest == barred) == @is_banned_before(current.ink, current.paper, at)
     invariant if @is_perfect(ink, paper) {
       best == 0 and kept >= @error(current.ink, current.paper, at)
     }
@@ -326,9 +312,10 @@ inline fn Fitter.should_keep_pair(self, current: Cell, ink: ColorIndex, paper: C
     differs = u32(with_current != with_best)
     kept += differs * u32(with_current)
     best += differs * u32(with_best)
+    furthest = max(furthest, with_current)
   }
 
-  @is_good_enough(kept, best)
+  furthest != barred and @is_good_enough(kept, best)
 }
 
 // The margin is a share of the best, and not a fixed amount. So where an exact fit exists, nothing

@@ -8,14 +8,21 @@ spec fn Fitter.is_measured(self, patch: Patch) -> Bool {
   }
 }
 
-spec fn is_first_lowest(row: Ring<DistanceOrBarred>, choice: ColorIndex) -> Bool {
+// Nothing has been barred yet.
+spec fn Fitter.has_real_distances(self) -> Bool {
+  every row in @distances {
+    every k in 0..max_colors { row[k] <= max_distance }
+  }
+}
+
+spec fn is_first_lowest(row: Ring<u16>, choice: ColorIndex) -> Bool {
   every k in 0..max_colors {
     row[choice] < row[k] or (row[choice] == row[k] and choice <= k)
   }
 }
 
 // The lowest of the first few distances, with its color in the low four bits.
-spec fn is_lowest_code(lowest: u16, row: Ring<DistanceOrBarred>, colors: Int) -> Bool {
+spec fn is_lowest_code(lowest: u16, row: Ring<u16>, colors: Int) -> Bool {
   if colors == 0 { return lowest == u16.max_value() }
   lowest == row[lowest % 16] * 16 + lowest % 16
     and every k in 0..max_colors { k >= colors or lowest <= row[k] * 16 + k }
@@ -78,17 +85,10 @@ spec fn Fitter.has_barred(self, patch: Patch, lead: ColorIndex, pixels: Int) -> 
   }
 }
 
-spec fn Fitter.has_bans(self, patch: Patch, lead: ColorIndex) -> Bool {
-  every k, ban in @bans {
-    is_out = is_barred_before(patch, @tables.palette, lead, cell_pixels, k % max_colors)
-    ban == if is_out { u32.max_value() } else { 0 }
-  }
-}
-
 // The lead has been kept from the first few pixels.
 spec fn Fitter.has_kept(
   self,
-  before: [Ring<DistanceOrBarred>; cell_pixels],
+  before: [Ring<u16>; cell_pixels],
   patch: Patch,
   choices: Choices,
   lead: ColorIndex,
@@ -105,7 +105,7 @@ spec fn Fitter.has_kept(
 
 proof fn bars_row(
   row: Row,
-  before: Ring<DistanceOrBarred>,
+  before: Ring<u16>,
   floors: Row,
   patch: Patch,
   palette: Palette,
@@ -142,21 +142,25 @@ proof fn one_color_is_open(patch: Patch, palette: Palette, choices: Choices, lea
 // The scratch space is fit to choose a pair from.
 spec fn Fitter.is_ready(self) -> Bool {
   (every row in @distances {
-    every k in 0..max_colors { row[k] == row[k + max_colors] }
+    every k in 0..max_colors {
+      row[k] == row[k + max_colors] and (row[k] <= max_distance or row[k] == barred)
+    }
   })
-    and (every k in 0..max_colors {
-      @penalties[k] == @penalties[k + max_colors]
-        and @bans[k] == @bans[k + max_colors]
-        and (@bans[k] == u32.max_value()
-          or (@bans[k] == 0 and every row in @distances { row[k] <= max_distance }))
-    })
-    and any k in 0..max_colors { @bans[k] == 0 }
+    and (every k in 0..max_colors { @penalties[k] == @penalties[k + max_colors] })
+    and any k in 0..max_colors { not @is_banned(k, k) }
+}
+
+// One of the first few pixels may show neither color.
+spec fn Fitter.is_banned_before(self, a: Int, b: Int, pixels: Int) -> Bool {
+  require 0 <= a < 2 * max_colors, 0 <= b < 2 * max_colors
+
+  any at, row in @distances { at < pixels and row[a] == barred and row[b] == barred }
 }
 
 spec fn Fitter.is_banned(self, a: Int, b: Int) -> Bool {
   require 0 <= a < 2 * max_colors, 0 <= b < 2 * max_colors
 
-  @bans[a] != 0 and @bans[b] != 0
+  @is_banned_before(a, b, cell_pixels)
 }
 
 // The exact sum of the first few pixels' distances from the nearer of two colors.
@@ -186,7 +190,7 @@ spec fn Fitter.are_sums(
   every t in 0..turns {
     every j in 0..max_colors {
       pixels = at + Int(t < turn or (t == turn and j < k))
-      0 <= pixels <= cell_pixels and sums[t][j] == @error(j, j + t + 1, pixels) % 65_536
+      0 <= pixels <= cell_pixels and sums[t][j] == min(@error(j, j + t + 1, pixels), barred)
     }
   }
 }
@@ -217,11 +221,14 @@ spec fn Fitter.is_lowest_key(self, best: u32, turn: Int, k: Int) -> Bool {
     }
 }
 
-proof fn Fitter.unbanned_error_fits(self, a: Int, b: Int, pixels: Int) {
+proof fn Fitter.error_shows_ban(self, a: Int, b: Int, pixels: Int) {
   require @is_ready(), 0 <= a < max_colors, 0 <= b < max_colors, 0 <= pixels <= cell_pixels
-  require not @is_banned(a, b)
 
-  claim @error(a, b, pixels) <= pixels * max_distance
+  claim if @is_banned_before(a, b, pixels) {
+    @error(a, b, pixels) >= barred
+  } else {
+    @error(a, b, pixels) <= pixels * max_distance
+  }
 }
 
 proof fn codes_name_pairs(turn: Int, k: Int) {
@@ -231,19 +238,17 @@ proof fn codes_name_pairs(turn: Int, k: Int) {
   claim pair_codes[turn][k] == min(k, other) * 16 + max(k, other)
 }
 
-proof fn Fitter.packs_key(self, turn: Int, k: Int, score: u32) {
+proof fn Fitter.packs_key(self, turn: Int, k: Int, sum: u16, score: u32, ban: u32) {
   require @is_ready(), 0 <= turn < turns, 0 <= k < max_colors
-  require score
-    == @error(k, k + turn + 1, cell_pixels) % 65_536 + min(@penalties[k], @penalties[k + turn + 1])
+  require sum == min(@error(k, k + turn + 1, cell_pixels), barred)
+  require score == sum + min(@penalties[k], @penalties[k + turn + 1])
+  require ban == if sum == barred { u32.max_value() } else { 0 }
 
-  claim ((score <<% 8) | pair_codes[turn][k] | (@bans[k] & @bans[k + turn + 1]))
-    == @lane_key(turn, k)
+  claim ((score <<% 8) | pair_codes[turn][k] | ban) == @lane_key(turn, k)
 
   other = (k + turn + 1) % max_colors
   codes_name_pairs(turn, k)
-  if not @is_banned(k, other) {
-    @unbanned_error_fits(min(k, other), max(k, other), cell_pixels)
-  }
+  @error_shows_ban(min(k, other), max(k, other), cell_pixels)
 }
 
 proof fn Fitter.lowest_key_is_best(self, best: u32) {
@@ -270,10 +275,10 @@ proof fn Fitter.lowest_key_is_best(self, best: u32) {
 
   // A color that isn't banned is in some pair, whose key is below any banned one's.
   prove every k in 0..max_colors {
-    if @bans[k] == 0 { best < u32.max_value() }
+    if not @is_banned(k, k) { best < u32.max_value() }
   } by {
     other = (k + 1) % max_colors
-    @unbanned_error_fits(min(k, other), max(k, other), cell_pixels)
+    @error_shows_ban(min(k, other), max(k, other), cell_pixels)
   }
 }
 
@@ -325,7 +330,7 @@ spec fn Fitter.fits_every_pixel(self, a: ColorIndex, b: ColorIndex) -> Bool {
 }
 
 spec fn Fitter.is_perfect(self, a: ColorIndex, b: ColorIndex) -> Bool {
-  @fits_every_pixel(a, b) and min(@penalties[a], @penalties[b]) == 0 and not @is_banned(a, b)
+  @fits_every_pixel(a, b) and min(@penalties[a], @penalties[b]) == 0
 }
 
 spec fn Fitter.has_perfect_pair(self) -> Bool {
@@ -342,7 +347,7 @@ proof fn Fitter.no_error_fits(self, a: ColorIndex, b: ColorIndex, pixels: Int) {
 }
 
 proof fn Fitter.scenery_has_perfect_pair(self, patch: Patch) {
-  require @is_measured(patch), every k in 0..max_colors { @penalties[k] == 0 and @bans[k] == 0 }
+  require @is_measured(patch), every k in 0..max_colors { @penalties[k] == 0 }
 
   claim if is_two_colored(patch, @tables.palette) { @has_perfect_pair() }
 
@@ -356,7 +361,7 @@ proof fn Fitter.scenery_has_perfect_pair(self, patch: Patch) {
 // The lead is one of the two colors, so it pays no penalty, and no pixel is kept from its own.
 proof fn Fitter.lead_is_in_perfect_pair(
   self,
-  before: [Ring<DistanceOrBarred>; cell_pixels],
+  before: [Ring<u16>; cell_pixels],
   patch: Patch,
   choices: Choices,
   lead: ColorIndex,
@@ -366,7 +371,6 @@ proof fn Fitter.lead_is_in_perfect_pair(
   require are_choices(patch, palette, choices), choices.has(lead), @penalties[lead] == 0
   require every at, row in before { row[choices[at]] == gap(patch[at], palette, choices[at]) }
   require @has_kept(before, patch, choices, lead, cell_pixels)
-  require @has_bans(patch, lead) or @bans[lead] == 0
 
   claim if is_two_colored(patch, palette) { @has_perfect_pair() }
 
@@ -380,7 +384,7 @@ proof fn Fitter.lead_is_in_perfect_pair(
     }
 
     prove every at, row in @distances { row[choices[at]] == 0 }
-    prove not @is_banned(lead, other)
+    prove @is_perfect(lead, other)
   }
 }
 
