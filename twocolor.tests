@@ -79,8 +79,8 @@ test "by default, a cell keeps a color that's up to 12% worse than the best" {
   _ = animator.step(source)
 
   // This blue is 112 from black and 100 from the other, or else 113 and 99.
-  (blue, is_kept) = each((112, true), (113, false))
-  source = Frame.new(machine, u32(blue))
+  (level, is_kept) = each((112, true), (113, false))
+  source = Frame.new(machine, u32(level))
   source.set(0, 0, 0xff0000)
   expect animator.step(source).writes.is_empty() == is_kept
 }
@@ -222,4 +222,39 @@ test "a sliver of scenery shows the lead if that ties for its nearest color" {
     (7, dark_green, 0),
   ]
   expect shown_after_colors([source]) == [(45, Int(lead)), (12, white), (7, Int(lead))]
+}
+
+const blue = 1
+const gray = 8
+
+test "one red berry doesn't turn the tree red" {
+  expect shown_after([[(24, white, 100), (22, red, 100), (17, green, 0), (1, red, 0)]])
+    == [(24, white), (40, green)]
+}
+
+test "two gray specks don't turn the sky and the ground gray" {
+  expect shown_after([[(8, red, 100), (28, sky, 0), (26, brown, 0), (2, gray, 0)]])
+    == [(8, red), (56, sky)]
+}
+
+test "one gray star doesn't turn a character's face gray" {
+  expect shown_after([[(30, black, 100), (24, yellow, 100), (9, black, 0), (1, gray, 0)]])
+    == [(30, black), (24, yellow), (10, black)]
+}
+
+test "the lead can be the main color if seven pixels would borrow it" {
+  expect shown_after([[(24, red, 100), (20, white, 100), (13, red, 0), (7, green, 0)]])
+    == [(24, red), (20, white), (20, red)]
+}
+
+test "the lead isn't the main color if eight pixels would borrow it" {
+  scenery: List<Run> = [(12, red, 0), (5, green, 0), (3, blue, 0)]
+  character: List<Run> = [(24, red, 100), (20, white, 100)]
+  expect shown_after([character + scenery]) == [(24, red), (20, green), (12, red), (8, green)]
+}
+
+test "colors that tie for the most scenery are both main colors" {
+  second = each(u8(red), green)
+  expect shown_after([[(24, white, 100), (20, second, 100), (10, green, 0), (10, red, 0)]])
+    == [(24, white), (40, Int(second))]
 }
