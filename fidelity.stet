@@ -26,16 +26,70 @@ pub spec fn is_scenery_color(patch: Patch, palette: Palette, index: Int) -> Bool
   any pixel in patch { is_scenery(pixel) and is_nearest(pixel, palette, index) }
 }
 
+pub spec fn is_first_nearest(pixel: Pixel, palette: Palette, index: Int) -> Bool {
+  is_nearest(pixel, palette, index)
+    and every earlier in 0..index { gap(pixel, palette, earlier) > gap(pixel, palette, index) }
+}
+
+pub spec fn votes_for(pixels: [Pixel], palette: Palette, index: Int) -> Int {
+  pixels.sum(pixel => if is_first_nearest(pixel, palette, index) {
+    Int(importance_of(pixel))
+  } else {
+    0
+  })
+}
+
+// The lead is the first of the colors with the most votes.
+pub spec fn is_lead(patch: Patch, palette: Palette, lead: ColorIndex) -> Bool {
+  every other in 0..max_colors {
+    votes_for(patch, palette, other) + Int(other < lead) <= votes_for(patch, palette, lead)
+  }
+}
+
+pub spec fn is_copy(palette: Palette, lead: ColorIndex, index: Int) -> Bool {
+  palette.color(u8(index.floor_mod(max_colors))) == palette.color(lead)
+}
+
+// How many pixels of scenery have a color among their nearest.
+pub spec fn share_of(pixels: [Pixel], palette: Palette, index: Int) -> Int {
+  pixels.count(pixel => is_scenery(pixel) and is_nearest(pixel, palette, index))
+}
+
+// The lead can't be a main color if 8 or more pixels of scenery would have to borrow it.
+pub spec fn is_left_out(patch: Patch, palette: Palette, lead: ColorIndex, index: Int) -> Bool {
+  is_copy(palette, lead, index)
+    and patch.count(pixel => is_scenery(pixel) and not is_nearest(pixel, palette, lead)) >= 8
+}
+
+// Every color that ties for the largest share is a main color.
+pub spec fn is_main_color(patch: Patch, palette: Palette, lead: ColorIndex, index: Int) -> Bool {
+  not is_left_out(patch, palette, lead, index) and every other in 0..max_colors {
+    is_left_out(patch, palette, lead, other)
+      or share_of(patch, palette, other) <= share_of(patch, palette, index)
+  }
+}
+
+// What a pixel of scenery may show behind a character.
+pub spec fn may_show(pixel: Pixel, patch: Patch, palette: Palette, index: Int) -> Bool {
+  is_nearest(pixel, palette, index) or any lead: ColorIndex {
+    is_lead(patch, palette, lead) and is_main_color(patch, palette, lead, index)
+  }
+}
+
 // A character shares the cell with 8 or more pixels of scenery.
 pub spec fn has_character_and_scenery(patch: Patch) -> Bool {
   patch.count(pixel => is_scenery(pixel)) >= 8 and any pixel in patch { not is_scenery(pixel) }
 }
 
-// The character doesn't turn the tree red.
+// The character doesn't turn the tree red. Whatever the lead and the main colors are, scenery never
+// shows a color that's foreign to all of it.
 pub spec fn spares_scenery(cell: Cell, patch: Patch, palette: Palette) -> Bool {
   if not has_character_and_scenery(patch) { return true }
   every at, pixel in patch {
-    if is_scenery(pixel) { is_scenery_color(patch, palette, cell.color_at(at)) }
+    if is_scenery(pixel) {
+      may_show(pixel, patch, palette, cell.color_at(at))
+        and is_scenery_color(patch, palette, cell.color_at(at))
+    }
   }
 }
 

@@ -17,8 +17,8 @@ part proofs/fit
 import ./cell { Cell }
 import ./distance { Distance, Tables, max_distance }
 import ./fidelity {
-  gap, has_character_and_scenery, is_drawn_in, is_exact, is_nearest, is_scenery, is_scenery_color,
-  is_two_colored, spares_scenery,
+  gap, has_character_and_scenery, is_copy, is_drawn_in, is_exact, is_nearest, is_scenery,
+  is_scenery_color, is_two_colored, may_show, spares_scenery,
 }
 import ./frame { Patch, cell_pixels, color_of, highest_importance, importance_of }
 import ./palette { ColorIndex, Palette, max_colors }
@@ -79,6 +79,7 @@ inline fn Fitter.prepare(edit self, patch: Patch) {
   claim @never_flatters(patch) and @offers_nearest_colors(patch)
   claim if is_two_colored(patch, @tables.palette) { @has_perfect_pair() }
   claim if has_character_and_scenery(patch) { @leaves_only_own_colors(patch) }
+  claim if has_character_and_scenery(patch) { @bars_exactly(patch) }
 
   @measure(patch)
   @penalties = [0; 2 * max_colors]

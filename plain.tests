@@ -25,11 +25,33 @@ fn first_lowest(numbers: [Int]) -> Int {
   numbers.find_min_by(n => n) else panic("a palette isn't empty")
 }
 
+pub fn nearest_colors(paint: Color, colors: [Color]) -> List<Color> {
+  least = colors.map(color => distance(paint, color)).min()
+  colors.filter(color => distance(paint, color) == least)
+}
+
+fn lead_of(dots: [Dot], colors: [Color]) -> Int {
+  var votes = List.filled(colors.size, 0)
+  for dot in dots {
+    votes[first_lowest(colors.map(color => distance(dot.color, color)))] += dot.importance
+  }
+
+  first_lowest(votes.map(count => -count))
+}
+
+pub fn main_colors(dots: [Dot], colors: [Color]) -> List<Color> {
+  lead = colors[lead_of(dots, colors)]
+  nearest = dots.filter(dot => dot.importance == 0).map(dot => nearest_colors(dot.color, colors))
+  borrowers = nearest.count(own => not own.has(lead))
+  candidates = colors.filter(color => color != lead or borrowers < 8)
+  most = candidates.map(color => nearest.count(own => own.has(color))).max()
+  candidates.filter(color => nearest.count(own => own.has(color)) == most)
+}
+
 pub fn errors(dots: [Dot], colors: [Color]) -> Errors {
   var distances = dots.map(dot => colors.map(color => distance(dot.color, color)))
-  var votes = List.filled(colors.size, 0), penalties = List.filled(colors.size, 0)
-  for at, dot in dots { votes[first_lowest(distances[at])] += dot.importance }
-  lead = first_lowest(votes.map(count => -count))
+  var penalties = List.filled(colors.size, 0)
+  lead = lead_of(dots, colors)
   for at, row in distances {
     if first_lowest(row) != lead { continue }
     for index, edit penalty in penalties {
@@ -39,7 +61,10 @@ pub fn errors(dots: [Dot], colors: [Color]) -> Errors {
 
   nearest = distances.map(row => row.map(each => each == row[first_lowest(row)]))
   for at, edit row in distances {
-    if votes[lead] == 0 or dots[at].importance > 0 or nearest[at][lead] { continue }
+    if dots.all(dot => dot.importance == 0) or dots[at].importance > 0 or nearest[at][lead] {
+      continue
+    }
+
     for index, color in colors {
       if color == colors[lead] { row[index] = 1020 }
     }

@@ -2,7 +2,9 @@
 // its claims are proved for all arguments. Nothing runs them.
 
 import ./animator { Animator }
-import ./fidelity { has_character_and_scenery, is_only_scenery, is_scenery_color, is_two_colored }
+import ./fidelity {
+  has_character_and_scenery, is_only_scenery, is_scenery_color, is_two_colored, may_show,
+}
 import ./frame { Frame, Patch, cell_pixels }
 import ./machine { Machine }
 import ./palette { Palette }
@@ -59,7 +61,8 @@ pub fn picture_once_served(
     every at in 0..cell_pixels {
       (x, y) = (column * 8 + at % 8, row * 8 + at / 8)
       if has_character_and_scenery(patch) and source.importance(x, y) == 0 {
-        is_scenery_color(patch, palette, picture.at(x, y))
+        may_show(patch[at], patch, palette, picture.at(x, y))
+          and is_scenery_color(patch, palette, picture.at(x, y))
       }
     }
   }

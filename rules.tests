@@ -131,19 +131,18 @@ fn check_cell(setup: Setup, before: Seen, after: Seen, edit place: Place) {
   check_scenery(after.dots, setup.colors, looks)
 }
 
-fn nearest_colors(paint: Color, colors: [Color]) -> List<Color> {
-  least = colors.map(color => plain.distance(paint, color)).min()
-  colors.filter(color => plain.distance(paint, color) == least)
-}
-
 // Rule 7. This says what scenery may show, and knows nothing of how a pair is chosen.
 fn check_scenery(dots: [Dot], colors: [Color], looks: [Int]) {
   scenery = dots.filter(dot => dot.importance == 0)
   if scenery.size < 8 or scenery.size == dots.size { return }
   var own = Set<Color>()
-  for dot in scenery { own.extend(nearest_colors(dot.color, colors)) }
+  for dot in scenery { own.extend(plain.nearest_colors(dot.color, colors)) }
+  main = plain.main_colors(dots, colors)
   for at, dot in dots {
-    if dot.importance == 0 { expect own.has(colors[looks[at]]) }
+    if dot.importance > 0 { continue }
+    shown = colors[looks[at]]
+    expect own.has(shown)
+    expect main.has(shown) or plain.nearest_colors(dot.color, colors).has(shown)
   }
 }
 
@@ -336,13 +335,48 @@ test "any character keeps two colors that are as near to its scenery as any othe
   (lead, second) = (colors[rng.below(colors.size)], colors[rng.below(colors.size)])
   paints = List
       .filled_by(20, _ => coarse_color(edit rng))
-      .filter(paint => nearest_colors(paint, colors).any(color => color == lead or color == second))
+      .filter(
+        paint => plain.nearest_colors(paint, colors).any(color => color == lead or color == second)
+      )
     + [lead]
   scenery = List.filled_by(rng.below(1 << rng.below(7)), _ => paints[rng.below(paints.size)])
   dots = with_character(scenery, lead, second, edit rng)
   for at, color in shown_colors(dots, colors) {
-    expect nearest_colors(dots[at].color, colors).has(color)
+    expect plain.nearest_colors(dots[at].color, colors).has(color)
   }
+}
+
+// From 8 to 63 pixels of one paint, but for up to 7 specks that are less than half of them.
+fn speckled(paint: Color, colors: [Color], edit rng: random.Rng) -> List<Color> {
+  size = 8 + rng.below(56)
+  specks = rng.below(min(8, size.ceil_div(2)))
+  List.filled_by(size, at => if at < specks { colors[rng.below(colors.size)] } else { paint })
+}
+
+test "no specks recolor the rest of any scenery" (seed: u32) {
+  var rng = random.new(seed)
+  colors = List.filled_by(1 + rng.below(16), _ => coarse_color(edit rng))
+  (lead, second) = (colors[rng.below(colors.size)], colors[rng.below(colors.size)])
+  paint = coarse_color(edit rng)
+  scenery = speckled(paint, colors, edit rng)
+  shown = shown_colors(with_character(scenery, lead, second, edit rng), colors)
+  for at, color in scenery {
+    if color == paint { expect plain.nearest_colors(paint, colors).has(shown[at]) }
+  }
+}
+
+test "no specks cost a character more than painting them out would cost the scenery" (seed: u32) {
+  var rng = random.new(seed)
+  colors = List.filled_by(1 + rng.below(16), _ => coarse_color(edit rng))
+  (lead, second) = (colors[rng.below(colors.size)], colors[rng.below(colors.size)])
+
+  // Without its specks, the cell would be exact.
+  paint = if rng.below(2) == 0 { lead } else { second }
+  scenery = speckled(paint, colors, edit rng)
+  dots = with_character(scenery, lead, second, edit rng)
+  var error = 0
+  for at, color in shown_colors(dots, colors) { error += plain.distance(dots[at].color, color) }
+  expect error <= scenery.sum(color => plain.distance(color, paint))
 }
 
 // Rule 8. Its claim leaves out scenery that changes while a character is in front of it.

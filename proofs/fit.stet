@@ -36,10 +36,6 @@ spec fn are_choices(patch: Patch, palette: Palette, choices: Choices) -> Bool {
   }
 }
 
-spec fn is_copy(palette: Palette, lead: ColorIndex, k: Int) -> Bool {
-  palette.color(u8(k.floor_mod(max_colors))) == palette.color(lead)
-}
-
 spec fn is_barred(patch: Patch, palette: Palette, lead: ColorIndex, at: Int, k: Int) -> Bool {
   0 <= at < cell_pixels
     and is_scenery(patch[at])
@@ -279,6 +275,17 @@ proof fn Fitter.lowest_key_is_best(self, best: u32) {
   } by {
     other = (k + 1) % max_colors
     @error_shows_ban(min(k, other), max(k, other), cell_pixels)
+  }
+}
+
+// Scenery is barred from just the colors that it may not show. Every other distance is the plain
+// one, so nothing else about a speck can outweigh the character.
+spec fn Fitter.bars_exactly(self, patch: Patch) -> Bool {
+  every at, row in @distances {
+    every k in 0..max_colors {
+      is_open = not is_scenery(patch[at]) or may_show(patch[at], patch, @tables.palette, k)
+      row[k] == if is_open { gap(patch[at], @tables.palette, k) } else { barred }
+    }
   }
 }
 
