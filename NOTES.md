@@ -1,19 +1,5 @@
 # Notes
 
-## Open questions
-- **May scenery borrow the lead color if other scenery in its cell has that color?** Rule 7 would
-  allow it, but the ticket also says that scenery doesn't borrow the lead. So here, with 8 or more
-  pixels of scenery, it never does. A red and white character over 7 red pixels and 1 green one
-  loses its white, so that the green pixel doesn't turn red.
-- **Should one pixel make a color the scenery's own?** By rule 7 it does. So 27 pixels of green tree
-  with 1 red berry all turn red behind a character that has a white lead and 32 red pixels. The
-  alternative is to allow only the scenery's commonest color, besides each pixel's nearest.
-- **Should fewer than 8 pixels of scenery ever borrow the lead?** The ticket left such cells as they
-  were, so they can, as "Other rules" says. 7 black pixels behind a red and white character turn red.
-  The alternative is that they always take its second color, here white.
-- **Should a blinking cell keep its priority between blinks?** Here it doesn't. So beside a character
-  that takes the whole allowance, a dot that's on for 25 frames and off for 25 may never be shown.
-
 ## Rules that must always hold
 1. I never see a half-written cell: its new pattern never appears with its old colors, nor the
    other way around.
@@ -26,8 +12,8 @@
 6. What stands still doesn't flicker: a cell that has been served isn't written again until I
    change it.
 7. My character doesn't turn the tree red: where 8 or more pixels of scenery share a cell with it,
-   they show only that scenery's own colors once the cell is written. Those are the palette's
-   colors that are nearest to at least one of those pixels, counting every color in a tie.
+   each shows one of its own nearest colors or the scenery's main color, once the cell is written.
+   README.md says which colors those are.
 8. My character leaves no trace: once it has left a cell and the cell is written, the same scenery
    looks just as it did before the character came.
 
@@ -41,6 +27,10 @@
   comes to need no write, it counts as served, so a brief change may never be shown.
 - A change of importance alone counts as a change of a cell's source.
 - Erasing a character is as urgent as drawing it was.
+- An important pixel votes for the first of its nearest colors, and of colors with equal votes, the
+  first in the palette is the lead.
+- When the lead is left out, all of a cell's scenery still counts toward the other colors. So a pixel
+  that's as near to the lead as to green counts for green.
 - In a cell with fewer than 8 pixels of scenery, one of them may borrow the lead if the cell's other
   color is as far from it as white is from black, or if it already shows the lead and steadiness
   covers the difference. Green stays red in place of white from a steadiness of 50.

@@ -59,15 +59,20 @@ its 1s, and whose high half is the color of its 0s.
   scenery is kept from borrowing it. A pixel isn't borrowing if the lead is one of its nearest colors,
   which are all those of the palette at the least distance from it. A character's other colors take
   their chances, so give the most importance to the one that matters most.
-- **Scenery.** Where 8 or more pixels of scenery share a cell with a character, they show only that
-  scenery's own colors, at any steadiness, so the tree doesn't turn red. Its own colors are those of
-  the palette that are nearest to at least one of those pixels. Fewer than 8 aren't worth a
-  character's second color, so they may show that color, or in rare cases the lead.
+- **Scenery.** Where 8 or more pixels of scenery share a cell with a character, each shows one of its
+  own nearest colors or the scenery's main color, at any steadiness, so the tree doesn't turn red. The
+  main color is the one that's nearest to the most of those pixels, and every color in a tie counts.
+  That can be the lead, unless 8 or more pixels would have to borrow it, and then it's found among the
+  other colors. The limit is that, behind a character, the smaller part of mixed scenery can take the
+  larger part's color. Fewer than 8 pixels of scenery aren't worth a character's second color, so they
+  may show that color, or in rare cases the lead.
 - **Flicker.** A cell keeps its pair, and a pixel its color, while that's within `steadiness` percent of
   the best. The default is 12. When a character leaves a cell, that applies to the colors from before
   it came, and not to those that it brought.
 - **Order.** Cells are served by a priority that rises with importance, with how wrong they look, and
-  with the square of their wait. Only the bytes that differ are written.
+  with the square of their wait. Only the bytes that differ are written. A blinking cell doesn't keep
+  its priority between blinks, so a blink that must be seen needs about as much importance as what it
+  competes with.
 
 On one core of a recent Xeon, a 256 by 192 frame takes 0.03 ms if only a character moves, and 1 ms at
 worst, when every pixel is new and every cell has both a character and scenery. bench/main.stet

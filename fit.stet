@@ -5,7 +5,8 @@
 //
 // The important pixels vote for a lead color. A pair that lacks it pays a penalty, and scenery is
 // kept from borrowing it. A character's other colors could still outweigh the tree behind it, so
-// scenery that's more than a sliver is barred from all colors but its own.
+// scenery that's more than a sliver is barred from all but each pixel's nearest colors and its main
+// color, which is the one that's nearest to the most of it.
 //
 // To limit flicker, a cell keeps its pair while that scores nearly as well as the best, and each of
 // its pixels then keeps its color in the same way.
@@ -17,10 +18,11 @@ part proofs/fit
 import ./cell { Cell }
 import ./distance { Distance, Tables, max_distance }
 import ./fidelity {
-  gap, has_character_and_scenery, is_copy, is_drawn_in, is_exact, is_nearest, is_scenery,
-  is_scenery_color, is_two_colored, may_show, spares_scenery,
+  gap, has_character_and_scenery, is_copy, is_drawn_in, is_exact, is_first_nearest, is_lead,
+  is_left_out, is_main_color, is_nearest, is_scenery, is_scenery_color, is_two_colored, may_show,
+  share_of, spares_scenery, votes_for,
 }
-import ./frame { Patch, cell_pixels, color_of, highest_importance, importance_of }
+import ./frame { Patch, Pixel, cell_pixels, color_of, highest_importance, importance_of }
 import ./palette { ColorIndex, Palette, max_colors }
 
 // Color k is paired with color k + turn, around the palette. Half a circle of turns reaches every
@@ -31,7 +33,8 @@ const turns = max_colors / 2
 // onward are for the other colors of that turn's pairs.
 type Ring<T> = [T; 2 * max_colors]
 
-// Fewer pixels of scenery than this aren't worth a character's second color.
+// Fewer pixels of scenery than this aren't worth a character's second color. That goes for all of a
+// cell's scenery, and for the part of it that would have to borrow the lead.
 const min_scenery = 8
 
 // Stands for a pixel's distance from a color that it mustn't show. It's more than a whole cell's
@@ -83,20 +86,18 @@ inline fn Fitter.prepare(edit self, patch: Patch) {
 
   @measure(patch)
   @penalties = [0; 2 * max_colors]
-  prove not @is_banned(0, 0)
   if highest_importance(patch) > 0 {
     choices = @nearest_colors()
     lead = lead_color(patch, choices)
+    proof winner_is_lead(patch, @tables.palette, choices, lead)
     @penalize_others(patch, choices, lead)
     if scenery_count(patch) >= min_scenery {
-      @bar_foreign_colors(patch, choices, lead)
-      proof one_color_is_open(patch, @tables.palette, choices, lead)
+      @bar_foreign_colors(patch, choices, @scenery_floors(patch, choices, lead))
+    } else {
+      @keep_from_scenery(patch, choices, lead)
     }
 
-    prove any k in 0..max_colors { not @is_banned(k, k) }
-    spec before = @distances
-    @keep_from_scenery(patch, choices, lead)
-    proof @lead_is_in_perfect_pair(before, patch, choices, lead)
+    proof @lead_is_in_perfect_pair(patch, choices, lead)
   } else {
     proof @scenery_has_perfect_pair(patch)
   }
@@ -136,16 +137,20 @@ inline fn Fitter.nearest_colors(self) -> Choices {
 // Each pixel gives as many votes as its importance to the color that's nearest to it.
 inline fn lead_color(patch: Patch, choices: Choices) -> ColorIndex {
   claim if any pixel in patch { not is_scenery(pixel) } { choices.has(result) }
+  claim wins_vote(patch, choices, result)
 
   var votes = [u32(0); max_colors], lead: ColorIndex = 0
   for at, pixel in patch {
     invariant every k in 0..max_colors { votes[k] == 0 or choices.has(u8(k)) }
     invariant every done in 0..at { is_scenery(patch[done]) or votes[choices[done]] > 0 }
+    invariant every k in 0..max_colors { votes[k] == tally(patch, choices, k, at) }
 
     votes[choices[at]] += u32(importance_of(pixel))
   }
 
   for index in 1..max_colors {
+    invariant lead < index and every k in 0..index { votes[k] + Int(k < lead) <= votes[lead] }
+
     if votes[index] > votes[lead] { lead = u8(index) }
   }
 
@@ -177,40 +182,88 @@ inline fn Fitter.penalize_others(edit self, patch: Patch, choices: Choices, lead
 
 inline fn scenery_count(patch: Patch) -> Int { patch.count(pixel => importance_of(pixel) == 0) }
 
-// Leaves each pixel of scenery the colors that are nearest to it, and those that are nearest to any
-// other, except that it can't borrow the lead or a copy of it.
-inline fn Fitter.bar_foreign_colors(edit self, patch: Patch, choices: Choices, lead: ColorIndex) {
+// How many pixels of scenery have each color among their nearest.
+inline fn Fitter.scenery_shares(self, patch: Patch, choices: Choices) -> Row {
   proved require @is_measured(patch) and are_choices(patch, @tables.palette, choices)
-  claim @has_barred(patch, lead, cell_pixels)
+  claim every k in 0..max_colors { result[k] == share_of(patch, @tables.palette, k) }
 
-  spec palette = @tables.palette
-  from_lead = @tables.distances(@tables.palette.color(lead))
-  var floors: Row = [barred; max_colors]
+  var shares: Row = [0; max_colors]
   for at, pixel in patch {
-    invariant are_floors(floors, patch, palette, lead, at)
+    invariant every k in 0..max_colors { shares[k] == share_of(patch[..at], @tables.palette, k) }
 
     if importance_of(pixel) > 0 { continue }
     nearest = @distances[at][choices[at]]
+    for k in 0..max_colors { shares[k] += u16(@distances[at][k] == nearest) }
+  }
+
+  shares
+}
+
+// Returns 0 for each main color, and `barred` for the others. With Bools, the loop that uses these
+// wouldn't run in vectors.
+inline fn Fitter.scenery_floors(self, patch: Patch, choices: Choices, lead: ColorIndex) -> Row {
+  spec palette = @tables.palette
+
+  proved require @is_measured(patch) and are_choices(patch, palette, choices)
+  proved require has_character_and_scenery(patch)
+
+  claim every k, floor in result {
+    floor == if is_main_color(patch, palette, lead, k) { 0 } else { barred }
+  }
+
+  claim every k, floor in result { floor == barred or is_scenery_color(patch, palette, k) }
+  claim result.has(0)
+
+  var shares = @scenery_shares(patch, choices)
+  if scenery_count(patch) - shares[lead] >= min_scenery {
+    from_lead = @tables.distances(@tables.palette.color(lead))
     for k in 0..max_colors {
-      floors[k] = if @distances[at][k] == nearest and from_lead[k] > 0 { 0 } else { floors[k] }
+      shares[k] = if from_lead[k] == 0 { 0 } else { shares[k] }
     }
   }
 
+  prove every k in 0..max_colors {
+    shares[k] == if is_left_out(patch, palette, lead, k) { 0 } else { share_of(patch, palette, k) }
+  }
+
+  var most: u16 = 0
+  for share in shares { most = max(most, share) }
+  proof one_share_is_left(patch, palette, choices, lead)
+  prove most > 0
+  var floors: Row = [0; max_colors]
+  for k in 0..max_colors {
+    floors[k] = if shares[k] == most { 0 } else { barred }
+  }
+
+  floors
+}
+
+// Leaves each pixel of scenery its nearest colors and the main ones.
+inline fn Fitter.bar_foreign_colors(edit self, patch: Patch, choices: Choices, floors: Row) {
+  proved require @is_measured(patch) and are_choices(patch, @tables.palette, choices)
+  proved require every floor in floors { floor == 0 or floor == barred }
+  claim @has_barred(patch, floors, cell_pixels)
+
   for at, pixel in patch {
-    invariant @has_barred(patch, lead, at)
+    invariant @has_barred(patch, floors, at)
 
     if importance_of(pixel) > 0 { continue }
     nearest = @distances[at][choices[at]]
     var row: Row = [0; max_colors]
     for k in 0..max_colors {
-      row[k] = if @distances[at][k] == nearest {
-        nearest
-      } else {
-        max(@distances[at][k], floors[k])
-      }
+      distance = @distances[at][k]
+      row[k] = if distance == nearest { distance } else { max(distance, floors[k]) }
     }
 
-    proof bars_row(row, @distances[at], floors, patch, palette, lead, at, choices[at])
+    prove every k in 0..max_colors {
+      row[k]
+        == if is_barred(pixel, @tables.palette, floors, k) {
+          barred
+        } else {
+          gap(pixel, @tables.palette, k)
+        }
+    }
+
     for k in 0..2 * max_colors { @distances[at][k] = row[k % max_colors] }
   }
 }

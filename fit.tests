@@ -173,3 +173,27 @@ test "scenery shows one of its own colors, even if that's as far from it as can 
   looks = plain.looks(fitted(character + dots_of(15, 55) + dots_of(black, 1)))
   expect looks == List.filled(8, red) + List.filled(56, 15)
 }
+
+test "two colors that aren't main can be the pair, if each pixel of scenery is nearest to one" {
+  // Black is as near to each of these as green or red is, so it's the only main color.
+  dark_green = List.filled(10, Dot { color: 0x005500, importance: 0 })
+  dark_red = List.filled(10, Dot { color: 0x550000, importance: 0 })
+  looks =
+    plain.looks(fitted(dots_of(green, 24, 100) + dark_green + dots_of(red, 20, 100) + dark_red))
+  expect looks == List.filled(34, green) + List.filled(30, red)
+}
+
+test "a copy of the lead is left out with it" {
+  palette = Palette.new([0xaa0000, 0xffffff, 0x00aa00, 0xaa0000])
+  dots = dots_of(red, 24, 100) + dots_of(red, 12) + dots_of(15, 20, 100) + dots_of(green, 8)
+  expect plain.looks(fitted(dots, Cell {}, palette)) == List.filled(36, 0) + List.filled(28, 2)
+}
+
+test "a pixel that ties with a lead that's left out still counts for its other color" {
+  // Green has these 6 pixels, and red has only 5.
+  dark_green = List.filled(6, Dot { color: 0x005500, importance: 0 })
+  scenery = dark_green + dots_of(red, 5) + dots_of(sky, 3)
+  palette = Palette.new([0x000000, 0xaa0000, 0x00aa00, 0x55ffff])
+  looks = plain.looks(fitted(dots_of(black, 50, importance: 100) + scenery, Cell {}, palette))
+  expect looks[56..] == List.filled(8, 2)
+}

@@ -59,27 +59,18 @@ pub fn errors(dots: [Dot], colors: [Color]) -> Errors {
     }
   }
 
-  nearest = distances.map(row => row.map(each => each == row[first_lowest(row)]))
-  for at, edit row in distances {
-    if dots.all(dot => dot.importance == 0) or dots[at].importance > 0 or nearest[at][lead] {
-      continue
-    }
-
+  // Eight pixels of scenery behind a character show only their nearest colors or a main one. Fewer
+  // are just kept from borrowing the lead.
+  scenery = dots.count(dot => dot.importance == 0)
+  if scenery == dots.size { return Errors { distances, penalties } }
+  main = main_colors(dots, colors)
+  for at, dot in dots {
+    if dot.importance > 0 { continue }
+    nearest = nearest_colors(dot.color, colors)
     for index, color in colors {
-      if color == colors[lead] { row[index] = 1020 }
-    }
-  }
-
-  // Eight pixels of scenery behind a character show only the scenery's colors, and don't borrow
-  // the lead.
-  scenery = List.filled_by(dots.size, at => at).filter(at => dots[at].importance == 0)
-  if 8 <= scenery.size < dots.size {
-    for index, color in colors {
-      is_scenery_color = scenery.any(at => nearest[at][index])
-      for at in scenery {
-        is_borrowed = color == colors[lead] and not nearest[at][index]
-        if is_borrowed or not is_scenery_color { distances[at][index] = out_of_the_question }
-      }
+      if nearest.has(color) { continue }
+      if scenery >= 8 and not main.has(color) { distances[at][index] = out_of_the_question }
+      if scenery < 8 and color == colors[lead] { distances[at][index] = 1020 }
     }
   }
 

@@ -162,11 +162,18 @@ test "a cell with no important pixel gets the two colors that fit it best" {
     == [(4, green), (32, red), (28, green)]
 }
 
-test "the tree doesn't borrow the lead color, though other scenery has it" {
+test "a speck borrows the lead if that's the scenery's main color" {
   before: List<Run> = [(30, red, 100), (26, white, 100), (8, red, 0)]
   after: List<Run> = [(30, red, 100), (26, white, 100), (7, red, 0), (1, green, 0)]
   expect shown_after([before, after], steadiness: each(u8(0), 12, 255))
-    == [(30, red), (26, green), (7, red), (1, green)]
+    == [(30, red), (26, white), (8, red)]
+}
+
+test "the tree doesn't borrow the lead color, though other scenery has it" {
+  before: List<Run> = [(24, red, 100), (20, white, 100), (20, red, 0)]
+  after: List<Run> = [(24, red, 100), (20, white, 100), (12, red, 0), (8, green, 0)]
+  expect shown_after([before, after], steadiness: each(u8(0), 12, 255))
+    == [(24, red), (20, green), (12, red), (8, green)]
 }
 
 const brown = 6

@@ -30,52 +30,76 @@ spec fn is_lowest_code(lowest: u16, row: Ring<u16>, colors: Int) -> Bool {
 
 // Each pixel's choice is the first of the colors that are nearest to it.
 spec fn are_choices(patch: Patch, palette: Palette, choices: Choices) -> Bool {
-  every at, pixel in patch {
-    is_nearest(pixel, palette, choices[at])
-      and every k in 0..choices[at] { gap(pixel, palette, k) > gap(pixel, palette, choices[at]) }
-  }
+  every at, pixel in patch { is_first_nearest(pixel, palette, choices[at]) }
 }
 
-spec fn is_barred(patch: Patch, palette: Palette, lead: ColorIndex, at: Int, k: Int) -> Bool {
-  0 <= at < cell_pixels
-    and is_scenery(patch[at])
-    and not is_nearest(patch[at], palette, k)
-    and (is_copy(palette, lead, k) or not is_scenery_color(patch, palette, k))
+// A color's votes from the first few pixels.
+spec fn tally(patch: Patch, choices: Choices, k: Int, pixels: Int) -> Int {
+  require 0 <= pixels <= cell_pixels
+
+  if pixels == 0 { return 0 }
+  tally(patch, choices, k, pixels - 1)
+    + if choices[pixels - 1] == k { Int(importance_of(patch[pixels - 1])) } else { 0 }
 }
 
-// The color is barred to one of the first few pixels.
-spec fn is_barred_before(
-  patch: Patch,
-  palette: Palette,
-  lead: ColorIndex,
-  pixels: Int,
-  k: Int,
-) -> Bool {
-  any at in 0..pixels { is_barred(patch, palette, lead, at, k) }
-}
-
-// A color's floor is 0 once it's known to be the scenery's, from one of the first few pixels.
-spec fn are_floors(
-  floors: Row,
-  patch: Patch,
-  palette: Palette,
-  lead: ColorIndex,
-  pixels: Int,
-) -> Bool {
+spec fn wins_vote(patch: Patch, choices: Choices, lead: ColorIndex) -> Bool {
   every k in 0..max_colors {
-    is_own = any at, pixel in patch {
-      at < pixels and is_scenery(pixel) and is_nearest(pixel, palette, k)
-    }
-
-    floors[k] == if is_own and not is_copy(palette, lead, k) { 0 } else { barred }
+    tally(patch, choices, k, cell_pixels) + Int(k < lead)
+      <= tally(patch, choices, lead, cell_pixels)
   }
+}
+
+proof fn tally_is_votes(patch: Patch, palette: Palette, choices: Choices, k: Int, pixels: Int) {
+  require are_choices(patch, palette, choices), 0 <= k < max_colors, 0 <= pixels <= cell_pixels
+
+  claim tally(patch, choices, k, pixels) == votes_for(patch[..pixels], palette, k)
+
+  if pixels > 0 {
+    tally_is_votes(patch, palette, choices, k, pixels - 1)
+    prove is_first_nearest(patch[pixels - 1], palette, k) == (choices[pixels - 1] == k)
+  }
+}
+
+proof fn winner_is_lead(patch: Patch, palette: Palette, choices: Choices, lead: ColorIndex) {
+  require are_choices(patch, palette, choices), wins_vote(patch, choices, lead)
+
+  claim is_lead(patch, palette, lead)
+
+  prove every k in 0..max_colors {
+    tally(patch, choices, k, cell_pixels) == votes_for(patch, palette, k)
+  } by {
+    tally_is_votes(patch, palette, choices, k, cell_pixels)
+  }
+}
+
+// The lead is only left out if some scenery is nearer to another color.
+proof fn one_share_is_left(patch: Patch, palette: Palette, choices: Choices, lead: ColorIndex) {
+  require are_choices(patch, palette, choices), has_character_and_scenery(patch)
+
+  claim any k in 0..max_colors {
+    share_of(patch, palette, k) > 0 and not is_left_out(patch, palette, lead, k)
+  }
+
+  prove every at, pixel in patch {
+    if is_scenery(pixel) { share_of(patch, palette, choices[at]) > 0 }
+  }
+
+  prove every at, pixel in patch {
+    is_nearest(pixel, palette, lead) or not is_copy(palette, lead, choices[at])
+  }
+}
+
+spec fn is_barred(pixel: Pixel, palette: Palette, floors: Row, k: Int) -> Bool {
+  require 0 <= k < max_colors
+
+  is_scenery(pixel) and not is_nearest(pixel, palette, k) and floors[k] == barred
 }
 
 // The first few pixels have had their colors barred, and the rest are as they were measured.
-spec fn Fitter.has_barred(self, patch: Patch, lead: ColorIndex, pixels: Int) -> Bool {
+spec fn Fitter.has_barred(self, patch: Patch, floors: Row, pixels: Int) -> Bool {
   every at, row in @distances {
     every k in 0..2 * max_colors {
-      is_out = at < pixels and is_barred(patch, @tables.palette, lead, at, k % max_colors)
+      is_out = at < pixels and is_barred(patch[at], @tables.palette, floors, k % max_colors)
       row[k] == if is_out { barred } else { gap(patch[at], @tables.palette, k % max_colors) }
     }
   }
@@ -95,42 +119,6 @@ spec fn Fitter.has_kept(
     every k in 0..2 * max_colors {
       is_far = is_kept and is_copy(@tables.palette, lead, k % max_colors)
       row[k] == if is_far { max(before[at][k], max_distance) } else { before[at][k] }
-    }
-  }
-}
-
-proof fn bars_row(
-  row: Row,
-  before: Ring<u16>,
-  floors: Row,
-  patch: Patch,
-  palette: Palette,
-  lead: ColorIndex,
-  at: Int,
-  choice: ColorIndex,
-) {
-  require 0 <= at < cell_pixels, is_scenery(patch[at]), is_nearest(patch[at], palette, choice)
-  require are_floors(floors, patch, palette, lead, cell_pixels)
-  require every k in 0..max_colors {
-    before[k] == gap(patch[at], palette, k)
-      and row[k] == if before[k] == before[choice] { before[k] } else { max(before[k], floors[k]) }
-  }
-
-  claim every k in 0..max_colors {
-    row[k] == if is_barred(patch, palette, lead, at, k) { barred } else { before[k] }
-  }
-}
-
-// Either the scenery has a color that isn't the lead, or the lead is nearest to all of it.
-proof fn one_color_is_open(patch: Patch, palette: Palette, choices: Choices, lead: ColorIndex) {
-  require are_choices(patch, palette, choices)
-
-  claim any k in 0..max_colors { not is_barred_before(patch, palette, lead, cell_pixels, k) }
-
-  // If the lead is barred to a pixel, that pixel's own choice is open to all.
-  prove every at in 0..cell_pixels {
-    if is_barred(patch, palette, lead, at, lead) {
-      not is_barred_before(patch, palette, lead, cell_pixels, choices[at])
     }
   }
 }
@@ -366,18 +354,11 @@ proof fn Fitter.scenery_has_perfect_pair(self, patch: Patch) {
 }
 
 // The lead is one of the two colors, so it pays no penalty, and no pixel is kept from its own.
-proof fn Fitter.lead_is_in_perfect_pair(
-  self,
-  before: [Ring<u16>; cell_pixels],
-  patch: Patch,
-  choices: Choices,
-  lead: ColorIndex,
-) {
+proof fn Fitter.lead_is_in_perfect_pair(self, patch: Patch, choices: Choices, lead: ColorIndex) {
   spec palette = @tables.palette
 
   require are_choices(patch, palette, choices), choices.has(lead), @penalties[lead] == 0
-  require every at, row in before { row[choices[at]] == gap(patch[at], palette, choices[at]) }
-  require @has_kept(before, patch, choices, lead, cell_pixels)
+  require @offers_nearest_colors(patch)
 
   claim if is_two_colored(patch, palette) { @has_perfect_pair() }
 
