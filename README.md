@@ -96,7 +96,8 @@ and whatever was drawn before.
 - **Two colors come out exactly.** If a cell is drawn in at most two of the palette's colors, and isn't
   postponed, the next picture shows it just as it was drawn, whatever its importance.
 - **The tree doesn't turn red.** If 8 or more pixels of scenery share a cell with a character, and the
-  cell isn't postponed, the next picture shows them only in that scenery's own colors.
+  cell isn't postponed, the next picture shows each in one of its own nearest colors or the scenery's
+  main color. Either way, that's a nearest color of some of that scenery.
 - **A character leaves no trace.** If a cell of scenery is shown, a character passes through it, and
   the same scenery is drawn again, it looks just as it did before, once it isn't postponed.
 - **The pictures are real.** A new `VideoUnit` accepts an animator's writes, and shows the same
@@ -114,10 +115,12 @@ The tests compare the package with a plain version and a separate simulated scre
 animations.
 
 - **The rest of the choice of colors.** It's only tested that a cell that can't be exact comes out
-  close to its source. The search is proved to find the allowed pair with the lowest score, but the
-  proofs would let steadiness keep the old pair, however bad. The lead color, the penalties in that
-  score and ties are only tested too. So is that the animator never uses a short palette's spare
-  indexes, and that a character leaves no trace on scenery that changes behind it.
+  close to its source. The search is proved to find the allowed pair with the lowest score, in which a
+  pixel's nearest colors and the scenery's main color count at their plain distance. But the proofs
+  would let steadiness keep the old pair, however bad, so it's only tested that a speck doesn't cost a
+  character its second color. The penalties in that score, ties between pairs, and what fewer than 8
+  pixels of scenery may borrow are only tested too. So is that the animator never uses a short
+  palette's spare indexes, and that a character leaves no trace on scenery that changes behind it.
 - **The rest of the order.** The proofs would let a frame serve just one cell. It's only tested that
   the others are served by priority while there's room, that a cell takes as few bytes as it can, and
   how importance and wrongness add to its priority.

@@ -92,14 +92,18 @@ inline fn Fitter.prepare(edit self, patch: Patch) {
     proof winner_is_lead(patch, @tables.palette, choices, lead)
     @penalize_others(patch, choices, lead)
     if scenery_count(patch) >= min_scenery {
-      @bar_foreign_colors(patch, choices, @scenery_floors(patch, choices, lead))
+      floors = @scenery_floors(patch, choices, lead)
+      @bar_foreign_colors(patch, choices, floors)
+      proof @bars_follow_rule(patch, floors, lead)
     } else {
       @keep_from_scenery(patch, choices, lead)
+      prove not @is_banned(0, 0)
     }
 
     proof @lead_is_in_perfect_pair(patch, choices, lead)
   } else {
     proof @scenery_has_perfect_pair(patch)
+    prove not @is_banned(0, 0)
   }
 }
 
@@ -215,6 +219,7 @@ inline fn Fitter.scenery_floors(self, patch: Patch, choices: Choices, lead: Colo
   claim result.has(0)
 
   var shares = @scenery_shares(patch, choices)
+  proof the_rest_would_borrow(patch, palette, lead)
   if scenery_count(patch) - shares[lead] >= min_scenery {
     from_lead = @tables.distances(@tables.palette.color(lead))
     for k in 0..max_colors {
@@ -227,7 +232,12 @@ inline fn Fitter.scenery_floors(self, patch: Patch, choices: Choices, lead: Colo
   }
 
   var most: u16 = 0
-  for share in shares { most = max(most, share) }
+  for at, share in shares {
+    invariant (most == 0 or shares.has(most)) and every k in 0..at { shares[k] <= most }
+
+    most = max(most, share)
+  }
+
   proof one_share_is_left(patch, palette, choices, lead)
   prove most > 0
   var floors: Row = [0; max_colors]

@@ -72,6 +72,15 @@ proof fn winner_is_lead(patch: Patch, palette: Palette, choices: Choices, lead: 
   }
 }
 
+proof fn the_rest_would_borrow(pixels: [Pixel], palette: Palette, lead: ColorIndex) {
+  claim pixels.count(pixel => is_scenery(pixel)) - share_of(pixels, palette, lead)
+    == pixels.count(pixel => is_scenery(pixel) and not is_nearest(pixel, palette, lead))
+
+  if pixels.size > 0 {
+    the_rest_would_borrow(pixels[..pixels.size - 1], palette, lead)
+  }
+}
+
 // The lead is only left out if some scenery is nearer to another color.
 proof fn one_share_is_left(patch: Patch, palette: Palette, choices: Choices, lead: ColorIndex) {
   require are_choices(patch, palette, choices), has_character_and_scenery(patch)
@@ -103,6 +112,23 @@ spec fn Fitter.has_barred(self, patch: Patch, floors: Row, pixels: Int) -> Bool 
       row[k] == if is_out { barred } else { gap(patch[at], @tables.palette, k % max_colors) }
     }
   }
+}
+
+// There's only one lead, so the floors are those of rule 7. A main color is barred to no pixel.
+proof fn Fitter.bars_follow_rule(self, patch: Patch, floors: Row, lead: ColorIndex) {
+  spec palette = @tables.palette
+
+  require is_lead(patch, palette, lead), @has_barred(patch, floors, cell_pixels), floors.has(0)
+  require every k, floor in floors { (floor != barred) == is_main_color(patch, palette, lead, k) }
+
+  claim @bars_exactly(patch)
+  claim any k in 0..max_colors { not @is_banned(k, k) }
+
+  prove every other: ColorIndex {
+    if is_lead(patch, palette, other) { other == lead }
+  }
+
+  prove every k, floor in floors { floor == barred or not @is_banned(k, k) }
 }
 
 // The lead has been kept from the first few pixels.
