@@ -18,9 +18,9 @@ part proofs/fit
 import ./cell { Cell }
 import ./distance { Distance, Tables, max_distance }
 import ./fidelity {
-  gap, has_character_and_scenery, is_copy, is_drawn_in, is_exact, is_first_nearest, is_lead,
-  is_left_out, is_main_color, is_nearest, is_scenery, is_scenery_color, is_two_colored, may_show,
-  share_of, spares_scenery, votes_for,
+  gap, has_character_and_scenery, is_copy, is_exact, is_first_nearest, is_lead, is_left_out,
+  is_main_color, is_nearest, is_scenery, is_scenery_color, is_two_colored, may_show, share_of,
+  spares_scenery, votes_for,
 }
 import ./frame { Patch, Pixel, cell_pixels, color_of, highest_importance, importance_of }
 import ./palette { ColorIndex, Palette, max_colors }
@@ -145,7 +145,6 @@ inline fn lead_color(patch: Patch, choices: Choices) -> ColorIndex {
 
   var votes = [u32(0); max_colors], lead: ColorIndex = 0
   for at, pixel in patch {
-    invariant every k in 0..max_colors { votes[k] == 0 or choices.has(u8(k)) }
     invariant every done in 0..at { is_scenery(patch[done]) or votes[choices[done]] > 0 }
     invariant every k in 0..max_colors { votes[k] == tally(patch, choices, k, at) }
 

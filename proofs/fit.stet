@@ -49,17 +49,6 @@ spec fn wins_vote(patch: Patch, choices: Choices, lead: ColorIndex) -> Bool {
   }
 }
 
-proof fn tally_is_votes(patch: Patch, palette: Palette, choices: Choices, k: Int, pixels: Int) {
-  require are_choices(patch, palette, choices), 0 <= k < max_colors, 0 <= pixels <= cell_pixels
-
-  claim tally(patch, choices, k, pixels) == votes_for(patch[..pixels], palette, k)
-
-  if pixels > 0 {
-    tally_is_votes(patch, palette, choices, k, pixels - 1)
-    prove is_first_nearest(patch[pixels - 1], palette, k) == (choices[pixels - 1] == k)
-  }
-}
-
 proof fn winner_is_lead(patch: Patch, palette: Palette, choices: Choices, lead: ColorIndex) {
   require are_choices(patch, palette, choices), wins_vote(patch, choices, lead)
 
@@ -67,8 +56,6 @@ proof fn winner_is_lead(patch: Patch, palette: Palette, choices: Choices, lead: 
 
   prove every k in 0..max_colors {
     tally(patch, choices, k, cell_pixels) == votes_for(patch, palette, k)
-  } by {
-    tally_is_votes(patch, palette, choices, k, cell_pixels)
   }
 }
 
@@ -123,10 +110,6 @@ proof fn Fitter.bars_follow_rule(self, patch: Patch, floors: Row, lead: ColorInd
 
   claim @bars_exactly(patch)
   claim any k in 0..max_colors { not @is_banned(k, k) }
-
-  prove every other: ColorIndex {
-    if is_lead(patch, palette, other) { other == lead }
-  }
 
   prove every k, floor in floors { floor == barred or not @is_banned(k, k) }
 }
@@ -371,12 +354,6 @@ proof fn Fitter.scenery_has_perfect_pair(self, patch: Patch) {
   require @is_measured(patch), every k in 0..max_colors { @penalties[k] == 0 }
 
   claim if is_two_colored(patch, @tables.palette) { @has_perfect_pair() }
-
-  prove every a: ColorIndex {
-    every b: ColorIndex {
-      if is_drawn_in(patch, @tables.palette, a, b) { @is_perfect(a, b) }
-    }
-  }
 }
 
 // The lead is one of the two colors, so it pays no penalty, and no pixel is kept from its own.
@@ -391,13 +368,7 @@ proof fn Fitter.lead_is_in_perfect_pair(self, patch: Patch, choices: Choices, le
   if is_two_colored(patch, palette) {
     other = choices.first_where(choice => choice != lead) else lead
     prove every at, pixel in patch { palette.color(choices[at]) == color_of(pixel) }
-    prove every at, pixel in patch {
-      every each in 0..cell_pixels {
-        if color_of(patch[each]) == color_of(pixel) { choices[each] == choices[at] }
-      }
-    }
 
-    prove every at, row in @distances { row[choices[at]] == 0 }
     prove @is_perfect(lead, other)
   }
 }
