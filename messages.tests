@@ -1,0 +1,53 @@
+// Reads each failure's message as a caller would, from the call that fails. No two numbers in a
+// message are equal, so one can't stand in for another.
+
+import ./twocolor { Animator, Color, Frame, Machine, Palette, VideoUnit, Write }
+
+fn message_of<T, E: Shown>(call: fn() -> T fails E) -> Text? {
+  _ = call() catch problem { return "{problem}" }
+  none
+}
+
+test "WrongSize gives the frame's width and then its height" {
+  var animator = Animator.new(Machine.new(8, each(8, 24)), Palette.cga(), 9)
+  expect message_of(() => animator.step(Frame.new(Machine.new(16, 8), 0)))
+    == "a frame of 16 by 8 pixels isn't the size of the screen"
+}
+
+test "SmallAllowance gives the allowance and what a cell takes" {
+  allowance = each(5, -1)
+  expect message_of(() => Animator.new(Machine.new(8, 8), Palette.cga(), allowance))
+    == "the allowance is {allowance} bytes, but one cell can take 9"
+}
+
+test "BadFrame gives the bytes that are needed and those that came" {
+  expect message_of(() => Frame.from_rgb(Machine.new(16, 8), List.filled(100, u8(0))))
+    == "the frame needs 384 bytes, and not 100"
+}
+
+test "BadPalette gives the limits and the size" {
+  size = each(0, 17)
+  expect message_of(() => Palette.new(List<Color>.filled(size, 0)))
+    == "a palette has from 1 to 16 colors, and not {size}"
+}
+
+test "BadMachine gives the limit that was broken" {
+  expect message_of(() => Machine.new(12, 8))
+    == "the width and height must be multiples of 8, up to 65536"
+  expect message_of(() => Machine.new(8, 8, blank_lines: 0))
+    == "blank_lines and writes_per_line must be from 1 to 1073741824"
+  expect message_of(() => Machine.new(8, 8, blank_lines: 4, writes_per_line: 2))
+    == "the blank lines must leave time to write a cell's 9 bytes"
+}
+
+test "BadWrite gives the write's position and its fault" {
+  var unit = VideoUnit.new(Machine.new(8, 8))
+  at = each(1, 2)
+  good = List.filled_by(at, i => Write { tick: 10 + i, address: 5, value: 7 })
+  expect message_of(() => unit.scan(good + [Write { tick: 10, address: 5, value: 7 }]))
+    == "write {at} isn't later than the one before it"
+  expect message_of(() => unit.scan(good + [Write { tick: 9999, address: 5, value: 7 }]))
+    == "write {at} has a tick that's outside the frame"
+  expect message_of(() => unit.scan(good + [Write { tick: 20, address: 9, value: 7 }]))
+    == "write {at} has an address that's outside video memory"
+}
