@@ -16,6 +16,9 @@
    README.md says which colors those are.
 8. My character leaves no trace: once it has left a cell and the cell is written, the same scenery
    looks just as it did before the character came.
+9. My outline never breaks: once a cell is written, each outline pixel shows its own color, or that
+   of the outline that won the cell's vote. If all of them have one own color, they all show it.
+10. Drawing a sprite changes only the pixels under its solid ones.
 
 ## Other rules
 - The allowance counts only the bytes that are written to video memory. The address and the time that
@@ -25,10 +28,11 @@
 - A cell that doesn't fit is postponed whole, and a cheaper one of lower priority may go instead.
 - A postponed cell is written from its latest source, and keeps its priority when that changes. If it
   comes to need no write, it counts as served, so a brief change may never be shown.
-- A change of importance alone counts as a change of a cell's source.
+- A change of importance alone counts as a change of a cell's source. So does a pixel's becoming or
+  ceasing to be an outline pixel.
 - Erasing a character is as urgent as drawing it was.
 - An important pixel votes for the first of its nearest colors, and of colors with equal votes, the
-  first in the palette is the lead.
+  first in the palette is the lead. In a cell that has an outline pixel, only outline pixels vote.
 - When the lead is left out, all of a cell's scenery still counts toward the other colors. So a pixel
   that's as near to the lead as to green counts for green.
 - Eight specks in eight colors leave the lead out, and can each be a main color. So if a faint
@@ -40,5 +44,7 @@
 - A screen's sides are multiples of 8, up to 65,536 pixels. A machine is refused if its blank lines
   are too short to write one whole cell.
 - `frame.set` ignores a pixel that's outside the frame.
+- A cut's border makes an edge, even where the sheet was solid beyond it.
+- A sprite with a bad side is refused for that, whatever its number of bytes.
 - In a palette of fewer than 16 colors, the spare indexes mean the first color. The animator never
   uses them.
