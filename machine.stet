@@ -15,7 +15,7 @@ pub const cell_side = 8
 pub const cell_bytes = cell_side + 1
 
 // These keep every address within 32 bits, and every tick within 64.
-const max_side = 1 << 16
+pub const max_side = 1 << 16
 const max_timing = 1 << 30
 
 pub type Side = Int where 1 <= it <= max_side

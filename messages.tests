@@ -1,7 +1,7 @@
 // Reads each failure's message as a caller would, from the call that fails. No two numbers in a
 // message are equal, so one can't stand in for another.
 
-import ./twocolor { Animator, Color, Frame, Machine, Palette, VideoUnit, Write }
+import ./twocolor { Animator, Color, Frame, Machine, Palette, Sprite, VideoUnit, Write }
 
 fn message_of<T, E: Shown>(call: fn() -> T fails E) -> Text? {
   _ = call() catch problem { return "{problem}" }
@@ -23,6 +23,13 @@ test "SmallAllowance gives the allowance and what a cell takes" {
 test "BadFrame gives the bytes that are needed and those that came" {
   expect message_of(() => Frame.from_rgb(Machine.new(16, 8), List.filled(100, u8(0))))
     == "the frame needs 384 bytes, and not 100"
+}
+
+test "BadSprite gives the limits and the sides, or the bytes that are needed and those that came" {
+  expect message_of(() => Sprite.from_rgba(0, 7, []))
+    == "a sprite's sides are from 1 to 65536, and not 0 by 7"
+  expect message_of(() => Sprite.from_rgba(3, 1, List.filled(9, u8(0))))
+    == "the sprite needs 12 bytes, and not 9"
 }
 
 test "BadPalette gives the limits and the size" {

@@ -6,6 +6,7 @@ import ./animator
 import ./frame
 import ./machine
 import ./palette
+import ./sprite
 import ./video
 import ./backlog
 
@@ -23,6 +24,9 @@ pub type BadPalette = palette.BadPalette
 
 pub type Frame = frame.Frame
 pub type BadFrame = frame.BadFrame
+
+pub type Sprite = sprite.Sprite
+pub type BadSprite = sprite.BadSprite
 
 pub type Animator = animator.Animator
 pub type Step = animator.Step

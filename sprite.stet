@@ -1,0 +1,57 @@
+// A picture to draw on frames, each of whose pixels is either solid or clear.
+
+must only panic explicitly
+
+import ./machine { Side, max_side }
+import ./palette { Color, rgb }
+
+const min_solid_alpha = 128
+
+// The pixels go line by line, and a clear one is none.
+pub type Sprite { pub readonly width: Side, pub readonly height: Side, pixels: List<Color?> }
+  where pixels.size == width * height
+
+// The sides that were asked for, or else the number of bytes that came and the number needed.
+pub type BadSprite = sides(width: Int, height: Int) | bytes(size: Int, expected: Int)
+
+BadSprite is Shown {
+  fn text(self) -> Text {
+    match self {
+      :sides(width, height) =>
+        "a sprite's sides are from 1 to {max_side}, and not {width} by {height}"
+      :bytes(size, expected) => "the sprite needs {expected} bytes, and not {size}"
+    }
+  }
+}
+
+// Reads a sprite line by line, with a byte each for red, green, blue and alpha.
+pub fn Sprite.from_rgba(width: Int, height: Int, bytes: [u8]) -> Sprite fails BadSprite {
+  claim succeeds
+    == (1 <= width <= 65_536 and 1 <= height <= 65_536 and bytes.size == 4 * width * height)
+  claim if succeeds { result.width == width and result.height == height }
+  claim if succeeds {
+    every i, each in result.pixels {
+      if each is some(color) {
+        bytes[4 * i + 3] >= 128
+          and color == bytes[4 * i] * 65_536 + bytes[4 * i + 1] * 256 + bytes[4 * i + 2]
+      } else {
+        bytes[4 * i + 3] < 128
+      }
+    }
+  }
+
+  if not (1 <= width <= max_side and 1 <= height <= max_side) { fail :sides(width, height) }
+  count = width * height
+  if bytes.size != 4 * count { fail :bytes(bytes.size, 4 * count) }
+  pixels = List<Color?>.filled_by(count, i => {
+    if bytes[4 * i + 3] < min_solid_alpha { return none }
+    rgb(bytes[4 * i], bytes[4 * i + 1], bytes[4 * i + 2])
+  })
+
+  Sprite { width, height, pixels }
+}
+
+// A solid pixel's color. Everything outside the sprite is clear.
+internal inline fn Sprite.color(self, x: Int, y: Int) -> Color? {
+  if 0 <= x < @width and 0 <= y < @height { @pixels[y * @width + x] } else { none }
+}
