@@ -32,6 +32,15 @@ test "BadSprite gives the limits and the sides, or the bytes that are needed and
     == "the sprite needs 12 bytes, and not 9"
 }
 
+test "BadCut gives the rectangle, and says that it's empty or gives the sprite's size" {
+  sheet = Sprite.from_rgba(6, 5, List.filled(120, u8(0)))
+  expect message_of(() => sheet.cut(4, 1, 3, 2))
+    == "a cut of 3 by 2 pixels at (4, 1) isn't wholly inside a sprite of 6 by 5"
+  (width, height) = each((0, 2), (2, 0), (-3, 2))
+  expect message_of(() => sheet.cut(4, 1, width, height))
+    == "a cut of {width} by {height} pixels at (4, 1) is empty"
+}
+
 test "BadPalette gives the limits and the size" {
   size = each(0, 17)
   expect message_of(() => Palette.new(List<Color>.filled(size, 0)))

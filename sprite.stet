@@ -24,6 +24,17 @@ BadSprite is Shown {
   }
 }
 
+// The rectangle that was asked for, and the size of the sprite that it was to be cut from.
+pub data BadCut { x: Int, y: Int, width: Int, height: Int, sheet_width: Side, sheet_height: Side }
+
+BadCut is Shown {
+  fn text(self) -> Text {
+    cut = "a cut of {@width} by {@height} pixels at ({@x}, {@y})"
+    if @width < 1 or @height < 1 { return "{cut} is empty" }
+    "{cut} isn't wholly inside a sprite of {@sheet_width} by {@sheet_height}"
+  }
+}
+
 // Reads a sprite line by line, with a byte each for red, green, blue and alpha.
 pub fn Sprite.from_rgba(width: Int, height: Int, bytes: [u8]) -> Sprite fails BadSprite {
   claim succeeds
@@ -48,6 +59,24 @@ pub fn Sprite.from_rgba(width: Int, height: Int, bytes: [u8]) -> Sprite fails Ba
     rgb(bytes[4 * i], bytes[4 * i + 1], bytes[4 * i + 2])
   })
 
+  Sprite { width, height, pixels }
+}
+
+// Copies the rectangle whose top left corner is at (x, y), such as one pose from a sheet of them.
+pub fn Sprite.cut(self, x: Int, y: Int, width: Int, height: Int) -> Sprite fails BadCut {
+  claim succeeds == (0 <= x < x + width <= @width and 0 <= y < y + height <= @height)
+  claim if succeeds { result.width == width and result.height == height }
+  claim if succeeds {
+    every row in 0..height {
+      every column in 0..width { result.color(column, row) == @color(x + column, y + row) }
+    }
+  }
+
+  if x < 0 or y < 0 or not (1 <= width <= @width - x and 1 <= height <= @height - y) {
+    fail BadCut { x, y, width, height, sheet_width: @width, sheet_height: @height }
+  }
+
+  pixels = List.filled_by(width * height, i => @color(x + i % width, y + i / width))
   Sprite { width, height, pixels }
 }
 

@@ -26,3 +26,36 @@ test "a sprite's sides are from 1 to 65,536" {
 test "a sprite is read from exactly four bytes a pixel" {
   expect Sprite.from_rgba(3, 1, List.filled(each(0, 9, 11, 13), u8(0))) fails :bytes(_, 12)
 }
+
+test "a cut keeps clear and solid pixels" {
+  expect red_clear_blue().cut(1, 0, 2, 1).pixels == [none, blue]
+}
+
+test "a cut is a sprite like any other" {
+  sheet = Sprite.from_rgba(5, 4, List.filled_by(20, i => i).flat_map(i => [0, 0, u8(i), 255]))
+  pose = sheet.cut(2, 1, 3, 2)
+  expect pose == Sprite { width: 3, height: 2, pixels: [7, 8, 9, 12, 13, 14] }
+  expect pose.cut(1, 1, 2, 1).pixels == [13, 14]
+  expect sheet.cut(0, 0, 5, 4) == sheet
+}
+
+test "a cut that's empty or not wholly inside is refused" {
+  (x, y, width, height) = each(
+    (2, 0, 2, 1),
+    (0, 0, 1, 2),
+    (0, 1, 1, 1),
+    (-1, 0, 2, 1),
+    (0, -1, 1, 1),
+    (0, 0, 0, 1),
+    (0, 0, 1, 0),
+    (2, 1, -1, -1),
+  )
+  expect red_clear_blue().cut(x, y, width, height) fails BadCut { .. }
+}
+
+test "a cut's numbers don't overflow" {
+  (start, side) =
+    (each(Int.min_value(), 1, Int.max_value()), each(Int.min_value(), Int.max_value()))
+  expect red_clear_blue().cut(start, 0, side, 1) fails BadCut { .. }
+  expect red_clear_blue().cut(0, start, 1, side) fails BadCut { .. }
+}

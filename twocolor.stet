@@ -27,6 +27,7 @@ pub type BadFrame = frame.BadFrame
 
 pub type Sprite = sprite.Sprite
 pub type BadSprite = sprite.BadSprite
+pub type BadCut = sprite.BadCut
 
 pub type Animator = animator.Animator
 pub type Step = animator.Step
