@@ -4,6 +4,7 @@ must only panic explicitly
 
 import ./machine { Machine, Side, cell_side }
 import ./palette { Color, rgb }
+import ./sprite { Sprite }
 
 pub const cell_pixels = cell_side * cell_side
 
@@ -85,6 +86,27 @@ pub fn Frame.set(edit self, x: Int, y: Int, color: Color, importance: u8 = 0) {
   }
 
   if 0 <= x < @width and 0 <= y < @height { @pixels[y * @width + x] = pixel(color, importance) }
+}
+
+// Draws a sprite's solid pixels, with its top left corner at (x, y). Mirroring swaps its left and
+// right within the same rectangle. Whatever is outside the frame is ignored.
+pub fn Frame.draw(
+  edit self,
+  sprite: Sprite,
+  x: Int,
+  y: Int,
+  importance: u8,
+  mirrored: Bool = false,
+) {
+  // Far from the frame, the sums below could overflow.
+  if not (-sprite.width < x < @width and -sprite.height < y < @height) { return }
+  for row in max(y, 0)..min(y + sprite.height, @height) {
+    for column in max(x, 0)..min(x + sprite.width, @width) {
+      across = if mirrored { x + sprite.width - 1 - column } else { column - x }
+      color = sprite.color(across, row - y) else continue
+      @set(column, row, color, importance)
+    }
+  }
 }
 
 pub fn Frame.color(self, x: Int, y: Int) -> Color {

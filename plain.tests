@@ -6,6 +6,26 @@ import ./palette { Color }
 
 pub data Dot { color: Color, importance: u8 }
 
+// Draws a sprite, whose clear pixels are none, on a frame. Both are lists of lines.
+pub fn draw(
+  edit frame: [List<Dot>],
+  sprite: [List<Color?>],
+  left: Int,
+  top: Int,
+  importance: u8,
+  mirrored: Bool,
+) {
+  lines = sprite.map(line => if mirrored { line.reversed() } else { copy line })
+  for y, line in lines {
+    for x, paint in line {
+      color = paint else continue
+      if 0 <= top + y < frame.size and 0 <= left + x < frame[0].size {
+        frame[top + y][left + x] = Dot { color, importance }
+      }
+    }
+  }
+}
+
 pub fn distance(a: Color, b: Color) -> Int {
   var total = 0
   for (place, weight) in [(65_536, 1), (256, 2), (1, 1)] {
