@@ -4,9 +4,11 @@ import random
 import ./plain { Dot }
 import ./twocolor { Color, Frame, Machine, Sprite }
 
+const black: Color = 0x000000
 const blue: Color = 0x0000aa
 const green: Color = 0x00aa00
 const red: Color = 0xaa0000
+const yellow: Color = 0xffff55
 
 fn grass() -> Frame { Frame.new(Machine.new(8, 8), green) }
 
@@ -21,10 +23,18 @@ fn sprite_of(lines: [List<Color?>]) -> Sprite {
   Sprite.from_rgba(lines[0].size, lines.size, bytes)
 }
 
+// A solid square, with a color for each half.
+fn square(side: Size, top: Color = yellow, bottom: Color = yellow) -> Sprite {
+  sprite_of(
+    List.filled_by(side, y => List<Color?>.filled(side, if y < side / 2 { top } else { bottom }))
+  )
+}
+
 fn dots_of(frame: Frame) -> List<List<Dot>> {
   List.filled_by(frame.height, y => List.filled_by(frame.width, x => Dot {
     color: frame.color(x, y),
     importance: frame.importance(x, y),
+    is_outline: frame.is_outline(x, y),
   }))
 }
 
@@ -67,6 +77,45 @@ test "no position is too far away" {
   expect changes(with_red_clear_blue(x, y, mirrored: each(false, true))).is_empty()
 }
 
+// The first lines of a frame, with an o for each outline pixel.
+fn outline_map(frame: Frame, lines: Size = 8) -> List<Text> {
+  dots_of(frame)[..lines]
+    .map(line => line.map(dot => if dot.is_outline { "o" } else { "." }).join(""))
+}
+
+test "an edge goes around a hole, but not its corners, and is mirrored with the sprite" {
+  var lines = List.filled(7, List<Color?>.filled(8, yellow)), frame = grass()
+  lines[3][3] = none
+  frame.draw(sprite_of(lines), 0, 0, 100, mirrored: true, outline: black)
+  expect outline_map(frame) == [
+    "oooooooo",
+    "o......o",
+    "o...o..o",
+    "o..o.o.o",
+    "o...o..o",
+    "o......o",
+    "oooooooo",
+    "........",
+  ]
+
+  expect [frame.color(2, 3), frame.color(3, 3), frame.color(4, 3)] == [yellow, black, green]
+}
+
+test "a cut's border makes an edge" {
+  var frame = grass()
+  frame.draw(square(16).cut(5, 5, 4, 3), 1, 0, 100, outline: black)
+  expect outline_map(frame, lines: 4) == [".oooo...", ".o..o...", ".oooo...", "........"]
+}
+
+test "setting or drawing over an outline pixel replaces it wholly" {
+  var frame = grass()
+  frame.draw(square(8), 0, 0, 100, outline: black)
+  frame.set(1, 0, black, importance: 100)
+  frame.draw(sprite_of([[black, none, black]]), 3, 0, 100)
+  frame.draw(square(1), 7, 0, 0, outline: black)
+  expect outline_map(frame, lines: 1) == ["o.o.o.o."]
+}
+
 test "any sprites are drawn as the plain version draws them" (seed: u32) {
   var rng = random.new(seed), frame = Frame.new(Machine.new(24, 16), green)
   var expected = dots_of(frame)
@@ -78,8 +127,9 @@ test "any sprites are drawn as the plain version draws them" (seed: u32) {
 
     (x, y) = (rng.below(25 + width) - width, rng.below(17 + height) - height)
     (importance, mirrored) = (u8(rng.below(1 << rng.below(9))), rng.below(2) == 0)
-    frame.draw(sprite_of(lines), x, y, importance, mirrored)
-    plain.draw(edit expected, lines, x, y, importance, mirrored)
+    outline: Color? = if rng.below(3) == 0 { none } else { u32(rng.below(1 << 24)) }
+    frame.draw(sprite_of(lines), x, y, importance, mirrored, outline)
+    plain.draw(edit expected, lines, x, y, importance, mirrored, outline)
     expect dots_of(frame) == expected
   }
 }

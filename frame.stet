@@ -14,6 +14,9 @@ pub type Pixel = u32
 // The pixels of one cell, line by line.
 pub type Patch = [Pixel; cell_pixels]
 
+// Has a 1 for each of a cell's outline pixels, line by line from its lowest bit.
+pub type Outline = u64
+
 pub inline fn pixel(color: Color, importance: u8) -> Pixel { (u32(importance) << 24) | color }
 pub inline fn color_of(pixel: Pixel) -> Color { pixel & 0xff_ffff }
 pub inline fn importance_of(pixel: Pixel) -> u8 { u8(pixel >> 24) }
@@ -29,8 +32,19 @@ pub inline fn highest_importance(patch: Patch) -> u8 {
 
 // Each pixel has a color and an importance, which is 0 for scenery. A pixel of importance n can
 // outweigh about n pixels of scenery.
-pub type Frame { pub readonly width: Side, pub readonly height: Side, pixels: List<Pixel> }
+pub type Frame {
+  pub readonly width: Side,
+  pub readonly height: Side,
+  pixels: List<Pixel>,
+
+  // One for each cell, row by row, since a pixel has no bit to spare. There are none until an
+  // outline is drawn, as keeping them up to date makes `set` three times slower.
+  outlines: List<Outline> = [],
+}
   where pixels.size == width * height
+    and width % cell_side == 0
+    and height % cell_side == 0
+    and (outlines.is_empty() or outlines.size == (width / cell_side) * (height / cell_side))
 
 // The number of bytes that were given for a frame, and the number that it needs.
 pub data BadFrame { size: Int, expected: Int }
@@ -85,11 +99,14 @@ pub fn Frame.set(edit self, x: Int, y: Int, color: Color, importance: u8 = 0) {
     }
   }
 
-  if 0 <= x < @width and 0 <= y < @height { @pixels[y * @width + x] = pixel(color, importance) }
+  if 0 <= x < @width and 0 <= y < @height { @put(x, y, pixel(color, importance), false) }
 }
 
 // Draws a sprite's solid pixels, with its top left corner at (x, y). Mirroring swaps its left and
 // right within the same rectangle. Whatever is outside the frame is ignored.
+//
+// With an outline, the sprite's edge is drawn in that color in place of its own. Those pixels
+// become outline pixels, unless the importance is 0.
 pub fn Frame.draw(
   edit self,
   sprite: Sprite,
@@ -97,17 +114,53 @@ pub fn Frame.draw(
   y: Int,
   importance: u8,
   mirrored: Bool = false,
+  outline: Color? = none,
 ) {
   // Far from the frame, the sums below could overflow.
   if not (-sprite.width < x < @width and -sprite.height < y < @height) { return }
+  if outline is not none {
+    @outlines.grow_to((@width / cell_side) * (@height / cell_side), 0)
+  }
+
   for row in max(y, 0)..min(y + sprite.height, @height) {
     for column in max(x, 0)..min(x + sprite.width, @width) {
       across = if mirrored { x + sprite.width - 1 - column } else { column - x }
       color = sprite.color(across, row - y) else continue
-      @set(column, row, color, importance)
+      if outline is some(outline_color) and sprite.is_beside_clear(across, row - y) {
+        @put(column, row, pixel(outline_color, importance), importance > 0)
+      } else {
+        @put(column, row, pixel(color, importance), false)
+      }
     }
   }
 }
+
+// Replaces a pixel wholly.
+inline fn Frame.put(edit self, x: Size, y: Size, value: Pixel, is_outline: Bool) {
+  require x < @width, y < @height, not (is_outline and @outlines.is_empty())
+
+  @pixels[y * @width + x] = value
+  if @outlines.is_empty() { return }
+  edit outline = @outlines[@cell_at(x, y)]
+  outline = (outline & ~(1 << place_in_cell(x, y))) | (u64(is_outline) << place_in_cell(x, y))
+}
+
+// The outline of the cell that a pixel is in.
+inline fn Frame.outline_around(self, x: Size, y: Size) -> Outline {
+  require x < @width, y < @height
+
+  if @outlines.is_empty() { 0 } else { @outlines[@cell_at(x, y)] }
+}
+
+inline fn Frame.cell_at(self, x: Size, y: Size) -> Size {
+  require x < @width, y < @height
+
+  claim @outlines.is_empty() or result < @outlines.size
+
+  y / cell_side * (@width / cell_side) + x / cell_side
+}
+
+inline fn place_in_cell(x: Size, y: Size) -> Int { y % cell_side * cell_side + x % cell_side }
 
 pub fn Frame.color(self, x: Int, y: Int) -> Color {
   require 0 <= x < @width, 0 <= y < @height
@@ -119,6 +172,12 @@ pub fn Frame.importance(self, x: Int, y: Int) -> u8 {
   require 0 <= x < @width, 0 <= y < @height
 
   importance_of(@pixels[y * @width + x])
+}
+
+pub fn Frame.is_outline(self, x: Int, y: Int) -> Bool {
+  require 0 <= x < @width, 0 <= y < @height
+
+  (@outline_around(x, y) >> place_in_cell(x, y)) & 1 == 1
 }
 
 // The patch has a cell's pixels, as `color` and `importance` give them.

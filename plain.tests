@@ -4,7 +4,7 @@
 import ./cell { Cell }
 import ./palette { Color }
 
-pub data Dot { color: Color, importance: u8 }
+pub data Dot { color: Color, importance: u8, is_outline: Bool = false }
 
 // Draws a sprite, whose clear pixels are none, on a frame. Both are lists of lines.
 pub fn draw(
@@ -14,13 +14,22 @@ pub fn draw(
   top: Int,
   importance: u8,
   mirrored: Bool,
+  outline: Color?,
 ) {
   lines = sprite.map(line => if mirrored { line.reversed() } else { copy line })
   for y, line in lines {
     for x, paint in line {
       color = paint else continue
+      is_border = x == 0 or y == 0 or x == line.size - 1 or y == lines.size - 1
+      is_edge = is_border or [line[x - 1], line[x + 1], lines[y - 1][x], lines[y + 1][x]].has(none)
+      dot = if is_edge and outline is some(edge_color) {
+        Dot { color: edge_color, importance, is_outline: importance != 0 }
+      } else {
+        Dot { color, importance }
+      }
+
       if 0 <= top + y < frame.size and 0 <= left + x < frame[0].size {
-        frame[top + y][left + x] = Dot { color, importance }
+        frame[top + y][left + x] = dot
       }
     }
   }

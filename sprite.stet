@@ -84,3 +84,11 @@ pub fn Sprite.cut(self, x: Int, y: Int, width: Int, height: Int) -> Sprite fails
 internal inline fn Sprite.color(self, x: Int, y: Int) -> Color? {
   if 0 <= x < @width and 0 <= y < @height { @pixels[y * @width + x] } else { none }
 }
+
+// A solid pixel for which this is true is part of the sprite's edge.
+internal inline fn Sprite.is_beside_clear(self, x: Size, y: Size) -> Bool {
+  @color(x - 1, y) is none
+    or @color(x + 1, y) is none
+    or @color(x, y - 1) is none
+    or @color(x, y + 1) is none
+}
