@@ -13,7 +13,7 @@ import ./cell { Cell }
 import ./distance { Tables }
 import ./fidelity { is_faithful }
 import ./fit { Fitter }
-import ./frame { Frame, Patch, cell_pixels, pixel }
+import ./frame { Frame, Patch, cell_pixels }
 import ./machine { Machine, Side, cell_bytes, cell_side }
 import ./palette { Palette }
 import ./timetable { is_well_timed }
@@ -128,7 +128,7 @@ pub fn Animator.new(
     result.palette() == palette and result.unit == VideoUnit.new(machine)
   }
 
-  blank: Patch = [pixel(palette.color(0), 0); cell_pixels]
+  blank = Patch.new(palette.color(0))
   Animator {
     machine,
     allowance: Allowance.of(allowance) else fail SmallAllowance { allowance },

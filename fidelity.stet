@@ -19,11 +19,11 @@ pub spec fn is_nearest(pixel: Pixel, palette: Palette, index: Int) -> Bool {
 pub spec fn is_scenery(pixel: Pixel) -> Bool { importance_of(pixel) == 0 }
 
 pub spec fn is_only_scenery(patch: Patch) -> Bool {
-  every pixel in patch { is_scenery(pixel) }
+  every pixel in patch.pixels { is_scenery(pixel) }
 }
 
 pub spec fn is_scenery_color(patch: Patch, palette: Palette, index: Int) -> Bool {
-  any pixel in patch { is_scenery(pixel) and is_nearest(pixel, palette, index) }
+  any pixel in patch.pixels { is_scenery(pixel) and is_nearest(pixel, palette, index) }
 }
 
 pub spec fn is_first_nearest(pixel: Pixel, palette: Palette, index: Int) -> Bool {
@@ -42,7 +42,8 @@ pub spec fn votes_for(pixels: [Pixel], palette: Palette, index: Int) -> Int {
 // The lead is the first of the colors with the most votes.
 pub spec fn is_lead(patch: Patch, palette: Palette, lead: ColorIndex) -> Bool {
   every other in 0..max_colors {
-    votes_for(patch, palette, other) + Int(other < lead) <= votes_for(patch, palette, lead)
+    votes_for(patch.pixels, palette, other) + Int(other < lead)
+      <= votes_for(patch.pixels, palette, lead)
   }
 }
 
@@ -58,14 +59,14 @@ pub spec fn share_of(pixels: [Pixel], palette: Palette, index: Int) -> Int {
 // The lead can't be a main color if 8 or more pixels of scenery would have to borrow it.
 pub spec fn is_left_out(patch: Patch, palette: Palette, lead: ColorIndex, index: Int) -> Bool {
   is_copy(palette, lead, index)
-    and patch.count(pixel => is_scenery(pixel) and not is_nearest(pixel, palette, lead)) >= 8
+    and patch.pixels.count(pixel => is_scenery(pixel) and not is_nearest(pixel, palette, lead)) >= 8
 }
 
 // Every color that ties for the largest share is a main color.
 pub spec fn is_main_color(patch: Patch, palette: Palette, lead: ColorIndex, index: Int) -> Bool {
   not is_left_out(patch, palette, lead, index) and every other in 0..max_colors {
     is_left_out(patch, palette, lead, other)
-      or share_of(patch, palette, other) <= share_of(patch, palette, index)
+      or share_of(patch.pixels, palette, other) <= share_of(patch.pixels, palette, index)
   }
 }
 
@@ -78,14 +79,15 @@ pub spec fn may_show(pixel: Pixel, patch: Patch, palette: Palette, index: Int) -
 
 // A character shares the cell with 8 or more pixels of scenery.
 pub spec fn has_character_and_scenery(patch: Patch) -> Bool {
-  patch.count(pixel => is_scenery(pixel)) >= 8 and any pixel in patch { not is_scenery(pixel) }
+  patch.pixels.count(pixel => is_scenery(pixel)) >= 8
+    and any pixel in patch.pixels { not is_scenery(pixel) }
 }
 
 // The character doesn't turn the tree red. Whatever the lead and the main colors are, scenery never
 // shows a color that's foreign to all of it.
 pub spec fn spares_scenery(cell: Cell, patch: Patch, palette: Palette) -> Bool {
   if not has_character_and_scenery(patch) { return true }
-  every at, pixel in patch {
+  every at, pixel in patch.pixels {
     if is_scenery(pixel) {
       may_show(pixel, patch, palette, cell.color_at(at))
         and is_scenery_color(patch, palette, cell.color_at(at))
@@ -94,7 +96,7 @@ pub spec fn spares_scenery(cell: Cell, patch: Patch, palette: Palette) -> Bool {
 }
 
 pub spec fn is_drawn_in(patch: Patch, palette: Palette, a: ColorIndex, b: ColorIndex) -> Bool {
-  every pixel in patch {
+  every pixel in patch.pixels {
     color_of(pixel) == palette.color(a) or color_of(pixel) == palette.color(b)
   }
 }
@@ -107,7 +109,7 @@ pub spec fn is_two_colored(patch: Patch, palette: Palette) -> Bool {
 }
 
 pub spec fn is_exact(cell: Cell, patch: Patch, palette: Palette) -> Bool {
-  every at, pixel in patch { palette.color(cell.color_at(at)) == color_of(pixel) }
+  every at, pixel in patch.pixels { palette.color(cell.color_at(at)) == color_of(pixel) }
 }
 
 // Rules 4 and 7 of NOTES.md.

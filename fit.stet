@@ -110,7 +110,7 @@ inline fn Fitter.prepare(edit self, patch: Patch) {
 inline fn Fitter.measure(edit self, patch: Patch) {
   claim @is_measured(patch)
 
-  for at, pixel in patch {
+  for at, pixel in patch.pixels {
     distances = @tables.distances(color_of(pixel))
     for k in 0..max_colors { @distances[at][k] = distances[k] }
     for k in 0..max_colors { @distances[at][max_colors + k] = distances[k] }
@@ -140,12 +140,12 @@ inline fn Fitter.nearest_colors(self) -> Choices {
 
 // Each pixel gives as many votes as its importance to the color that's nearest to it.
 inline fn lead_color(patch: Patch, choices: Choices) -> ColorIndex {
-  claim if any pixel in patch { not is_scenery(pixel) } { choices.has(result) }
+  claim if any pixel in patch.pixels { not is_scenery(pixel) } { choices.has(result) }
   claim wins_vote(patch, choices, result)
 
   var votes = [u32(0); max_colors], lead: ColorIndex = 0
-  for at, pixel in patch {
-    invariant every done in 0..at { is_scenery(patch[done]) or votes[choices[done]] > 0 }
+  for at, pixel in patch.pixels {
+    invariant every done in 0..at { is_scenery(patch.pixels[done]) or votes[choices[done]] > 0 }
     invariant every k in 0..max_colors { votes[k] == tally(patch, choices, k, at) }
 
     votes[choices[at]] += u32(importance_of(pixel))
@@ -170,7 +170,7 @@ inline fn Fitter.penalize_others(edit self, patch: Patch, choices: Choices, lead
   claim @penalties[lead] == 0
 
   var totals = [u32(0); max_colors]
-  for at, pixel in patch {
+  for at, pixel in patch.pixels {
     invariant every k in 0..max_colors { totals[lead] <= totals[k] <= at * max_distance * 255 }
 
     votes: u32 = if choices[at] == lead { importance_of(pixel) } else { 0 }
@@ -183,16 +183,20 @@ inline fn Fitter.penalize_others(edit self, patch: Patch, choices: Choices, lead
   }
 }
 
-inline fn scenery_count(patch: Patch) -> Int { patch.count(pixel => importance_of(pixel) == 0) }
+inline fn scenery_count(patch: Patch) -> Int {
+  patch.pixels.count(pixel => importance_of(pixel) == 0)
+}
 
 // How many pixels of scenery have each color among their nearest.
 inline fn Fitter.scenery_shares(self, patch: Patch, choices: Choices) -> Row {
   proved require @is_measured(patch) and are_choices(patch, @tables.palette, choices)
-  claim every k in 0..max_colors { result[k] == share_of(patch, @tables.palette, k) }
+  claim every k in 0..max_colors { result[k] == share_of(patch.pixels, @tables.palette, k) }
 
   var shares: Row = [0; max_colors]
-  for at, pixel in patch {
-    invariant every k in 0..max_colors { shares[k] == share_of(patch[..at], @tables.palette, k) }
+  for at, pixel in patch.pixels {
+    invariant every k in 0..max_colors {
+      shares[k] == share_of(patch.pixels[..at], @tables.palette, k)
+    }
 
     if importance_of(pixel) > 0 { continue }
     nearest = @distances[at][choices[at]]
@@ -218,7 +222,7 @@ inline fn Fitter.scenery_floors(self, patch: Patch, choices: Choices, lead: Colo
   claim result.has(0)
 
   var shares = @scenery_shares(patch, choices)
-  proof the_rest_would_borrow(patch, palette, lead)
+  proof the_rest_would_borrow(patch.pixels, palette, lead)
   if scenery_count(patch) - shares[lead] >= min_scenery {
     from_lead = @tables.distances(@tables.palette.color(lead))
     for k in 0..max_colors {
@@ -227,7 +231,8 @@ inline fn Fitter.scenery_floors(self, patch: Patch, choices: Choices, lead: Colo
   }
 
   prove every k in 0..max_colors {
-    shares[k] == if is_left_out(patch, palette, lead, k) { 0 } else { share_of(patch, palette, k) }
+    shares[k]
+      == if is_left_out(patch, palette, lead, k) { 0 } else { share_of(patch.pixels, palette, k) }
   }
 
   var most: u16 = 0
@@ -253,7 +258,7 @@ inline fn Fitter.bar_foreign_colors(edit self, patch: Patch, choices: Choices, f
   proved require every floor in floors { floor == 0 or floor == barred }
   claim @has_barred(patch, floors, cell_pixels)
 
-  for at, pixel in patch {
+  for at, pixel in patch.pixels {
     invariant @has_barred(patch, floors, at)
 
     if importance_of(pixel) > 0 { continue }
@@ -288,7 +293,7 @@ inline fn Fitter.keep_from_scenery(edit self, patch: Patch, choices: Choices, le
     floors[k] = if from_lead[k % max_colors] == 0 { max_distance } else { 0 }
   }
 
-  for at, pixel in patch {
+  for at, pixel in patch.pixels {
     invariant @has_kept(old @distances, patch, choices, lead, at)
 
     nearest = @distances[at][choices[at]]

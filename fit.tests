@@ -1,5 +1,6 @@
 import random
-import ./frame { pixel }
+import ./frame { Frame }
+import ./machine { Machine }
 import ./palette { Color, Palette }
 import ./plain { Dot }
 
@@ -16,8 +17,9 @@ fn fitted(
   palette: Palette = Palette.cga(),
   steadiness: u8 = 0,
 ) -> Cell {
-  var patch: Patch = [0; cell_pixels]
-  for at, dot in dots { patch[at] = pixel(dot.color, dot.importance) }
+  var frame = Frame.new(Machine.new(8, 8), 0), patch = Patch.new(0)
+  for at, dot in dots { frame.set(at % 8, at / 8, dot.color, dot.importance) }
+  _ = frame.read_cell(0, 0, edit patch)
   var fitter = Fitter.new(Tables.new(palette), steadiness)
   fitter.fit(patch, current)
 }

@@ -11,22 +11,33 @@ pub const cell_pixels = cell_side * cell_side
 // A pixel's importance in the top byte, and its color below that.
 pub type Pixel = u32
 
-// The pixels of one cell, line by line.
-pub type Patch = [Pixel; cell_pixels]
-
 // Has a 1 for each of a cell's outline pixels, line by line from its lowest bit.
 pub type Outline = u64
+
+// The source of one cell. Its pixels go line by line.
+pub type Patch { pub readonly pixels: [Pixel; cell_pixels], pub readonly outline: Outline }
+
+// A cell of plain scenery.
+pub fn Patch.new(color: Color) -> Patch {
+  Patch { pixels: [pixel(color, 0); cell_pixels], outline: 0 }
+}
+
+pub inline fn Patch.is_outline(self, at: Int) -> Bool {
+  require 0 <= at < cell_pixels
+
+  (@outline >> at) & 1 == 1
+}
 
 pub inline fn pixel(color: Color, importance: u8) -> Pixel { (u32(importance) << 24) | color }
 pub inline fn color_of(pixel: Pixel) -> Color { pixel & 0xff_ffff }
 pub inline fn importance_of(pixel: Pixel) -> u8 { u8(pixel >> 24) }
 
 pub inline fn highest_importance(patch: Patch) -> u8 {
-  claim every each in patch { importance_of(each) <= result }
-  claim any each in patch { importance_of(each) == result }
+  claim every each in patch.pixels { importance_of(each) <= result }
+  claim any each in patch.pixels { importance_of(each) == result }
 
   var highest: Pixel = 0
-  for each in patch { highest = max(highest, each) }
+  for each in patch.pixels { highest = max(highest, each) }
   importance_of(highest)
 }
 
@@ -180,14 +191,15 @@ pub fn Frame.is_outline(self, x: Int, y: Int) -> Bool {
   (@outline_around(x, y) >> place_in_cell(x, y)) & 1 == 1
 }
 
-// The patch has a cell's pixels, as `color` and `importance` give them.
+// The patch has a cell's pixels, as `color`, `importance` and `is_outline` give them.
 internal spec fn Frame.has_patch(self, column: Int, row: Int, patch: Patch) -> Bool {
-  every at, each in patch {
+  every at, each in patch.pixels {
     (x, y) = (column * cell_side + at % cell_side, row * cell_side + at / cell_side)
     0 <= x < @width
       and 0 <= y < @height
       and color_of(each) == @color(x, y)
       and importance_of(each) == @importance(x, y)
+      and patch.is_outline(at) == @is_outline(x, y)
   }
 }
 
@@ -207,21 +219,23 @@ internal inline fn Frame.read_cell(self, column: Size, row: Size, edit patch: Pa
 
   var changed_bits: u32 = 0
   for y in 0..cell_side {
-    invariant every at, each in patch {
+    invariant every at, each in patch.pixels {
       each
         == if at < y * cell_side {
           @pixels[(row * cell_side + at / cell_side) * @width + column * cell_side + at % cell_side]
         } else {
-          (old patch)[at]
+          (old patch).pixels[at]
         }
     }
 
     invariant (changed_bits == 0) == (patch == old patch)
 
     line = @pixels[(row * cell_side + y) * @width + column * cell_side..][..cell_side]
-    for x in 0..cell_side { changed_bits |= patch[y * cell_side + x] ^ line[x] }
-    for x in 0..cell_side { patch[y * cell_side + x] = line[x] }
+    for x in 0..cell_side { changed_bits |= patch.pixels[y * cell_side + x] ^ line[x] }
+    for x in 0..cell_side { patch.pixels[y * cell_side + x] = line[x] }
   }
 
-  changed_bits != 0
+  outline = @outline_around(column * cell_side, row * cell_side)
+  last_outline = replace(edit patch.outline, outline)
+  changed_bits != 0 or outline != last_outline
 }

@@ -21,11 +21,22 @@ test "a frame is read from exactly a screenful of bytes" {
 }
 
 test "reading a cell says whether a color or an importance changed" {
-  var frame = Frame.new(Machine.new(16, 16), 0), patch: Patch = [0; cell_pixels]
+  var frame = Frame.new(Machine.new(16, 16), 0), patch = Patch.new(0)
   frame.set(9, 15, 0, importance: 1)
   expect not frame.read_cell(0, 1, edit patch) and not frame.read_cell(1, 0, edit patch)
-  expect frame.read_cell(1, 1, edit patch) and patch[57] == pixel(0, 1)
+  expect frame.read_cell(1, 1, edit patch) and patch.pixels[57] == pixel(0, 1)
   expect not frame.read_cell(1, 1, edit patch)
   frame.set(8, 8, 1)
-  expect frame.read_cell(1, 1, edit patch) and patch[0] == pixel(1, 0)
+  expect frame.read_cell(1, 1, edit patch) and patch.pixels[0] == pixel(1, 0)
+}
+
+test "becoming or ceasing to be an outline pixel is a change" {
+  var frame = Frame.new(Machine.new(24, 16), 0), patch = Patch.new(0)
+  frame.set(9, 15, 0, importance: 1)
+  _ = frame.read_cell(1, 1, edit patch)
+  frame.draw(Sprite.from_rgba(1, 1, [0, 0, 0, 255]), 9, 15, 1, outline: 0)
+  expect frame.read_cell(1, 1, edit patch) and patch.outline == 1 << 57
+  expect not frame.read_cell(1, 1, edit patch)
+  frame.set(9, 15, 0, importance: 1)
+  expect frame.read_cell(1, 1, edit patch) and patch.outline == 0
 }

@@ -61,7 +61,7 @@ pub fn picture_once_served(
     every at in 0..cell_pixels {
       (x, y) = (column * 8 + at % 8, row * 8 + at / 8)
       if has_character_and_scenery(patch) and source.importance(x, y) == 0 {
-        may_show(patch[at], patch, palette, picture.at(x, y))
+        may_show(patch.pixels[at], patch, palette, picture.at(x, y))
           and is_scenery_color(patch, palette, picture.at(x, y))
       }
     }

@@ -4,7 +4,9 @@ part of fit
 
 spec fn Fitter.is_measured(self, patch: Patch) -> Bool {
   every at, row in @distances {
-    every k in 0..2 * max_colors { row[k] == gap(patch[at], @tables.palette, k % max_colors) }
+    every k in 0..2 * max_colors {
+      row[k] == gap(patch.pixels[at], @tables.palette, k % max_colors)
+    }
   }
 }
 
@@ -30,7 +32,7 @@ spec fn is_lowest_code(lowest: u16, row: Ring<u16>, colors: Int) -> Bool {
 
 // Each pixel's choice is the first of the colors that are nearest to it.
 spec fn are_choices(patch: Patch, palette: Palette, choices: Choices) -> Bool {
-  every at, pixel in patch { is_first_nearest(pixel, palette, choices[at]) }
+  every at, pixel in patch.pixels { is_first_nearest(pixel, palette, choices[at]) }
 }
 
 // A color's votes from the first few pixels.
@@ -39,7 +41,7 @@ spec fn tally(patch: Patch, choices: Choices, k: Int, pixels: Int) -> Int {
 
   if pixels == 0 { return 0 }
   tally(patch, choices, k, pixels - 1)
-    + if choices[pixels - 1] == k { Int(importance_of(patch[pixels - 1])) } else { 0 }
+    + if choices[pixels - 1] == k { Int(importance_of(patch.pixels[pixels - 1])) } else { 0 }
 }
 
 spec fn wins_vote(patch: Patch, choices: Choices, lead: ColorIndex) -> Bool {
@@ -55,7 +57,7 @@ proof fn winner_is_lead(patch: Patch, palette: Palette, choices: Choices, lead: 
   claim is_lead(patch, palette, lead)
 
   prove every k in 0..max_colors {
-    tally(patch, choices, k, cell_pixels) == votes_for(patch, palette, k)
+    tally(patch, choices, k, cell_pixels) == votes_for(patch.pixels, palette, k)
   }
 }
 
@@ -73,14 +75,14 @@ proof fn one_share_is_left(patch: Patch, palette: Palette, choices: Choices, lea
   require are_choices(patch, palette, choices), has_character_and_scenery(patch)
 
   claim any k in 0..max_colors {
-    share_of(patch, palette, k) > 0 and not is_left_out(patch, palette, lead, k)
+    share_of(patch.pixels, palette, k) > 0 and not is_left_out(patch, palette, lead, k)
   }
 
-  prove every at, pixel in patch {
-    if is_scenery(pixel) { share_of(patch, palette, choices[at]) > 0 }
+  prove every at, pixel in patch.pixels {
+    if is_scenery(pixel) { share_of(patch.pixels, palette, choices[at]) > 0 }
   }
 
-  prove every at, pixel in patch {
+  prove every at, pixel in patch.pixels {
     is_nearest(pixel, palette, lead) or not is_copy(palette, lead, choices[at])
   }
 }
@@ -95,8 +97,8 @@ spec fn is_barred(pixel: Pixel, palette: Palette, floors: Row, k: Int) -> Bool {
 spec fn Fitter.has_barred(self, patch: Patch, floors: Row, pixels: Int) -> Bool {
   every at, row in @distances {
     every k in 0..2 * max_colors {
-      is_out = at < pixels and is_barred(patch[at], @tables.palette, floors, k % max_colors)
-      row[k] == if is_out { barred } else { gap(patch[at], @tables.palette, k % max_colors) }
+      is_out = at < pixels and is_barred(patch.pixels[at], @tables.palette, floors, k % max_colors)
+      row[k] == if is_out { barred } else { gap(patch.pixels[at], @tables.palette, k % max_colors) }
     }
   }
 }
@@ -124,7 +126,8 @@ spec fn Fitter.has_kept(
   pixels: Int,
 ) -> Bool {
   every at, row in @distances {
-    is_kept = at < pixels and is_scenery(patch[at]) and before[at][lead] != before[at][choices[at]]
+    is_kept =
+      at < pixels and is_scenery(patch.pixels[at]) and before[at][lead] != before[at][choices[at]]
     every k in 0..2 * max_colors {
       is_far = is_kept and is_copy(@tables.palette, lead, k % max_colors)
       row[k] == if is_far { max(before[at][k], max_distance) } else { before[at][k] }
@@ -280,8 +283,9 @@ proof fn Fitter.lowest_key_is_best(self, best: u32) {
 spec fn Fitter.bars_exactly(self, patch: Patch) -> Bool {
   every at, row in @distances {
     every k in 0..max_colors {
-      is_open = not is_scenery(patch[at]) or may_show(patch[at], patch, @tables.palette, k)
-      row[k] == if is_open { gap(patch[at], @tables.palette, k) } else { barred }
+      is_open =
+        not is_scenery(patch.pixels[at]) or may_show(patch.pixels[at], patch, @tables.palette, k)
+      row[k] == if is_open { gap(patch.pixels[at], @tables.palette, k) } else { barred }
     }
   }
 }
@@ -290,7 +294,9 @@ spec fn Fitter.bars_exactly(self, patch: Patch) -> Bool {
 spec fn Fitter.leaves_only_own_colors(self, patch: Patch) -> Bool {
   every at, row in @distances {
     every k in 0..max_colors {
-      if is_scenery(patch[at]) and row[k] < barred { is_scenery_color(patch, @tables.palette, k) }
+      if is_scenery(patch.pixels[at]) and row[k] < barred {
+        is_scenery_color(patch, @tables.palette, k)
+      }
     }
   }
 }
@@ -316,7 +322,7 @@ spec fn Fitter.shows_good_enough(self, cell: Cell) -> Bool {
 // No distance is less than the real one.
 spec fn Fitter.never_flatters(self, patch: Patch) -> Bool {
   every at, row in @distances {
-    every k in 0..max_colors { row[k] >= gap(patch[at], @tables.palette, k) }
+    every k in 0..max_colors { row[k] >= gap(patch.pixels[at], @tables.palette, k) }
   }
 }
 
@@ -324,7 +330,9 @@ spec fn Fitter.never_flatters(self, patch: Patch) -> Bool {
 spec fn Fitter.offers_nearest_colors(self, patch: Patch) -> Bool {
   every at, row in @distances {
     every k in 0..max_colors {
-      if is_nearest(patch[at], @tables.palette, k) { row[k] == gap(patch[at], @tables.palette, k) }
+      if is_nearest(patch.pixels[at], @tables.palette, k) {
+        row[k] == gap(patch.pixels[at], @tables.palette, k)
+      }
     }
   }
 }
@@ -367,7 +375,7 @@ proof fn Fitter.lead_is_in_perfect_pair(self, patch: Patch, choices: Choices, le
 
   if is_two_colored(patch, palette) {
     other = choices.first_where(choice => choice != lead) else lead
-    prove every at, pixel in patch { palette.color(choices[at]) == color_of(pixel) }
+    prove every at, pixel in patch.pixels { palette.color(choices[at]) == color_of(pixel) }
 
     prove @is_perfect(lead, other)
   }
