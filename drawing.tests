@@ -2,13 +2,14 @@
 
 import random
 import ./plain { Dot }
-import ./twocolor { Color, Frame, Machine, Sprite }
+import ./twocolor { Animator, Color, Frame, Machine, Palette, Sprite }
 
 const black: Color = 0x000000
 const blue: Color = 0x0000aa
 const green: Color = 0x00aa00
 const red: Color = 0xaa0000
 const yellow: Color = 0xffff55
+const white: Color = 0xffffff
 
 fn grass() -> Frame { Frame.new(Machine.new(8, 8), green) }
 
@@ -132,4 +133,107 @@ test "any sprites are drawn as the plain version draws them" (seed: u32) {
     plain.draw(edit expected, lines, x, y, importance, mirrored, outline)
     expect dots_of(frame) == expected
   }
+}
+
+fn new_animator(steadiness: u8 = 12) -> Animator {
+  Animator.new(Machine.new(8, 8), Palette.cga(), 9, steadiness)
+}
+
+// A letter for each of the CGA colors above. Black is #, and green is a dot.
+const letters = "#b.?r?????????yw"
+
+// Steps once, and returns the lines of the next picture.
+fn next_picture(edit animator: Animator, frame: Frame) -> List<Text> {
+  _ = animator.step(frame)
+  pixels = animator.hold().shown.pixels
+  pixels.chunks(8).map(line => line.map(index => "{Char(letters[index])}").join(""))
+}
+
+fn lines_of(count: Size, line: Str) -> List<Text> { List<Text>.filled(count, line) }
+
+fn picture_of(frame: Frame) -> List<Text> {
+  var animator = new_animator()
+  next_picture(edit animator, frame)
+}
+
+test "an outline keeps the shape of a sprite that would melt" {
+  var frame = grass()
+  frame.draw(square(6, yellow, blue), 1, 1, 100)
+  expect picture_of(frame) == [
+    "........",
+    "........",
+    "........",
+    "........",
+    ".bbbbbb.",
+    ".bbbbbb.",
+    ".bbbbbb.",
+    "........",
+  ]
+
+  frame.draw(square(6, yellow, blue), 1, 1, 100, outline: black)
+  expect picture_of(frame) == [
+    "........",
+    ".######.",
+    ".#....#.",
+    ".#....#.",
+    ".######.",
+    ".######.",
+    ".######.",
+    "........",
+  ]
+}
+
+test "the screen's border makes no edge, and a painted outline isn't one" {
+  var frame = grass(), animator = new_animator()
+  frame.draw(square(16), 2, -4, 100, outline: black)
+  expect outline_map(frame) == lines_of(8, "..o.....")
+  expect next_picture(edit animator, frame) == lines_of(8, "..#.....")
+  for y in 0..8 { frame.set(2, y, black, importance: 100) }
+  expect next_picture(edit animator, frame) == lines_of(8, "...yyyyy")
+}
+
+test "an outline holds in a cell with no scenery, unless its importance is 0" {
+  var frame = grass()
+  frame.draw(square(16, white, red), 0, -4, 100, outline: black)
+  expect picture_of(frame) == lines_of(4, "#wwwwwww") + lines_of(4, "########")
+  frame = grass()
+  frame.draw(square(16, white, red), 0, -4, 0, outline: black)
+  expect outline_map(frame) == lines_of(8, "........") and frame.color(0, 0) == black
+  expect picture_of(frame) == lines_of(4, "rwwwwwww") + lines_of(4, "rrrrrrrr")
+}
+
+// A black outline of importance 1, and a red one.
+fn two_squares(scenery: Color, red_importance: u8) -> Frame {
+  var frame = Frame.new(Machine.new(8, 8), scenery)
+  frame.draw(square(2), 0, 0, 1, outline: black)
+  frame.draw(square(2), 4, 4, red_importance, outline: red)
+  frame
+}
+
+test "only outlines vote, and the first color wins a tie" {
+  (importance, lead) = each((u8(2), "rr"), (1, "##"))
+  var frame = two_squares(green, importance)
+  frame.set(7, 7, white, importance: 255)
+  expect picture_of(frame) == [
+    "{lead}......",
+    "{lead}......",
+    "........",
+    "........",
+    "....{lead}..",
+    "....{lead}..",
+    "........",
+    "........",
+  ]
+}
+
+test "an outline that loses the vote keeps its color in a cell of two colors" {
+  expect picture_of(two_squares(red, 2)) == lines_of(2, "##rrrrrr") + lines_of(6, "rrrrrrrr")
+}
+
+test "steadiness doesn't keep an outline from its own color, and it leaves no trace" {
+  var frame = grass(), animator = new_animator(steadiness: 255)
+  frame.draw(square(2), 0, 0, 100, outline: 0x005500)
+  _ = animator.step(grass())
+  expect next_picture(edit animator, frame) == lines_of(2, "##......") + lines_of(6, "........")
+  expect next_picture(edit animator, grass()) == lines_of(8, "........")
 }

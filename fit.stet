@@ -8,6 +8,9 @@
 // scenery that's more than a sliver is barred from all but each pixel's nearest colors and its main
 // color, which is the one that's nearest to the most of it.
 //
+// In a cell with an outline, only that votes, and each of its pixels is barred from all but its own
+// color and the lead. Some of them have the lead as their own, so every pair that's left has it.
+//
 // To limit flicker, a cell keeps its pair while that scores nearly as well as the best, and each of
 // its pixels then keeps its color in the same way.
 
@@ -100,6 +103,7 @@ inline fn Fitter.prepare(edit self, patch: Patch) {
       prove not @is_banned(0, 0)
     }
 
+    if patch.outline != 0 { @protect_outline(patch, choices, lead) }
     proof @lead_is_in_perfect_pair(patch, choices, lead)
   } else {
     proof @scenery_has_perfect_pair(patch)
@@ -138,17 +142,23 @@ inline fn Fitter.nearest_colors(self) -> Choices {
   choices
 }
 
-// Each pixel gives as many votes as its importance to the color that's nearest to it.
+inline fn votes_of(patch: Patch, at: Int) -> u8 {
+  require 0 <= at < cell_pixels
+
+  if patch.outline == 0 or patch.is_outline(at) { importance_of(patch.pixels[at]) } else { 0 }
+}
+
+// Each pixel gives its votes to the color that's nearest to it.
 inline fn lead_color(patch: Patch, choices: Choices) -> ColorIndex {
   claim if any pixel in patch.pixels { not is_scenery(pixel) } { choices.has(result) }
   claim wins_vote(patch, choices, result)
 
   var votes = [u32(0); max_colors], lead: ColorIndex = 0
-  for at, pixel in patch.pixels {
+  for at in 0..cell_pixels {
     invariant every done in 0..at { is_scenery(patch.pixels[done]) or votes[choices[done]] > 0 }
     invariant every k in 0..max_colors { votes[k] == tally(patch, choices, k, at) }
 
-    votes[choices[at]] += u32(importance_of(pixel))
+    votes[choices[at]] += u32(votes_of(patch, at))
   }
 
   for index in 1..max_colors {
@@ -161,6 +171,7 @@ inline fn lead_color(patch: Patch, choices: Choices) -> ColorIndex {
 }
 
 // A color's penalty is how much further it is than the lead from the lead's voters, for each vote.
+// With an outline, no pair that would pay one is allowed, so it doesn't matter who counts here.
 inline fn Fitter.penalize_others(edit self, patch: Patch, choices: Choices, lead: ColorIndex) {
   proved require every at, row in @distances { is_first_lowest(row, choices[at]) }
   proved require @has_real_distances()
@@ -299,6 +310,17 @@ inline fn Fitter.keep_from_scenery(edit self, patch: Patch, choices: Choices, le
     nearest = @distances[at][choices[at]]
     if importance_of(pixel) > 0 or @distances[at][lead] == nearest { continue }
     for k in 0..2 * max_colors { @distances[at][k] = max(@distances[at][k], floors[k]) }
+  }
+}
+
+// Leaves each outline pixel its own color and the lead.
+inline fn Fitter.protect_outline(edit self, patch: Patch, choices: Choices, lead: ColorIndex) {
+  for at, own in choices {
+    if not patch.is_outline(at) { continue }
+    var row: Row = [barred; max_colors]
+    row[own] = @distances[at][own]
+    row[lead] = @distances[at][lead]
+    for k in 0..2 * max_colors { @distances[at][k] = row[k % max_colors] }
   }
 }
 

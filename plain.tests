@@ -59,10 +59,18 @@ pub fn nearest_colors(paint: Color, colors: [Color]) -> List<Color> {
   colors.filter(color => distance(paint, color) == least)
 }
 
-fn lead_of(dots: [Dot], colors: [Color]) -> Int {
+pub fn own_color(dot: Dot, colors: [Color]) -> Int {
+  first_lowest(colors.map(color => distance(dot.color, color)))
+}
+
+fn is_voter(dot: Dot, dots: [Dot]) -> Bool {
+  dot.is_outline or not dots.any(each => each.is_outline)
+}
+
+pub fn lead_of(dots: [Dot], colors: [Color]) -> Int {
   var votes = List.filled(colors.size, 0)
   for dot in dots {
-    votes[first_lowest(colors.map(color => distance(dot.color, color)))] += dot.importance
+    if is_voter(dot, dots) { votes[own_color(dot, colors)] += dot.importance }
   }
 
   first_lowest(votes.map(count => -count))
@@ -82,9 +90,17 @@ pub fn errors(dots: [Dot], colors: [Color]) -> Errors {
   var penalties = List.filled(colors.size, 0)
   lead = lead_of(dots, colors)
   for at, row in distances {
-    if first_lowest(row) != lead { continue }
+    if first_lowest(row) != lead or not is_voter(dots[at], dots) { continue }
     for index, edit penalty in penalties {
       penalty += Int(dots[at].importance) * (row[index] - row[lead])
+    }
+  }
+
+  for at, dot in dots {
+    if not dot.is_outline { continue }
+    own = own_color(dot, colors)
+    for index in 0..colors.size {
+      if index != own and index != lead { distances[at][index] = out_of_the_question }
     }
   }
 
