@@ -219,23 +219,24 @@ internal inline fn Frame.read_cell(self, column: Size, row: Size, edit patch: Pa
 
   var changed_bits: u32 = 0
   for y in 0..cell_side {
-    invariant every at, each in patch.pixels {
-      each
-        == if at < y * cell_side {
-          @pixels[(row * cell_side + at / cell_side) * @width + column * cell_side + at % cell_side]
-        } else {
-          (old patch).pixels[at]
-        }
-    }
-
-    invariant (changed_bits == 0) == (patch == old patch)
-
-    line = @pixels[(row * cell_side + y) * @width + column * cell_side..][..cell_side]
+    line = @cell_line(column, row, y)
     for x in 0..cell_side { changed_bits |= patch.pixels[y * cell_side + x] ^ line[x] }
+  }
+
+  // Most cells don't change, and it's faster not to store those again.
+  outline = @outline_around(column * cell_side, row * cell_side)
+  if changed_bits == 0 and outline == patch.outline { return false }
+  patch.outline = outline
+  for y in 0..cell_side {
+    line = @cell_line(column, row, y)
     for x in 0..cell_side { patch.pixels[y * cell_side + x] = line[x] }
   }
 
-  outline = @outline_around(column * cell_side, row * cell_side)
-  last_outline = replace(edit patch.outline, outline)
-  changed_bits != 0 or outline != last_outline
+  true
+}
+
+inline fn Frame.cell_line(self, column: Size, row: Size, y: Size) -> [Pixel] {
+  require (column + 1) * cell_side <= @width, (row + 1) * cell_side <= @height, y < cell_side
+
+  @pixels[(row * cell_side + y) * @width + column * cell_side..][..cell_side]
 }
