@@ -237,3 +237,10 @@ test "steadiness doesn't keep an outline from its own color, and it leaves no tr
   expect next_picture(edit animator, frame) == lines_of(2, "##......") + lines_of(6, "........")
   expect next_picture(edit animator, grass()) == lines_of(8, "........")
 }
+
+test "an outline doesn't turn the tree red, or take the tree's color where that ties with its own" {
+  var frame = grass()
+  frame.draw(square(2), 0, 0, 1, outline: 0x005500)
+  frame.draw(square(16, white, white), 4, -4, 100, outline: red)
+  expect picture_of(frame) == lines_of(2, "rr..r...") + lines_of(6, "....r...")
+}

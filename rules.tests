@@ -4,7 +4,7 @@
 import random
 import ./cell { Cell }
 import ./plain { Dot, Place }
-import ./twocolor { Animator, Color, Frame, Machine, Palette, Write, rgb }
+import ./twocolor { Animator, Color, Frame, Machine, Palette, Sprite, Write, rgb }
 
 type Cells = Int where 1 <= it <= 3
 type Speed = Int where 1 <= it <= 3
@@ -69,7 +69,11 @@ fn Screen.play(edit self, writes: [Write]) -> List<Int> {
 fn dots_in(frame: Frame, column: Int, row: Int) -> List<Dot> {
   List.filled_by(64, at => {
     (x, y) = (column * 8 + at % 8, row * 8 + at / 8)
-    Dot { color: frame.color(x, y), importance: frame.importance(x, y) }
+    Dot {
+      color: frame.color(x, y),
+      importance: frame.importance(x, y),
+      is_outline: frame.is_outline(x, y),
+    }
   })
 }
 
@@ -92,6 +96,23 @@ fn scribble(edit frame: Frame, setup: Setup, edit rng: random.Rng) {
         frame.set(left + at % 8, top + at / 8, pair[rng.below(2)], importance)
       }
     }
+  }
+}
+
+// Draws a square of one color, with an outline of another, somewhere on the frame or partly off it.
+fn stamp(edit frame: Frame, paints: [Color], importance: u8, edit rng: random.Rng) {
+  (inside, outline) = (paints[rng.below(paints.size)], paints[rng.below(paints.size)])
+  side = 1 + rng.below(12)
+  var bytes = List<u8>()
+  for _ in 0..side * side { bytes.put_be32(inside * 256 + 255) }
+  (x, y) = (rng.below(frame.width) - side / 2, rng.below(frame.height) - side / 2)
+  frame.draw(Sprite.from_rgba(side, side, bytes), x, y, importance, outline: outline)
+}
+
+fn stamp_some(edit frame: Frame, paints: [Color], edit rng: random.Rng) {
+  for _ in 0..rng.below(4) {
+    importance = u8(rng.below(2 << rng.below(8)))
+    stamp(edit frame, paints, importance, edit rng)
   }
 }
 
@@ -129,6 +150,7 @@ fn check_cell(setup: Setup, before: Seen, after: Seen, edit place: Place) {
   }
 
   check_scenery(after.dots, setup.colors, looks)
+  check_outline(after.dots, setup.colors, looks)
 }
 
 // Rule 7. This says what scenery may show, and knows nothing of how a pair is chosen.
@@ -146,8 +168,20 @@ fn check_scenery(dots: [Dot], colors: [Color], looks: [Int]) {
   }
 }
 
+// Rule 9.
+fn check_outline(dots: [Dot], colors: [Color], looks: [Int]) {
+  own_colors = dots.filter(dot => dot.is_outline).map(dot => plain.own_color(dot, colors))
+  lead = plain.lead_of(dots, colors)
+  for at, dot in dots {
+    if not dot.is_outline { continue }
+    expect own_colors.has(looks[at])
+    expect looks[at] == plain.own_color(dot, colors) or looks[at] == lead
+  }
+}
+
 test "any animation keeps every rule" (setup: Setup, seed: u32) {
   set_time_limit(120s)
+  has_outlines = each(false, true)
   machine = Machine.new(setup.columns * 8, setup.rows * 8, setup.blank_lines(), setup.speed)
   var animator = Animator.new(machine, Palette.new(setup.colors), setup.allowance, setup.steadiness)
   var screen = Screen { setup, memory: List.filled(9 * setup.columns * setup.rows, u8(0)) }
@@ -159,7 +193,11 @@ test "any animation keeps every rule" (setup: Setup, seed: u32) {
   // Once the animation stops, a frame for each cell is enough to catch up.
   moving_frames = 6
   for number in 0..moving_frames + cells {
-    if number < moving_frames { scribble(edit frame, setup, edit rng) }
+    if number < moving_frames {
+      scribble(edit frame, setup, edit rng)
+      if has_outlines { stamp_some(edit frame, setup.colors, edit rng) }
+    }
+
     step = if number < moving_frames or number % 2 == 0 {
       animator.step(frame)
     } else {
@@ -228,6 +266,7 @@ test "any animation is served in the order of a plain queue, and as cheaply" (
   seed: u32,
 ) {
   set_time_limit(120s)
+  has_outlines = each(false, true)
   machine = Machine.new(setup.columns * 8, setup.rows * 8, setup.blank_lines(), setup.speed)
   var animator = Animator.new(machine, Palette.new(setup.colors), setup.allowance, setup.steadiness)
   cells = setup.columns * setup.rows
@@ -237,6 +276,7 @@ test "any animation is served in the order of a plain queue, and as cheaply" (
   for _ in 0..10 {
     last = copy frame
     if rng.below(4) > 0 { scribble(edit frame, setup, edit rng) }
+    if has_outlines { stamp_some(edit frame, setup.colors, edit rng) }
     for index, edit place in places {
       (column, row) = (index % setup.columns, index / setup.columns)
       dots = dots_in(frame, column, row)
@@ -288,6 +328,7 @@ test "any character leaves the scenery its own colors, whatever the cell showed 
   seed: u32,
   steadiness: u8,
 ) {
+  has_outlines = each(false, true)
   var rng = random.new(seed)
   colors: Colors = List.filled_by(1 + rng.below(16), _ => coarse_color(edit rng))
   setup = Setup { columns: 1, rows: 1, speed: 1, allowance: 9, colors, steadiness }
@@ -303,8 +344,12 @@ test "any character leaves the scenery its own colors, whatever the cell showed 
 
   for _ in 0..8 {
     before = Seen { dots: dots_in(frame, 0, 0), cell: screen.cell(0, 0), priority: 0 }
-    dots = character_and_scenery(paints, edit rng)
-    for at, dot in dots { frame.set(at % 8, at / 8, dot.color, dot.importance) }
+    for at, dot in character_and_scenery(paints, edit rng) {
+      frame.set(at % 8, at / 8, dot.color, dot.importance)
+    }
+
+    if has_outlines { stamp_some(edit frame, paints, edit rng) }
+    dots = dots_in(frame, 0, 0)
     _ = screen.play(animator.step(frame).writes)
     check_cell(setup, before, Seen { dots, cell: screen.cell(0, 0), priority: 0 }, edit place)
   }
@@ -384,6 +429,7 @@ test "any scenery looks the same whether or not characters have passed" (
   seed: u32,
   steadiness: u8,
 ) {
+  has_outlines = each(false, true)
   var rng = random.new(seed)
   palette = Palette.new(List.filled_by(1 + rng.below(16), _ => coarse_color(edit rng)))
   paints = List.filled_by(4, _ => coarse_color(edit rng))
@@ -403,6 +449,7 @@ test "any scenery looks the same whether or not characters have passed" (
         frame.set(rng.below(8), rng.below(8), color, u8(1 + rng.below(255)))
       }
 
+      if has_outlines { stamp(edit frame, paints, u8(1 + rng.below(255)), edit rng) }
       _ = visited.step(frame)
     }
 

@@ -1,7 +1,7 @@
 // Times the animator on a still picture, a moving character and noise, which is the worst case.
 
 import random
-import twocolor { Animator, Frame, Machine, Palette }
+import twocolor { Animator, Frame, Machine, Palette, Sprite }
 
 fn noise(machine: Machine, seed: Int, has_importance: Bool) -> Frame {
   var rng = random.new(seed), frame = Frame.new(machine, 0)
@@ -33,6 +33,19 @@ fn with_scenery(take characters: Frame) -> Frame {
   frame
 }
 
+// Makes each important pixel an outline pixel.
+fn with_outlines(take characters: Frame) -> Frame {
+  var frame = take characters
+  dot = Sprite.from_rgba(1, 1, [0, 0, 0, 255])
+  for y in 0..frame.height {
+    for x in 0..frame.width {
+      frame.draw(dot, x, y, frame.importance(x, y), outline: frame.color(x, y))
+    }
+  }
+
+  frame
+}
+
 // The source alternates between two frames, for about 200 million pixels in all.
 fn measure(name: Str, machine: Machine, frames: [Frame; 2]) {
   var animator = Animator.new(machine, Palette.cga(), machine.memory_size()), bytes = 0
@@ -55,6 +68,10 @@ fn main() {
     measure("mixed noise", machine, [
       with_scenery(noise(machine, 1, true)),
       with_scenery(noise(machine, 2, true)),
+    ])
+    measure("outlined noise", machine, [
+      with_outlines(noise(machine, 1, true)),
+      with_outlines(noise(machine, 2, true)),
     ])
   }
 }
