@@ -2,6 +2,8 @@
 
 must only panic explicitly
 
+part proofs/frame
+
 import ./machine { Machine, Side, cell_side }
 import ./palette { Color, rgb }
 import ./sprite { Sprite }
@@ -16,6 +18,7 @@ pub type Outline = u64
 
 // The source of one cell. Its pixels go line by line.
 pub type Patch { pub readonly pixels: [Pixel; cell_pixels], pub readonly outline: Outline }
+  claim every at, each in @pixels { importance_of(each) > 0 or not @is_outline(at) }
 
 // A cell of plain scenery.
 pub fn Patch.new(color: Color) -> Patch {
@@ -56,6 +59,10 @@ pub type Frame {
     and width % cell_side == 0
     and height % cell_side == 0
     and (outlines.is_empty() or outlines.size == (width / cell_side) * (height / cell_side))
+  // Scenery is never part of an outline.
+  claim every y in 0..@height {
+    every x in 0..@width { @importance(x, y) > 0 or not @is_outline(x, y) }
+  }
 
 // The number of bytes that were given for a frame, and the number that it needs.
 pub data BadFrame { size: Int, expected: Int }
@@ -68,6 +75,7 @@ BadFrame is Shown {
 pub fn Frame.new(machine: Machine, color: Color) -> Frame {
   claim result.width == machine.width() and result.height == machine.height()
   claim every each in result.pixels { color_of(each) == color and importance_of(each) == 0 }
+  claim result.outlines.is_empty()
 
   width = machine.width()
   height = machine.height()
@@ -78,7 +86,9 @@ pub fn Frame.new(machine: Machine, color: Color) -> Frame {
 pub fn Frame.from_rgb(machine: Machine, bytes: [u8]) -> Frame fails BadFrame {
   claim succeeds == (bytes.size == 3 * machine.width() * machine.height())
   claim if succeeds {
-    result.width == machine.width() and result.height == machine.height()
+    result.width == machine.width()
+      and result.height == machine.height()
+      and result.outlines.is_empty()
   }
 
   claim if succeeds {
@@ -101,11 +111,11 @@ pub fn Frame.set(edit self, x: Int, y: Int, color: Color, importance: u8 = 0) {
   claim @width == old @width and @height == old @height
   claim every row in 0..@height {
     every column in 0..@width {
-      (@color(column, row), @importance(column, row))
+      @at(column, row)
         == if column == x and row == y {
-          (color, importance)
+          (color, importance, false)
         } else {
-          ((old self).color(column, row), (old self).importance(column, row))
+          (old self).at(column, row)
         }
     }
   }
@@ -127,6 +137,23 @@ pub fn Frame.draw(
   mirrored: Bool = false,
   outline: Color? = none,
 ) {
+  spec drawing = Drawing { sprite, x, y, importance, mirrored, outline }
+
+  claim never panics
+  claim @width == old @width and @height == old @height
+  claim every row in 0..@height {
+    every column in 0..@width {
+      @at(column, row) == (drawing.at(column, row) else (old self).at(column, row))
+    }
+  }
+
+  // Rule 10 of NOTES.md.
+  claim every row in 0..@height {
+    every column in 0..@width {
+      @at(column, row) == (old self).at(column, row) or drawing.is_solid(column, row)
+    }
+  }
+
   // Far from the frame, the sums below could overflow.
   if not (-sprite.width < x < @width and -sprite.height < y < @height) { return }
   if outline is not none {
@@ -134,7 +161,11 @@ pub fn Frame.draw(
   }
 
   for row in max(y, 0)..min(y + sprite.height, @height) {
+    invariant @is_drawn_up_to(old self, drawing, 0, row)
+
     for column in max(x, 0)..min(x + sprite.width, @width) {
+      invariant @is_drawn_up_to(old self, drawing, column, row)
+
       across = if mirrored { x + sprite.width - 1 - column } else { column - x }
       color = sprite.color(across, row - y) else continue
       if outline is some(outline_color) and sprite.is_beside_clear(across, row - y) {
@@ -146,14 +177,68 @@ pub fn Frame.draw(
   }
 }
 
+// What a call of `draw` asks for. Its methods take a position on the frame.
+spec data Drawing {
+  sprite: Sprite,
+  x: Int,
+  y: Int,
+  importance: u8,
+  mirrored: Bool,
+  outline: Color?,
+}
+
+spec fn Drawing.color(self, column: Int, row: Int) -> Color? {
+  (across, down) = (column - @x, row - @y)
+  if not (0 <= across < @sprite.width and 0 <= down < @sprite.height) { return none }
+  @sprite.color(if @mirrored { @sprite.width - 1 - across } else { across }, down)
+}
+
+spec fn Drawing.is_solid(self, column: Int, row: Int) -> Bool { @color(column, row) is not none }
+
+spec fn Drawing.at(self, column: Int, row: Int) -> (Color, u8, Bool)? {
+  color = try @color(column, row)
+  is_inner = @is_solid(column - 1, row)
+    and @is_solid(column + 1, row)
+    and @is_solid(column, row - 1)
+    and @is_solid(column, row + 1)
+  if @outline is some(outline_color) and not is_inner {
+    (outline_color, @importance, @importance != 0)
+  } else {
+    (color, @importance, false)
+  }
+}
+
 // Replaces a pixel wholly.
 inline fn Frame.put(edit self, x: Size, y: Size, value: Pixel, is_outline: Bool) {
   require x < @width, y < @height, not (is_outline and @outlines.is_empty())
+  proved require importance_of(value) > 0 or not is_outline
 
+  claim every row in 0..@height {
+    every column in 0..@width {
+      @at(column, row)
+        == if column == x and row == y {
+          (color_of(value), importance_of(value), is_outline)
+        } else {
+          (old self).at(column, row)
+        }
+    }
+  }
+
+  cell = @cell_at(x, y)
+  proof @has_own_bit(x, y)
   @pixels[y * @width + x] = value
   if @outlines.is_empty() { return }
-  edit outline = @outlines[@cell_at(x, y)]
-  outline = (outline & ~(1 << place_in_cell(x, y))) | (u64(is_outline) << place_in_cell(x, y))
+  @outlines[cell] = with_bit(@outlines[cell], place_in_cell(x, y), is_outline)
+}
+
+inline fn with_bit(outline: Outline, at: Int, is_set: Bool) -> Outline {
+  require 0 <= at < cell_pixels
+
+  claim every k in 0..cell_pixels {
+    has_bit(result, k) == if k == at { is_set } else { has_bit(outline, k) }
+  }
+
+  (outline & ~(1 << at)) | (u64(is_set) << at)
 }
 
 // The outline of the cell that a pixel is in.
@@ -191,6 +276,13 @@ pub fn Frame.is_outline(self, x: Int, y: Int) -> Bool {
   (@outline_around(x, y) >> place_in_cell(x, y)) & 1 == 1
 }
 
+// All that a caller can ask about a pixel.
+spec fn Frame.at(self, x: Int, y: Int) -> (Color, u8, Bool) {
+  require 0 <= x < @width, 0 <= y < @height
+
+  (@color(x, y), @importance(x, y), @is_outline(x, y))
+}
+
 // The patch has a cell's pixels, as `color`, `importance` and `is_outline` give them.
 internal spec fn Frame.has_patch(self, column: Int, row: Int, patch: Patch) -> Bool {
   every at, each in patch.pixels {
@@ -219,15 +311,20 @@ internal inline fn Frame.read_cell(self, column: Size, row: Size, edit patch: Pa
 
   var changed_bits: u32 = 0
   for y in 0..cell_side {
+    invariant (changed_bits == 0) == @has_lines(column, row, patch.pixels, y)
+
     line = @cell_line(column, row, y)
     for x in 0..cell_side { changed_bits |= patch.pixels[y * cell_side + x] ^ line[x] }
   }
 
   // Most cells don't change, and it's faster not to store those again.
   outline = @outline_around(column * cell_side, row * cell_side)
+  proof @cell_has_outline(column, row, outline)
   if changed_bits == 0 and outline == patch.outline { return false }
   patch.outline = outline
   for y in 0..cell_side {
+    invariant @has_lines(column, row, patch.pixels, y)
+
     line = @cell_line(column, row, y)
     for x in 0..cell_side { patch.pixels[y * cell_side + x] = line[x] }
   }
