@@ -3,7 +3,7 @@
 
 import ./cell { Cell }
 import ./distance { distance }
-import ./frame { Patch, Pixel, color_of, importance_of }
+import ./frame { Patch, Pixel, cell_pixels, color_of, importance_of }
 import ./palette { ColorIndex, Palette, max_colors }
 
 // How far a pixel is from one of the palette's colors. The index goes around the palette.
@@ -31,19 +31,23 @@ pub spec fn is_first_nearest(pixel: Pixel, palette: Palette, index: Int) -> Bool
     and every earlier in 0..index { gap(pixel, palette, earlier) > gap(pixel, palette, index) }
 }
 
-pub spec fn votes_for(pixels: [Pixel], palette: Palette, index: Int) -> Int {
-  pixels.sum(pixel => if is_first_nearest(pixel, palette, index) {
-    Int(importance_of(pixel))
-  } else {
-    0
+// In a cell that has an outline pixel, only outline pixels vote.
+pub spec fn is_voter(patch: Patch, at: Int) -> Bool {
+  0 <= at < cell_pixels
+    and (patch.is_outline(at) or every other in 0..cell_pixels { not patch.is_outline(other) })
+}
+
+pub spec fn votes_for(patch: Patch, palette: Palette, index: Int) -> Int {
+  range_list(0, cell_pixels).sum(at => {
+    is_for = is_voter(patch, at) and is_first_nearest(patch.pixels[at], palette, index)
+    if is_for { Int(importance_of(patch.pixels[at])) } else { 0 }
   })
 }
 
 // The lead is the first of the colors with the most votes.
 pub spec fn is_lead(patch: Patch, palette: Palette, lead: ColorIndex) -> Bool {
   every other in 0..max_colors {
-    votes_for(patch.pixels, palette, other) + Int(other < lead)
-      <= votes_for(patch.pixels, palette, lead)
+    votes_for(patch, palette, other) + Int(other < lead) <= votes_for(patch, palette, lead)
   }
 }
 
@@ -95,6 +99,33 @@ pub spec fn spares_scenery(cell: Cell, patch: Patch, palette: Palette) -> Bool {
   }
 }
 
+// What an outline pixel may show. Its own color is the first of its nearest.
+pub spec fn is_own_or_lead(
+  pixel: Pixel,
+  patch: Patch,
+  palette: Palette,
+  index: ColorIndex,
+) -> Bool {
+  is_first_nearest(pixel, palette, index) or is_lead(patch, palette, index)
+}
+
+pub spec fn is_outline_color(patch: Patch, palette: Palette, index: Int) -> Bool {
+  any at, pixel in patch.pixels {
+    patch.is_outline(at) and is_first_nearest(pixel, palette, index)
+  }
+}
+
+// An outline never breaks. Whatever the lead is, it only shows the own color of some outline pixel
+// in the cell. So if they all have the same one, they all show it.
+pub spec fn keeps_outline(cell: Cell, patch: Patch, palette: Palette) -> Bool {
+  every at, pixel in patch.pixels {
+    if patch.is_outline(at) {
+      is_own_or_lead(pixel, patch, palette, cell.color_at(at))
+        and is_outline_color(patch, palette, cell.color_at(at))
+    }
+  }
+}
+
 pub spec fn is_drawn_in(patch: Patch, palette: Palette, a: ColorIndex, b: ColorIndex) -> Bool {
   every pixel in patch.pixels {
     color_of(pixel) == palette.color(a) or color_of(pixel) == palette.color(b)
@@ -112,8 +143,9 @@ pub spec fn is_exact(cell: Cell, patch: Patch, palette: Palette) -> Bool {
   every at, pixel in patch.pixels { palette.color(cell.color_at(at)) == color_of(pixel) }
 }
 
-// Rules 4 and 7 of NOTES.md.
+// Rules 4, 7 and 9 of NOTES.md.
 pub spec fn is_faithful(cell: Cell, patch: Patch, palette: Palette) -> Bool {
   (is_exact(cell, patch, palette) or not is_two_colored(patch, palette))
     and spares_scenery(cell, patch, palette)
+    and keeps_outline(cell, patch, palette)
 }

@@ -22,8 +22,8 @@ import ./cell { Cell }
 import ./distance { Distance, Tables, max_distance }
 import ./fidelity {
   gap, has_character_and_scenery, is_copy, is_exact, is_first_nearest, is_lead, is_left_out,
-  is_main_color, is_nearest, is_scenery, is_scenery_color, is_two_colored, may_show, share_of,
-  spares_scenery, votes_for,
+  is_main_color, is_nearest, is_outline_color, is_own_or_lead, is_scenery, is_scenery_color,
+  is_two_colored, is_voter, keeps_outline, may_show, share_of, spares_scenery, votes_for,
 }
 import ./frame { Patch, Pixel, cell_pixels, color_of, highest_importance, importance_of }
 import ./palette { ColorIndex, Palette, max_colors }
@@ -66,6 +66,7 @@ pub fn Fitter.new(tables: Tables, steadiness: u8) -> Fitter { Fitter { tables, s
 pub simd fn Fitter.fit(edit self, patch: Patch, current: Cell) -> Cell {
   claim if is_two_colored(patch, @tables.palette) { is_exact(result, patch, @tables.palette) }
   claim spares_scenery(result, patch, @tables.palette)
+  claim keeps_outline(result, patch, @tables.palette)
 
   @prepare(patch)
   (paper, ink) = @best_pair()
@@ -86,6 +87,7 @@ inline fn Fitter.prepare(edit self, patch: Patch) {
   claim if is_two_colored(patch, @tables.palette) { @has_perfect_pair() }
   claim if has_character_and_scenery(patch) { @leaves_only_own_colors(patch) }
   claim if has_character_and_scenery(patch) { @bars_exactly(patch) }
+  claim @bars_outline_exactly(patch) and @leaves_only_outline_colors(patch)
 
   @measure(patch)
   @penalties = [0; 2 * max_colors]
@@ -103,7 +105,9 @@ inline fn Fitter.prepare(edit self, patch: Patch) {
       prove not @is_banned(0, 0)
     }
 
+    spec unprotected = self
     if patch.outline != 0 { @protect_outline(patch, choices, lead) }
+    proof @outline_follows_rule(unprotected, patch, choices, lead)
     proof @lead_is_in_perfect_pair(patch, choices, lead)
   } else {
     proof @scenery_has_perfect_pair(patch)
@@ -145,17 +149,19 @@ inline fn Fitter.nearest_colors(self) -> Choices {
 inline fn votes_of(patch: Patch, at: Int) -> u8 {
   require 0 <= at < cell_pixels
 
+  claim result == if is_voter(patch, at) { importance_of(patch.pixels[at]) } else { 0 }
+
   if patch.outline == 0 or patch.is_outline(at) { importance_of(patch.pixels[at]) } else { 0 }
 }
 
 // Each pixel gives its votes to the color that's nearest to it.
 inline fn lead_color(patch: Patch, choices: Choices) -> ColorIndex {
-  claim if any pixel in patch.pixels { not is_scenery(pixel) } { choices.has(result) }
+  claim if any pixel in patch.pixels { not is_scenery(pixel) } { has_votes(patch, choices, result) }
   claim wins_vote(patch, choices, result)
 
   var votes = [u32(0); max_colors], lead: ColorIndex = 0
   for at in 0..cell_pixels {
-    invariant every done in 0..at { is_scenery(patch.pixels[done]) or votes[choices[done]] > 0 }
+    invariant every done in 0..at { votes_of(patch, done) == 0 or votes[choices[done]] > 0 }
     invariant every k in 0..max_colors { votes[k] == tally(patch, choices, k, at) }
 
     votes[choices[at]] += u32(votes_of(patch, at))
@@ -315,11 +321,25 @@ inline fn Fitter.keep_from_scenery(edit self, patch: Patch, choices: Choices, le
 
 // Leaves each outline pixel its own color and the lead.
 inline fn Fitter.protect_outline(edit self, patch: Patch, choices: Choices, lead: ColorIndex) {
+  proved require @is_ready()
+  claim @has_protected(old @distances, patch, choices, lead, cell_pixels)
+
   for at, own in choices {
+    invariant @has_protected(old @distances, patch, choices, lead, at)
+
     if not patch.is_outline(at) { continue }
     var row: Row = [barred; max_colors]
     row[own] = @distances[at][own]
     row[lead] = @distances[at][lead]
+    prove every k in 0..2 * max_colors {
+      row[k % max_colors]
+        == if k % max_colors != own and k % max_colors != lead {
+          barred
+        } else {
+          (old @distances)[at][k]
+        }
+    }
+
     for k in 0..2 * max_colors { @distances[at][k] = row[k % max_colors] }
   }
 }

@@ -3,7 +3,8 @@
 
 import ./animator { Animator }
 import ./fidelity {
-  has_character_and_scenery, is_only_scenery, is_scenery_color, is_two_colored, may_show,
+  has_character_and_scenery, is_only_scenery, is_outline_color, is_own_or_lead, is_scenery_color,
+  is_two_colored, may_show,
 }
 import ./frame { Frame, Patch, cell_pixels }
 import ./machine { Machine }
@@ -33,7 +34,7 @@ pub fn is_served_in_time(
   false
 }
 
-// Rules 4 and 7: draws a frame and holds it for a while. If a cell isn't postponed then, this
+// Rules 4, 7 and 9: draws a frame and holds it for a while. If a cell isn't postponed then, this
 // returns the next picture, whatever the next source is. The patch is just a name for that cell's
 // pixels.
 pub fn picture_once_served(
@@ -63,6 +64,16 @@ pub fn picture_once_served(
       if has_character_and_scenery(patch) and source.importance(x, y) == 0 {
         may_show(patch.pixels[at], patch, palette, picture.at(x, y))
           and is_scenery_color(patch, palette, picture.at(x, y))
+      }
+    }
+  }
+
+  claim if succeeds and result is some(picture) {
+    every at in 0..cell_pixels {
+      (x, y) = (column * 8 + at % 8, row * 8 + at / 8)
+      if source.is_outline(x, y) {
+        is_own_or_lead(patch.pixels[at], patch, palette, picture.at(x, y))
+          and is_outline_color(patch, palette, picture.at(x, y))
       }
     }
   }

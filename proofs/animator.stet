@@ -59,6 +59,7 @@ internal proof fn Animator.wants_faithful_cell(
   claim is_faithful(@entry(column, row).wanted.cell, patch, @palette())
 
   index = row * @machine.columns + column
+  source.has_one_patch(column, row, @sources[index], patch)
   prove @sources[index] == patch
 }
 
@@ -75,6 +76,7 @@ internal proof fn Animator.wants_backdrop(
   claim @backdrop(column, row).is_behind(patch, @entry(column, row).wanted.cell)
 
   index = row * @machine.columns + column
+  source.has_one_patch(column, row, @sources[index], patch)
   prove @sources[index] == patch
 }
 
@@ -95,6 +97,7 @@ internal proof fn Animator.keeps_backdrop(
 
   index = row * @machine.columns + column
   prove source.has_patch(column, row, @sources[index])
+  source.has_one_patch(column, row, @sources[index], before.backdrop(column, row).patch)
 }
 
 internal proof fn Animator.picture_shows_cell(self, picture: Picture, column: Int, row: Int) {

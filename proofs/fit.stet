@@ -41,7 +41,11 @@ spec fn tally(patch: Patch, choices: Choices, k: Int, pixels: Int) -> Int {
 
   if pixels == 0 { return 0 }
   tally(patch, choices, k, pixels - 1)
-    + if choices[pixels - 1] == k { Int(importance_of(patch.pixels[pixels - 1])) } else { 0 }
+    + if choices[pixels - 1] == k { Int(votes_of(patch, pixels - 1)) } else { 0 }
+}
+
+spec fn has_votes(patch: Patch, choices: Choices, color: ColorIndex) -> Bool {
+  any at, choice in choices { choice == color and votes_of(patch, at) > 0 }
 }
 
 spec fn wins_vote(patch: Patch, choices: Choices, lead: ColorIndex) -> Bool {
@@ -57,7 +61,7 @@ proof fn winner_is_lead(patch: Patch, palette: Palette, choices: Choices, lead: 
   claim is_lead(patch, palette, lead)
 
   prove every k in 0..max_colors {
-    tally(patch, choices, k, cell_pixels) == votes_for(patch.pixels, palette, k)
+    tally(patch, choices, k, cell_pixels) == votes_for(patch, palette, k)
   }
 }
 
@@ -135,6 +139,54 @@ spec fn Fitter.has_kept(
   }
 }
 
+// Of the first few pixels, those of the outline have only their own color and the lead left.
+spec fn Fitter.has_protected(
+  self,
+  before: [Ring<u16>; cell_pixels],
+  patch: Patch,
+  choices: Choices,
+  lead: ColorIndex,
+  pixels: Int,
+) -> Bool {
+  every at, row in @distances {
+    every k in 0..2 * max_colors {
+      is_other = k % max_colors != choices[at] and k % max_colors != lead
+      row[k]
+        == if at < pixels and patch.is_outline(at) and is_other { barred } else { before[at][k] }
+    }
+  }
+}
+
+// The lead is the own color of an outline pixel, and is barred to none. So it makes a pair with the
+// color that was open to every pixel before.
+proof fn Fitter.outline_follows_rule(
+  self,
+  before: Fitter,
+  patch: Patch,
+  choices: Choices,
+  lead: ColorIndex,
+) {
+  spec palette = @tables.palette
+
+  require are_choices(patch, palette, choices),
+    is_lead(patch, palette, lead),
+    has_votes(patch, choices, lead)
+  require before.is_ready(), @penalties == before.penalties
+  require @has_protected(before.distances, patch, choices, lead, cell_pixels)
+  require every at, row in before.distances {
+    every k in 0..max_colors {
+      is_scenery(patch.pixels[at]) or row[k] == gap(patch.pixels[at], palette, k)
+    }
+  }
+
+  require any k in 0..max_colors { not before.is_banned(k, k) }
+
+  claim @is_ready() and @bars_outline_exactly(patch) and @leaves_only_outline_colors(patch)
+
+  prove every k in 0..max_colors { before.is_banned(k, k) or not @is_banned(k, lead) }
+  prove every k: ColorIndex { is_lead(patch, palette, k) == (k == lead) }
+}
+
 // The scratch space is fit to choose a pair from.
 spec fn Fitter.is_ready(self) -> Bool {
   (every row in @distances {
@@ -143,7 +195,9 @@ spec fn Fitter.is_ready(self) -> Bool {
     }
   })
     and (every k in 0..max_colors { @penalties[k] == @penalties[k + max_colors] })
-    and any k in 0..max_colors { not @is_banned(k, k) }
+    and any a in 0..max_colors {
+      any b in 0..max_colors { not @is_banned(a, b) }
+    }
 }
 
 // One of the first few pixels may show neither color.
@@ -269,23 +323,46 @@ proof fn Fitter.lowest_key_is_best(self, best: u32) {
       }
   }
 
-  // A color that isn't banned is in some pair, whose key is below any banned one's.
-  prove every k in 0..max_colors {
-    if not @is_banned(k, k) { best < u32.max_value() }
+  // One or two colors that aren't banned are in some pair, whose key is below any banned one's.
+  prove every c in 0..max_colors {
+    every d in 0..max_colors {
+      if not @is_banned(c, d) { best < u32.max_value() }
+    }
   } by {
-    other = (k + 1) % max_colors
-    @error_shows_ban(min(k, other), max(k, other), cell_pixels)
+    other = if c != d { d } else { (c + 1) % max_colors }
+    @error_shows_ban(min(c, other), max(c, other), cell_pixels)
   }
 }
 
-// Scenery is barred from just the colors that it may not show. Every other distance is the plain
-// one, so nothing else about a speck can outweigh the character.
+// Scenery is barred from just the colors that it may not show. Outside an outline, every other
+// distance is the plain one, so nothing else about a speck can outweigh the character.
 spec fn Fitter.bars_exactly(self, patch: Patch) -> Bool {
   every at, row in @distances {
     every k in 0..max_colors {
       is_open =
         not is_scenery(patch.pixels[at]) or may_show(patch.pixels[at], patch, @tables.palette, k)
-      row[k] == if is_open { gap(patch.pixels[at], @tables.palette, k) } else { barred }
+      patch.is_outline(at)
+        or row[k] == if is_open { gap(patch.pixels[at], @tables.palette, k) } else { barred }
+    }
+  }
+}
+
+// The same, for an outline.
+spec fn Fitter.bars_outline_exactly(self, patch: Patch) -> Bool {
+  every at, row in @distances {
+    every k: ColorIndex {
+      is_open = is_own_or_lead(patch.pixels[at], patch, @tables.palette, k)
+      if patch.is_outline(at) {
+        row[k] == if is_open { gap(patch.pixels[at], @tables.palette, k) } else { barred }
+      }
+    }
+  }
+}
+
+spec fn Fitter.leaves_only_outline_colors(self, patch: Patch) -> Bool {
+  every at, row in @distances {
+    every k in 0..max_colors {
+      if patch.is_outline(at) and row[k] < barred { is_outline_color(patch, @tables.palette, k) }
     }
   }
 }
@@ -326,13 +403,18 @@ spec fn Fitter.never_flatters(self, patch: Patch) -> Bool {
   }
 }
 
-// No pixel is kept from any of its nearest colors.
+// No pixel is kept from any of its nearest colors, except that an outline pixel is only sure of the
+// first.
 spec fn Fitter.offers_nearest_colors(self, patch: Patch) -> Bool {
   every at, row in @distances {
     every k in 0..max_colors {
-      if is_nearest(patch.pixels[at], @tables.palette, k) {
-        row[k] == gap(patch.pixels[at], @tables.palette, k)
+      is_owed = if patch.is_outline(at) {
+        is_first_nearest(patch.pixels[at], @tables.palette, k)
+      } else {
+        is_nearest(patch.pixels[at], @tables.palette, k)
       }
+
+      if is_owed { row[k] == gap(patch.pixels[at], @tables.palette, k) }
     }
   }
 }
