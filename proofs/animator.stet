@@ -77,7 +77,6 @@ internal proof fn Animator.wants_backdrop(
 
   index = row * @machine.columns + column
   source.has_one_patch(column, row, @sources[index], patch)
-  prove @sources[index] == patch
 }
 
 // A frame that has a character in a cell, or the same scenery, leaves the cell's backdrop alone.

@@ -51,10 +51,5 @@ proof fn Frame.cell_has_outline(self, column: Size, row: Size, outline: Outline)
 }
 
 internal proof fn Frame.has_one_patch(self, column: Int, row: Int, a: Patch, b: Patch) {
-  claim if @has_patch(column, row, a) and @has_patch(column, row, b) { a == b } by {
-    prove a.pixels == b.pixels
-    prove every at in 0..cell_pixels { has_bit(a.outline, at) == has_bit(b.outline, at) } by {
-      prove a.pixels[at] == b.pixels[at]
-    }
-  }
+  claim if @has_patch(column, row, a) and @has_patch(column, row, b) { a == b }
 }
