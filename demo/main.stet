@@ -1,5 +1,6 @@
-// A character walks past two trees. This writes walk.gif, which shows three screens side by side:
-// the source, a fit in which nothing is important or steady, and a fit that favors the character.
+// Two characters walk past two trees, and one is a sprite with an outline. This writes walk.gif,
+// which shows three screens side by side: the source, a fit in which nothing is important or
+// steady, and a fit that favors the characters.
 
 import io
 import twocolor { Animator, Color, Machine, Palette }

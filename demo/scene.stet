@@ -1,6 +1,7 @@
 // The demo's animation. Hardly any of its colors are in the screen's palette.
 
 import twocolor { Color, Frame, Machine, rgb }
+import ./walker
 
 pub const width = 160
 pub const height = 96
@@ -56,6 +57,7 @@ pub fn draw(machine: Machine, time: Size, importance: u8) -> Frame {
     }
   }
 
+  walker.draw(edit frame, time, importance)
   frame
 }
 

@@ -1,5 +1,6 @@
 import twocolor { Animator, Palette }
 
+const black = 0
 const red = 10
 
 // Walks the character into the first tree. Counts the pixels of its clothes that don't come out
@@ -28,4 +29,19 @@ test "the character stays red, and the tree doesn't turn red" {
   (lost, stained) = clashes(0)
   expect lost > 20 and stained > 20
   expect clashes(100) == (0, 0)
+}
+
+test "the walker's outline stays black past a tree and the other character" {
+  machine = Machine.new(width, height)
+  var animator = Animator.new(machine, Palette.new(palette), machine.memory_size())
+  for time in 40..100 by 3 {
+    source = draw(machine, time, importance: 100)
+    _ = animator.step(source)
+    var outline = List<u8>()
+    for at, index in animator.hold().shown.pixels {
+      if source.is_outline(at % width, at / width) { outline.push(index) }
+    }
+
+    expect outline.size > 40 and outline.all(index => index == black)
+  }
 }
