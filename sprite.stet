@@ -41,12 +41,14 @@ pub fn Sprite.from_rgba(width: Int, height: Int, bytes: [u8]) -> Sprite fails Ba
     == (1 <= width <= 65_536 and 1 <= height <= 65_536 and bytes.size == 4 * width * height)
   claim if succeeds { result.width == width and result.height == height }
   claim if succeeds {
-    every i, each in result.pixels {
-      if each is some(color) {
-        bytes[4 * i + 3] >= 128
-          and color == bytes[4 * i] * 65_536 + bytes[4 * i + 1] * 256 + bytes[4 * i + 2]
-      } else {
-        bytes[4 * i + 3] < 128
+    every y in 0..height {
+      every x in 0..width {
+        at = 4 * (y * width + x)
+        if result.color(x, y) is some(color) {
+          bytes[at + 3] >= 128 and color == bytes[at] * 65_536 + bytes[at + 1] * 256 + bytes[at + 2]
+        } else {
+          bytes[at + 3] < 128
+        }
       }
     }
   }
