@@ -25,10 +25,47 @@ fn main() {
 }
 ```
 
-The demo walks a character past two trees, and writes walk.gif. From the left, that shows the source, a
-fit with no importance or steadiness, and a fit with both.
+The demo walks two characters past two trees, and writes walk.gif. One is a sprite with an outline.
+From the left, it shows the source, a fit with no importance or steadiness, and a fit with both.
 
     stet build demo/main.stet -o tmp/demo && tmp/demo
+
+## Sprites and outlines
+
+A character of several colors can melt into the scenery. An outline keeps its shape.
+
+```stet
+import toys/twocolor { Animator, Frame, Machine, Palette, Sprite }
+
+fn main() {
+  // A sheet of two 6 by 6 poses, which are just solid yellow here.
+  var bytes = List<u8>()
+  for _ in 0..12 * 6 { bytes.extend([0xff, 0xff, 0x55, 255]) }
+  pose = Sprite.from_rgba(12, 6, bytes).cut(6, 0, 6, 6)
+
+  machine = Machine.new(16, 16)
+  var frame = Frame.new(machine, 0x00aa00)
+  frame.draw(pose, 5, 5, importance: 100, mirrored: true, outline: 0x0000aa)
+
+  var animator = Animator.new(machine, Palette.cga(), allowance: 36)
+  _ = animator.step(frame)
+  shown = animator.hold().shown
+  Console.print("color {shown.at(5, 5)} on color {shown.at(4, 5)}")  // 1 on 2: blue on green.
+}
+```
+
+A sprite's edge is its solid pixels that have a clear pixel, or the sprite's border, directly above,
+below, left or right. The screen's border makes no edge. The edge is drawn in the outline's color in
+place of its own, so the sprite doesn't grow. Those pixels become outline pixels, until something is
+set or drawn over them. At importance 0 they're ordinary scenery instead.
+
+An outline has these limits:
+
+- It takes one of a cell's two colors, even from a more important character.
+- It can't be seen against scenery of its own color.
+- Where two outlines meet, one may take the other's color.
+- 8 or more pixels of scenery usually take the cell's other color. The inside of the sprite then shows
+  that color or the outline's, so it can still change color as it crosses cells.
 
 ## The calls
 
@@ -38,6 +75,10 @@ fit with no importance or steadiness, and a fit with both.
 | `Palette.new(colors)`, `Palette.cga()` | From 1 to 16 colors, each as 0xRRGGBB. |
 | `Frame.new(machine, color)`, `Frame.from_rgb(machine, bytes)` | Makes a source frame. |
 | `frame.set(x, y, color, importance)` | Draws a pixel. Importance goes from 0, for scenery, to 255. |
+| `Sprite.from_rgba(width, height, bytes)` | Makes a sprite from four bytes a pixel, line by line. Alpha from 128 up is solid, and below that is clear. A side is from 1 to 65,536. |
+| `sprite.cut(x, y, width, height)` | Copies a rectangle as a new sprite. It fails if that's empty or not wholly inside. |
+| `frame.draw(sprite, x, y, importance, mirrored, outline)` | Draws the solid pixels that fall on the frame, by the sprite's top left corner. Mirroring, from left to right, and the outline's color are optional. |
+| `frame.color(x, y)`, `frame.importance(x, y)`, `frame.is_outline(x, y)` | What was drawn at a pixel. |
 | `Animator.new(machine, palette, allowance, steadiness)` | The allowance is at least 9 bytes, which is one whole cell. Steadiness is optional. |
 | `animator.step(frame)` | Runs one frame, and returns its `writes`, the picture `shown` and how many cells are `postponed`. |
 | `animator.hold()` | Runs one more frame with the same source, so that postponed cells catch up. |
@@ -66,6 +107,9 @@ its 1s, and whose high half is the color of its 0s.
   other colors. The limit is that, behind a character, the smaller part of mixed scenery can take the
   larger part's color. Fewer than 8 pixels of scenery aren't worth a character's second color, so they
   may show that color, or in rare cases the lead.
+- **Outlines.** An outline pixel's own color is the first of its nearest. In a cell that has any, only
+  outline pixels vote for the lead, and each shows its own color or the lead, at any steadiness. The
+  second color and the other pixels are chosen as above, with that lead.
 - **Flicker.** A cell keeps its pair, and a pixel its color, while that's within `steadiness` percent of
   the best. The default is 12. When a character leaves a cell, that applies to the colors from before
   it came, and not to those that it brought.
@@ -74,9 +118,9 @@ its 1s, and whose high half is the color of its 0s.
   its priority between blinks, so a blink that must be seen needs about as much importance as what it
   competes with.
 
-On one core of a recent Xeon, a 256 by 192 frame takes 0.03 ms if only a character moves, and 1 ms at
-worst, when every pixel is new and every cell has both a character and scenery. bench/main.stet
-measures that.
+On one core of a recent Xeon, a 256 by 192 frame takes 0.03 ms if only a character moves, and 1 ms
+when every pixel is new and every cell has both a character and scenery. At worst it takes a third
+longer, if they're nearly all outline pixels. bench/main.stet measures that.
 
 ## What's proved
 
@@ -98,6 +142,9 @@ and whatever was drawn before.
 - **The tree doesn't turn red.** If 8 or more pixels of scenery share a cell with a character, and the
   cell isn't postponed, the next picture shows each in one of its own nearest colors or the scenery's
   main color. Either way, that's a nearest color of some of that scenery.
+- **An outline never breaks.** If a cell isn't postponed, the next picture shows each of its outline
+  pixels in its own color, or in the one that won the vote among them. Either way, that's the own color
+  of one of them, so if they all have the same one, they all show it.
 - **A character leaves no trace.** If a cell of scenery is shown, a character passes through it, and
   the same scenery is drawn again, it looks just as it did before, once it isn't postponed.
 - **The pictures are real.** A new `VideoUnit` accepts an animator's writes, and shows the same
@@ -106,8 +153,16 @@ and whatever was drawn before.
 - **No panics.** `step` and `hold` never panic, though they could run out of memory. `step` fails only
   for a frame of the wrong size, and then changes nothing.
 
-The claims are on `Animator` in animator.stet, and proved.stet has those that take several calls.
-fidelity.stet defines the two rules about colors, and proofs/ has the longer lemmas.
+These hold for any sprite, at any position.
+
+- **Drawing changes only the pixels under a sprite's solid ones.** Each of those gets the color and the
+  importance that are described above, and is an outline pixel just where that says. `draw` never
+  panics. `set` changes one pixel, which is then no outline pixel.
+- **A sprite has the pixels that it was made or cut from.** `from_rgba` and `cut` fail just for a bad
+  side, the wrong number of bytes, or a cut that's empty or not wholly inside.
+
+The claims are in animator.stet, frame.stet and sprite.stet, and proved.stet has those that take
+several calls. fidelity.stet defines the three rules about colors, and proofs/ has the longer lemmas.
 
 ## What's only tested
 
@@ -116,17 +171,19 @@ animations.
 
 - **The rest of the choice of colors.** It's only tested that a cell that can't be exact comes out
   close to its source. The search is proved to find the allowed pair with the lowest score, in which a
-  pixel's nearest colors and the scenery's main color count at their plain distance. But the proofs
-  would let steadiness keep the old pair, however bad, so it's only tested that a speck doesn't cost a
-  character its second color. The penalties in that score, ties between pairs, and what fewer than 8
-  pixels of scenery may borrow are only tested too. So is that the animator never uses a short
-  palette's spare indexes, and that a character leaves no trace on scenery that changes behind it.
+  pixel's nearest colors and the scenery's main color count at their plain distance. For an outline
+  pixel, that goes for its own color and the lead instead. But the proofs would let steadiness keep
+  the old pair, however bad, so it's only tested that a speck doesn't cost a character its second
+  color. The penalties in that score, ties between pairs, and what fewer than 8 pixels of scenery may
+  borrow are only tested too. So is that the animator never uses a short palette's spare indexes, and
+  that a character leaves no trace on scenery that changes behind it.
 - **The rest of the order.** The proofs would let a frame serve just one cell. It's only tested that
   the others are served by priority while there's room, that a cell takes as few bytes as it can, and
   how importance and wrongness add to its priority.
 - **The video unit's design.** The proofs take the memory's layout and the beam's timing from the
   package's own definitions. That those are as described above is only tested, as are the tearing of
-  badly timed writes, `picture.colors`, the colors of `Palette.cga()`, and the demo.
+  badly timed writes, `picture.colors`, the colors of `Palette.cga()`, the failures' messages, and
+  the demo.
 
 Asking about a pixel or a cell that isn't on the screen is checked at run time, and panics. So does
 a color above 0xffffff, such as one with an alpha byte.
