@@ -145,6 +145,9 @@ pub fn pictures_around_visit(
   after = animator.hold().shown
   proof left.wants_backdrop(last, column, row, patch)
   proof left.picture_shows_cell(after, column, row)
+
+  // Both look like the one backdrop. Without this step, the search is a long one.
+  prove left.entry(column, row).current.cell.looks_like(found.entry(column, row).current.cell)
   (before, after)
 }
 
