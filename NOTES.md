@@ -1,5 +1,11 @@
 # Notes
 
+## Open question
+- May a busy panel keep the rest of the screen waiting forever? Its ticket puts the panel's cells
+  first without exception, but rule 3 says that every cell is served in the end. Rule 3 is kept: while
+  some cell has waited at least 2,048 frames longer than the panel's first in line, one cell a frame
+  goes ahead of the panel. README.md says which.
+
 ## Rules that must always hold
 1. I never see a half-written cell: its new pattern never appears with its old colors, nor the
    other way around.
@@ -19,13 +25,18 @@
 9. My outline never breaks: once a cell is written, each outline pixel shows its own color, or that
    of the outline that won the cell's vote. If all of them have one own color, they all show it.
 10. Drawing a sprite changes only the pixels under its solid ones.
+11. Of two cells that come to need a write in the same frame, the one in my panel is offered the room
+    first, whatever is drawn in either.
+12. An animator that never has a panel gives the same writes, pictures and priorities as it did before
+    there were panels, about as fast.
 
 ## Other rules
 - The allowance counts only the bytes that are written to video memory. The address and the time that
   come with each byte are free, so a caller that stores or sends the updates needs more room.
 - A frame's writes also have to fit in its time. The bottom row has only the blank lines, so cells
   can be postponed while some of the allowance is unused. What's unused isn't carried over.
-- A cell that doesn't fit is postponed whole, and a cheaper one of lower priority may go instead.
+- A cell that doesn't fit is postponed whole, and a cheaper one that's later in the order may go
+  instead, even if only the first is in the panel.
 - A postponed cell is written from its latest source, and keeps its priority when that changes. If it
   comes to need no write, it counts as served, so a brief change may never be shown.
 - A change of importance alone counts as a change of a cell's source. So does a pixel's becoming or
