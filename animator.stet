@@ -16,6 +16,7 @@ import ./fit { Fitter }
 import ./frame { Frame, Patch, cell_pixels }
 import ./machine { Machine, Side, cell_bytes, cell_side }
 import ./palette { Palette }
+import ./panel { BadPanel, Panel }
 import ./timetable { is_well_timed }
 import ./video { Picture, VideoUnit, Write, after_writes, color_at, shows_line }
 import ./wait { decisive_lead }
@@ -40,6 +41,7 @@ pub type Animator {
   sources: List<Patch>,  // The pixels that each cell was last fitted to.
   backdrops: List<Backdrop>,
   entries: List<Entry>,
+  panel: Panel? = none,
 }
   where sources.size == machine.cell_count()
     and backdrops.size == machine.cell_count()
@@ -140,6 +142,15 @@ pub fn Animator.new(
   }
 }
 
+// From the next frame, the cells of this rectangle are served ahead of the others. It's measured in
+// cells, and replaces any earlier panel.
+pub fn Animator.set_panel(edit self, column: Int, row: Int, width: Int, height: Int)
+    fails BadPanel {
+  @panel = Panel.new(@machine, column, row, width, height)
+}
+
+pub fn Animator.remove_panel(edit self) { @panel = none }
+
 // Runs one frame, in which the screen is brought as close to the source as the allowance lets it.
 pub fn Animator.step(edit self, source: Frame) -> Step fails WrongSize {
   claim fails == (source.width != @machine.width() or source.height != @machine.height())
@@ -165,7 +176,7 @@ pub fn Animator.hold(edit self) -> Step {
   claim every index, entry in @entries { is_served_or_raised((old @entries)[index], entry) }
   claim result.postponed <= max((old @entries).count(entry => entry.is_pending()) - 1, 0)
 
-  writes = serve(edit @entries, @machine, @allowance)
+  writes = serve(edit @entries, @machine, @allowance, @panel)
   shown = @unit.scan(writes) catch problem {
     panic("a timetable's writes are valid, but {problem}")
   }

@@ -6,6 +6,7 @@ part proofs/backlog
 
 import ./cell { Cell }
 import ./machine { Machine, cell_bytes }
+import ./panel { Panel, is_in_panel }
 import ./timetable { Change, Timetable, is_well_timed }
 import ./video { Write, after_writes, is_written }
 import ./wait { Urgency, Wait, decisive_lead, long_wait_wins, urgency }
@@ -125,8 +126,13 @@ pub spec fn is_update(machine: Machine, before: [Entry], after: [Entry], writes:
 }
 
 // Returns one frame's writes. There's an entry for each cell, row by row. A cell that doesn't fit
-// is postponed whole, and cells of lower priority may use the room that's left.
-pub fn serve(edit entries: [Entry], machine: Machine, allowance: Allowance) -> List<Write> {
+// is postponed whole, and cells later in the queue may use the room that's left.
+pub fn serve(
+  edit entries: [Entry],
+  machine: Machine,
+  allowance: Allowance,
+  panel: Panel? = none,
+) -> List<Write> {
   require entries.size == machine.cell_count()
 
   claim result.size <= allowance and is_well_timed(machine, result)
@@ -136,7 +142,7 @@ pub fn serve(edit entries: [Entry], machine: Machine, allowance: Allowance) -> L
   claim if waits_only_if_pending(old entries) { raises_postponed(old entries, entries) }
 
   raise_priorities(edit entries)
-  queue = by_priority(entries)
+  queue = serving_order(entries, machine, panel)
   spec raised = entries
   var timetable = Timetable.new(machine, allowance)
   for at, index in queue {
@@ -205,6 +211,14 @@ fn raise_priorities(edit entries: [Entry]) {
   for edit entry in entries {
     if entry.is_pending() { entry.wait = entry.wait.longer(entry.urgency) }
   }
+}
+
+// The positions of the pending entries, in the order in which they're offered a frame's room.
+fn serving_order(entries: [Entry], machine: Machine, panel: Panel?) -> List<Size> {
+  ranked = by_priority(entries)
+  if panel is none { return ranked }
+  ranked.filter(index => is_in_panel(panel, machine, index))
+    + ranked.filter(index => not is_in_panel(panel, machine, index))
 }
 
 // The positions of the pending entries, with the highest priority first.

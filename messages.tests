@@ -41,6 +41,16 @@ test "BadCut gives the rectangle, and says that it's empty or gives the sprite's
     == "a cut of {width} by {height} pixels at (4, 1) is empty"
 }
 
+test "BadPanel gives the rectangle, its fault and the screen's size in cells" {
+  var animator = Animator.new(Machine.new(48, 40), Palette.cga(), 9)
+  expect message_of(() => animator.set_panel(4, 1, 3, 2))
+    == "a panel of 3 by 2 cells at column 4, row 1 isn't wholly on a screen of 6 by 5 cells"
+  (width, height) = each((0, 2), (2, 0), (-3, 2))
+  size = "{width} by {height}"
+  expect message_of(() => animator.set_panel(4, 1, width, height))
+    == "a panel of {size} cells at column 4, row 1 is empty, on a screen of 6 by 5 cells"
+}
+
 test "BadPalette gives the limits and the size" {
   size = each(0, 17)
   expect message_of(() => Palette.new(List<Color>.filled(size, 0)))

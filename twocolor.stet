@@ -6,6 +6,7 @@ import ./animator
 import ./frame
 import ./machine
 import ./palette
+import ./panel
 import ./sprite
 import ./video
 import ./backlog
@@ -33,6 +34,7 @@ pub type Animator = animator.Animator
 pub type Step = animator.Step
 pub type SmallAllowance = animator.SmallAllowance
 pub type WrongSize = animator.WrongSize
+pub type BadPanel = panel.BadPanel
 
 pub type VideoUnit = video.VideoUnit
 pub type Write = video.Write

@@ -1,0 +1,130 @@
+// Gives an animator a panel as a caller would, and reads from its writes which cells were served.
+
+import ./twocolor { Animator, Color, Frame, Palette, Step }
+
+// The cells are called A, B and C, from the left.
+fn three_cells() -> Machine { Machine.new(24, 8) }
+
+fn new_animator(allowance: Int = 9) -> Animator {
+  Animator.new(three_cells(), Palette.cga(), allowance)
+}
+
+fn with_panel_on_c(allowance: Int = 9) -> Animator {
+  var animator = new_animator(allowance)
+  animator.set_panel(2, 0, 1, 1)
+  animator
+}
+
+// Each of the first few cells takes 9 bytes, and has a higher priority than the next.
+fn striped(cells: Size = 3) -> Frame {
+  paints: List<(Color, u8)> = [(0xffffff, 255), (0xffffff, 100), (0x0000aa, 0)]
+  var frame = Frame.new(three_cells(), 0)
+  for x in 0..8 * cells {
+    (color, importance) = paints[x / 8]
+    for y in 0..8 {
+      frame.set(x, y, if x % 8 < 4 { color } else { 0 }, importance)
+    }
+  }
+
+  frame
+}
+
+fn written(step: Step) -> Text {
+  var names = ""
+  for column, name in ["A", "B", "C"] {
+    if step.writes.any(write => write.address % 3 == column) { names.add(name) }
+  }
+
+  names
+}
+
+// The cells that are written by a step of the striped frame, and then by two holds.
+fn order(edit animator: Animator) -> Text {
+  [animator.step(striped()), animator.hold(), animator.hold()].map(written).join(", ")
+}
+
+test "the panel's cell goes first, and the picture ends up the same" {
+  var without = new_animator(), animator = with_panel_on_c()
+  expect order(edit without) == "A, B, C"
+  expect order(edit animator) == "C, A, B"
+  expect animator.hold().shown.pixels == without.hold().shown.pixels
+}
+
+test "the panel's own cells go by priority" {
+  (column, width, expected) = each((1, 2, "B, C, A"), (0, 3, "A, B, C"))
+  var animator = new_animator()
+  animator.set_panel(column, 0, width, 1)
+  expect order(edit animator) == expected
+}
+
+test "the other cells get the room that's left" {
+  var animator = with_panel_on_c(allowance: 18)
+  step = animator.step(striped())
+  expect written(step) == "AC" and step.postponed == 1
+  expect written(animator.hold()) == "B"
+}
+
+test "a panel applies to a cell that's already postponed, and leaves its priority alone" {
+  var animator = new_animator()
+  expect written(animator.step(striped())) == "A"
+  priority = animator.priority(2, 0)
+  animator.set_panel(2, 0, 1, 1)
+  expect animator.priority(2, 0) == priority
+  expect written(animator.hold()) == "C"
+  expect written(animator.hold()) == "B"
+}
+
+test "a new change in the panel goes ahead of a postponed cell" {
+  var animator = with_panel_on_c()
+  expect written(animator.step(striped(cells: 2))) == "A"
+  expect written(animator.step(striped())) == "C"
+  expect written(animator.hold()) == "B"
+}
+
+test "a new panel replaces the old" {
+  var animator = with_panel_on_c()
+  animator.set_panel(1, 0, 1, 1)
+  expect order(edit animator) == "B, A, C"
+}
+
+test "a panel can be removed, and removing it again does nothing" {
+  var animator = with_panel_on_c()
+  for _ in 0..each(1, 2) { animator.remove_panel() }
+  expect order(edit animator) == "A, B, C"
+}
+
+test "a rectangle that's empty or not wholly on the screen fails, and the old panel stays" {
+  (least, most) = (Int.min_value(), Int.max_value())
+  (column, row, width, height) = each(
+    (0, 0, 0, 1),
+    (2, 0, 2, 1),
+    (-1, 0, 1, 1),
+    (0, 0, 1, 0),
+    (0, 0, 1, 2),
+    (0, -1, 1, 1),
+    (most, most, most, most),
+    (least, least, least, least),
+  )
+
+  var animator = with_panel_on_c()
+  expect animator.set_panel(column, row, width, height) fails BadPanel {
+    screen_columns: 3,
+    screen_rows: 1,
+    ..,
+  }
+
+  animator.set_panel(column, row, width, height) catch problem {
+    expect "{problem}".ends_with("a screen of 3 by 1 cells")
+  }
+
+  expect order(edit animator) == "C, A, B"
+}
+
+test "giving or removing a panel makes no cell need a write" {
+  var animator = if each(true, false) { with_panel_on_c(27) } else { new_animator(27) }
+  expect animator.step(striped()).writes.size == 27
+  animator.set_panel(0, 0, 1, 1)
+  expect animator.hold().writes.is_empty() and animator.step(striped()).writes.is_empty()
+  animator.remove_panel()
+  expect animator.hold().writes.is_empty() and animator.step(striped()).writes.is_empty()
+}
