@@ -217,8 +217,21 @@ fn raise_priorities(edit entries: [Entry]) {
 fn serving_order(entries: [Entry], machine: Machine, panel: Panel?) -> List<Size> {
   ranked = by_priority(entries)
   if panel is none { return ranked }
-  ranked.filter(index => is_in_panel(panel, machine, index))
+  queue = ranked.filter(index => is_in_panel(panel, machine, index))
     + ranked.filter(index => not is_in_panel(panel, machine, index))
+  if queue.is_empty() or not is_far_behind(entries[queue[0]], entries) { return queue }
+
+  // A busy panel mustn't keep the others waiting forever, so the cell of the highest priority goes
+  // ahead of it. If one of the panel's began to wait in the same frame, that goes instead.
+  frames = entries[ranked[0]].wait.frames
+  first = queue.first_where(index => entries[index].wait.frames == frames)
+    else panic("the queue has every ranked cell")
+  [first] + queue.filter(index => index != first)
+}
+
+// Some cell has a decisive lead over this one.
+fn is_far_behind(entry: Entry, entries: [Entry]) -> Bool {
+  entries.any(other => other.wait.frames >= entry.wait.frames + decisive_lead)
 }
 
 // The positions of the pending entries, with the highest priority first.

@@ -69,3 +69,31 @@ test "the faintest cell is served while the most urgent ones change in every fra
 
   expect frames == expected_frames
 }
+
+// A cell that needs 9 bytes, and has been postponed for so many frames.
+fn postponed(frames: Size, each_frame: Urgency) -> Entry {
+  var wait = Wait.new()
+  for _ in 0..frames { wait = wait.longer(each_frame) }
+  Entry { wanted: Content { cell: stripes }, urgency: each_frame, wait }
+}
+
+test "only the first of the other cells goes ahead of the panel, however many are overdue" {
+  var entries: List<Entry> = [postponed(0, 1), postponed(2048, 1), postponed(2048, 2)]
+  machine = Machine.new(24, 8)
+  _ = serve(edit entries, machine, 18, Panel.new(machine, 0, 0, 1, 1))
+  expect pending(entries) == [false, true, false]
+}
+
+test "an overdue cell doesn't put another ahead of one in the panel that has waited as long" {
+  var entries: List<Entry> = [
+    postponed(800, 4096),
+    postponed(1900, 1),
+    postponed(1900, 4096),
+    postponed(2900, 1),
+  ]
+  machine = Machine.new(32, 8)
+  _ = serve(edit entries, machine, 9, Panel.new(machine, 0, 0, 2, 1))
+  expect pending(entries) == [true, false, true, true]
+  _ = serve(edit entries, machine, 9, Panel.new(machine, 0, 0, 2, 1))
+  expect pending(entries) == [true, false, false, true]
+}

@@ -128,3 +128,22 @@ test "giving or removing a panel makes no cell need a write" {
   animator.remove_panel()
   expect animator.hold().writes.is_empty() and animator.step(striped()).writes.is_empty()
 }
+
+// The striped frame, in which A needs all 9 bytes again for each new number.
+fn busy(number: Int) -> Frame {
+  var frame = striped()
+  if number % 2 == 0 {
+    for at in 0..64 {
+      frame.set(at % 8, at / 8, if at % 2 == 0 { 0xaa0000 } else { 0x00aa00 })
+    }
+  }
+
+  frame
+}
+
+test "a panel that takes all the room gives way to cells that have waited 2,048 frames longer" {
+  var animator = new_animator()
+  animator.set_panel(0, 0, 1, 1)
+  for number in 0..2048 { expect written(animator.step(busy(number))) == "A" }
+  for at, name in ["B", "C", "A", "A"] { expect written(animator.step(busy(2048 + at))) == name }
+}
