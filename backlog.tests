@@ -1,3 +1,5 @@
+import random
+
 const stripes = Cell { pattern: 0x5555_5555_5555_5555, ink: 1 }
 
 fn row_of(cells: Size) -> (Machine, List<Entry>) {
@@ -96,4 +98,28 @@ test "an overdue cell doesn't put another ahead of one in the panel that has wai
   expect pending(entries) == [true, false, true, true]
   _ = serve(edit entries, machine, 9, Panel.new(machine, 0, 0, 2, 1))
   expect pending(entries) == [true, false, false, true]
+}
+
+// The order that README.md gives, for a row of pending cells of which the last few are the panel.
+fn plain_order(entries: [Entry], panel_start: Int) -> List<Int> {
+  waits = entries.map(entry => entry.wait.longer(entry.urgency))
+  var order = List.filled_by(waits.size, at => at)
+  order.sort_by(at => (at < panel_start, -waits[at].priority()))
+  other = order.first_where(at => at < panel_start) else return order
+  if waits.all(wait => wait.frames - waits[order[0]].frames < 2048) { return order }
+  twin = order.first_where(at => at >= panel_start and waits[at].frames == waits[other].frames)
+  order.sorted_by(at => at != (twin else other))
+}
+
+test "any long waits are served in the plain order, with any panel or none" (seed: u32) {
+  var rng = random.new(seed)
+  (frames, urgencies) = ([0, 1, 800, 1900, 2047, 2048, 2049, 2900], [1, 2, 4096])
+  cells = 1 + rng.below(8)
+  var entries = List.filled_by(cells, _ => postponed(frames[rng.below(8)], urgencies[rng.below(3)]))
+  machine = Machine.new(8 * cells, 8)
+  (start, room) = (rng.below(cells + 1), 1 + rng.below(cells))
+  panel: Panel? = if start < cells { Panel.new(machine, start, 0, cells - start, 1) } else { none }
+  order = plain_order(entries, start)
+  _ = serve(edit entries, machine, 9 * room, panel)
+  for place, index in order { expect entries[index].is_pending() == (place >= room) }
 }

@@ -181,14 +181,14 @@ fn check_outline(dots: [Dot], colors: [Color], looks: [Int]) {
 
 test "any animation keeps every rule" (setup: Setup, seed: u32) {
   set_time_limit(120s)
-  has_outlines = each(false, true)
+  (has_outlines, has_panels) = each((false, false), (true, false), (true, true))
   machine = Machine.new(setup.columns * 8, setup.rows * 8, setup.blank_lines(), setup.speed)
   var animator = Animator.new(machine, Palette.new(setup.colors), setup.allowance, setup.steadiness)
   var screen = Screen { setup, memory: List.filled(9 * setup.columns * setup.rows, u8(0)) }
   var rng = random.new(seed), frame = Frame.new(machine, setup.colors[0])
   cells = setup.columns * setup.rows
   var seen = List.filled(cells, Seen { dots: dots_in(frame, 0, 0), cell: Cell {}, priority: 0 })
-  var places = List.filled(cells, Place.new(setup.colors))
+  var places = List.filled(cells, Place.new(setup.colors)), panel = List<Int>()
 
   // Once the animation stops, a frame for each cell is enough to catch up.
   moving_frames = 6
@@ -198,6 +198,7 @@ test "any animation keeps every rule" (setup: Setup, seed: u32) {
       if has_outlines { stamp_some(edit frame, setup.colors, edit rng) }
     }
 
+    if has_panels { change_panel(edit animator, edit panel, edit rng) }
     step = if number < moving_frames or number % 2 == 0 {
       animator.step(frame)
     } else {
@@ -241,13 +242,34 @@ fn Setup.has_room_for(self, byte_rows: [Int]) -> Bool {
   left.is_empty() and byte_rows.size <= @allowance
 }
 
-// Goes through the cells by priority, and serves each that there's still room for. Returns how many
-// bytes that takes.
-fn serve_plainly(edit places: [Place], screen: Screen) -> Int {
+// Gives the animator any panel, or removes it, or leaves it alone. The list has the panel's cells.
+fn change_panel(edit animator: Animator, edit panel: List<Int>, edit rng: random.Rng) {
+  (columns, rows) = (animator.machine.columns, animator.machine.rows)
+  match rng.below(6) {
+    0 => {
+      animator.remove_panel()
+      panel.clear()
+    }
+    1..=3 => {
+      (left, top) = (rng.below(columns), rng.below(rows))
+      (width, height) = (1 + rng.below(columns - left), 1 + rng.below(rows - top))
+      animator.set_panel(left, top, width, height)
+      panel = List.filled_by(width * height, at => (top + at / width) * columns + left + at % width)
+    }
+    else => {}
+  }
+}
+
+// Goes through the panel's cells by priority, and then the others, and serves each that there's
+// still room for. Returns how many bytes that takes. No wait here is long enough to pass the panel.
+fn serve_plainly(edit places: [Place], screen: Screen, panel: [Int]) -> Int {
   columns = screen.setup.columns
   for edit place in places { place.history.push(place.urgency) }
   var byte_rows = List<Int>()
-  for index in List.filled_by(places.size, at => at).sorted_by(at => -places[at].priority()) {
+  queue = List
+    .filled_by(places.size, at => at)
+    .sorted_by(at => (not panel.has(at), -places[at].priority()))
+  for index in queue {
     cost = plain.cost(screen.cell(index % columns, index / columns), places[index].wanted)
     with_cell = byte_rows + List.filled(cost, index / columns)
     if screen.setup.has_room_for(with_cell) {
@@ -266,13 +288,13 @@ test "any animation is served in the order of a plain queue, and as cheaply" (
   seed: u32,
 ) {
   set_time_limit(120s)
-  has_outlines = each(false, true)
+  (has_outlines, has_panels) = each((false, false), (true, false), (true, true))
   machine = Machine.new(setup.columns * 8, setup.rows * 8, setup.blank_lines(), setup.speed)
   var animator = Animator.new(machine, Palette.new(setup.colors), setup.allowance, setup.steadiness)
   cells = setup.columns * setup.rows
   var screen = Screen { setup, memory: List.filled(9 * cells, u8(0)) }
   var rng = random.new(seed), frame = Frame.new(machine, setup.colors[0])
-  var places = List.filled(cells, Place.new(setup.colors))
+  var places = List.filled(cells, Place.new(setup.colors)), panel = List<Int>()
   for _ in 0..10 {
     last = copy frame
     if rng.below(4) > 0 { scribble(edit frame, setup, edit rng) }
@@ -285,8 +307,9 @@ test "any animation is served in the order of a plain queue, and as cheaply" (
       }
     }
 
+    if has_panels { change_panel(edit animator, edit panel, edit rng) }
     writes = animator.step(frame).writes
-    expect writes.size == serve_plainly(edit places, screen)
+    expect writes.size == serve_plainly(edit places, screen, panel)
     for index, place in places {
       expect animator.priority(index % setup.columns, index / setup.columns) == place.priority()
     }
