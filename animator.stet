@@ -16,7 +16,7 @@ import ./fit { Fitter }
 import ./frame { Frame, Patch, cell_pixels }
 import ./machine { Machine, Side, cell_bytes, cell_side }
 import ./palette { Palette }
-import ./panel { BadPanel, Panel }
+import ./panel { BadPanel, Panel, is_in_panel }
 import ./timetable { is_well_timed }
 import ./video { Picture, VideoUnit, Write, after_writes, color_at, shows_line }
 import ./wait { decisive_lead }
@@ -127,7 +127,7 @@ pub fn Animator.new(
   claim fails == (allowance < cell_bytes)
   claim if succeeds { result.machine == machine and result.allowance == allowance }
   claim if succeeds {
-    result.palette() == palette and result.unit == VideoUnit.new(machine)
+    result.palette() == palette and result.unit == VideoUnit.new(machine) and result.panel is none
   }
 
   blank = Patch.new(palette.color(0))
@@ -146,10 +146,28 @@ pub fn Animator.new(
 // cells, and replaces any earlier panel.
 pub fn Animator.set_panel(edit self, column: Int, row: Int, width: Int, height: Int)
     fails BadPanel {
+  claim succeeds
+    == (0 <= column < column + width <= @machine.columns
+      and 0 <= row < row + height <= @machine.rows)
+  claim never panics
+  claim identical(self, Animator { ..old self, panel: if succeeds { @panel } else { old @panel } })
+  claim if succeeds {
+    every y in 0..@machine.rows {
+      every x in 0..@machine.columns {
+        is_in_panel(@panel, @machine, y * @machine.columns + x)
+          == (column <= x < column + width and row <= y < row + height)
+      }
+    }
+  }
+
   @panel = Panel.new(@machine, column, row, width, height)
 }
 
-pub fn Animator.remove_panel(edit self) { @panel = none }
+pub fn Animator.remove_panel(edit self) {
+  claim identical(self, Animator { ..old self, panel: none })
+
+  @panel = none
+}
 
 // Runs one frame, in which the screen is brought as close to the source as the allowance lets it.
 pub fn Animator.step(edit self, source: Frame) -> Step fails WrongSize {
@@ -181,9 +199,9 @@ pub fn Animator.hold(edit self) -> Step {
     panic("a timetable's writes are valid, but {problem}")
   }
 
-  proof backlog.serving_is_fair(old @entries, @entries)
+  proof backlog.serving_is_fair(old @entries, @entries, @machine, @panel)
   proof backlog.fair_waits_are_short(@entries)
-  proof backlog.serving_shrinks_backlog(old @entries, @entries)
+  proof backlog.serving_shrinks_backlog(old @entries, @entries, @machine, @panel)
   proof memory_shows_cells(shown, @machine, old @entries, old @unit.memory)
   Step { writes, shown, postponed: @entries.count(entry => entry.is_pending()) }
 }
@@ -200,7 +218,8 @@ spec fn Animator.ran_frame(self, before: Animator, step: Step) -> Bool {
     and shows_whole_cells(step.shown, @machine, before.entries)
 
   is_by_priority = raises_postponed(before.entries, @entries)
-    and serves_highest(before.entries, @entries)
+    and @panel == before.panel
+    and serves_highest(before.entries, @entries, @machine, @panel)
     and step.postponed == @entries.count(entry => entry.wait.priority() > 0)
 
   // A cell that's up to date stays as it is until its source changes.

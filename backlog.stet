@@ -78,14 +78,29 @@ pub spec fn raises_postponed(before: [Entry], after: [Entry]) -> Bool {
   }
 }
 
-// A cell is only postponed in a frame that writes one of at least its priority.
-pub spec fn serves_highest(before: [Entry], after: [Entry]) -> Bool {
-  before.size == after.size and every entry in after {
+// Some cell has waited so long that it may go ahead of a panel in the next frame.
+spec fn has_overdue(entries: [Entry]) -> Bool {
+  any entry in entries { entry.wait.frames >= decisive_lead }
+}
+
+// A cell is only postponed in a frame that writes one over which it has no decisive lead. That one
+// has at least its priority, or else is in the panel. Between two of the panel's cells, priority
+// still decides, unless a cell is overdue.
+pub spec fn serves_highest(
+  before: [Entry],
+  after: [Entry],
+  machine: Machine,
+  panel: Panel?,
+) -> Bool {
+  before.size == after.size and every at, entry in after {
     if entry.is_pending() {
       any index, served in after {
         not served.is_pending()
           and served.current.cell != before[index].current.cell
-          and before[index].wait.next_priority(served.urgency) >= entry.wait.priority()
+          and before[index].wait.frames + decisive_lead >= entry.wait.frames
+          and (before[index].wait.next_priority(served.urgency) >= entry.wait.priority()
+            or (is_in_panel(panel, machine, index)
+              and (not is_in_panel(panel, machine, at) or has_overdue(before))))
       }
     }
   }
@@ -138,7 +153,7 @@ pub fn serve(
   claim result.size <= allowance and is_well_timed(machine, result)
   claim is_update(machine, old entries, entries, result)
   claim every index, entry in entries { is_served_or_raised((old entries)[index], entry) }
-  claim serves_highest(old entries, entries)
+  claim serves_highest(old entries, entries, machine, panel)
   claim if waits_only_if_pending(old entries) { raises_postponed(old entries, entries) }
 
   raise_priorities(edit entries)
@@ -215,18 +230,60 @@ fn raise_priorities(edit entries: [Entry]) {
 
 // The positions of the pending entries, in the order in which they're offered a frame's room.
 fn serving_order(entries: [Entry], machine: Machine, panel: Panel?) -> List<Size> {
+  spec is_overdue = any entry in entries { entry.wait.frames > decisive_lead }
+
+  claim every index in result { index < entries.size and entries[index].is_pending() }
+  claim every index, entry in entries {
+    if entry.is_pending() {
+      result.size > 0
+        and entries[result[0]].wait.frames + decisive_lead > entry.wait.frames
+        and (entries[result[0]].wait.priority() >= entry.wait.priority()
+          or (is_in_panel(panel, machine, result[0])
+            and (not is_in_panel(panel, machine, index) or is_overdue)))
+    }
+  }
+
   ranked = by_priority(entries)
+  prove every entry in entries {
+    if entry.is_pending() {
+      entries[ranked[0]].wait.frames + decisive_lead > entry.wait.frames
+    }
+  } by {
+    highest = entries[ranked[0]].wait
+    if entry.wait.frames >= highest.frames + decisive_lead { long_wait_wins(entry.wait, highest) }
+  }
+
   if panel is none { return ranked }
-  queue = ranked.filter(index => is_in_panel(panel, machine, index))
-    + ranked.filter(index => not is_in_panel(panel, machine, index))
+  queue = panel_first(ranked, machine, panel)
   if queue.is_empty() or not is_far_behind(entries[queue[0]], entries) { return queue }
 
   // A busy panel mustn't keep the others waiting forever, so the cell of the highest priority goes
   // ahead of it. If one of the panel's began to wait in the same frame, that goes instead.
   frames = entries[ranked[0]].wait.frames
-  first = queue.first_where(index => entries[index].wait.frames == frames)
-    else panic("the queue has every ranked cell")
+  first = ranked.first_where(
+    index => is_in_panel(panel, machine, index) and entries[index].wait.frames == frames
+  ) else ranked[0]
   [first] + queue.filter(index => index != first)
+}
+
+// Moves the panel's cells to the front, and keeps the order among them and among the others.
+fn panel_first(cells: [Size], machine: Machine, panel: Panel?) -> List<Size> {
+  claim every index in result { cells.has(index) }
+  claim every index in cells { result.has(index) }
+  claim every later, index in result {
+    every at in 0..later {
+      if is_in_panel(panel, machine, index) { is_in_panel(panel, machine, result[at]) }
+    }
+  }
+
+  claim every at, index in cells {
+    if is_in_panel(panel, machine, index) == is_in_panel(panel, machine, result[0]) {
+      any earlier in 0..at + 1 { cells[earlier] == result[0] }
+    }
+  }
+
+  cells.filter(index => is_in_panel(panel, machine, index))
+    + cells.filter(index => not is_in_panel(panel, machine, index))
 }
 
 // Some cell has a decisive lead over this one.
@@ -240,6 +297,16 @@ fn by_priority(entries: [Entry]) -> List<Size> {
   claim every entry in entries {
     if entry.is_pending() {
       result.size > 0 and entries[result[0]].wait.priority() >= entry.wait.priority()
+    }
+  }
+
+  claim every index, entry in entries {
+    if entry.is_pending() { result.has(index) }
+  }
+
+  claim every later, index in result {
+    every at in 0..later {
+      entries[result[at]].wait.priority() >= entries[index].wait.priority()
     }
   }
 

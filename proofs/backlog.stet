@@ -14,8 +14,10 @@ pub proof fn wanting_is_fair(before: [Entry], after: [Entry]) {
   claim is_fair(after)
 }
 
-pub proof fn serving_is_fair(before: [Entry], after: [Entry]) {
-  require is_fair(before), raises_postponed(before, after), serves_highest(before, after)
+pub proof fn serving_is_fair(before: [Entry], after: [Entry], machine: Machine, panel: Panel?) {
+  require is_fair(before),
+    raises_postponed(before, after),
+    serves_highest(before, after, machine, panel)
 
   claim is_fair(after)
 
@@ -26,19 +28,7 @@ pub proof fn serving_is_fair(before: [Entry], after: [Entry]) {
   } by {
     frames = entry.wait.frames
 
-    // The cell that was served in its place was a rival.
-    prove every other in before {
-      every urgency: Urgency {
-        if other.wait.next_priority(urgency) >= entry.wait.priority() {
-          other.wait.frames + decisive_lead >= frames
-        }
-      }
-    } by {
-      // Any other would have lost to this one.
-      if frames >= other.wait.frames + decisive_lead { long_wait_wins(entry.wait, other.wait) }
-    }
-
-    // That rival has left, and no cell has joined.
+    // The cell that was served in its place was a rival, and no cell has become one.
     count_falls(
       before,
       after,
@@ -48,8 +38,13 @@ pub proof fn serving_is_fair(before: [Entry], after: [Entry]) {
   }
 }
 
-pub proof fn serving_shrinks_backlog(before: [Entry], after: [Entry]) {
-  require serves_highest(before, after)
+pub proof fn serving_shrinks_backlog(
+  before: [Entry],
+  after: [Entry],
+  machine: Machine,
+  panel: Panel?,
+) {
+  require serves_highest(before, after, machine, panel)
   require every index, entry in after { is_served_or_raised(before[index], entry) }
 
   claim after.count(entry => entry.is_pending())
