@@ -7,7 +7,7 @@ part proofs/animator
 import ./backdrop { Backdrop }
 import ./backlog {
   Allowance, Entry, is_fair, is_in_memory, is_served_or_raised, is_update, keeps_places,
-  raises_postponed, serve, serves_highest, waits_only_if_pending,
+  raises_postponed, serve, serves_highest, serves_panel_first, waits_only_if_pending,
 }
 import ./cell { Cell }
 import ./distance { Tables }
@@ -220,6 +220,7 @@ spec fn Animator.ran_frame(self, before: Animator, step: Step) -> Bool {
   is_by_priority = raises_postponed(before.entries, @entries)
     and @panel == before.panel
     and serves_highest(before.entries, @entries, @machine, @panel)
+    and serves_panel_first(before.entries, @entries, @machine, @panel)
     and step.postponed == @entries.count(entry => entry.wait.priority() > 0)
 
   // A cell that's up to date stays as it is until its source changes.

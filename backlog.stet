@@ -106,6 +106,32 @@ pub spec fn serves_highest(
   }
 }
 
+// If a cell of the panel is postponed while one outside it is written, that one needed less room:
+// it has fewer bytes, or a higher row, which has more time. An overdue cell can make an exception,
+// but never between two cells that have waited equally long.
+pub spec fn serves_panel_first(
+  before: [Entry],
+  after: [Entry],
+  machine: Machine,
+  panel: Panel?,
+) -> Bool {
+  before.size == after.size and every inside, entry in after {
+    every outside, served in after {
+      if is_in_panel(panel, machine, inside)
+          and not is_in_panel(panel, machine, outside)
+          and entry.is_pending()
+          and served.current.cell != before[outside].current.cell
+          and (before[inside].wait.frames == before[outside].wait.frames
+            or not has_overdue(before)) {
+        served.current.cell.cost_from(before[outside].current.cell) < entry.cost()
+          or outside / machine.columns < inside / machine.columns
+      }
+    }
+  }
+}
+
+spec fn Entry.cost(self) -> Int { @wanted.cell.cost_from(@current.cell) }
+
 // How many cells could go ahead of one that has waited so many frames, counting that cell too.
 spec fn rivals(entries: [Entry], frames: Int) -> Int {
   entries.count(entry => entry.wait.frames + decisive_lead > frames)
@@ -154,6 +180,7 @@ pub fn serve(
   claim is_update(machine, old entries, entries, result)
   claim every index, entry in entries { is_served_or_raised((old entries)[index], entry) }
   claim serves_highest(old entries, entries, machine, panel)
+  claim serves_panel_first(old entries, entries, machine, panel)
   claim if waits_only_if_pending(old entries) { raises_postponed(old entries, entries) }
 
   raise_priorities(edit entries)
@@ -173,6 +200,16 @@ pub fn serve(
     }
 
     invariant is_booked_as_served(machine, raised, entries, timetable.changes)
+
+    // There's still no room for a cell that was passed over.
+    invariant every done in 0..at {
+      passed = entries[queue[done]]
+      if passed.is_pending() {
+        not timetable.has_room(queue[done] / machine.columns, passed.cost())
+      }
+    }
+
+    invariant serves_panel_first(old entries, entries, machine, panel)
 
     edit entry = entries[index]
     change = Change {
@@ -228,8 +265,13 @@ fn raise_priorities(edit entries: [Entry]) {
   }
 }
 
-// The positions of the pending entries, in the order in which they're offered a frame's room.
+// The positions of the pending entries, in the order in which they're offered a frame's room. Their
+// waits already count that frame.
 fn serving_order(entries: [Entry], machine: Machine, panel: Panel?) -> List<Size> {
+  proved require every entry in entries {
+    if entry.is_pending() { entry.wait.frames > 0 }
+  }
+
   spec is_overdue = any entry in entries { entry.wait.frames > decisive_lead }
 
   claim every index in result { index < entries.size and entries[index].is_pending() }
@@ -240,6 +282,18 @@ fn serving_order(entries: [Entry], machine: Machine, panel: Panel?) -> List<Size
         and (entries[result[0]].wait.priority() >= entry.wait.priority()
           or (is_in_panel(panel, machine, result[0])
             and (not is_in_panel(panel, machine, index) or is_overdue)))
+    }
+  }
+
+  // Rule 11, which also holds for cells with unequal waits unless a cell is overdue.
+  claim every at, outside in result {
+    every inside, entry in entries {
+      if is_in_panel(panel, machine, inside)
+          and not is_in_panel(panel, machine, outside)
+          and entry.is_pending()
+          and (entry.wait.frames == entries[outside].wait.frames or not is_overdue) {
+        any earlier in 0..at { result[earlier] == inside }
+      }
     }
   }
 

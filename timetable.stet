@@ -81,12 +81,22 @@ pub fn Timetable.new(machine: Machine, allowance: Int) -> Timetable {
   }
 }
 
+pub spec fn Timetable.has_room(self, row: Int, cost: Int) -> Bool {
+  cost <= @bytes_left and every above, left in @ticks_left { above > row or cost <= left }
+}
+
 // Books all of a change or none of it, and returns whether there was room.
 pub fn Timetable.book(edit self, change: Change) -> Bool {
   require change.column < @machine.columns, change.row < @machine.rows
 
   claim @machine == old @machine and @allowance == old @allowance
   claim @changes == if result { old @changes + [change] } else { old @changes }
+  claim result == (old self).has_room(change.row, change.cost())
+  claim every row: Int {
+    every cost: Int {
+      if @has_room(row, cost) { (old self).has_room(row, cost) }
+    }
+  }
 
   // The first change of a frame always fits.
   claim if (old @changes).is_empty() and @allowance >= cell_bytes { result }
