@@ -67,6 +67,23 @@ An outline has these limits:
 - 8 or more pixels of scenery usually take the cell's other color. The inside of the sprite then shows
   that color or the outline's, so it can still change color as it crosses cells.
 
+## A panel
+
+A scrolling scene on a small allowance can make a score come late. A panel is one rectangle of cells
+that are served first. `animator.set_panel(26, 0, 6, 1)` picks the six cells at the top right of
+a 256 by 192 screen.
+
+From the next `step` or `hold`, the panel's cells are offered the room ahead of the others, however
+important those are, and however wrong they look. That includes cells that are already postponed. The
+panel's cells go by priority among themselves, and so do the others, which get the room that's left.
+A panel doesn't change how colors are chosen or priorities grow, and makes no cell need a write.
+
+There's one exception, so that a panel that takes all the room can't freeze the rest of the screen.
+While some cell has waited at least 2,048 frames longer than the panel's first in line, the first of
+the other cells goes ahead of the panel. That's one cell in each frame. If cells of the panel have
+waited exactly as long as that one, the first of them goes to the front instead. That wait is about
+40 seconds at 50 frames a second, so allow more bytes than your panel usually needs.
+
 ## The calls
 
 | Call | What it does |
@@ -82,6 +99,8 @@ An outline has these limits:
 | `Animator.new(machine, palette, allowance, steadiness)` | The allowance is at least 9 bytes, which is one whole cell. Steadiness is optional. |
 | `animator.step(frame)` | Runs one frame, and returns its `writes`, the picture `shown` and how many cells are `postponed`. |
 | `animator.hold()` | Runs one more frame with the same source, so that postponed cells catch up. |
+| `animator.set_panel(column, row, width, height)` | Gives it a panel, in place of any other. The numbers are in cells, from 0. It fails with `BadPanel`, and changes nothing, if that's empty or not wholly on the screen. |
+| `animator.remove_panel()` | Removes the panel, if there is one. A new animator has none. |
 | `animator.priority(column, row)` | A postponed cell's priority, or 0. |
 | `picture.at(x, y)`, `picture.colors(palette)` | One pixel's index in the palette, or every pixel's color. |
 | `VideoUnit.new(machine)`, `unit.scan(writes)` | The video unit alone, to replay writes or try your own. Badly timed ones tear. |
@@ -116,7 +135,7 @@ its 1s, and whose high half is the color of its 0s.
 - **Order.** Cells are served by a priority that rises with importance, with how wrong they look, and
   with the square of their wait. Only the bytes that differ are written. A blinking cell doesn't keep
   its priority between blinks, so a blink that must be seen needs about as much importance as what it
-  competes with.
+  competes with. A panel's cells go first, as described above.
 
 On one core of a recent Xeon, a 256 by 192 frame takes 0.03 ms if only a character moves, and 1 ms
 when every pixel is new and every cell has both a character and scenery. At worst it takes a third
@@ -125,7 +144,7 @@ longer, if they're nearly all outline pixels. bench/main.stet measures that.
 ## What's proved
 
 These hold for `step` and `hold` alike, on any machine, with any palette, allowance and steadiness,
-and whatever was drawn before.
+with any panel or none, and whatever was drawn before.
 
 - **No half-written cells.** A frame writes every byte that a served cell needs, with its new value,
   and no other byte. Each cell of a picture has the pattern and the colors that were chosen for it
@@ -133,7 +152,11 @@ and whatever was drawn before.
 - **The allowance.** A frame's writes never outnumber it. Each has a tick of its own, after the beam
   has left its cell's row and before the frame ends.
 - **Priority.** A postponed cell's priority grows in every frame, even if its source changes. A cell is
-  only postponed in a frame that serves one of at least its priority.
+  only postponed in a frame that serves one of at least its priority, or one in the panel.
+- **The panel goes first.** Of two cells that came to need a write in the same frame, the one in the
+  panel is ahead of the one outside it in each frame's queue. If it's postponed while the other is
+  written, the other took fewer bytes, or is in a higher row, which has more time. That also goes for
+  cells with unequal waits, unless some cell has been waiting for 2,048 frames or more.
 - **Every cell is served.** On a screen of n cells, none is postponed for 2,048 + n frames in a row,
   however busy the rest is. Each `hold` leaves fewer cells postponed, until there are none. A cell
   that changes back before it's written counts as served, so a blink may never be shown.
@@ -152,6 +175,10 @@ and whatever was drawn before.
 - **No flicker.** A cell that's up to date isn't written again until its source changes.
 - **No panics.** `step` and `hold` never panic, though they could run out of memory. `step` fails only
   for a frame of the wrong size, and then changes nothing.
+
+`set_panel` never panics, and fails just for a rectangle that's empty or not wholly on the screen,
+which changes nothing. Otherwise the panel has exactly that rectangle's cells. Neither it nor
+`remove_panel` changes anything but the panel.
 
 These hold for any sprite, at any position.
 
@@ -179,7 +206,8 @@ animations.
   that a character leaves no trace on scenery that changes behind it.
 - **The rest of the order.** The proofs would let a frame serve just one cell. It's only tested that
   the others are served by priority while there's room, that a cell takes as few bytes as it can, and
-  how importance and wrongness add to its priority.
+  how importance and wrongness add to its priority. So is which cell goes ahead of a panel after a long
+  wait, and that only one does.
 - **The video unit's design.** The proofs take the memory's layout and the beam's timing from the
   package's own definitions. That those are as described above is only tested, as are the tearing of
   badly timed writes, `picture.colors`, the colors of `Palette.cga()`, the failures' messages, and
