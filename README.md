@@ -154,9 +154,10 @@ with any panel or none, and whatever was drawn before.
 - **Priority.** A postponed cell's priority grows in every frame, even if its source changes. A cell is
   only postponed in a frame that serves one of at least its priority, or one in the panel.
 - **The panel goes first.** Of two cells that came to need a write in the same frame, the one in the
-  panel is ahead of the one outside it in each frame's queue. If it's postponed while the other is
-  written, the other took fewer bytes, or is in a higher row, which has more time. That also goes for
-  cells with unequal waits, unless some cell has been waiting for 2,048 frames or more.
+  panel is offered the room first. If it doesn't fit, the other can only be written in its place by
+  taking fewer bytes, or by being in a higher row, which has more time. The same goes for cells from
+  different frames, except while any cell on the screen has waited 2,048 frames or more. Then even a
+  panel that rarely changes is only sure of the limit in the next rule.
 - **Every cell is served.** On a screen of n cells, none is postponed for 2,048 + n frames in a row,
   however busy the rest is. Each `hold` leaves fewer cells postponed, until there are none. A cell
   that changes back before it's written counts as served, so a blink may never be shown.
@@ -168,11 +169,14 @@ with any panel or none, and whatever was drawn before.
 - **An outline never breaks.** If a cell isn't postponed, the next picture shows each of its outline
   pixels in its own color, or in the one that won the vote among them. Either way, that's the own color
   of one of them, so if they all have the same one, they all show it.
-- **A character leaves no trace.** If a cell of scenery is shown, a character passes through it, and
-  the same scenery is drawn again, it looks just as it did before, once it isn't postponed.
+- **A character leaves no trace on still scenery.** If a cell of scenery is shown, a character passes
+  through it, and the same scenery is drawn again, it looks just as it did before, once it isn't
+  postponed. In each frame between, the cell must have either a character or exactly that scenery. So
+  this doesn't cover a shadow or a snowflake of importance 0, which can leave a lasting mark.
 - **The pictures are real.** A new `VideoUnit` accepts an animator's writes, and shows the same
   pictures.
-- **No flicker.** A cell that's up to date isn't written again until its source changes.
+- **What stands still doesn't flicker.** A cell that's up to date isn't written again until its source
+  changes.
 - **No panics.** `step` and `hold` never panic, though they could run out of memory. `step` fails only
   for a frame of the wrong size, and then changes nothing.
 
@@ -196,14 +200,15 @@ several calls. fidelity.stet defines the three rules about colors, and proofs/ h
 The tests compare the package with a plain version and a separate simulated screen, on random
 animations.
 
-- **The rest of the choice of colors.** It's only tested that a cell that can't be exact comes out
-  close to its source. The search is proved to find the allowed pair with the lowest score, in which a
-  pixel's nearest colors and the scenery's main color count at their plain distance. For an outline
-  pixel, that goes for its own color and the lead instead. But the proofs would let steadiness keep
-  the old pair, however bad, so it's only tested that a speck doesn't cost a character its second
-  color. The penalties in that score, ties between pairs, and what fewer than 8 pixels of scenery may
-  borrow are only tested too. So is that the animator never uses a short palette's spare indexes, and
-  that a character leaves no trace on scenery that changes behind it.
+- **The rest of the choice of colors.** The search is proved to find the allowed pair with the lowest
+  score, but the proofs would let a cell keep its old pair instead, however bad. So it's only tested
+  that a cell that can't be exact comes out close to its source, and that a speck doesn't cost a
+  character its second color. These are only tested too: how steadiness limits flicker, the penalty
+  for a pair without the lead, ties between pairs, what fewer than 8 pixels of scenery may borrow, and
+  that a short palette's spare indexes are never used.
+- **Scenery that changes behind a character.** It's tested that the character leaves no trace if the
+  scenery changes once. If it changes several times, as in a fade, the character can leave a lasting
+  mark. REVIEWS.md has that bug.
 - **The rest of the order.** The proofs would let a frame serve just one cell. It's only tested that
   the others are served by priority while there's room, that a cell takes as few bytes as it can, and
   how importance and wrongness add to its priority. So is which cell goes ahead of a panel after a long
