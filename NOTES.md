@@ -29,6 +29,9 @@
     first, whatever is drawn in either.
 12. An animator that never has a panel gives the same writes, pictures and priorities as it did before
     there were panels, about as fast.
+13. My character doesn't wear away or smear: once it's written, a cell with a character shows the same
+    color in any two pixels that have the same color and importance, and are both outline pixels or
+    both not.
 
 ## Other rules
 - The allowance counts only the bytes that are written to video memory. The address and the time that

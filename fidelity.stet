@@ -143,9 +143,26 @@ pub spec fn is_exact(cell: Cell, patch: Patch, palette: Palette) -> Bool {
   every at, pixel in patch.pixels { palette.color(cell.color_at(at)) == color_of(pixel) }
 }
 
-// Rules 4, 7 and 9 of NOTES.md.
+// Two pixels have the same color and importance, and are both outline pixels or both not.
+pub spec fn are_alike(patch: Patch, a: Int, b: Int) -> Bool {
+  require 0 <= a < cell_pixels, 0 <= b < cell_pixels
+
+  patch.pixels[a] == patch.pixels[b] and patch.is_outline(a) == patch.is_outline(b)
+}
+
+// A character doesn't wear away or smear: in its cell, pixels that were drawn alike look alike.
+pub spec fn is_even(cell: Cell, patch: Patch) -> Bool {
+  is_only_scenery(patch) or every a in 0..cell_pixels {
+    every b in 0..cell_pixels {
+      if are_alike(patch, a, b) { cell.color_at(a) == cell.color_at(b) }
+    }
+  }
+}
+
+// Rules 4, 7, 9 and 13 of NOTES.md.
 pub spec fn is_faithful(cell: Cell, patch: Patch, palette: Palette) -> Bool {
   (is_exact(cell, patch, palette) or not is_two_colored(patch, palette))
     and spares_scenery(cell, patch, palette)
     and keeps_outline(cell, patch, palette)
+    and is_even(cell, patch)
 }

@@ -21,7 +21,7 @@ part proofs/fit
 import ./cell { Cell }
 import ./distance { Distance, Tables, max_distance }
 import ./fidelity {
-  gap, has_character_and_scenery, is_copy, is_exact, is_first_nearest, is_lead, is_left_out,
+  gap, has_character_and_scenery, is_copy, is_even, is_exact, is_first_nearest, is_lead, is_left_out,
   is_main_color, is_nearest, is_outline_color, is_own_or_lead, is_scenery, is_scenery_color,
   is_two_colored, is_voter, keeps_outline, may_show, share_of, spares_scenery, votes_for,
 }
@@ -67,6 +67,7 @@ pub simd fn Fitter.fit(edit self, patch: Patch, current: Cell) -> Cell {
   claim if is_two_colored(patch, @tables.palette) { is_exact(result, patch, @tables.palette) }
   claim spares_scenery(result, patch, @tables.palette)
   claim keeps_outline(result, patch, @tables.palette)
+  claim is_even(result, patch)
 
   @prepare(patch)
   (paper, ink) = @best_pair()

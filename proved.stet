@@ -3,7 +3,7 @@
 
 import ./animator { Animator }
 import ./fidelity {
-  has_character_and_scenery, is_only_scenery, is_outline_color, is_own_or_lead, is_scenery_color,
+  are_alike, has_character_and_scenery, is_only_scenery, is_outline_color, is_own_or_lead, is_scenery_color,
   is_two_colored, may_show,
 }
 import ./frame { Frame, Patch, cell_pixels }
@@ -34,9 +34,9 @@ pub fn is_served_in_time(
   false
 }
 
-// Rules 4, 7 and 9: draws a frame and holds it for a while. If a cell isn't postponed then, this
-// returns the next picture, whatever the next source is. The patch is just a name for that cell's
-// pixels.
+// Rules 4, 7, 9 and 13: draws a frame and holds it for a while. If a cell isn't postponed then,
+// this returns the next picture, whatever the next source is. The patch is just a name for that
+// cell's pixels.
 pub fn picture_once_served(
   edit animator: Animator,
   source: Frame,
@@ -74,6 +74,17 @@ pub fn picture_once_served(
       if source.is_outline(x, y) {
         is_own_or_lead(patch.pixels[at], patch, palette, picture.at(x, y))
           and is_outline_color(patch, palette, picture.at(x, y))
+      }
+    }
+  }
+
+  claim if succeeds and result is some(picture) and not is_only_scenery(patch) {
+    every a in 0..cell_pixels {
+      every b in 0..cell_pixels {
+        if are_alike(patch, a, b) {
+          picture.at(column * 8 + a % 8, row * 8 + a / 8)
+            == picture.at(column * 8 + b % 8, row * 8 + b / 8)
+        }
       }
     }
   }

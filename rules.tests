@@ -151,6 +151,7 @@ fn check_cell(setup: Setup, before: Seen, after: Seen, edit place: Place) {
 
   check_scenery(after.dots, setup.colors, looks)
   check_outline(after.dots, setup.colors, looks)
+  check_evenness(after.dots, looks)
 }
 
 // Rule 7. This says what scenery may show, and knows nothing of how a pair is chosen.
@@ -176,6 +177,15 @@ fn check_outline(dots: [Dot], colors: [Color], looks: [Int]) {
     if not dot.is_outline { continue }
     expect own_colors.has(looks[at])
     expect looks[at] == plain.own_color(dot, colors) or looks[at] == lead
+  }
+}
+
+// Rule 13.
+fn check_evenness(dots: [Dot], looks: [Int]) {
+  if dots.all(dot => dot.importance == 0) { return }
+  for at, dot in dots {
+    first = dots.find(dot) else panic("a list has its own items")
+    expect looks[at] == looks[first]
   }
 }
 
