@@ -52,8 +52,8 @@
 - Eight specks in eight colors leave the lead out, and can each be a main color. So if a faint
   character's pair lacks its lead, scenery of the lead's color can take the color of one speck.
 - In a cell with fewer than 8 pixels of scenery, one of them may borrow the lead if the cell's other
-  color is as far from it as white is from black, or if it already shows the lead and steadiness
-  covers the difference. Green stays red in place of white from a steadiness of 50.
+  color is as far from it as white is from black, or if the whole cell already shows the lead and
+  steadiness covers the difference.
 - A cell that becomes one color gets that color as both ink and paper, and keeps its old pattern.
 - A screen's sides are multiples of 8, up to 65,536 pixels. A machine is refused if its blank lines
   are too short to write one whole cell.

@@ -129,9 +129,11 @@ its 1s, and whose high half is the color of its 0s.
 - **Outlines.** An outline pixel's own color is the first of its nearest. In a cell that has any, only
   outline pixels vote for the lead, and each shows its own color or the lead, at any steadiness. The
   second color and the other pixels are chosen as above, with that lead.
-- **Flicker.** A cell keeps its pair, and a pixel its color, while that's within `steadiness` percent of
-  the best. The default is 12. When a character leaves a cell, that applies to the colors from before
-  it came, and not to those that it brought.
+- **Flicker.** A cell keeps its pair while that's within `steadiness` percent of the best. The default
+  is 12. In a cell with no character, a pixel keeps its color in the same way. In a cell with one, each
+  pixel takes the nearer of the two that it may show, and in a tie, the one that's earlier in the
+  palette. When a character leaves a cell, steadiness applies to the colors from before it came, and not
+  to those that it brought.
 - **Order.** Cells are served by a priority that rises with importance, with how wrong they look, and
   with the square of their wait. Only the bytes that differ are written. A blinking cell doesn't keep
   its priority between blinks, so a blink that must be seen needs about as much importance as what it

@@ -11,8 +11,8 @@
 // In a cell with an outline, only that votes, and each of its pixels is barred from all but its own
 // color and the lead. Some of them have the lead as their own, so every pair that's left has it.
 //
-// To limit flicker, a cell keeps its pair while that scores nearly as well as the best, and each of
-// its pixels then keeps its color in the same way.
+// To limit flicker, a cell keeps its pair while that scores nearly as well as the best. If it has
+// no character, each of its pixels then keeps its color in the same way.
 
 must only panic explicitly
 
@@ -21,9 +21,10 @@ part proofs/fit
 import ./cell { Cell }
 import ./distance { Distance, Tables, max_distance }
 import ./fidelity {
-  gap, has_character_and_scenery, is_copy, is_even, is_exact, is_first_nearest, is_lead, is_left_out,
-  is_main_color, is_nearest, is_outline_color, is_own_or_lead, is_scenery, is_scenery_color,
-  is_two_colored, is_voter, keeps_outline, may_show, share_of, spares_scenery, votes_for,
+  gap, has_character_and_scenery, is_copy, is_even, is_exact, is_first_nearest, is_lead,
+  is_left_out, is_main_color, is_nearest, is_outline_color, is_own_or_lead, is_scenery,
+  is_scenery_color, is_two_colored, is_voter, keeps_outline, may_show, share_of, spares_scenery,
+  votes_for,
 }
 import ./frame { Patch, Pixel, cell_pixels, color_of, highest_importance, importance_of }
 import ./palette { ColorIndex, Palette, max_colors }
@@ -72,13 +73,18 @@ pub simd fn Fitter.fit(edit self, patch: Patch, current: Cell) -> Cell {
   @prepare(patch)
   (paper, ink) = @best_pair()
   proof @best_is_perfect(paper, ink)
-  if @should_keep_pair(current, ink, paper) {
-    pattern = @steady_pattern(current)
-    if pattern == current.pattern { return current }
-    return cheapest_form(Cell { ..current, pattern }, current)
+  if not @should_keep_pair(current, ink, paper) {
+    return cheapest_form(@nearest_cell(ink, paper), current)
   }
 
-  cheapest_form(Cell { pattern: @nearest_pattern(ink, paper), ink, paper }, current)
+  // A pixel's old color may be from before the character moved, so it mustn't count.
+  if highest_importance(patch) > 0 {
+    return cheapest_form(@nearest_cell(current.ink, current.paper), current)
+  }
+
+  pattern = @steady_pattern(current)
+  if pattern == current.pattern { return current }
+  cheapest_form(Cell { ..current, pattern }, current)
 }
 
 // Fills the scratch space for a patch.
@@ -433,6 +439,12 @@ inline fn Fitter.should_keep_pair(self, current: Cell, ink: ColorIndex, paper: C
 // less is good enough.
 inline fn Fitter.is_good_enough(self, error: u32, best: u32) -> Bool {
   Int(error) * 100 <= Int(best) * (100 + Int(@steadiness))
+}
+
+// Gives each pixel the nearer of two colors, or in a tie, the one that's earlier in the palette.
+inline fn Fitter.nearest_cell(self, a: ColorIndex, b: ColorIndex) -> Cell {
+  (paper, ink) = (min(a, b), max(a, b))
+  Cell { pattern: @nearest_pattern(ink, paper), ink, paper }
 }
 
 inline fn Fitter.nearest_pattern(self, ink: ColorIndex, paper: ColorIndex) -> u64 {

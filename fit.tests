@@ -131,6 +131,14 @@ test "a shade that wavers between two colors doesn't flicker" {
   expect plain.looks(fitted(gray(150) + other_half, dark, palette, steadiness: 25))[0] == 1
 }
 
+test "beside a character, a tie between the colors of a kept pair goes to the earlier one" {
+  (ink, paper) = each((u8(black), u8(green)), (green, black))
+  current = Cell { pattern: 0xaaaa_aaaa_aaaa_aaaa, ink, paper }
+  between = List.filled(29, Dot { color: 0x005500, importance: 0 })
+  dots = dots_of(green, 32, importance: 100) + between + dots_of(black, 2) + dots_of(red, 1)
+  expect plain.looks(fitted(dots, current)) == List.filled(32, green) + List.filled(32, black)
+}
+
 test "a character of two colors doesn't turn the tree red" {
   importance = each(u8(20), 255)
   character = dots_of(red, 10, importance) + dots_of(15, 8, importance)

@@ -171,6 +171,14 @@ pub fn fit(dots: [Dot], colors: [Color], current: Cell, steadiness: u8) -> List<
     return table.distances.map(row => if row[b] < row[a] { b } else { a })
   }
 
+  if dots.any(dot => dot.importance > 0) {
+    return table.distances.map(row => if (row[ink], ink) < (row[paper], paper) {
+      ink
+    } else {
+      paper
+    })
+  }
+
   var next = looks(current)
   for at, row in table.distances {
     other = ink + paper - next[at]
