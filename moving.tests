@@ -44,8 +44,9 @@ fn exactly(scenery: Color, squares: [Square]) -> List<Color> {
 
 test "a gray character doesn't wear away as it walks or hops" {
   var animator = animator_on(dark_gray)
+  importance = each(u8(255), 1)
   for left in each([0, 1, 2, 3, 4], [0, 4, 0, 4, 0]) {
-    square = Square { left, top: 2, side: 4, color: 0x808080, importance: 255 }
+    square = Square { left, top: 2, side: 4, color: 0x808080, importance }
     expect picture_of(edit animator, dark_gray, [square])
       == exactly(dark_gray, [Square { ..square, color: light_gray }])
   }
@@ -53,8 +54,9 @@ test "a gray character doesn't wear away as it walks or hops" {
 
 test "a yellow character doesn't wear away on green" {
   var animator = animator_on(green)
+  importance = each(u8(255), 1)
   for left in 0..=4 {
-    square = Square { left, top: 2, side: 4, color: 0xc8c800, importance: 255 }
+    square = Square { left, top: 2, side: 4, color: 0xc8c800, importance }
     expect picture_of(edit animator, green, [square])
       == exactly(green, [Square { ..square, color: yellow }])
   }
@@ -78,4 +80,12 @@ test "a character doesn't smear on scenery that's as near to its color as to ano
     square = Square { left, top: 3, side: 2, color: green, importance: 100 }
     expect picture_of(edit animator, 0x005500, [square]) == exactly(black, [square])
   }
+}
+
+test "one pixel doesn't recolor scenery that's as near to its color as to another" {
+  (scenery, shown, color) =
+    each((u32(0x00ff00), green, u32(0x55ff55)), (0xff00ff, 0xaa00aa, 0xff55ff))
+  var animator = animator_on(scenery)
+  speck = Square { left: 3, top: 3, side: 1, color, importance: 100 }
+  expect picture_of(edit animator, scenery, [speck]) == exactly(shown, [speck])
 }
