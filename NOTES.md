@@ -32,6 +32,8 @@
 13. My character doesn't wear away or smear: once it's written, a cell with a character shows the same
     color in any two pixels that have the same color and importance, and are both outline pixels or
     both not.
+14. Once it's written, a cell with a character and at most two own colors shows every pixel in its own
+    color, whatever it showed before. A pixel's own color is the first of its nearest.
 
 ## Other rules
 - The allowance counts only the bytes that are written to video memory. The address and the time that

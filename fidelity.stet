@@ -143,6 +143,23 @@ pub spec fn is_exact(cell: Cell, patch: Patch, palette: Palette) -> Bool {
   every at, pixel in patch.pixels { palette.color(cell.color_at(at)) == color_of(pixel) }
 }
 
+// The two may be the same color.
+pub spec fn has_two_own_colors(patch: Patch, palette: Palette) -> Bool {
+  any a: ColorIndex {
+    any b: ColorIndex {
+      every pixel in patch.pixels {
+        is_first_nearest(pixel, palette, a) or is_first_nearest(pixel, palette, b)
+      }
+    }
+  }
+}
+
+// If a cell with a character has room for every pixel's own color, each shows its own.
+pub spec fn keeps_own_colors(cell: Cell, patch: Patch, palette: Palette) -> Bool {
+  if is_only_scenery(patch) or not has_two_own_colors(patch, palette) { return true }
+  every at, pixel in patch.pixels { is_first_nearest(pixel, palette, cell.color_at(at)) }
+}
+
 // Two pixels have the same color and importance, and are both outline pixels or both not.
 pub spec fn are_alike(patch: Patch, a: Int, b: Int) -> Bool {
   require 0 <= a < cell_pixels, 0 <= b < cell_pixels
@@ -159,10 +176,11 @@ pub spec fn is_even(cell: Cell, patch: Patch) -> Bool {
   }
 }
 
-// Rules 4, 7, 9 and 13 of NOTES.md.
+// Rules 4, 7, 9, 13 and 14 of NOTES.md.
 pub spec fn is_faithful(cell: Cell, patch: Patch, palette: Palette) -> Bool {
   (is_exact(cell, patch, palette) or not is_two_colored(patch, palette))
     and spares_scenery(cell, patch, palette)
     and keeps_outline(cell, patch, palette)
     and is_even(cell, patch)
+    and keeps_own_colors(cell, patch, palette)
 }

@@ -23,7 +23,7 @@ import ./distance { Distance, Tables, max_distance }
 import ./fidelity {
   gap, has_character_and_scenery, is_copy, is_even, is_exact, is_first_nearest, is_lead,
   is_left_out, is_main_color, is_nearest, is_outline_color, is_own_or_lead, is_scenery,
-  is_scenery_color, is_two_colored, is_voter, keeps_outline, may_show, share_of, spares_scenery,
+  is_scenery_color, is_two_colored, is_voter, keeps_outline, keeps_own_colors, may_show, share_of, spares_scenery,
   votes_for,
 }
 import ./frame { Patch, Pixel, cell_pixels, color_of, highest_importance, importance_of }
@@ -69,6 +69,7 @@ pub simd fn Fitter.fit(edit self, patch: Patch, current: Cell) -> Cell {
   claim spares_scenery(result, patch, @tables.palette)
   claim keeps_outline(result, patch, @tables.palette)
   claim is_even(result, patch)
+  claim keeps_own_colors(result, patch, @tables.palette)
 
   @prepare(patch)
   (paper, ink) = @best_pair()

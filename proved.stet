@@ -3,7 +3,7 @@
 
 import ./animator { Animator }
 import ./fidelity {
-  are_alike, has_character_and_scenery, is_only_scenery, is_outline_color, is_own_or_lead,
+  are_alike, has_character_and_scenery, has_two_own_colors, is_first_nearest, is_only_scenery, is_outline_color, is_own_or_lead,
   is_scenery_color, is_two_colored, may_show,
 }
 import ./frame { Frame, Patch, cell_pixels }
@@ -34,7 +34,7 @@ pub fn is_served_in_time(
   false
 }
 
-// Rules 4, 7, 9 and 13: draws a frame and holds it for a while. If a cell isn't postponed then,
+// Rules 4, 7, 9, 13 and 14: draws a frame and holds it for a while. If a cell isn't postponed then,
 // this returns the next picture, whatever the next source is. The patch is just a name for that
 // cell's pixels.
 pub fn picture_once_served(
@@ -85,6 +85,15 @@ pub fn picture_once_served(
           picture.at(column * 8 + a % 8, row * 8 + a / 8)
             == picture.at(column * 8 + b % 8, row * 8 + b / 8)
         }
+      }
+    }
+  }
+
+  claim if succeeds and result is some(picture) and not is_only_scenery(patch) {
+    every at in 0..cell_pixels {
+      (x, y) = (column * 8 + at % 8, row * 8 + at / 8)
+      if has_two_own_colors(patch, palette) {
+        is_first_nearest(patch.pixels[at], palette, picture.at(x, y))
       }
     }
   }
