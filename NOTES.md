@@ -28,7 +28,7 @@
 11. Of two cells that come to need a write in the same frame, the one in my panel is offered the room
     first, whatever is drawn in either.
 12. An animator that never has a panel gives the same writes, pictures and priorities as it did before
-    there were panels, about as fast.
+    there were panels, about as fast. That gives way to the later rules about a character's cell.
 13. My character doesn't wear away or smear: once it's written, a cell with a character shows the same
     color in any two pixels that have the same color and importance, and are both outline pixels or
     both not.
@@ -49,6 +49,8 @@
 - Erasing a character is as urgent as drawing it was.
 - An important pixel votes for the first of its nearest colors, and of colors with equal votes, the
   first in the palette is the lead. In a cell that has an outline pixel, only outline pixels vote.
+- In a cell with more than two own colors, steadiness can keep a pair that lacks a faint character's
+  lead, and so hide all of that color.
 - When the lead is left out, all of a cell's scenery still counts toward the other colors. So a pixel
   that's as near to the lead as to green counts for green.
 - Eight specks in eight colors leave the lead out, and can each be a main color. So if a faint

@@ -115,10 +115,13 @@ its 1s, and whose high half is the color of its 0s.
 - **Colors.** All 120 pairs are scored for each cell whose source has changed, from tables of integer
   distances: the difference in red, plus twice that in green, plus that in blue. Each pixel takes the
   nearer of the two that it may show, with no dithering.
-- **Characters.** A cell's important pixels vote for one lead color. Pairs without it score worse, and
-  scenery is kept from borrowing it. A pixel isn't borrowing if the lead is one of its nearest colors,
-  which are all those of the palette at the least distance from it. A character's other colors take
-  their chances, so give the most importance to the one that matters most.
+- **Own colors.** A pixel's nearest colors are all those of the palette at the least distance from it,
+  and its own color is the first of them. If a cell has a character, and its pixels have at most two
+  own colors among them, nothing is scored. Each pixel shows its own, at any steadiness.
+- **Characters.** Otherwise, a cell's important pixels vote for one lead color. Pairs without it score
+  worse, and scenery is kept from borrowing it. A pixel isn't borrowing if the lead is one of its
+  nearest colors. A character's other colors take their chances, so give the most importance to the one
+  that matters most.
 - **Scenery.** Where 8 or more pixels of scenery share a cell with a character, each shows one of its
   own nearest colors or the scenery's main color, at any steadiness, so the tree doesn't turn red. The
   main color is the one that's nearest to the most of those pixels, and every color in a tie counts.
@@ -126,14 +129,15 @@ its 1s, and whose high half is the color of its 0s.
   other colors. The limit is that, behind a character, the smaller part of mixed scenery can take the
   larger part's color. Fewer than 8 pixels of scenery aren't worth a character's second color, so they
   may show that color, or in rare cases the lead.
-- **Outlines.** An outline pixel's own color is the first of its nearest. In a cell that has any, only
-  outline pixels vote for the lead, and each shows its own color or the lead, at any steadiness. The
-  second color and the other pixels are chosen as above, with that lead.
+- **Outlines.** In a cell that has any outline pixels, only they vote for the lead, and each shows its
+  own color or the lead, at any steadiness. The second color and the other pixels are chosen as above,
+  with that lead.
 - **Flicker.** A cell keeps its pair while that's within `steadiness` percent of the best. The default
-  is 12. In a cell with no character, a pixel keeps its color in the same way. In a cell with one, each
-  pixel takes the nearer of the two that it may show, and in a tie, the one that's earlier in the
-  palette. When a character leaves a cell, steadiness applies to the colors from before it came, and not
-  to those that it brought.
+  is 12. In a cell with no character, a pixel keeps its color in the same way. A cell with a character
+  only keeps its pair if it has more than two own colors, and never keeps a single pixel's color. Each
+  takes the nearer of the two that it may show, and in a tie, the one that's earlier in the palette.
+  When a character leaves a cell, steadiness applies to the colors from before it came, and not to
+  those that it brought.
 - **Order.** Cells are served by a priority that rises with importance, with how wrong they look, and
   with the square of their wait. Only the bytes that differ are written. A blinking cell doesn't keep
   its priority between blinks, so a blink that must be seen needs about as much importance as what it
@@ -165,6 +169,11 @@ with any panel or none, and whatever was drawn before.
   that changes back before it's written counts as served, so a blink may never be shown.
 - **Two colors come out exactly.** If a cell is drawn in at most two of the palette's colors, and isn't
   postponed, the next picture shows it just as it was drawn, whatever its importance.
+- **Two own colors both show.** If a cell has a character and at most two own colors, and isn't
+  postponed, the next picture shows every pixel in its own color.
+- **Pixels that are drawn alike look alike.** If a cell has a character, and isn't postponed, the next
+  picture shows the same color in any two of its pixels that have the same color and importance, and
+  are both outline pixels or both not. So a character can't wear away or smear within a cell.
 - **The tree doesn't turn red.** If 8 or more pixels of scenery share a cell with a character, and the
   cell isn't postponed, the next picture shows each in one of its own nearest colors or the scenery's
   main color. Either way, that's a nearest color of some of that scenery.
@@ -195,7 +204,7 @@ These hold for any sprite, at any position.
   side, the wrong number of bytes, or a cut that's empty or not wholly inside.
 
 The claims are in animator.stet, frame.stet and sprite.stet, and proved.stet has those that take
-several calls. fidelity.stet defines the three rules about colors, and proofs/ has the longer lemmas.
+several calls. fidelity.stet defines the five rules about colors, and proofs/ has the longer lemmas.
 
 ## What's only tested
 
@@ -206,8 +215,8 @@ animations.
   score, but the proofs would let a cell keep its old pair instead, however bad. So it's only tested
   that a cell that can't be exact comes out close to its source, and that a speck doesn't cost a
   character its second color. These are only tested too: how steadiness limits flicker, the penalty
-  for a pair without the lead, ties between pairs, what fewer than 8 pixels of scenery may borrow, and
-  that a short palette's spare indexes are never used.
+  for a pair without the lead, ties between pairs or between a pair's colors, what fewer than 8 pixels
+  of scenery may borrow, and that a short palette's spare indexes are never used.
 - **Scenery that changes behind a character.** It's tested that the character leaves no trace if the
   scenery changes once. If it changes several times, as in a fade, the character can leave a lasting
   mark. REVIEWS.md has that bug.

@@ -1,5 +1,8 @@
 // Chooses the two colors and the pattern that best stand for a cell's pixels.
 //
+// A pixel's own color is the first of its nearest. If a cell with a character has at most two of
+// those, each pixel shows its own. Any other cell gets its pair by score.
+//
 // A pair's score is the sum of each pixel's distance from the nearer of the two, and the lowest
 // score wins.
 //
@@ -21,10 +24,10 @@ part proofs/fit
 import ./cell { Cell }
 import ./distance { Distance, Tables, max_distance }
 import ./fidelity {
-  gap, has_character_and_scenery, is_copy, is_even, is_exact, is_first_nearest, is_lead,
-  is_left_out, is_main_color, is_nearest, is_outline_color, is_own_or_lead, is_scenery,
-  is_scenery_color, is_two_colored, is_voter, keeps_outline, keeps_own_colors, may_show, share_of, spares_scenery,
-  votes_for,
+  are_alike, has_two_own_colors, is_faithful, is_only_scenery, gap, has_character_and_scenery,
+  is_copy, is_even, is_exact, is_first_nearest, is_lead, is_left_out, is_main_color, is_nearest,
+  is_outline_color, is_own_or_lead, is_scenery, is_scenery_color, is_two_colored, is_voter,
+  keeps_outline, keeps_own_colors, may_show, share_of, spares_scenery, votes_for,
 }
 import ./frame { Patch, Pixel, cell_pixels, color_of, highest_importance, importance_of }
 import ./palette { ColorIndex, Palette, max_colors }
@@ -71,56 +74,97 @@ pub simd fn Fitter.fit(edit self, patch: Patch, current: Cell) -> Cell {
   claim is_even(result, patch)
   claim keeps_own_colors(result, patch, @tables.palette)
 
-  @prepare(patch)
-  (paper, ink) = @best_pair()
-  proof @best_is_perfect(paper, ink)
-  if not @should_keep_pair(current, ink, paper) {
-    return cheapest_form(@nearest_cell(ink, paper), current)
+  @measure(patch)
+  if highest_importance(patch) == 0 { return @fit_scenery(patch, current) }
+  choices = @nearest_colors()
+  if in_two_colors(choices) is some(cell) {
+    proof own_colors_are_faithful(cell, patch, @tables.palette, choices)
+    return cheapest_form(cell, current)
   }
 
-  // A pixel's old color may be from before the character moved, so it mustn't count.
-  if highest_importance(patch) > 0 {
-    return cheapest_form(@nearest_cell(current.ink, current.paper), current)
-  }
-
-  pattern = @steady_pattern(current)
-  if pattern == current.pattern { return current }
-  cheapest_form(Cell { ..current, pattern }, current)
+  proof third_choice_is_third_color(patch, @tables.palette, choices)
+  cheapest_form(@fit_character(patch, choices, current), current)
 }
 
-// Fills the scratch space for a patch.
-inline fn Fitter.prepare(edit self, patch: Patch) {
+inline fn Fitter.fit_scenery(edit self, patch: Patch, current: Cell) -> Cell {
+  proved require @is_measured(patch)
+  claim if is_two_colored(patch, @tables.palette) { is_exact(result, patch, @tables.palette) }
+
+  @penalties = [0; 2 * max_colors]
+  proof @scenery_has_perfect_pair(patch)
+  prove not @is_banned(0, 0)
+  (paper, ink) = @best_pair()
+  proof @best_is_perfect(paper, ink)
+  if @should_keep_pair(current, ink, paper) {
+    pattern = @steady_pattern(current)
+    if pattern == current.pattern { return current }
+    return cheapest_form(Cell { ..current, pattern }, current)
+  }
+
+  cheapest_form(@nearest_cell(ink, paper), current)
+}
+
+// The cell that gives each pixel its choice, if there are no more than two different ones.
+inline fn in_two_colors(choices: Choices) -> Cell? {
+  claim if result is some(cell) { shows_choices(cell, choices) } else { has_third_choice(choices) }
+
+  paper = choices[0]
+  ink = choices.first_where(choice => choice != paper) else paper
+  if choices.any(choice => choice != paper and choice != ink) { return none }
+  var pattern: u64 = 0
+  for at, choice in choices {
+    invariant every done in 0..at { has_bit(pattern, at - 1 - done) == (choices[done] != paper) }
+
+    pattern = (pattern <<% 1) | u64(choice != paper)
+  }
+
+  Cell { pattern, ink, paper }
+}
+
+// Steadiness can keep only the pair. A pixel's old color may be from before the character moved.
+inline fn Fitter.fit_character(edit self, patch: Patch, choices: Choices, current: Cell) -> Cell {
+  spec palette = (old @tables).palette
+
+  proved require @is_measured(patch) and are_choices(patch, palette, choices)
+  proved require not is_only_scenery(patch)
+
+  claim spares_scenery(result, patch, palette)
+  claim keeps_outline(result, patch, palette)
+  claim is_even(result, patch)
+
+  @prepare(patch, choices)
+  var (paper, ink) = @best_pair()
+  if @should_keep_pair(current, ink, paper) { (paper, ink) = (current.paper, current.ink) }
+  @nearest_cell(ink, paper)
+}
+
+// Adds the penalties and the bars for a patch that has a character.
+inline fn Fitter.prepare(edit self, patch: Patch, choices: Choices) {
+  proved require @is_measured(patch) and are_choices(patch, @tables.palette, choices)
+  proved require not is_only_scenery(patch)
+
   claim @is_ready()
   claim @never_flatters(patch) and @offers_nearest_colors(patch)
-  claim if is_two_colored(patch, @tables.palette) { @has_perfect_pair() }
   claim if has_character_and_scenery(patch) { @leaves_only_own_colors(patch) }
   claim if has_character_and_scenery(patch) { @bars_exactly(patch) }
   claim @bars_outline_exactly(patch) and @leaves_only_outline_colors(patch)
+  claim @is_alike_where_drawn_alike(patch)
 
-  @measure(patch)
-  @penalties = [0; 2 * max_colors]
-  if highest_importance(patch) > 0 {
-    choices = @nearest_colors()
-    lead = lead_color(patch, choices)
-    proof winner_is_lead(patch, @tables.palette, choices, lead)
-    @penalize_others(patch, choices, lead)
-    if scenery_count(patch) >= min_scenery {
-      floors = @scenery_floors(patch, choices, lead)
-      @bar_foreign_colors(patch, choices, floors)
-      proof @bars_follow_rule(patch, floors, lead)
-    } else {
-      @keep_from_scenery(patch, choices, lead)
-      prove not @is_banned(0, 0)
-    }
-
-    spec unprotected = self
-    if patch.outline != 0 { @protect_outline(patch, choices, lead) }
-    proof @outline_follows_rule(unprotected, patch, choices, lead)
-    proof @lead_is_in_perfect_pair(patch, choices, lead)
+  lead = lead_color(patch, choices)
+  proof winner_is_lead(patch, @tables.palette, choices, lead)
+  @penalize_others(patch, choices, lead)
+  if scenery_count(patch) >= min_scenery {
+    floors = @scenery_floors(patch, choices, lead)
+    @bar_foreign_colors(patch, choices, floors)
+    proof @bars_follow_rule(patch, floors, lead)
   } else {
-    proof @scenery_has_perfect_pair(patch)
+    @keep_from_scenery(patch, choices, lead)
     prove not @is_banned(0, 0)
   }
+
+  spec unprotected = self
+  if patch.outline != 0 { @protect_outline(patch, choices, lead) }
+  proof @outline_follows_rule(unprotected, patch, choices, lead)
 }
 
 inline fn Fitter.measure(edit self, patch: Patch) {

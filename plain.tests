@@ -155,8 +155,16 @@ fn cell_with(indexes: [Int]) -> Cell {
   Cell { pattern, ink: u8(ink), paper: u8(paper) }
 }
 
+// Each dot's own color, if the cell has a character and at most two of those.
+pub fn own_looks(dots: [Dot], colors: [Color]) -> List<Int>? {
+  own = dots.map(dot => own_color(dot, colors))
+  if dots.any(dot => dot.importance > 0) and Set.of(own).size <= 2 { own } else { none }
+}
+
 // What a cell should look like next.
 pub fn fit(dots: [Dot], colors: [Color], current: Cell, steadiness: u8) -> List<Int> {
+  if own_looks(dots, colors) is some(own) { return own }
+
   // Any index past the palette's end means its first color.
   table = errors(dots, List.filled_by(16, i => colors[if i < colors.size { i } else { 0 }]))
   (a, b) = table.best_pair()

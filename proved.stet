@@ -3,8 +3,8 @@
 
 import ./animator { Animator }
 import ./fidelity {
-  are_alike, has_character_and_scenery, has_two_own_colors, is_first_nearest, is_only_scenery, is_outline_color, is_own_or_lead,
-  is_scenery_color, is_two_colored, may_show,
+  are_alike, has_character_and_scenery, has_two_own_colors, is_first_nearest, is_only_scenery,
+  is_outline_color, is_own_or_lead, is_scenery_color, is_two_colored, may_show,
 }
 import ./frame { Frame, Patch, cell_pixels }
 import ./machine { Machine }

@@ -152,7 +152,9 @@ fn check_cell(setup: Setup, before: Seen, after: Seen, edit place: Place) {
   check_scenery(after.dots, setup.colors, looks)
   check_outline(after.dots, setup.colors, looks)
   check_evenness(after.dots, looks)
-  check_own_colors(after.dots, setup.colors, looks)
+
+  // Rule 14.
+  if plain.own_looks(after.dots, setup.colors) is some(own) { expect looks == own }
 }
 
 // Rule 7. This says what scenery may show, and knows nothing of how a pair is chosen.
@@ -188,13 +190,6 @@ fn check_evenness(dots: [Dot], looks: [Int]) {
     first = dots.find(dot) else panic("a list has its own items")
     expect looks[at] == looks[first]
   }
-}
-
-// Rule 14.
-fn check_own_colors(dots: [Dot], colors: [Color], looks: [Int]) {
-  if dots.all(dot => dot.importance == 0) { return }
-  own_colors = dots.map(dot => plain.own_color(dot, colors))
-  if Set.of(own_colors).size <= 2 { expect looks == own_colors }
 }
 
 test "any animation keeps every rule" (setup: Setup, seed: u32) {

@@ -35,6 +35,47 @@ spec fn are_choices(patch: Patch, palette: Palette, choices: Choices) -> Bool {
   every at, pixel in patch.pixels { is_first_nearest(pixel, palette, choices[at]) }
 }
 
+spec fn shows_choices(cell: Cell, choices: Choices) -> Bool {
+  every at, choice in choices { cell.color_at(at) == choice }
+}
+
+spec fn has_third_choice(choices: Choices) -> Bool {
+  every a: ColorIndex {
+    every b: ColorIndex {
+      any choice in choices { choice != a and choice != b }
+    }
+  }
+}
+
+proof fn own_colors_are_faithful(cell: Cell, patch: Patch, palette: Palette, choices: Choices) {
+  require are_choices(patch, palette, choices), shows_choices(cell, choices)
+
+  claim is_faithful(cell, patch, palette)
+
+  if is_two_colored(patch, palette) {
+    prove every at, pixel in patch.pixels { palette.color(choices[at]) == color_of(pixel) }
+  }
+
+  prove every a in 0..cell_pixels {
+    every b in 0..cell_pixels {
+      if patch.pixels[a] == patch.pixels[b] { choices[a] == choices[b] }
+    }
+  }
+}
+
+proof fn third_choice_is_third_color(patch: Patch, palette: Palette, choices: Choices) {
+  require are_choices(patch, palette, choices), has_third_choice(choices)
+
+  claim not has_two_own_colors(patch, palette)
+  claim not is_two_colored(patch, palette)
+
+  if is_two_colored(patch, palette) {
+    other = choices.first_where(choice => choice != choices[0]) else choices[0]
+    prove every at, pixel in patch.pixels { palette.color(choices[at]) == color_of(pixel) }
+    prove every choice in choices { choice == choices[0] or choice == other }
+  }
+}
+
 // A color's votes from the first few pixels.
 spec fn tally(patch: Patch, choices: Choices, k: Int, pixels: Int) -> Int {
   require 0 <= pixels <= cell_pixels
@@ -378,6 +419,16 @@ spec fn Fitter.leaves_only_own_colors(self, patch: Patch) -> Bool {
   }
 }
 
+spec fn Fitter.is_alike_where_drawn_alike(self, patch: Patch) -> Bool {
+  every a in 0..cell_pixels {
+    every b in 0..cell_pixels {
+      every k in 0..max_colors {
+        if are_alike(patch, a, b) { @distances[a][k] == @distances[b][k] }
+      }
+    }
+  }
+}
+
 // The lowest bits of the masks are for the first few pixels.
 spec fn Fitter.are_masks(self, may_be_ink: u64, must_be_ink: u64, cell: Cell, pixels: Int) -> Bool {
   every at, row in @distances {
@@ -444,23 +495,6 @@ proof fn Fitter.scenery_has_perfect_pair(self, patch: Patch) {
   require @is_measured(patch), every k in 0..max_colors { @penalties[k] == 0 }
 
   claim if is_two_colored(patch, @tables.palette) { @has_perfect_pair() }
-}
-
-// The lead is one of the two colors, so it pays no penalty, and no pixel is kept from its own.
-proof fn Fitter.lead_is_in_perfect_pair(self, patch: Patch, choices: Choices, lead: ColorIndex) {
-  spec palette = @tables.palette
-
-  require are_choices(patch, palette, choices), choices.has(lead), @penalties[lead] == 0
-  require @offers_nearest_colors(patch)
-
-  claim if is_two_colored(patch, palette) { @has_perfect_pair() }
-
-  if is_two_colored(patch, palette) {
-    other = choices.first_where(choice => choice != lead) else lead
-    prove every at, pixel in patch.pixels { palette.color(choices[at]) == color_of(pixel) }
-
-    prove @is_perfect(lead, other)
-  }
 }
 
 // No score is below 0, so if any pair is perfect, the best one is.
