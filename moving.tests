@@ -89,3 +89,29 @@ test "one pixel doesn't recolor scenery that's as near to its color as to anothe
   speck = Square { left: 3, top: 3, side: 1, color, importance: 100 }
   expect picture_of(edit animator, scenery, [speck]) == exactly(shown, [speck])
 }
+
+// Steps a screen of three cells from plain white through these grays, with a character in the
+// middle one. It then leaves, and this returns the colors that are shown.
+fn after_fade(levels: [Int], steadiness: u8) -> Set<Color> {
+  machine = Machine.new(24, 8)
+  var animator = Animator.new(machine, Palette.cga(), 27, steadiness), gray: Color = 0xffffff
+  character = Square { left: 10, top: 2, side: 4, color: red, importance: 100 }
+  _ = animator.step(scene(machine, gray))
+  for level in levels {
+    gray = u32(level) * 0x010101
+    _ = animator.step(scene(machine, gray, [character]))
+  }
+
+  Set.of(picture_of(edit animator, gray, []))
+}
+
+test "a character leaves no footprint on a fade of two frames" {
+  expect after_fade([0xaa, 0x7e], steadiness: 12) == Set.of([light_gray])
+  expect after_fade([0xaa, 0x7e], steadiness: 0) == Set.of([dark_gray])
+}
+
+test "a character leaves no footprint on a slow fade" {
+  levels = List.filled_by(26, at => 0xfb - 5 * at)
+  expect levels.last() == 0x7e
+  expect after_fade(levels, steadiness: 12) == Set.of([light_gray])
+}
