@@ -34,6 +34,9 @@
     both not.
 14. Once it's written, a cell with a character and at most two own colors shows every pixel in its own
     color, whatever it showed before. A pixel's own color is the first of its nearest.
+15. A character that never hides a whole cell of plain scenery leaves no footprint on a fade to another
+    color, if nothing is postponed. If the scenery ends as it began, rule 8 applies instead. Any scenery
+    that changes only once shows no trace either.
 
 ## Other rules
 - The allowance counts only the bytes that are written to video memory. The address and the time that

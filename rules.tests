@@ -4,7 +4,7 @@
 import random
 import ./cell { Cell }
 import ./plain { Dot, Place }
-import ./twocolor { Animator, Color, Frame, Machine, Palette, Sprite, Write, rgb }
+import ./twocolor { Animator, Color, ColorIndex, Frame, Machine, Palette, Sprite, Write, rgb }
 
 type Cells = Int where 1 <= it <= 3
 type Speed = Int where 1 <= it <= 3
@@ -492,5 +492,95 @@ test "any scenery looks the same whether or not characters have passed" (
     _ = visited.step(scenery)
     _ = alone.step(scenery)
     expect visited.hold().shown.pixels == alone.hold().shown.pixels
+  }
+}
+
+fn blend(a: Color, b: Color, percent_of_a: Int) -> Color {
+  levels = [16, 8, 0].map(shift => {
+    (from_a, from_b) = (Int(u8.wrap(a >> shift)), Int(u8.wrap(b >> shift)))
+    u8((from_a * percent_of_a + from_b * (100 - percent_of_a)) / 100)
+  })
+
+  rgb(levels[0], levels[1], levels[2])
+}
+
+// A few colors, and paints that are mostly about halfway between two, where steadiness decides.
+fn colors_and_shades(edit rng: random.Rng) -> (Colors, List<Color>) {
+  colors: Colors = List.filled_by(2 + rng.below(4), _ => coarse_color(edit rng))
+  shades: List<Color> = List.filled_by(5, _ => {
+    (a, b) = (colors[rng.below(colors.size)], colors[rng.below(colors.size)])
+    if rng.below(3) == 0 { a } else { blend(a, b, 40 + rng.below(21)) }
+  })
+
+  (colors, shades)
+}
+
+// A cell of one paint. If it may be mixed, its first few pixels often have another.
+fn wall(paints: [Color], may_be_mixed: Bool, edit rng: random.Rng) -> Frame {
+  var frame = Frame.new(Machine.new(8, 8), paints[rng.below(paints.size)])
+  if may_be_mixed and rng.below(2) == 0 {
+    paint = paints[rng.below(paints.size)]
+    for at in 0..1 + rng.below(32) { frame.set(at % 8, at / 8, paint) }
+  }
+
+  frame
+}
+
+// Covers a cell's first few pixels, or its last few, with a character.
+fn covered(scenery: Frame, count: Int, paints: [Color], edit rng: random.Rng) -> Frame {
+  var frame = copy scenery
+  (start, importance) = (if rng.below(4) == 0 { 64 - count } else { 0 }, u8(1 + rng.below(255)))
+  for at in start..start + count {
+    frame.set(at % 8, at / 8, paints[rng.below(paints.size)], importance)
+  }
+
+  frame
+}
+
+fn picture_after(edit animator: Animator, frame: Frame) -> List<ColorIndex> {
+  _ = animator.step(frame)
+  animator.hold().shown.pixels
+}
+
+// Rule 15, and rule 8 where the scenery ends as it began.
+test "any plain scenery looks as if no character had come, however often it changes" (seed: u32) {
+  var rng = random.new(seed)
+  (colors, shades) = colors_and_shades(edit rng)
+  steadiness = each(u8(0), 12, 50, 255)
+  var visited = Animator.new(Machine.new(8, 8), Palette.new(colors), 9, steadiness)
+  var alone = copy visited
+  var color_before = colors[0]
+  var picture_before = List<ColorIndex>.filled(64, 0)
+  for _ in 0..40 {
+    scenery = wall(shades, false, edit rng)
+    unvisited = picture_after(edit alone, scenery)
+    if rng.below(3) > 0 {
+      _ = visited.step(covered(scenery, 1 + rng.below(63), shades, edit rng))
+      continue
+    }
+
+    picture = picture_after(edit visited, scenery)
+    expect picture == if scenery.color(0, 0) == color_before { picture_before } else { unvisited }
+    (color_before, picture_before) = (scenery.color(0, 0), picture)
+  }
+}
+
+// The character often hides all of the scenery, or just the part that keeps it from being plain.
+test "any scenery that changes once behind a character looks as if none had come" (seed: u32) {
+  var rng = random.new(seed)
+  (colors, shades) = colors_and_shades(edit rng)
+  steadiness = each(u8(0), 12, 50, 255)
+  var visited = Animator.new(Machine.new(8, 8), Palette.new(colors), 9, steadiness)
+  var alone = copy visited, before = Frame.new(visited.machine, colors[0])
+  for _ in 0..12 {
+    after = wall(shades, true, edit rng)
+    for scenery in [before, copy after] {
+      for _ in 0..rng.below(3) {
+        _ = visited.step(covered(scenery, min(1 + rng.below(80), 64), shades, edit rng))
+      }
+    }
+
+    expect picture_after(edit visited, after) == picture_after(edit alone, after)
+    before = after
   }
 }
