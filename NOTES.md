@@ -49,6 +49,8 @@
   comes to need no write, it counts as served, so a brief change may never be shown.
 - A change of importance alone counts as a change of a cell's source. So does a pixel's becoming or
   ceasing to be an outline pixel.
+- If plain scenery changes behind a character and ends as it began, the cell looks as it did before,
+  which may differ from its neighbors. It rejoins them at the next change to a plain color.
 - Erasing a character is as urgent as drawing it was.
 - An important pixel votes for the first of its nearest colors, and of colors with equal votes, the
   first in the palette is the lead. In a cell that has an outline pixel, only outline pixels vote.

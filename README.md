@@ -136,8 +136,13 @@ its 1s, and whose high half is the color of its 0s.
   is 12. In a cell with no character, a pixel keeps its color in the same way. A cell with a character
   only keeps its pair if it has more than two own colors, and never keeps a single pixel's color. Each
   takes the nearer of the two that it may show, and in a tie, the one that's earlier in the palette.
-  When a character leaves a cell, steadiness applies to the colors from before it came, and not to
-  those that it brought.
+- **Traces.** When a character leaves a cell, steadiness never applies to the colors that it brought.
+  Scenery that ends exactly as it was before the character came looks just as it did then. Plain
+  scenery, which is all one color, is followed as it changes behind a character, so a fade ends as it
+  would have with none. The limit is that the frames can't say what a character hides. So a frame in
+  which the cell's scenery is mixed or wholly hidden is passed over, and scenery that ends mixed is
+  fitted as if it had changed in one step. If such scenery changes several times behind a character,
+  the cell can be left with other colors than its neighbors, within what steadiness allows.
 - **Order.** Cells are served by a priority that rises with importance, with how wrong they look, and
   with the square of their wait. Only the bytes that differ are written. A blinking cell doesn't keep
   its priority between blinks, so a blink that must be seen needs about as much importance as what it
@@ -218,8 +223,8 @@ animations.
   for a pair without the lead, ties between pairs or between a pair's colors, what fewer than 8 pixels
   of scenery may borrow, and that a short palette's spare indexes are never used.
 - **Scenery that changes behind a character.** It's tested that the character leaves no trace if the
-  scenery changes once. If it changes several times, as in a fade, the character can leave a lasting
-  mark. REVIEWS.md has that bug.
+  scenery changes once, or if it's plain, never wholly hidden and fades to another color. Both are for
+  a cell that's never postponed.
 - **The rest of the order.** The proofs would let a frame serve just one cell. It's only tested that
   the others are served by priority while there's room, that a cell takes as few bytes as it can, and
   how importance and wrongness add to its priority. So is which cell goes ahead of a panel after a long

@@ -30,7 +30,7 @@ import ./fidelity {
   keeps_outline, keeps_own_colors, may_show, share_of, spares_scenery, votes_for,
 }
 import ./frame { Patch, Pixel, cell_pixels, color_of, highest_importance, importance_of }
-import ./palette { ColorIndex, Palette, max_colors }
+import ./palette { Color, ColorIndex, Palette, max_colors }
 
 // Color k is paired with color k + turn, around the palette. Half a circle of turns reaches every
 // pair, and each turn scores 16 pairs at once in the lanes of a vector.
@@ -104,17 +104,34 @@ inline fn Fitter.fit_scenery(edit self, patch: Patch, current: Cell) -> Cell {
   cheapest_form(@nearest_cell(ink, paper), current)
 }
 
+// Returns a cell that looks as `fit` would make it for plain scenery, in a fraction of the time.
+pub inline fn Fitter.fit_plain(self, color: Color, current: Cell) -> Cell {
+  distances = @tables.distances(color)
+  var own: ColorIndex = 0
+  for k in 1..max_colors {
+    if distances[k] < distances[own] { own = u8(k) }
+  }
+
+  (ink, paper) = (distances[current.ink], distances[current.paper])
+  if not @is_good_enough(min(ink, paper), distances[own]) { return Cell { ink: own, paper: own } }
+  if @is_good_enough(max(ink, paper), min(ink, paper)) { return current }
+  nearer = if ink < paper { current.ink } else { current.paper }
+  Cell { ink: nearer, paper: nearer }
+}
+
 // The cell that gives each pixel its choice, if there are no more than two different ones.
 inline fn in_two_colors(choices: Choices) -> Cell? {
   claim if result is some(cell) { shows_choices(cell, choices) } else { has_third_choice(choices) }
 
   paper = choices[0]
-  ink = choices.first_where(choice => choice != paper) else paper
-  if choices.any(choice => choice != paper and choice != ink) { return none }
-  var pattern: u64 = 0
+  var ink = paper, pattern: u64 = 0
   for at, choice in choices {
     invariant every done in 0..at { has_bit(pattern, at - 1 - done) == (choices[done] != paper) }
+    invariant choices.has(ink)
+      and every done in 0..at { choices[done] == paper or choices[done] == ink }
 
+    if ink == paper { ink = choice }
+    if choice != paper and choice != ink { return none }
     pattern = (pattern <<% 1) | u64(choice != paper)
   }
 

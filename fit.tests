@@ -117,6 +117,19 @@ test "steadiness agrees with the plain version" (colors: Colors, seed: u32, stea
   }
 }
 
+test "plain scenery looks the same by the short way" (
+  colors: Colors,
+  color: Color,
+  current: Cell,
+  steadiness: u8,
+) {
+  palette = Palette.new(colors)
+  expect plain.looks(Fitter.new(Tables.new(palette), steadiness).fit_plain(color, current))
+    == plain.looks(
+      fitted(List.filled(64, Dot { color, importance: 0 }), current, palette, steadiness)
+    )
+}
+
 fn gray(level: u8) -> List<Dot> {
   List.filled(32, Dot { color: u32(level) * 0x010101, importance: 0 })
 }

@@ -226,6 +226,10 @@ pub data Place {
   // Its latest source with no character, and what it wanted then.
   scenery: List<Dot>,
   scenery_looks: List<Int> = List.filled(64, 0),
+
+  // The colors of plain scenery since that changed behind a character, and the cell before them.
+  fade: List<Color> = [],
+  before_fade: Cell = Cell {},
 }
 
 pub fn Place.new(colors: [Color]) -> Place {
@@ -236,14 +240,55 @@ pub fn Place.priority(self) -> Int { @history.sum() + @history.size * @history.s
 
 pub fn Place.redraw(edit self, dots: [Dot], colors: [Color], current: Cell, steadiness: u8) {
   @wanted_importance = dots.map(dot => dot.importance).max() else panic("a cell has pixels")
-  has_left = @shown_importance > 0 and @wanted_importance == 0
-  steady = if has_left { cell_with(@scenery_looks) } else { current }
-  @wanted = if dots == @scenery { @scenery_looks } else { fit(dots, colors, steady, steadiness) }
-  if @wanted_importance == 0 { (@scenery, @scenery_looks) = (dots, @wanted) }
+  has_character = @wanted_importance > 0
+  if @fade.is_empty() {
+    @before_fade = if @shown_importance > 0 { cell_with(@scenery_looks) } else { current }
+  }
+
+  paints = Set.of(dots.filter(dot => dot.importance == 0).map(dot => dot.color)).keys()
+  has_changed =
+    List.filled_by(64, at => dots[at].importance == 0 and dots[at] != @scenery[at]).has(true)
+  if paints.size == 1 and (not @fade.is_empty() or (has_character and has_changed)) {
+    @fade.push(paints[0])
+  }
+
+  if has_character {
+    @wanted = fit(dots, colors, current, steadiness)
+  } else {
+    if paints.size > 1 { @fade.clear() }
+    if dots != @scenery {
+      @scenery_looks = @looks_after_fade(dots, colors, current, steadiness)
+      @scenery = dots
+      @fade.clear()
+    }
+
+    @wanted = @scenery_looks
+  }
 
   var difference = 0
   for at, index in looks(current) { difference += distance(colors[index], colors[@wanted[at]]) }
   @urgency = (1 + max(@shown_importance, @wanted_importance)) * (1 + difference.isqrt() / 16)
+}
+
+// Plays the fade again with no character, or if there's none, goes straight to the new scenery.
+fn Place.looks_after_fade(
+  self,
+  dots: [Dot],
+  colors: [Color],
+  current: Cell,
+  steadiness: u8,
+) -> List<Int> {
+  if @fade.is_empty() {
+    steady = if @shown_importance > 0 { cell_with(@scenery_looks) } else { current }
+    return fit(dots, colors, steady, steadiness)
+  }
+
+  var cell = @before_fade
+  for color in @fade {
+    cell = cell_with(fit(List.filled(64, Dot { color, importance: 0 }), colors, cell, steadiness))
+  }
+
+  looks(cell)
 }
 
 pub fn Place.serve(edit self) {

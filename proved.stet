@@ -148,7 +148,7 @@ pub fn pictures_around_visit(
   proof found.wants_backdrop(first, column, row, patch)
   proof found.picture_shows_cell(before, column, row)
   for next in visit {
-    invariant animator.backdrop(column, row) == found.backdrop(column, row)
+    invariant animator.backdrop(column, row).has_scenery_of(found.backdrop(column, row))
 
     if next is some(source) {
       spec earlier = animator

@@ -584,3 +584,27 @@ test "any scenery that changes once behind a character looks as if none had come
     before = after
   }
 }
+
+test "any scenery that changes behind a character is fitted as the plain version fits it" (
+  seed: u32,
+) {
+  set_time_limit(120s)
+  var rng = random.new(seed)
+  (colors, shades) = colors_and_shades(edit rng)
+  setup = Setup { columns: 1, rows: 1, speed: 1, allowance: 9, colors, steadiness: 50 }
+  machine = Machine.new(8, 8, setup.blank_lines(), setup.speed)
+  var animator = Animator.new(machine, Palette.new(colors), setup.allowance, setup.steadiness)
+  var screen = Screen { setup, memory: List.filled(9, u8(0)) }
+  var frame = Frame.new(machine, colors[0]), place = Place.new(colors)
+  for _ in 0..20 {
+    before = Seen { dots: dots_in(frame, 0, 0), cell: screen.cell(0, 0), priority: 0 }
+    frame = wall(shades, true, edit rng)
+    if rng.below(3) > 0 {
+      frame = covered(frame, min(1 + rng.below(80), 64), shades, edit rng)
+    }
+
+    _ = screen.play(animator.step(frame).writes)
+    after = Seen { dots: dots_in(frame, 0, 0), cell: screen.cell(0, 0), priority: 0 }
+    check_cell(setup, before, after, edit place)
+  }
+}

@@ -1,7 +1,7 @@
 // Times the animator on a still picture, a moving character and noise, which is the worst case.
 
 import random
-import twocolor { Animator, Frame, Machine, Palette, Sprite }
+import twocolor { Animator, Color, Frame, Machine, Palette, Sprite }
 
 fn noise(machine: Machine, seed: Int, has_importance: Bool) -> Frame {
   var rng = random.new(seed), frame = Frame.new(machine, 0)
@@ -46,6 +46,16 @@ fn with_outlines(take characters: Frame) -> Frame {
   frame
 }
 
+// Plain scenery, with three colors of a character in each cell.
+fn crowd(machine: Machine, scenery: Color) -> Frame {
+  var frame = Frame.new(machine, scenery)
+  for y in 0..frame.height by 8 {
+    for x in 0..frame.width { frame.set(x, y, 0xaa << (x % 3 * 8), importance: 100) }
+  }
+
+  frame
+}
+
 // The source alternates between two frames, for about 200 million pixels in all.
 fn measure(name: Str, machine: Machine, frames: [Frame; 2]) {
   var animator = Animator.new(machine, Palette.cga(), machine.memory_size()), bytes = 0
@@ -63,6 +73,7 @@ fn main() {
     still = noise(machine, 1, false)
     measure("still", machine, [copy still, copy still])
     measure("character", machine, [with_character(still, 40), with_character(still, 43)])
+    measure("crowd on a fade", machine, [crowd(machine, 0x7e7e7e), crowd(machine, 0x7d7d7d)])
     measure("noise", machine, [still, noise(machine, 2, false)])
     measure("important noise", machine, [noise(machine, 1, true), noise(machine, 2, true)])
     measure("mixed noise", machine, [

@@ -79,7 +79,7 @@ internal proof fn Animator.wants_backdrop(
   source.has_one_patch(column, row, @sources[index], patch)
 }
 
-// A frame that has a character in a cell, or the same scenery, leaves the cell's backdrop alone.
+// A frame that has a character in a cell, or the same scenery, leaves the backdrop's scenery alone.
 internal proof fn Animator.keeps_backdrop(
   self,
   before: Animator,
@@ -92,7 +92,7 @@ internal proof fn Animator.keeps_backdrop(
   require source.has_character(column, row)
     or source.has_patch(column, row, before.backdrop(column, row).patch)
 
-  claim @backdrop(column, row) == before.backdrop(column, row)
+  claim @backdrop(column, row).has_scenery_of(before.backdrop(column, row))
 
   index = row * @machine.columns + column
   prove source.has_patch(column, row, @sources[index])
