@@ -58,8 +58,9 @@ test "BadPalette gives the limits and the size" {
 }
 
 test "BadMachine gives the limit that was broken" {
-  expect message_of(() => Machine.new(12, 8))
-    == "the width and height must be multiples of 8, up to 65536"
+  (width, height) = each((0, 8), (8, 0), (-8, 8), (12, 8))
+  expect message_of(() => Machine.new(width, height))
+    == "the width and height must be multiples of 8, from 8 to 65536"
   expect message_of(() => Machine.new(8, 8, blank_lines: 0))
     == "blank_lines and writes_per_line must be from 1 to 1073741824"
   expect message_of(() => Machine.new(8, 8, blank_lines: 4, writes_per_line: 2))
