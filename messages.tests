@@ -78,3 +78,36 @@ test "BadWrite gives the write's position and its fault" {
   expect message_of(() => unit.scan(good + [Write { tick: 20, address: 9, value: 7 }]))
     == "write {at} has an address that's outside video memory"
 }
+
+// The number that follows some words, if the message has them.
+fn number_after(words: Str, message: Str) -> Int? {
+  rest = try message.cut_text(words).1
+  (try rest.words().first()).trim_suffix(",").to_int()
+}
+
+// Whether a number is all that a message asks for.
+fn obeys(number: Int, message: Str) -> Bool {
+  number >= (number_after("from ", message) else Int.min_value())
+    and number <= (number_after(" to ", message) else Int.max_value())
+    and number % (number_after("multiples of ", message) else 1) == 0
+}
+
+test "any number that's refused breaks a limit that its message gives" (offset: i8) {
+  number = each(0, 1 << 16, 1 << 30) + Int(offset) * each(1, 8)
+  messages = [
+    message_of(() => Machine.new(number, 8)),
+    message_of(() => Machine.new(8, number)),
+    message_of(() => Machine.new(8, 8, blank_lines: number)),
+    message_of(() => Machine.new(8, 8, writes_per_line: number)),
+    message_of(() => Sprite.from_rgba(number, 1, List.filled(4 * number.clamp(0, 1 << 16), u8(0)))),
+    if 0 <= number < 200 {
+      message_of(() => Palette.new(List<Color>.filled(number, 0)))
+    } else {
+      none
+    },
+  ]
+
+  for refusal in messages {
+    if refusal is some(message) { expect not obeys(number, message) }
+  }
+}
