@@ -64,8 +64,8 @@
   color is as far from it as white is from black, or if the whole cell already shows the lead and
   steadiness covers the difference.
 - A cell that becomes one color gets that color as both ink and paper, and keeps its old pattern.
-- A screen's sides are multiples of 8, up to 65,536 pixels. A machine is refused if its blank lines
-  are too short to write one whole cell.
+- A screen's sides are multiples of 8, from 8 to 65,536 pixels. A machine is refused if its blank
+  lines are too short to write one whole cell.
 - `frame.set` ignores a pixel that's outside the frame.
 - A cut's border makes an edge, even where the sheet was solid beyond it.
 - A sprite with a bad side is refused for that, whatever its number of bytes.

@@ -33,7 +33,8 @@ pub type BadMachine = size | timing | short_blank
 BadMachine is Shown {
   fn text(self) -> Text {
     match self {
-      :size => "the width and height must be multiples of {cell_side}, up to {max_side}"
+      :size =>
+        "the width and height must be multiples of {cell_side}, from {cell_side} to {max_side}"
       :timing => "blank_lines and writes_per_line must be from 1 to {max_timing}"
       :short_blank => "the blank lines must leave time to write a cell's {cell_bytes} bytes"
     }
