@@ -1,17 +1,12 @@
 # Notes
 
-## Open question
-- May a busy panel keep the rest of the screen waiting forever? Its ticket puts the panel's cells
-  first without exception, but rule 3 says that every cell is served in the end. Rule 3 is kept: while
-  some cell has waited at least 2,048 frames longer than the panel's first in line, one cell a frame
-  goes ahead of the panel. README.md says which.
-
 ## Rules that must always hold
 1. I never see a half-written cell: its new pattern never appears with its old colors, nor the
    other way around.
 2. A frame's updates never take more bytes than I allowed, or more time than the frame has.
 3. A cell that's postponed grows in priority with every frame, and is served in the end, however
-   busy the rest of the screen is.
+   busy the rest of the screen is. That includes a busy panel, by the exception that README.md gives
+   for a wait of 2,048 frames.
 4. A cell that I drew in at most two of the palette's colors comes out exactly as I drew it, once
    it's written.
 5. The frames that I'm given are the ones that the video unit shows when it gets those updates.
@@ -28,7 +23,7 @@
 11. Of two cells that come to need a write in the same frame, the one in my panel is offered the room
     first, whatever is drawn in either.
 12. An animator that never has a panel gives the same writes, pictures and priorities as it did before
-    there were panels, about as fast. That gives way to the later rules about a character's cell.
+    there were panels, about as fast, except for the colors of cells that have had a character.
 13. My character doesn't wear away or smear: once it's written, a cell with a character shows the same
     color in any two pixels that have the same color and importance, and are both outline pixels or
     both not.
