@@ -52,10 +52,6 @@ proof fn own_colors_are_faithful(cell: Cell, patch: Patch, palette: Palette, cho
 
   claim is_faithful(cell, patch, palette)
 
-  if is_two_colored(patch, palette) {
-    prove every at, pixel in patch.pixels { palette.color(choices[at]) == color_of(pixel) }
-  }
-
   prove every a in 0..cell_pixels {
     every b in 0..cell_pixels {
       if patch.pixels[a] == patch.pixels[b] { choices[a] == choices[b] }
@@ -71,7 +67,6 @@ proof fn third_choice_is_third_color(patch: Patch, palette: Palette, choices: Ch
 
   if is_two_colored(patch, palette) {
     other = choices.first_where(choice => choice != choices[0]) else choices[0]
-    prove every at, pixel in patch.pixels { palette.color(choices[at]) == color_of(pixel) }
     prove every choice in choices { choice == choices[0] or choice == other }
   }
 }
