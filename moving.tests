@@ -115,3 +115,14 @@ test "a character leaves no footprint on a slow fade" {
   expect levels.last() == 0x7e
   expect after_fade(levels, steadiness: 12) == Set.of([light_gray])
 }
+
+test "a fade that comes back to its start looks as it did, and is followed again from there" {
+  var animator = Animator.new(Machine.new(8, 8), Palette.cga(), 9)
+  character = Square { left: 2, top: 2, side: 4, color: red, importance: 100 }
+  expect picture_of(edit animator, 0x7e7e7e, []) == exactly(dark_gray, [])
+  _ = picture_of(edit animator, light_gray, [character])
+  expect picture_of(edit animator, 0x7e7e7e, []) == exactly(dark_gray, [])
+
+  // With no character, steadiness would have kept light gray all along.
+  expect picture_of(edit animator, 0x7f7f7f, []) == exactly(light_gray, [])
+}
