@@ -178,7 +178,7 @@ with any panel or none, and whatever was drawn before.
   postponed, the next picture shows every pixel in its own color.
 - **Pixels that are drawn alike look alike.** If a cell has a character, and isn't postponed, the next
   picture shows the same color in any two of its pixels that have the same color and importance, and
-  are both outline pixels or both not. So a character can't wear away or smear within a cell.
+  are both outline pixels or both not.
 - **The tree doesn't turn red.** If 8 or more pixels of scenery share a cell with a character, and the
   cell isn't postponed, the next picture shows each in one of its own nearest colors or the scenery's
   main color. Either way, that's a nearest color of some of that scenery.
