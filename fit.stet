@@ -24,8 +24,8 @@ part proofs/fit
 import ./cell { Cell }
 import ./distance { Distance, Tables, max_distance }
 import ./fidelity {
-  are_alike, has_two_own_colors, is_faithful, is_only_scenery, gap, has_character_and_scenery,
-  is_copy, is_even, is_exact, is_first_nearest, is_lead, is_left_out, is_main_color, is_nearest,
+  are_alike, gap, has_character_and_scenery, has_two_own_colors, is_copy, is_even, is_exact,
+  is_faithful, is_first_nearest, is_lead, is_left_out, is_main_color, is_nearest, is_only_scenery,
   is_outline_color, is_own_or_lead, is_scenery, is_scenery_color, is_two_colored, is_voter,
   keeps_outline, keeps_own_colors, may_show, share_of, spares_scenery, votes_for,
 }
@@ -104,7 +104,8 @@ inline fn Fitter.fit_scenery(edit self, patch: Patch, current: Cell) -> Cell {
   cheapest_form(@nearest_cell(ink, paper), current)
 }
 
-// Returns a cell that looks as `fit` would make it for plain scenery, in a fraction of the time.
+// Returns a cell that looks as `fit` would make it for plain scenery, in a fraction of the time. It
+// has to follow any change to the rules in `fit_scenery`.
 pub inline fn Fitter.fit_plain(self, color: Color, current: Cell) -> Cell {
   distances = @tables.distances(color)
   var own: ColorIndex = 0
