@@ -7,31 +7,28 @@
 3. A cell that's postponed grows in priority with every frame, and is served in the end, however
    busy the rest of the screen is. That includes a busy panel, by the exception that README.md gives
    for a wait of 2,048 frames.
-4. A cell that I drew in at most two of the palette's colors comes out exactly as I drew it, once
-   it's written.
+4. Two colors always fit: once it's written, a cell that I drew in at most two of the palette's
+   colors comes out exactly as I drew it, and a cell with a character and at most two own colors
+   shows every pixel in its own color, whatever it showed before. A pixel's own color is the first
+   of its nearest.
 5. The frames that I'm given are the ones that the video unit shows when it gets those updates.
 6. What stands still doesn't flicker: a cell that has been served isn't written again until I
    change it.
 7. My character doesn't turn the tree red: where 8 or more pixels of scenery share a cell with it,
-   each shows one of its own nearest colors or the scenery's main color, once the cell is written.
+   each shows one of its nearest colors or the scenery's main color, once the cell is written.
    README.md says which colors those are.
 8. My character leaves no trace: once it has left a cell and the cell is written, the same scenery
-   looks just as it did before the character came.
+   looks just as it did before the character came. If nothing is postponed, scenery that ends up
+   different looks as it would have with no character, provided that it changed only once, or was
+   plain throughout and never wholly hidden.
 9. My outline never breaks: once a cell is written, each outline pixel shows its own color, or that
    of the outline that won the cell's vote. If all of them have one own color, they all show it.
 10. Drawing a sprite changes only the pixels under its solid ones.
 11. Of two cells that come to need a write in the same frame, the one in my panel is offered the room
     first, whatever is drawn in either.
-12. An animator that never has a panel gives the same writes, pictures and priorities as it did before
-    there were panels, about as fast, except for the colors of cells that have had a character.
-13. My character doesn't wear away or smear: once it's written, a cell with a character shows the same
+12. My character doesn't wear away or smear: once it's written, a cell with a character shows the same
     color in any two pixels that have the same color and importance, and are both outline pixels or
     both not.
-14. Once it's written, a cell with a character and at most two own colors shows every pixel in its own
-    color, whatever it showed before. A pixel's own color is the first of its nearest.
-15. A character that never hides a whole cell of plain scenery leaves no footprint on a fade to another
-    color, if nothing is postponed. If the scenery ends as it began, rule 8 applies instead. Any scenery
-    that changes only once shows no trace either.
 
 ## Other rules
 - The allowance counts only the bytes that are written to video memory. The address and the time that
@@ -39,16 +36,15 @@
 - A frame's writes also have to fit in its time. The bottom row has only the blank lines, so cells
   can be postponed while some of the allowance is unused. What's unused isn't carried over.
 - A cell that doesn't fit is postponed whole, and a cheaper one that's later in the order may go
-  instead, even if only the first is in the panel.
-- A postponed cell is written from its latest source, and keeps its priority when that changes. If it
-  comes to need no write, it counts as served, so a brief change may never be shown.
+  instead.
+- A postponed cell is written from its latest source, and keeps its priority when that changes.
 - A change of importance alone counts as a change of a cell's source. So does a pixel's becoming or
   ceasing to be an outline pixel.
 - If plain scenery changes behind a character and ends as it began, the cell looks as it did before,
   which may differ from its neighbors. It rejoins them at the next change to a plain color.
 - Erasing a character is as urgent as drawing it was.
-- An important pixel votes for the first of its nearest colors, and of colors with equal votes, the
-  first in the palette is the lead. In a cell that has an outline pixel, only outline pixels vote.
+- An important pixel votes for its own color, and of colors with equal votes, the first in the
+  palette is the lead.
 - In a cell with more than two own colors, steadiness can keep a pair that lacks a faint character's
   lead, and so hide all of that color.
 - When the lead is left out, all of a cell's scenery still counts toward the other colors. So a pixel

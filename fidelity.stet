@@ -176,7 +176,7 @@ pub spec fn is_even(cell: Cell, patch: Patch) -> Bool {
   }
 }
 
-// Rules 4, 7, 9, 13 and 14 of NOTES.md.
+// Rules 4, 7, 9 and 12 of NOTES.md.
 pub spec fn is_faithful(cell: Cell, patch: Patch, palette: Palette) -> Bool {
   (is_exact(cell, patch, palette) or not is_two_colored(patch, palette))
     and spares_scenery(cell, patch, palette)

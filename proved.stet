@@ -34,7 +34,7 @@ pub fn is_served_in_time(
   false
 }
 
-// Rules 4, 7, 9, 13 and 14: draws a frame and holds it for a while. If a cell isn't postponed then,
+// Rules 4, 7, 9 and 12: draws a frame and holds it for a while. If a cell isn't postponed then,
 // this returns the next picture, whatever the next source is. The patch is just a name for that
 // cell's pixels.
 pub fn picture_once_served(

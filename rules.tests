@@ -149,12 +149,11 @@ fn check_cell(setup: Setup, before: Seen, after: Seen, edit place: Place) {
     expect looks.map(index => setup.colors[index]) == source
   }
 
+  if plain.own_looks(after.dots, setup.colors) is some(own) { expect looks == own }
+
   check_scenery(after.dots, setup.colors, looks)
   check_outline(after.dots, setup.colors, looks)
   check_evenness(after.dots, looks)
-
-  // Rule 14.
-  if plain.own_looks(after.dots, setup.colors) is some(own) { expect looks == own }
 }
 
 // Rule 7. This says what scenery may show, and knows nothing of how a pair is chosen.
@@ -183,7 +182,7 @@ fn check_outline(dots: [Dot], colors: [Color], looks: [Int]) {
   }
 }
 
-// Rule 13.
+// Rule 12.
 fn check_evenness(dots: [Dot], looks: [Int]) {
   if dots.all(dot => dot.importance == 0) { return }
   for at, dot in dots {
@@ -542,7 +541,7 @@ fn picture_after(edit animator: Animator, frame: Frame) -> List<ColorIndex> {
   animator.hold().shown.pixels
 }
 
-// Rule 15, and rule 8 where the scenery ends as it began.
+// Rule 8, for fades.
 test "any plain scenery looks as if no character had come, however often it changes" (seed: u32) {
   var rng = random.new(seed)
   (colors, shades) = colors_and_shades(edit rng)
