@@ -1,5 +1,7 @@
 // Gives an animator a panel as a caller would, and reads from its writes which cells were served.
 
+import ./tests/support/cga { black, blue, white }
+import ./tests/support/scenes { halves, scene }
 import ./twocolor { Animator, Color, Frame, Palette, Step }
 
 // The cells are called A, B and C, from the left.
@@ -62,6 +64,16 @@ test "the other cells get the room that's left" {
   step = animator.step(striped())
   expect written(step) == "AC" and step.postponed == 1
   expect written(animator.hold()) == "B"
+}
+
+test "a cheap cell outside the panel uses the room that a dear one in it can't" {
+  var animator = new_animator(allowance: 10)
+  animator.set_panel(0, 0, 2, 1)
+  in_panel = halves(0, white, black, importance: 100) + halves(1, white, black)
+  first = animator.step(scene(blue, in_panel, cells: 3))
+  expect written(first) == "AC" and first.writes.size == 10 and first.postponed == 1
+  second = animator.hold()
+  expect written(second) == "B" and second.writes.size == 9 and second.postponed == 0
 }
 
 test "a panel applies to a cell that's already postponed, and leaves its priority alone" {

@@ -1,0 +1,32 @@
+// Short ways to write down a source frame, and to read one back.
+
+import /twocolor { Color, Frame, Machine }
+
+pub data Square { left: Int, top: Int, side: Int, color: Color, importance: u8 = 0 }
+
+// A row of cells of plain scenery, with squares drawn over it in order.
+pub fn scene(scenery: Color, squares: [Square] = [], cells: Size = 1) -> Frame {
+  var frame = Frame.new(Machine.new(8 * cells, 8), scenery)
+  for square in squares {
+    for y in square.top..square.top + square.side {
+      for x in square.left..square.left + square.side {
+        frame.set(x, y, square.color, square.importance)
+      }
+    }
+  }
+
+  frame
+}
+
+// The squares that paint the left and the right half of a column's cell.
+pub fn halves(column: Size, left: Color, right: Color, importance: u8 = 0) -> List<Square> {
+  [(0, left), (4, right)].flat_map(((x, color)) => {
+    [0, 4].map(top => Square { left: 8 * column + x, top, side: 4, color, importance })
+  })
+}
+
+// The colors of a cell in which this scene comes out exactly.
+pub fn exactly(scenery: Color, squares: [Square] = []) -> List<Color> {
+  frame = scene(scenery, squares)
+  List.filled_by(64, at => frame.color(at % 8, at / 8))
+}
