@@ -9,9 +9,9 @@
 must only panic explicitly
 
 import ./backlog { Content }
-import ./cell { Cell }
+import ./cell { Cell, cheapest_form }
 import ./fidelity { is_faithful, is_only_scenery }
-import ./fit { Fitter, cheapest_form }
+import ./fit { Fitter }
 import ./frame { Patch, color_of, highest_importance, importance_of }
 import ./palette { Color }
 

@@ -53,3 +53,20 @@ pub spec fn Cell.lines_differing(self, other: Cell, lines: Int) -> Int {
   range_list(0, lines)
     .count(line => 0 <= line < cell_side and @pattern_byte(line) != other.pattern_byte(line))
 }
+
+// Of the ways to store a cell's picture, returns one that takes the fewest writes.
+pub fn cheapest_form(wanted: Cell, current: Cell) -> Cell {
+  claim result.looks_like(wanted)
+
+  // With the same ink and paper, any pattern will do.
+  if wanted.pattern == 0 or wanted.ink == wanted.paper {
+    return Cell { ..current, ink: wanted.paper, paper: wanted.paper }
+  }
+
+  if ~wanted.pattern == 0 {
+    return Cell { ..current, ink: wanted.ink, paper: wanted.ink }
+  }
+
+  inverted = wanted.inverted()
+  if inverted.cost_from(current) < wanted.cost_from(current) { inverted } else { wanted }
+}

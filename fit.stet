@@ -9,7 +9,7 @@ must only panic explicitly
 
 part fit/own_colors, fit/vote, fit/bars, fit/search, fit/steadiness, proofs/fit
 
-import ./cell { Cell }
+import ./cell { Cell, cheapest_form }
 import ./distance { Distance, Tables, max_distance }
 import ./fidelity {
   are_alike, gap, has_character_and_scenery, has_two_own_colors, is_copy, is_even, is_exact,
@@ -138,23 +138,6 @@ inline fn Fitter.prepare(edit self, patch: Patch, choices: Choices) {
   spec unprotected = self
   if patch.outline != 0 { @protect_outline(patch, choices, lead) }
   proof @outline_follows_rule(unprotected, patch, choices, lead)
-}
-
-// Of the ways to store a cell's picture, returns one that takes the fewest writes.
-pub fn cheapest_form(wanted: Cell, current: Cell) -> Cell {
-  claim result.looks_like(wanted)
-
-  // With the same ink and paper, any pattern will do.
-  if wanted.pattern == 0 or wanted.ink == wanted.paper {
-    return Cell { ..current, ink: wanted.paper, paper: wanted.paper }
-  }
-
-  if ~wanted.pattern == 0 {
-    return Cell { ..current, ink: wanted.ink, paper: wanted.ink }
-  }
-
-  inverted = wanted.inverted()
-  if inverted.cost_from(current) < wanted.cost_from(current) { inverted } else { wanted }
 }
 
 // Returns a cell that looks as `fit` would make it for plain scenery, in a fraction of the time. It
