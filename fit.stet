@@ -83,15 +83,15 @@ inline fn Fitter.fit_scenery(edit self, patch: Patch, current: Cell) -> Cell {
   @penalties = [0; 2 * max_colors]
   proof @scenery_has_perfect_pair(patch)
   prove not @is_banned(0, 0)
-  (paper, ink) = @best_pair()
-  proof @best_is_perfect(paper, ink)
-  if @should_keep_pair(current, ink, paper) {
+  (a, b) = @best_pair()
+  proof @best_is_perfect(a, b)
+  if @should_keep_pair(current, a, b) {
     pattern = @steady_pattern(current)
     if pattern == current.pattern { return current }
     return cheapest_form(Cell { ..current, pattern }, current)
   }
 
-  cheapest_form(@nearest_cell(ink, paper), current)
+  cheapest_form(@nearest_cell(a, b), current)
 }
 
 // Steadiness can keep only the pair. A pixel's old color may be from before the character moved.
@@ -106,9 +106,9 @@ inline fn Fitter.fit_character(edit self, patch: Patch, choices: Choices, curren
   claim is_even(result, patch)
 
   @prepare(patch, choices)
-  var (paper, ink) = @best_pair()
-  if @should_keep_pair(current, ink, paper) { (paper, ink) = (current.paper, current.ink) }
-  @nearest_cell(ink, paper)
+  var (a, b) = @best_pair()
+  if @should_keep_pair(current, a, b) { (a, b) = (current.ink, current.paper) }
+  @nearest_cell(a, b)
 }
 
 // Adds the penalties and the bars for a patch that has a character.

@@ -5,6 +5,9 @@ part of fit
 
 type Choices = [ColorIndex; cell_pixels]
 
+// Each distance is packed above its color's index, so that one minimum, which runs in a vector,
+// finds the least distance and the first color that has it. Comparing the colors in turn doubles
+// the time that a cell with a character takes.
 inline fn Fitter.nearest_colors(self) -> Choices {
   proved require @has_real_distances()
   claim every at, row in @distances { is_first_lowest(row, result[at]) }
@@ -25,6 +28,9 @@ inline fn Fitter.nearest_colors(self) -> Choices {
 }
 
 // The cell that gives each pixel its choice, if there are no more than two different ones.
+//
+// It's one loop for speed: that gives up at the first third color, and otherwise ends with the
+// pattern made. Separate passes for the ink, a third color and the pattern were slower.
 inline fn in_two_colors(choices: Choices) -> Cell? {
   claim if result is some(cell) { shows_choices(cell, choices) } else { has_third_choice(choices) }
 

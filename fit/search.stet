@@ -1,7 +1,7 @@
 // Finds the best pair of colors, and gives each pixel the nearer of the two.
 //
 // A pair's score is the sum of each pixel's distance from the nearer of the two, plus its penalty,
-// and the lowest score wins.
+// and the lowest score wins. Neither color is the ink or the paper until they make a cell.
 
 part of fit
 

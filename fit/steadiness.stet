@@ -3,24 +3,22 @@
 
 part of fit
 
-// Pixels that do as well with either pair are left out. They would widen the margin, and a few
-// specks of a character's color could then stay behind for good.
-inline fn Fitter.should_keep_pair(self, current: Cell, ink: ColorIndex, paper: ColorIndex) -> Bool {
+// Compares the cell's pair with the best one, on just the pixels for which they differ. The others
+// would widen the margin, so a small detail might never appear on scenery that no color fits well.
+inline fn Fitter.should_keep_pair(self, current: Cell, a: ColorIndex, b: ColorIndex) -> Bool {
   proved require @is_ready()
   claim if result { not @is_banned(current.ink, current.paper) }
-  claim if result and @is_perfect(ink, paper) { @fits_every_pixel(current.ink, current.paper) }
+  claim if result and @is_perfect(a, b) { @fits_every_pixel(current.ink, current.paper) }
 
   var furthest: u16 = 0
   var kept: u32 = min(@penalties[current.ink], @penalties[current.paper])
-  var best: u32 = min(@penalties[ink], @penalties[paper])
+  var best: u32 = min(@penalties[a], @penalties[b])
   for at, distances in @distances {
     invariant (furthest == barred) == @is_banned_before(current.ink, current.paper, at)
-    invariant if @is_perfect(ink, paper) {
-      best == 0 and kept >= @error(current.ink, current.paper, at)
-    }
+    invariant if @is_perfect(a, b) { best == 0 and kept >= @error(current.ink, current.paper, at) }
 
     with_current = min(distances[current.ink], distances[current.paper])
-    with_best = min(distances[ink], distances[paper])
+    with_best = min(distances[a], distances[b])
     differs = u32(with_current != with_best)
     kept += differs * u32(with_current)
     best += differs * u32(with_best)

@@ -499,7 +499,7 @@ proof fn Fitter.best_is_perfect(self, a: ColorIndex, b: ColorIndex) {
     every d in c + 1..max_colors { @is_banned(c, d) or @score(a, b) <= @score(c, d) }
   }
 
-  claim if @has_perfect_pair() { @is_perfect(b, a) }
+  claim if @has_perfect_pair() { @is_perfect(a, b) }
 
   prove every c: ColorIndex {
     every d: ColorIndex {
