@@ -16,6 +16,12 @@ pub spec fn is_nearest(pixel: Pixel, palette: Palette, index: Int) -> Bool {
   every other in 0..max_colors { gap(pixel, palette, index) <= gap(pixel, palette, other) }
 }
 
+// A pixel's own color is the first of its nearest.
+pub spec fn is_own_color(pixel: Pixel, palette: Palette, index: Int) -> Bool {
+  is_nearest(pixel, palette, index)
+    and every earlier in 0..index { gap(pixel, palette, earlier) > gap(pixel, palette, index) }
+}
+
 pub spec fn is_scenery(pixel: Pixel) -> Bool { importance_of(pixel) == 0 }
 
 pub spec fn is_only_scenery(patch: Patch) -> Bool {
@@ -26,11 +32,6 @@ pub spec fn is_scenery_color(patch: Patch, palette: Palette, index: Int) -> Bool
   any pixel in patch.pixels { is_scenery(pixel) and is_nearest(pixel, palette, index) }
 }
 
-pub spec fn is_first_nearest(pixel: Pixel, palette: Palette, index: Int) -> Bool {
-  is_nearest(pixel, palette, index)
-    and every earlier in 0..index { gap(pixel, palette, earlier) > gap(pixel, palette, index) }
-}
-
 // In a cell that has an outline pixel, only outline pixels vote.
 pub spec fn is_voter(patch: Patch, at: Int) -> Bool {
   0 <= at < cell_pixels
@@ -39,7 +40,7 @@ pub spec fn is_voter(patch: Patch, at: Int) -> Bool {
 
 pub spec fn votes_for(patch: Patch, palette: Palette, index: Int) -> Int {
   range_list(0, cell_pixels).sum(at => {
-    is_for = is_voter(patch, at) and is_first_nearest(patch.pixels[at], palette, index)
+    is_for = is_voter(patch, at) and is_own_color(patch.pixels[at], palette, index)
     if is_for { Int(importance_of(patch.pixels[at])) } else { 0 }
   })
 }
@@ -99,20 +100,18 @@ pub spec fn spares_scenery(cell: Cell, patch: Patch, palette: Palette) -> Bool {
   }
 }
 
-// What an outline pixel may show. Its own color is the first of its nearest.
+// What an outline pixel may show.
 pub spec fn is_own_or_lead(
   pixel: Pixel,
   patch: Patch,
   palette: Palette,
   index: ColorIndex,
 ) -> Bool {
-  is_first_nearest(pixel, palette, index) or is_lead(patch, palette, index)
+  is_own_color(pixel, palette, index) or is_lead(patch, palette, index)
 }
 
 pub spec fn is_outline_color(patch: Patch, palette: Palette, index: Int) -> Bool {
-  any at, pixel in patch.pixels {
-    patch.is_outline(at) and is_first_nearest(pixel, palette, index)
-  }
+  any at, pixel in patch.pixels { patch.is_outline(at) and is_own_color(pixel, palette, index) }
 }
 
 // An outline never breaks. Whatever the lead is, it only shows the own color of some outline pixel
@@ -148,7 +147,7 @@ pub spec fn has_two_own_colors(patch: Patch, palette: Palette) -> Bool {
   any a: ColorIndex {
     any b: ColorIndex {
       every pixel in patch.pixels {
-        is_first_nearest(pixel, palette, a) or is_first_nearest(pixel, palette, b)
+        is_own_color(pixel, palette, a) or is_own_color(pixel, palette, b)
       }
     }
   }
@@ -157,7 +156,7 @@ pub spec fn has_two_own_colors(patch: Patch, palette: Palette) -> Bool {
 // If a cell with a character has room for every pixel's own color, each shows its own.
 pub spec fn keeps_own_colors(cell: Cell, patch: Patch, palette: Palette) -> Bool {
   if is_only_scenery(patch) or not has_two_own_colors(patch, palette) { return true }
-  every at, pixel in patch.pixels { is_first_nearest(pixel, palette, cell.color_at(at)) }
+  every at, pixel in patch.pixels { is_own_color(pixel, palette, cell.color_at(at)) }
 }
 
 // Two pixels have the same color and importance, and are both outline pixels or both not.

@@ -13,7 +13,7 @@ import ./cell { Cell, cheapest_form }
 import ./distance { Distance, Tables, max_distance }
 import ./fidelity {
   are_alike, gap, has_character_and_scenery, has_two_own_colors, is_copy, is_even, is_exact,
-  is_faithful, is_first_nearest, is_lead, is_left_out, is_main_color, is_nearest, is_only_scenery,
+  is_faithful, is_own_color, is_lead, is_left_out, is_main_color, is_nearest, is_only_scenery,
   is_outline_color, is_own_or_lead, is_scenery, is_scenery_color, is_two_colored, is_voter,
   keeps_outline, keeps_own_colors, may_show, share_of, spares_scenery, votes_for,
 }
@@ -56,14 +56,14 @@ pub simd fn Fitter.fit(edit self, patch: Patch, current: Cell) -> Cell {
 
   @measure(patch)
   if highest_importance(patch) == 0 { return @fit_scenery(patch, current) }
-  choices = @nearest_colors()
-  if in_two_colors(choices) is some(cell) {
-    proof own_colors_are_faithful(cell, patch, @tables.palette, choices)
+  own_colors = @own_colors()
+  if in_two_colors(own_colors) is some(cell) {
+    proof own_colors_are_faithful(cell, patch, @tables.palette, own_colors)
     return cheapest_form(cell, current)
   }
 
-  proof third_choice_is_third_color(patch, @tables.palette, choices)
-  cheapest_form(@fit_character(patch, choices, current), current)
+  proof third_own_color_rules_out_two(patch, @tables.palette, own_colors)
+  cheapest_form(@fit_character(patch, own_colors, current), current)
 }
 
 inline fn Fitter.measure(edit self, patch: Patch) {
@@ -95,49 +95,54 @@ inline fn Fitter.fit_scenery(edit self, patch: Patch, current: Cell) -> Cell {
 }
 
 // Steadiness can keep only the pair. A pixel's old color may be from before the character moved.
-inline fn Fitter.fit_character(edit self, patch: Patch, choices: Choices, current: Cell) -> Cell {
+inline fn Fitter.fit_character(
+  edit self,
+  patch: Patch,
+  own_colors: OwnColors,
+  current: Cell,
+) -> Cell {
   spec palette = (old @tables).palette
 
-  proved require @is_measured(patch) and are_choices(patch, palette, choices)
+  proved require @is_measured(patch) and are_own_colors(patch, palette, own_colors)
   proved require not is_only_scenery(patch)
 
   claim spares_scenery(result, patch, palette)
   claim keeps_outline(result, patch, palette)
   claim is_even(result, patch)
 
-  @prepare(patch, choices)
+  @prepare(patch, own_colors)
   var (a, b) = @best_pair()
   if @should_keep_pair(current, a, b) { (a, b) = (current.ink, current.paper) }
   @nearest_cell(a, b)
 }
 
 // Adds the penalties and the bars for a patch that has a character.
-inline fn Fitter.prepare(edit self, patch: Patch, choices: Choices) {
-  proved require @is_measured(patch) and are_choices(patch, @tables.palette, choices)
+inline fn Fitter.prepare(edit self, patch: Patch, own_colors: OwnColors) {
+  proved require @is_measured(patch) and are_own_colors(patch, @tables.palette, own_colors)
   proved require not is_only_scenery(patch)
 
   claim @is_ready()
   claim @never_flatters(patch) and @offers_nearest_colors(patch)
-  claim if has_character_and_scenery(patch) { @leaves_only_own_colors(patch) }
+  claim if has_character_and_scenery(patch) { @leaves_only_scenery_colors(patch) }
   claim if has_character_and_scenery(patch) { @bars_exactly(patch) }
   claim @bars_outline_exactly(patch) and @leaves_only_outline_colors(patch)
   claim @is_alike_where_drawn_alike(patch)
 
-  lead = lead_color(patch, choices)
-  proof winner_is_lead(patch, @tables.palette, choices, lead)
-  @penalize_others(patch, choices, lead)
+  lead = lead_color(patch, own_colors)
+  proof winner_is_lead(patch, @tables.palette, own_colors, lead)
+  @penalize_others(patch, own_colors, lead)
   if scenery_count(patch) >= min_scenery {
-    floors = @scenery_floors(patch, choices, lead)
-    @bar_foreign_colors(patch, choices, floors)
+    floors = @scenery_floors(patch, own_colors, lead)
+    @bar_foreign_colors(patch, own_colors, floors)
     proof @bars_follow_rule(patch, floors, lead)
   } else {
-    @keep_from_scenery(patch, choices, lead)
+    @keep_from_scenery(patch, own_colors, lead)
     prove not @is_banned(0, 0)
   }
 
   spec unprotected = self
-  if patch.outline != 0 { @protect_outline(patch, choices, lead) }
-  proof @outline_follows_rule(unprotected, patch, choices, lead)
+  if patch.outline != 0 { @protect_outline(patch, own_colors, lead) }
+  proof @outline_follows_rule(unprotected, patch, own_colors, lead)
 }
 
 // Returns a cell that looks as `fit` would make it for plain scenery, in a fraction of the time. It

@@ -192,7 +192,7 @@ test "scenery that's equally near two colors may show either" {
   expect looks == List.filled(32, 15) + List.filled(32, Int(second))
 }
 
-test "scenery shows one of its own colors, even if that's as far from it as can be" {
+test "a speck shows the scenery's main color, even if that's as far from it as can be" {
   character = dots_of(red, 8, importance: 100)
   looks = plain.looks(fitted(character + dots_of(15, 55) + dots_of(black, 1)))
   expect looks == List.filled(8, red) + List.filled(56, 15)

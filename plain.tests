@@ -54,11 +54,13 @@ fn first_lowest(numbers: [Int]) -> Int {
   numbers.find_min_by(n => n) else panic("a palette isn't empty")
 }
 
+// Every color in a tie is nearest.
 pub fn nearest_colors(paint: Color, colors: [Color]) -> List<Color> {
   least = colors.map(color => distance(paint, color)).min()
   colors.filter(color => distance(paint, color) == least)
 }
 
+// The index of the first of a dot's nearest colors.
 pub fn own_color(dot: Dot, colors: [Color]) -> Int {
   first_lowest(colors.map(color => distance(dot.color, color)))
 }
@@ -79,10 +81,10 @@ pub fn lead_of(dots: [Dot], colors: [Color]) -> Int {
 pub fn main_colors(dots: [Dot], colors: [Color]) -> List<Color> {
   lead = colors[lead_of(dots, colors)]
   nearest = dots.filter(dot => dot.importance == 0).map(dot => nearest_colors(dot.color, colors))
-  borrowers = nearest.count(own => not own.has(lead))
+  borrowers = nearest.count(tied => not tied.has(lead))
   candidates = colors.filter(color => color != lead or borrowers < 8)
-  most = candidates.map(color => nearest.count(own => own.has(color))).max()
-  candidates.filter(color => nearest.count(own => own.has(color)) == most)
+  most = candidates.map(color => nearest.count(tied => tied.has(color))).max()
+  candidates.filter(color => nearest.count(tied => tied.has(color)) == most)
 }
 
 pub fn errors(dots: [Dot], colors: [Color]) -> Errors {

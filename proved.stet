@@ -3,7 +3,7 @@
 
 import ./animator { Animator }
 import ./fidelity {
-  are_alike, has_character_and_scenery, has_two_own_colors, is_first_nearest, is_only_scenery,
+  are_alike, has_character_and_scenery, has_two_own_colors, is_own_color, is_only_scenery,
   is_outline_color, is_own_or_lead, is_scenery_color, is_two_colored, may_show,
 }
 import ./frame { Frame, Patch, cell_pixels }
@@ -93,7 +93,7 @@ pub fn picture_once_served(
     every at in 0..cell_pixels {
       (x, y) = (column * 8 + at % 8, row * 8 + at / 8)
       if has_two_own_colors(patch, palette) {
-        is_first_nearest(patch.pixels[at], palette, picture.at(x, y))
+        is_own_color(patch.pixels[at], palette, picture.at(x, y))
       }
     }
   }

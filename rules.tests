@@ -160,13 +160,16 @@ fn check_cell(setup: Setup, before: Seen, after: Seen, edit place: Place) {
 fn check_scenery(dots: [Dot], colors: [Color], looks: [Int]) {
   scenery = dots.filter(dot => dot.importance == 0)
   if scenery.size < 8 or scenery.size == dots.size { return }
-  var own = Set<Color>()
-  for dot in scenery { own.extend(plain.nearest_colors(dot.color, colors)) }
+  var scenery_colors = Set<Color>()
+  for dot in scenery {
+    scenery_colors.extend(plain.nearest_colors(dot.color, colors))
+  }
+
   main = plain.main_colors(dots, colors)
   for at, dot in dots {
     if dot.importance > 0 { continue }
     shown = colors[looks[at]]
-    expect own.has(shown)
+    expect scenery_colors.has(shown)
     expect main.has(shown) or plain.nearest_colors(dot.color, colors).has(shown)
   }
 }
@@ -359,7 +362,7 @@ fn character_and_scenery(colors: [Color], edit rng: random.Rng) -> List<Dot> {
   dots
 }
 
-test "any character leaves the scenery its own colors, whatever the cell showed before" (
+test "any character leaves the scenery its nearest or main colors, whatever was shown before" (
   seed: u32,
   steadiness: u8,
 ) {

@@ -18,8 +18,8 @@ inline fn scenery_count(patch: Patch) -> Int {
 }
 
 // How many pixels of scenery have each color among their nearest.
-inline fn Fitter.scenery_shares(self, patch: Patch, choices: Choices) -> Row {
-  proved require @is_measured(patch) and are_choices(patch, @tables.palette, choices)
+inline fn Fitter.scenery_shares(self, patch: Patch, own_colors: OwnColors) -> Row {
+  proved require @is_measured(patch) and are_own_colors(patch, @tables.palette, own_colors)
   claim every k in 0..max_colors { result[k] == share_of(patch.pixels, @tables.palette, k) }
 
   var shares: Row = [0; max_colors]
@@ -29,7 +29,7 @@ inline fn Fitter.scenery_shares(self, patch: Patch, choices: Choices) -> Row {
     }
 
     if importance_of(pixel) > 0 { continue }
-    nearest = @distances[at][choices[at]]
+    nearest = @distances[at][own_colors[at]]
     for k in 0..max_colors { shares[k] += u16(@distances[at][k] == nearest) }
   }
 
@@ -38,10 +38,15 @@ inline fn Fitter.scenery_shares(self, patch: Patch, choices: Choices) -> Row {
 
 // Returns 0 for each main color, and `barred` for the others. With Bools, the loop that uses these
 // wouldn't run in vectors.
-inline fn Fitter.scenery_floors(self, patch: Patch, choices: Choices, lead: ColorIndex) -> Row {
+inline fn Fitter.scenery_floors(
+  self,
+  patch: Patch,
+  own_colors: OwnColors,
+  lead: ColorIndex,
+) -> Row {
   spec palette = @tables.palette
 
-  proved require @is_measured(patch) and are_choices(patch, palette, choices)
+  proved require @is_measured(patch) and are_own_colors(patch, palette, own_colors)
   proved require has_character_and_scenery(patch)
 
   claim every k, floor in result {
@@ -51,7 +56,7 @@ inline fn Fitter.scenery_floors(self, patch: Patch, choices: Choices, lead: Colo
   claim every k, floor in result { floor == barred or is_scenery_color(patch, palette, k) }
   claim result.has(0)
 
-  var shares = @scenery_shares(patch, choices)
+  var shares = @scenery_shares(patch, own_colors)
   proof the_rest_would_borrow(patch.pixels, palette, lead)
   if scenery_count(patch) - shares[lead] >= min_scenery {
     from_lead = @tables.distances(@tables.palette.color(lead))
@@ -72,7 +77,7 @@ inline fn Fitter.scenery_floors(self, patch: Patch, choices: Choices, lead: Colo
     most = max(most, share)
   }
 
-  proof one_share_is_left(patch, palette, choices, lead)
+  proof one_share_is_left(patch, palette, own_colors, lead)
   prove most > 0
   var floors: Row = [0; max_colors]
   for k in 0..max_colors {
@@ -83,8 +88,8 @@ inline fn Fitter.scenery_floors(self, patch: Patch, choices: Choices, lead: Colo
 }
 
 // Leaves each pixel of scenery its nearest colors and the main ones.
-inline fn Fitter.bar_foreign_colors(edit self, patch: Patch, choices: Choices, floors: Row) {
-  proved require @is_measured(patch) and are_choices(patch, @tables.palette, choices)
+inline fn Fitter.bar_foreign_colors(edit self, patch: Patch, own_colors: OwnColors, floors: Row) {
+  proved require @is_measured(patch) and are_own_colors(patch, @tables.palette, own_colors)
   proved require every floor in floors { floor == 0 or floor == barred }
   claim @has_barred(patch, floors, cell_pixels)
 
@@ -92,7 +97,7 @@ inline fn Fitter.bar_foreign_colors(edit self, patch: Patch, choices: Choices, f
     invariant @has_barred(patch, floors, at)
 
     if importance_of(pixel) > 0 { continue }
-    nearest = @distances[at][choices[at]]
+    nearest = @distances[at][own_colors[at]]
     var row: Row = [0; max_colors]
     for k in 0..max_colors {
       distance = @distances[at][k]
@@ -114,8 +119,13 @@ inline fn Fitter.bar_foreign_colors(edit self, patch: Patch, choices: Choices, f
 
 // Puts the lead, and any copy of it in the palette, as far as can be from the scenery that has a
 // nearer color.
-inline fn Fitter.keep_from_scenery(edit self, patch: Patch, choices: Choices, lead: ColorIndex) {
-  claim @has_kept(old @distances, patch, choices, lead, cell_pixels)
+inline fn Fitter.keep_from_scenery(
+  edit self,
+  patch: Patch,
+  own_colors: OwnColors,
+  lead: ColorIndex,
+) {
+  claim @has_kept(old @distances, patch, own_colors, lead, cell_pixels)
 
   from_lead = @tables.distances(@tables.palette.color(lead))
   var floors: Ring<Distance> = [0; 2 * max_colors]
@@ -124,21 +134,21 @@ inline fn Fitter.keep_from_scenery(edit self, patch: Patch, choices: Choices, le
   }
 
   for at, pixel in patch.pixels {
-    invariant @has_kept(old @distances, patch, choices, lead, at)
+    invariant @has_kept(old @distances, patch, own_colors, lead, at)
 
-    nearest = @distances[at][choices[at]]
+    nearest = @distances[at][own_colors[at]]
     if importance_of(pixel) > 0 or @distances[at][lead] == nearest { continue }
     for k in 0..2 * max_colors { @distances[at][k] = max(@distances[at][k], floors[k]) }
   }
 }
 
 // Leaves each outline pixel its own color and the lead.
-inline fn Fitter.protect_outline(edit self, patch: Patch, choices: Choices, lead: ColorIndex) {
+inline fn Fitter.protect_outline(edit self, patch: Patch, own_colors: OwnColors, lead: ColorIndex) {
   proved require @is_ready()
-  claim @has_protected(old @distances, patch, choices, lead, cell_pixels)
+  claim @has_protected(old @distances, patch, own_colors, lead, cell_pixels)
 
-  for at, own in choices {
-    invariant @has_protected(old @distances, patch, choices, lead, at)
+  for at, own in own_colors {
+    invariant @has_protected(old @distances, patch, own_colors, lead, at)
 
     if not patch.is_outline(at) { continue }
     var row: Row = [barred; max_colors]

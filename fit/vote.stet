@@ -11,17 +11,20 @@ inline fn votes_of(patch: Patch, at: Int) -> u8 {
   if patch.outline == 0 or patch.is_outline(at) { importance_of(patch.pixels[at]) } else { 0 }
 }
 
-// Each pixel gives its votes to the color that's nearest to it.
-inline fn lead_color(patch: Patch, choices: Choices) -> ColorIndex {
-  claim if any pixel in patch.pixels { not is_scenery(pixel) } { has_votes(patch, choices, result) }
-  claim wins_vote(patch, choices, result)
+// Each pixel gives its votes to its own color.
+inline fn lead_color(patch: Patch, own_colors: OwnColors) -> ColorIndex {
+  claim if any pixel in patch.pixels { not is_scenery(pixel) } {
+    has_votes(patch, own_colors, result)
+  }
+
+  claim wins_vote(patch, own_colors, result)
 
   var votes = [u32(0); max_colors], lead: ColorIndex = 0
   for at in 0..cell_pixels {
-    invariant every done in 0..at { votes_of(patch, done) == 0 or votes[choices[done]] > 0 }
-    invariant every k in 0..max_colors { votes[k] == tally(patch, choices, k, at) }
+    invariant every done in 0..at { votes_of(patch, done) == 0 or votes[own_colors[done]] > 0 }
+    invariant every k in 0..max_colors { votes[k] == tally(patch, own_colors, k, at) }
 
-    votes[choices[at]] += u32(votes_of(patch, at))
+    votes[own_colors[at]] += u32(votes_of(patch, at))
   }
 
   for index in 1..max_colors {
@@ -35,8 +38,8 @@ inline fn lead_color(patch: Patch, choices: Choices) -> ColorIndex {
 
 // A color's penalty is how much further it is than the lead from the lead's voters, for each vote.
 // With an outline, no pair that would pay one is allowed, so it doesn't matter who counts here.
-inline fn Fitter.penalize_others(edit self, patch: Patch, choices: Choices, lead: ColorIndex) {
-  proved require every at, row in @distances { is_first_lowest(row, choices[at]) }
+inline fn Fitter.penalize_others(edit self, patch: Patch, own_colors: OwnColors, lead: ColorIndex) {
+  proved require every at, row in @distances { is_first_lowest(row, own_colors[at]) }
   proved require @has_real_distances()
 
   claim never panics
@@ -47,7 +50,7 @@ inline fn Fitter.penalize_others(edit self, patch: Patch, choices: Choices, lead
   for at, pixel in patch.pixels {
     invariant every k in 0..max_colors { totals[lead] <= totals[k] <= at * max_distance * 255 }
 
-    votes: u32 = if choices[at] == lead { importance_of(pixel) } else { 0 }
+    votes: u32 = if own_colors[at] == lead { importance_of(pixel) } else { 0 }
     for k in 0..max_colors { totals[k] += u32(@distances[at][k]) * votes }
   }
 

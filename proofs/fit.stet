@@ -17,10 +17,8 @@ spec fn Fitter.has_real_distances(self) -> Bool {
   }
 }
 
-spec fn is_first_lowest(row: Ring<u16>, choice: ColorIndex) -> Bool {
-  every k in 0..max_colors {
-    row[choice] < row[k] or (row[choice] == row[k] and choice <= k)
-  }
+spec fn is_first_lowest(row: Ring<u16>, index: ColorIndex) -> Bool {
+  every k in 0..max_colors { row[index] < row[k] or (row[index] == row[k] and index <= k) }
 }
 
 // The lowest of the first few distances, with its color in the low four bits.
@@ -30,74 +28,78 @@ spec fn is_lowest_code(lowest: u16, row: Ring<u16>, colors: Int) -> Bool {
     and every k in 0..max_colors { k >= colors or lowest <= row[k] * 16 + k }
 }
 
-// Each pixel's choice is the first of the colors that are nearest to it.
-spec fn are_choices(patch: Patch, palette: Palette, choices: Choices) -> Bool {
-  every at, pixel in patch.pixels { is_first_nearest(pixel, palette, choices[at]) }
+spec fn are_own_colors(patch: Patch, palette: Palette, own_colors: OwnColors) -> Bool {
+  every at, pixel in patch.pixels { is_own_color(pixel, palette, own_colors[at]) }
 }
 
-spec fn shows_choices(cell: Cell, choices: Choices) -> Bool {
-  every at, choice in choices { cell.color_at(at) == choice }
+spec fn shows_own_colors(cell: Cell, own_colors: OwnColors) -> Bool {
+  every at, own in own_colors { cell.color_at(at) == own }
 }
 
-spec fn has_third_choice(choices: Choices) -> Bool {
+spec fn has_third_own_color(own_colors: OwnColors) -> Bool {
   every a: ColorIndex {
     every b: ColorIndex {
-      any choice in choices { choice != a and choice != b }
+      any own in own_colors { own != a and own != b }
     }
   }
 }
 
-proof fn own_colors_are_faithful(cell: Cell, patch: Patch, palette: Palette, choices: Choices) {
-  require are_choices(patch, palette, choices), shows_choices(cell, choices)
+proof fn own_colors_are_faithful(
+  cell: Cell,
+  patch: Patch,
+  palette: Palette,
+  own_colors: OwnColors,
+) {
+  require are_own_colors(patch, palette, own_colors), shows_own_colors(cell, own_colors)
 
   claim is_faithful(cell, patch, palette)
 
   prove every a in 0..cell_pixels {
     every b in 0..cell_pixels {
-      if patch.pixels[a] == patch.pixels[b] { choices[a] == choices[b] }
+      if patch.pixels[a] == patch.pixels[b] { own_colors[a] == own_colors[b] }
     }
   }
 }
 
-proof fn third_choice_is_third_color(patch: Patch, palette: Palette, choices: Choices) {
-  require are_choices(patch, palette, choices), has_third_choice(choices)
+proof fn third_own_color_rules_out_two(patch: Patch, palette: Palette, own_colors: OwnColors) {
+  require are_own_colors(patch, palette, own_colors), has_third_own_color(own_colors)
 
   claim not has_two_own_colors(patch, palette)
   claim not is_two_colored(patch, palette)
 
   if is_two_colored(patch, palette) {
-    other = choices.first_where(choice => choice != choices[0]) else choices[0]
-    prove every choice in choices { choice == choices[0] or choice == other }
+    other = own_colors.first_where(own => own != own_colors[0]) else own_colors[0]
+    prove every own in own_colors { own == own_colors[0] or own == other }
   }
 }
 
 // A color's votes from the first few pixels.
-spec fn tally(patch: Patch, choices: Choices, k: Int, pixels: Int) -> Int {
+spec fn tally(patch: Patch, own_colors: OwnColors, k: Int, pixels: Int) -> Int {
   require 0 <= pixels <= cell_pixels
 
   if pixels == 0 { return 0 }
-  tally(patch, choices, k, pixels - 1)
-    + if choices[pixels - 1] == k { Int(votes_of(patch, pixels - 1)) } else { 0 }
+  tally(patch, own_colors, k, pixels - 1)
+    + if own_colors[pixels - 1] == k { Int(votes_of(patch, pixels - 1)) } else { 0 }
 }
 
-spec fn has_votes(patch: Patch, choices: Choices, color: ColorIndex) -> Bool {
-  any at, choice in choices { choice == color and votes_of(patch, at) > 0 }
+spec fn has_votes(patch: Patch, own_colors: OwnColors, color: ColorIndex) -> Bool {
+  any at, own in own_colors { own == color and votes_of(patch, at) > 0 }
 }
 
-spec fn wins_vote(patch: Patch, choices: Choices, lead: ColorIndex) -> Bool {
+spec fn wins_vote(patch: Patch, own_colors: OwnColors, lead: ColorIndex) -> Bool {
   every k in 0..max_colors {
-    tally(patch, choices, k, cell_pixels) + Int(k < lead)
-      <= tally(patch, choices, lead, cell_pixels)
+    tally(patch, own_colors, k, cell_pixels) + Int(k < lead)
+      <= tally(patch, own_colors, lead, cell_pixels)
   }
 }
 
-proof fn winner_is_lead(patch: Patch, palette: Palette, choices: Choices, lead: ColorIndex) {
-  require are_choices(patch, palette, choices), wins_vote(patch, choices, lead)
+proof fn winner_is_lead(patch: Patch, palette: Palette, own_colors: OwnColors, lead: ColorIndex) {
+  require are_own_colors(patch, palette, own_colors), wins_vote(patch, own_colors, lead)
 
   claim is_lead(patch, palette, lead)
 
   prove every k in 0..max_colors {
-    tally(patch, choices, k, cell_pixels) == votes_for(patch, palette, k)
+    tally(patch, own_colors, k, cell_pixels) == votes_for(patch, palette, k)
   }
 }
 
@@ -111,19 +113,24 @@ proof fn the_rest_would_borrow(pixels: [Pixel], palette: Palette, lead: ColorInd
 }
 
 // The lead is only left out if some scenery is nearer to another color.
-proof fn one_share_is_left(patch: Patch, palette: Palette, choices: Choices, lead: ColorIndex) {
-  require are_choices(patch, palette, choices), has_character_and_scenery(patch)
+proof fn one_share_is_left(
+  patch: Patch,
+  palette: Palette,
+  own_colors: OwnColors,
+  lead: ColorIndex,
+) {
+  require are_own_colors(patch, palette, own_colors), has_character_and_scenery(patch)
 
   claim any k in 0..max_colors {
     share_of(patch.pixels, palette, k) > 0 and not is_left_out(patch, palette, lead, k)
   }
 
   prove every at, pixel in patch.pixels {
-    if is_scenery(pixel) { share_of(patch.pixels, palette, choices[at]) > 0 }
+    if is_scenery(pixel) { share_of(patch.pixels, palette, own_colors[at]) > 0 }
   }
 
   prove every at, pixel in patch.pixels {
-    is_nearest(pixel, palette, lead) or not is_copy(palette, lead, choices[at])
+    is_nearest(pixel, palette, lead) or not is_copy(palette, lead, own_colors[at])
   }
 }
 
@@ -161,13 +168,14 @@ spec fn Fitter.has_kept(
   self,
   before: [Ring<u16>; cell_pixels],
   patch: Patch,
-  choices: Choices,
+  own_colors: OwnColors,
   lead: ColorIndex,
   pixels: Int,
 ) -> Bool {
   every at, row in @distances {
-    is_kept =
-      at < pixels and is_scenery(patch.pixels[at]) and before[at][lead] != before[at][choices[at]]
+    is_kept = at < pixels
+      and is_scenery(patch.pixels[at])
+      and before[at][lead] != before[at][own_colors[at]]
     every k in 0..2 * max_colors {
       is_far = is_kept and is_copy(@tables.palette, lead, k % max_colors)
       row[k] == if is_far { max(before[at][k], max_distance) } else { before[at][k] }
@@ -180,13 +188,13 @@ spec fn Fitter.has_protected(
   self,
   before: [Ring<u16>; cell_pixels],
   patch: Patch,
-  choices: Choices,
+  own_colors: OwnColors,
   lead: ColorIndex,
   pixels: Int,
 ) -> Bool {
   every at, row in @distances {
     every k in 0..2 * max_colors {
-      is_other = k % max_colors != choices[at] and k % max_colors != lead
+      is_other = k % max_colors != own_colors[at] and k % max_colors != lead
       row[k]
         == if at < pixels and patch.is_outline(at) and is_other { barred } else { before[at][k] }
     }
@@ -199,16 +207,16 @@ proof fn Fitter.outline_follows_rule(
   self,
   before: Fitter,
   patch: Patch,
-  choices: Choices,
+  own_colors: OwnColors,
   lead: ColorIndex,
 ) {
   spec palette = @tables.palette
 
-  require are_choices(patch, palette, choices),
+  require are_own_colors(patch, palette, own_colors),
     is_lead(patch, palette, lead),
-    has_votes(patch, choices, lead)
+    has_votes(patch, own_colors, lead)
   require before.is_ready(), @penalties == before.penalties
-  require @has_protected(before.distances, patch, choices, lead, cell_pixels)
+  require @has_protected(before.distances, patch, own_colors, lead, cell_pixels)
   require every at, row in before.distances {
     every k in 0..max_colors {
       is_scenery(patch.pixels[at]) or row[k] == gap(patch.pixels[at], palette, k)
@@ -403,8 +411,8 @@ spec fn Fitter.leaves_only_outline_colors(self, patch: Patch) -> Bool {
   }
 }
 
-// Any color that's within reach of a pixel of scenery is one of the scenery's own.
-spec fn Fitter.leaves_only_own_colors(self, patch: Patch) -> Bool {
+// Any color that's within reach of a pixel of scenery is a nearest color of some of the scenery.
+spec fn Fitter.leaves_only_scenery_colors(self, patch: Patch) -> Bool {
   every at, row in @distances {
     every k in 0..max_colors {
       if is_scenery(patch.pixels[at]) and row[k] < barred {
@@ -455,7 +463,7 @@ spec fn Fitter.offers_nearest_colors(self, patch: Patch) -> Bool {
   every at, row in @distances {
     every k in 0..max_colors {
       is_owed = if patch.is_outline(at) {
-        is_first_nearest(patch.pixels[at], @tables.palette, k)
+        is_own_color(patch.pixels[at], @tables.palette, k)
       } else {
         is_nearest(patch.pixels[at], @tables.palette, k)
       }
