@@ -101,7 +101,7 @@ test "an overdue cell doesn't put another ahead of one in the panel that has wai
 }
 
 // The order that README.md gives, for a row of pending cells of which the last few are the panel.
-fn plain_order(entries: [Entry], panel_start: Int) -> List<Int> {
+fn model_order(entries: [Entry], panel_start: Int) -> List<Int> {
   waits = entries.map(entry => entry.wait.longer(entry.urgency))
   var order = List.filled_by(waits.size, at => at)
   order.sort_by(at => (at < panel_start, -waits[at].priority()))
@@ -111,7 +111,7 @@ fn plain_order(entries: [Entry], panel_start: Int) -> List<Int> {
   order.sorted_by(at => at != (twin else other))
 }
 
-test "any long waits are served in the plain order, with any panel or none" (seed: u32) {
+test "any long waits are served in the model's order, with any panel or none" (seed: u32) {
   var rng = random.new(seed)
   (frames, urgencies) = ([0, 1, 800, 1900, 2047, 2048, 2049, 2900], [1, 2, 4096])
   cells = 1 + rng.below(8)
@@ -119,7 +119,7 @@ test "any long waits are served in the plain order, with any panel or none" (see
   machine = Machine.new(8 * cells, 8)
   (start, room) = (rng.below(cells + 1), 1 + rng.below(cells))
   panel: Panel? = if start < cells { Panel.new(machine, start, 0, cells - start, 1) } else { none }
-  order = plain_order(entries, start)
+  order = model_order(entries, start)
   _ = serve(edit entries, machine, 9 * room, panel)
   for place, index in order { expect entries[index].is_pending() == (place >= room) }
 }

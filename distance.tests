@@ -1,8 +1,8 @@
-import ./plain
+import ./tests/support/model
 
 test "the tables give each color's distance" (colors: [Color; 16], color: Color) {
   distances = Tables.new(Palette.new(colors)).distances(color)
-  for index, other in colors { expect distances[index] == plain.distance(color, other) }
+  for index, other in colors { expect distances[index] == model.distance(color, other) }
 }
 
 test "only the same color is at no distance" {
@@ -17,7 +17,7 @@ test "two cells differ by the sum of their pixels' distances" (
   a: Cell,
   b: Cell,
 ) {
-  var total = 0, others = plain.looks(b)
-  for at, index in plain.looks(a) { total += plain.distance(colors[index], colors[others[at]]) }
+  var total = 0, others = model.looks(b)
+  for at, index in model.looks(a) { total += model.distance(colors[index], colors[others[at]]) }
   expect Tables.new(Palette.new(colors)).difference(a, b) == total
 }

@@ -1,7 +1,7 @@
 // Draws sprites as a caller would, and looks at the frames and the pictures.
 
 import random
-import ./plain { Dot }
+import ./tests/support/model { Dot }
 import ./twocolor { Animator, Color, Frame, Machine, Palette, Sprite }
 
 const black: Color = 0x000000
@@ -117,7 +117,7 @@ test "setting or drawing over an outline pixel replaces it wholly" {
   expect outline_map(frame, lines: 1) == ["o.o.o.o."]
 }
 
-test "any sprites are drawn as the plain version draws them" (seed: u32) {
+test "any sprites are drawn as the model draws them" (seed: u32) {
   var rng = random.new(seed), frame = Frame.new(Machine.new(24, 16), green)
   var expected = dots_of(frame)
   for _ in 0..6 {
@@ -130,7 +130,7 @@ test "any sprites are drawn as the plain version draws them" (seed: u32) {
     (importance, mirrored) = (u8(rng.below(1 << rng.below(9))), rng.below(2) == 0)
     outline: Color? = if rng.below(3) == 0 { none } else { u32(rng.below(1 << 24)) }
     frame.draw(sprite_of(lines), x, y, importance, mirrored, outline)
-    plain.draw(edit expected, lines, x, y, importance, mirrored, outline)
+    model.draw(edit expected, lines, x, y, importance, mirrored, outline)
     expect dots_of(frame) == expected
   }
 }

@@ -3,7 +3,7 @@
 
 import random
 import ./cell { Cell }
-import ./plain { Dot, Place }
+import ./tests/support/model { Dot, Place }
 import ./twocolor { Animator, Color, ColorIndex, Frame, Machine, Palette, Sprite, Write, rgb }
 
 type Cells = Int where 1 <= it <= 3
@@ -36,7 +36,7 @@ fn Screen.cell(self, column: Int, row: Int) -> Cell {
 fn Screen.line(self, y: Int) -> List<Int> {
   var line = List<Int>()
   for column in 0..@setup.columns {
-    line.extend(plain.looks(@cell(column, y / 8))[y % 8 * 8..][..8])
+    line.extend(model.looks(@cell(column, y / 8))[y % 8 * 8..][..8])
   }
 
   line
@@ -120,7 +120,7 @@ fn stamp_some(edit frame: Frame, paints: [Color], edit rng: random.Rng) {
 data Seen { dots: List<Dot>, cell: Cell, priority: Int }
 
 fn check_cell(setup: Setup, before: Seen, after: Seen, edit place: Place) {
-  looks = plain.looks(after.cell)
+  looks = model.looks(after.cell)
   is_written = after.cell != before.cell
   is_postponed = after.priority > 0
 
@@ -149,7 +149,7 @@ fn check_cell(setup: Setup, before: Seen, after: Seen, edit place: Place) {
     expect looks.map(index => setup.colors[index]) == source
   }
 
-  if plain.own_looks(after.dots, setup.colors) is some(own) { expect looks == own }
+  if model.own_looks(after.dots, setup.colors) is some(own) { expect looks == own }
 
   check_scenery(after.dots, setup.colors, looks)
   check_outline(after.dots, setup.colors, looks)
@@ -162,26 +162,26 @@ fn check_scenery(dots: [Dot], colors: [Color], looks: [Int]) {
   if scenery.size < 8 or scenery.size == dots.size { return }
   var scenery_colors = Set<Color>()
   for dot in scenery {
-    scenery_colors.extend(plain.nearest_colors(dot.color, colors))
+    scenery_colors.extend(model.nearest_colors(dot.color, colors))
   }
 
-  main = plain.main_colors(dots, colors)
+  main = model.main_colors(dots, colors)
   for at, dot in dots {
     if dot.importance > 0 { continue }
     shown = colors[looks[at]]
     expect scenery_colors.has(shown)
-    expect main.has(shown) or plain.nearest_colors(dot.color, colors).has(shown)
+    expect main.has(shown) or model.nearest_colors(dot.color, colors).has(shown)
   }
 }
 
 // Rule 9.
 fn check_outline(dots: [Dot], colors: [Color], looks: [Int]) {
-  own_colors = dots.filter(dot => dot.is_outline).map(dot => plain.own_color(dot, colors))
-  lead = plain.lead_of(dots, colors)
+  own_colors = dots.filter(dot => dot.is_outline).map(dot => model.own_color(dot, colors))
+  lead = model.lead_of(dots, colors)
   for at, dot in dots {
     if not dot.is_outline { continue }
     expect own_colors.has(looks[at])
-    expect looks[at] == plain.own_color(dot, colors) or looks[at] == lead
+    expect looks[at] == model.own_color(dot, colors) or looks[at] == lead
   }
 }
 
@@ -277,7 +277,7 @@ fn change_panel(edit animator: Animator, edit panel: List<Int>, edit rng: random
 
 // Goes through the panel's cells by priority, and then the others, and serves each that there's
 // still room for. Returns how many bytes that takes. No wait here is long enough to pass the panel.
-fn serve_plainly(edit places: [Place], screen: Screen, panel: [Int]) -> Int {
+fn serve_in_order(edit places: [Place], screen: Screen, panel: [Int]) -> Int {
   columns = screen.setup.columns
   for edit place in places { place.history.push(place.urgency) }
   var byte_rows = List<Int>()
@@ -285,7 +285,7 @@ fn serve_plainly(edit places: [Place], screen: Screen, panel: [Int]) -> Int {
     .filled_by(places.size, at => at)
     .sorted_by(at => (not panel.has(at), -places[at].priority()))
   for index in queue {
-    cost = plain.cost(screen.cell(index % columns, index / columns), places[index].wanted)
+    cost = model.cost(screen.cell(index % columns, index / columns), places[index].wanted)
     with_cell = byte_rows + List.filled(cost, index / columns)
     if screen.setup.has_room_for(with_cell) {
       byte_rows = with_cell
@@ -298,10 +298,7 @@ fn serve_plainly(edit places: [Place], screen: Screen, panel: [Int]) -> Int {
 
 // The claims would let an animator serve just one cell in each frame, or in more bytes than it
 // needs.
-test "any animation is served in the order of a plain queue, and as cheaply" (
-  setup: Setup,
-  seed: u32,
-) {
+test "any animation is served in the model's order, and as cheaply" (setup: Setup, seed: u32) {
   set_time_limit(120s)
   (has_outlines, has_panels) = each((false, false), (true, false), (true, true))
   machine = Machine.new(setup.columns * 8, setup.rows * 8, setup.blank_lines(), setup.speed)
@@ -324,7 +321,7 @@ test "any animation is served in the order of a plain queue, and as cheaply" (
 
     if has_panels { change_panel(edit animator, edit panel, edit rng) }
     writes = animator.step(frame).writes
-    expect writes.size == serve_plainly(edit places, screen, panel)
+    expect writes.size == serve_in_order(edit places, screen, panel)
     for index, place in places {
       expect animator.priority(index % setup.columns, index / setup.columns) == place.priority()
     }
@@ -419,13 +416,13 @@ test "any character keeps two colors that are as near to its scenery as any othe
   paints = List
       .filled_by(20, _ => coarse_color(edit rng))
       .filter(
-        paint => plain.nearest_colors(paint, colors).any(color => color == lead or color == second)
+        paint => model.nearest_colors(paint, colors).any(color => color == lead or color == second)
       )
     + [lead]
   scenery = List.filled_by(rng.below(1 << rng.below(7)), _ => paints[rng.below(paints.size)])
   dots = with_character(scenery, lead, second, edit rng)
   for at, color in shown_colors(dots, colors) {
-    expect plain.nearest_colors(dots[at].color, colors).has(color)
+    expect model.nearest_colors(dots[at].color, colors).has(color)
   }
 }
 
@@ -444,7 +441,7 @@ test "no specks recolor the rest of any scenery" (seed: u32) {
   scenery = speckled(paint, colors, edit rng)
   shown = shown_colors(with_character(scenery, lead, second, edit rng), colors)
   for at, color in scenery {
-    if color == paint { expect plain.nearest_colors(paint, colors).has(shown[at]) }
+    if color == paint { expect model.nearest_colors(paint, colors).has(shown[at]) }
   }
 }
 
@@ -458,8 +455,8 @@ test "no specks cost a character more than painting them out would cost the scen
   scenery = speckled(paint, colors, edit rng)
   dots = with_character(scenery, lead, second, edit rng)
   var error = 0
-  for at, color in shown_colors(dots, colors) { error += plain.distance(dots[at].color, color) }
-  expect error <= scenery.sum(color => plain.distance(color, paint))
+  for at, color in shown_colors(dots, colors) { error += model.distance(dots[at].color, color) }
+  expect error <= scenery.sum(color => model.distance(color, paint))
 }
 
 // Rule 8. Its claim leaves out scenery that changes while a character is in front of it.
@@ -587,9 +584,7 @@ test "any scenery that changes once behind a character looks as if none had come
   }
 }
 
-test "any scenery that changes behind a character is fitted as the plain version fits it" (
-  seed: u32,
-) {
+test "any scenery that changes behind a character is fitted as the model fits it" (seed: u32) {
   set_time_limit(120s)
   var rng = random.new(seed)
   (colors, shades) = colors_and_shades(edit rng)

@@ -12,7 +12,7 @@ const allowance = 120
 fn main() {
   machine = Machine.new(scene.width, scene.height)
   palette = Palette.new(scene.palette)
-  var plain = Animator.new(machine, palette, allowance, steadiness: 0)
+  var neutral = Animator.new(machine, palette, allowance, steadiness: 0)
   var favored = Animator.new(machine, palette, allowance)
   var pictures = List<List<Color>>(), bytes = 0, busiest = 0
 
@@ -21,10 +21,10 @@ fn main() {
   for time in 0..scene.frames {
     source = scene.draw(machine, time, importance: 100)
     step = favored.step(source)
-    plain_step = plain.step(scene.draw(machine, time, importance: 0))
+    neutral_step = neutral.step(scene.draw(machine, time, importance: 0))
     pictures.push(side_by_side([
       take previous,
-      plain_step.shown.colors(palette),
+      neutral_step.shown.colors(palette),
       step.shown.colors(palette),
     ]))
     previous = List.filled_by(

@@ -379,7 +379,7 @@ proof fn Fitter.lowest_key_is_best(self, best: u32) {
 }
 
 // Scenery is barred from just the colors that it may not show. Outside an outline, every other
-// distance is the plain one, so nothing else about a speck can outweigh the character.
+// distance is the real one, so nothing else about a speck can outweigh the character.
 spec fn Fitter.bars_exactly(self, patch: Patch) -> Bool {
   every at, row in @distances {
     every k in 0..max_colors {

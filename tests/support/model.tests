@@ -1,8 +1,8 @@
-// Slow and obvious versions of the package's parts, for tests to compare it with. They share its
-// types, and call none of its logic.
+// The model: slow and obvious versions of the package's parts, for tests to compare it with. They
+// share its types, and call none of its logic.
 
-import ./cell { Cell }
-import ./palette { Color }
+import /cell { Cell }
+import /palette { Color }
 
 pub data Dot { color: Color, importance: u8, is_outline: Bool = false }
 
