@@ -122,9 +122,9 @@ inline fn Fitter.prepare(edit self, patch: Patch, own_colors: OwnColors) {
   proved require not is_only_scenery(patch)
 
   claim @is_ready()
-  claim @never_flatters(patch) and @offers_nearest_colors(patch)
   claim if has_character_and_scenery(patch) { @leaves_only_scenery_colors(patch) }
   claim if has_character_and_scenery(patch) { @bars_exactly(patch) }
+  claim if not has_character_and_scenery(patch) { @raises_only_further_colors(patch) }
   claim @bars_outline_exactly(patch) and @leaves_only_outline_colors(patch)
   claim @is_alike_where_drawn_alike(patch)
 

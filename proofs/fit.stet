@@ -403,6 +403,19 @@ spec fn Fitter.bars_outline_exactly(self, patch: Patch) -> Bool {
   }
 }
 
+// For a cell with too little scenery to be barred: outside an outline, a pixel's nearest colors are
+// at their real distance, and no other seems nearer than it is.
+spec fn Fitter.raises_only_further_colors(self, patch: Patch) -> Bool {
+  every at, row in @distances {
+    every k in 0..max_colors {
+      real = gap(patch.pixels[at], @tables.palette, k)
+      patch.is_outline(at)
+        or row[k] == real
+        or (row[k] > real and not is_nearest(patch.pixels[at], @tables.palette, k))
+    }
+  }
+}
+
 spec fn Fitter.leaves_only_outline_colors(self, patch: Patch) -> Bool {
   every at, row in @distances {
     every k in 0..max_colors {
@@ -447,29 +460,6 @@ spec fn Fitter.are_masks(self, may_be_ink: u64, must_be_ink: u64, cell: Cell, pi
 spec fn Fitter.shows_good_enough(self, cell: Cell) -> Bool {
   every at, row in @distances {
     @is_good_enough(row[cell.color_at(at)], min(row[cell.ink], row[cell.paper]))
-  }
-}
-
-// No distance is less than the real one.
-spec fn Fitter.never_flatters(self, patch: Patch) -> Bool {
-  every at, row in @distances {
-    every k in 0..max_colors { row[k] >= gap(patch.pixels[at], @tables.palette, k) }
-  }
-}
-
-// No pixel is kept from any of its nearest colors, except that an outline pixel is only sure of the
-// first.
-spec fn Fitter.offers_nearest_colors(self, patch: Patch) -> Bool {
-  every at, row in @distances {
-    every k in 0..max_colors {
-      is_owed = if patch.is_outline(at) {
-        is_own_color(patch.pixels[at], @tables.palette, k)
-      } else {
-        is_nearest(patch.pixels[at], @tables.palette, k)
-      }
-
-      if is_owed { row[k] == gap(patch.pixels[at], @tables.palette, k) }
-    }
   }
 }
 
