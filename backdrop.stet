@@ -20,7 +20,7 @@ pub data Backdrop {
   patch: Patch,
   cell: Cell,
 
-  // How the cell would look with no character, once plain scenery has changed behind one.
+  // During a fade, how the cell would look by now if no character had come.
   faded: Cell? = none,
 }
 
@@ -40,31 +40,60 @@ pub inline fn Backdrop.fit(
   claim @is_behind(patch, result.cell) and @follows(old self, patch)
 
   importance = highest_importance(patch)
-  steady = if current.importance > 0 { @cell } else { current.cell }
-  if importance > 0 or @faded is not none { @follow_fade(patch, steady, fitter) }
   if importance > 0 {
+    @follow_behind_character(patch, current, fitter)
     return Content { cell: fitter.fit(patch, current.cell), importance }
   }
 
-  // Scenery that ends as it began looks as it did then. The faded cell is kept, so that the cell
-  // rejoins its neighbors at the next change.
-  if patch != @patch {
-    self = Backdrop { patch, cell: fitter.fit(patch, @faded else steady) }
-  }
-
+  @follow_in_full_view(patch, current, edit fitter)
   Content { cell: cheapest_form(@cell, current.cell) }
 }
 
-// A new fade starts from the steady cell.
-inline fn Backdrop.follow_fade(edit self, patch: Patch, steady: Cell, fitter: Fitter) {
-  color = plain_color(patch) else {
-    // Mixed scenery may have seemed plain, with the rest of it behind the character.
-    if highest_importance(patch) == 0 { @faded = none }
-    return
+// A fade starts when the scenery around a character is plain and has changed. It goes on with each
+// frame whose scenery is plain, and passes over one in which that's mixed or wholly hidden.
+inline fn Backdrop.follow_behind_character(
+  edit self,
+  patch: Patch,
+  current: Content,
+  fitter: Fitter,
+) {
+  color = plain_color(patch) else return
+  if @faded is some(faded) {
+    @faded = fitter.fit_plain(color, faded)  // It goes on.
+  } else if not shows_scenery_of(patch, @patch) {
+    @faded = fitter.fit_plain(color, @steady_cell(current))  // It starts.
   }
+}
 
-  if @faded is none and shows_scenery_of(patch, @patch) { return }
-  @faded = fitter.fit_plain(color, @faded else steady)
+// A fade ends when new scenery is seen with no character, and replaces the backdrop. Scenery that's
+// back as it began looks as it did then, but keeps its fade, so that the cell rejoins its neighbors
+// at the next change.
+inline fn Backdrop.follow_in_full_view(
+  edit self,
+  patch: Patch,
+  current: Content,
+  edit fitter: Fitter,
+) {
+  faded = @faded_after(patch, fitter)
+  if patch == @patch {
+    @faded = faded  // It goes on, unless the scenery is mixed.
+  } else {
+    @cell = fitter.fit(patch, faded else @steady_cell(current))
+    @patch = patch
+    @faded = none  // It ends.
+  }
+}
+
+// Where any fade would be after this frame of scenery in full view. If that's mixed, there was no
+// fade after all: it may only have seemed plain, with the rest of it behind the character.
+inline fn Backdrop.faded_after(self, patch: Patch, fitter: Fitter) -> Cell? {
+  faded = try @faded
+  fitter.fit_plain(try plain_color(patch), faded)
+}
+
+// What steadiness favors if there's no fade: what's shown, unless that was fitted to a character.
+inline fn Backdrop.steady_cell(self, current: Content) -> Cell {
+  if current.importance > 0 { @cell } else { current.cell }
 }
 
 // The color of a patch's scenery, if it has some and that's all one color.
