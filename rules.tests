@@ -3,7 +3,7 @@
 
 import random
 import ./cell { Cell }
-import ./tests/support/model { Dot, Place }
+import ./tests/support/model { Dot, Place, Scenery }
 import ./twocolor { Animator, Color, ColorIndex, Frame, Machine, Palette, Sprite, Write, rgb }
 
 type Cells = Int where 1 <= it <= 3
@@ -119,7 +119,12 @@ fn stamp_some(edit frame: Frame, paints: [Color], edit rng: random.Rng) {
 // Everything that a caller can see of one cell, between two steps.
 data Seen { dots: List<Dot>, cell: Cell, priority: Int }
 
-fn check_cell(setup: Setup, before: Seen, after: Seen, edit place: Place) {
+fn redraw(setup: Setup, dots: [Dot], current: Cell, edit scenery: Scenery, edit place: Place) {
+  wanted = scenery.redraw(dots, setup.colors, current, place.shown_importance > 0, setup.steadiness)
+  place.want(wanted, dots, setup.colors, current)
+}
+
+fn check_cell(setup: Setup, before: Seen, after: Seen, edit scenery: Scenery, edit place: Place) {
   looks = model.looks(after.cell)
   is_written = after.cell != before.cell
   is_postponed = after.priority > 0
@@ -132,7 +137,7 @@ fn check_cell(setup: Setup, before: Seen, after: Seen, edit place: Place) {
 
   // Rules 1 and 3: a cell is written whole, or it's left whole and its priority grows.
   if after.dots != before.dots {
-    place.redraw(after.dots, setup.colors, before.cell, setup.steadiness)
+    redraw(setup, after.dots, before.cell, edit scenery, edit place)
   }
 
   if is_postponed {
@@ -203,7 +208,8 @@ test "any animation keeps every rule" (setup: Setup, seed: u32) {
   var rng = random.new(seed), frame = Frame.new(machine, setup.colors[0])
   cells = setup.columns * setup.rows
   var seen = List.filled(cells, Seen { dots: dots_in(frame, 0, 0), cell: Cell {}, priority: 0 })
-  var places = List.filled(cells, Place.new(setup.colors)), panel = List<Int>()
+  var sceneries = List.filled(cells, Scenery.new(setup.colors))
+  var places = List.filled(cells, Place {}), panel = List<Int>()
 
   // Once the animation stops, a frame for each cell is enough to catch up.
   moving_frames = 6
@@ -237,7 +243,7 @@ test "any animation keeps every rule" (setup: Setup, seed: u32) {
         priority: animator.priority(column, row),
       }
 
-      check_cell(setup, seen[index], now, edit places[index])
+      check_cell(setup, seen[index], now, edit sceneries[index], edit places[index])
       seen[index] = now
     }
 
@@ -306,7 +312,8 @@ test "any animation is served in the model's order, and as cheaply" (setup: Setu
   cells = setup.columns * setup.rows
   var screen = Screen { setup, memory: List.filled(9 * cells, u8(0)) }
   var rng = random.new(seed), frame = Frame.new(machine, setup.colors[0])
-  var places = List.filled(cells, Place.new(setup.colors)), panel = List<Int>()
+  var sceneries = List.filled(cells, Scenery.new(setup.colors))
+  var places = List.filled(cells, Place {}), panel = List<Int>()
   for _ in 0..10 {
     last = copy frame
     if rng.below(4) > 0 { scribble(edit frame, setup, edit rng) }
@@ -315,7 +322,7 @@ test "any animation is served in the model's order, and as cheaply" (setup: Setu
       (column, row) = (index % setup.columns, index / setup.columns)
       dots = dots_in(frame, column, row)
       if dots != dots_in(last, column, row) {
-        place.redraw(dots, setup.colors, screen.cell(column, row), setup.steadiness)
+        redraw(setup, dots, screen.cell(column, row), edit sceneries[index], edit place)
       }
     }
 
@@ -370,7 +377,7 @@ test "any character leaves the scenery its nearest or main colors, whatever was 
   machine = Machine.new(8, 8, setup.blank_lines(), setup.speed)
   var animator = Animator.new(machine, Palette.new(colors), setup.allowance, steadiness)
   var screen = Screen { setup, memory: List.filled(9, u8(0)) }
-  var frame = Frame.new(machine, colors[0]), place = Place.new(colors)
+  var frame = Frame.new(machine, colors[0]), scenery = Scenery.new(colors), place = Place {}
 
   // All the frames are drawn in the same few colors, so that the cell's old pair is often tempting.
   paints: List<Color> = List.filled_by(5, _ => {
@@ -386,7 +393,13 @@ test "any character leaves the scenery its nearest or main colors, whatever was 
     if has_outlines { stamp_some(edit frame, paints, edit rng) }
     dots = dots_in(frame, 0, 0)
     _ = screen.play(animator.step(frame).writes)
-    check_cell(setup, before, Seen { dots, cell: screen.cell(0, 0), priority: 0 }, edit place)
+    check_cell(
+      setup,
+      before,
+      Seen { dots, cell: screen.cell(0, 0), priority: 0 },
+      edit scenery,
+      edit place,
+    )
   }
 }
 
@@ -592,7 +605,7 @@ test "any scenery that changes behind a character is fitted as the model fits it
   machine = Machine.new(8, 8, setup.blank_lines(), setup.speed)
   var animator = Animator.new(machine, Palette.new(colors), setup.allowance, setup.steadiness)
   var screen = Screen { setup, memory: List.filled(9, u8(0)) }
-  var frame = Frame.new(machine, colors[0]), place = Place.new(colors)
+  var frame = Frame.new(machine, colors[0]), scenery = Scenery.new(colors), place = Place {}
   for _ in 0..20 {
     before = Seen { dots: dots_in(frame, 0, 0), cell: screen.cell(0, 0), priority: 0 }
     frame = wall(shades, true, edit rng)
@@ -602,6 +615,6 @@ test "any scenery that changes behind a character is fitted as the model fits it
 
     _ = screen.play(animator.step(frame).writes)
     after = Seen { dots: dots_in(frame, 0, 0), cell: screen.cell(0, 0), priority: 0 }
-    check_cell(setup, before, after, edit place)
+    check_cell(setup, before, after, edit scenery, edit place)
   }
 }

@@ -215,6 +215,62 @@ fn cost_as(current: Cell, wanted: [Int], ink: Int, paper: Int) -> Int {
   bytes
 }
 
+// What a cell remembers of its scenery, so that a character leaves no trace.
+pub data Scenery {
+  // Its latest source with no character, and the looks that it got.
+  dots: List<Dot>,
+  looks: List<Int> = List.filled(64, 0),
+
+  fade: Fade? = none,
+}
+
+// The colors of plain scenery since that changed behind a character, and the cell before them.
+data Fade { start: Cell, paints: List<Color> = [] }
+
+pub fn Scenery.new(colors: [Color]) -> Scenery {
+  Scenery { dots: List.filled(64, Dot { color: colors[0], importance: 0 }) }
+}
+
+// Returns the looks that a cell wants for a new source.
+pub fn Scenery.redraw(
+  edit self,
+  dots: [Dot],
+  colors: [Color],
+  current: Cell,
+  shows_character: Bool,
+  steadiness: u8,
+) -> List<Int> {
+  steady = if shows_character { cell_with(@looks) } else { current }
+  has_character = dots.any(dot => dot.importance > 0)
+  paints = Set.of(dots.filter(dot => dot.importance == 0).map(dot => dot.color)).keys()
+  has_changed =
+    List.filled_by(64, at => dots[at].importance == 0 and dots[at] != @dots[at]).has(true)
+  if paints.size == 1 {
+    if @fade is none and has_character and has_changed { @fade = Fade { start: steady } }
+    if edit @fade is some(fade) { fade.paints.push(paints[0]) }
+  }
+
+  if has_character { return fit(dots, colors, current, steadiness) }
+  if paints.size > 1 { @fade = none }
+  if dots != @dots {
+    next =
+      @fade.map(fade => fade.replay(colors, steadiness)) else fit(dots, colors, steady, steadiness)
+    self = Scenery { dots, looks: next, fade: none }
+  }
+
+  @looks
+}
+
+// Plays the fade again with no character, and returns the looks that it ends with.
+fn Fade.replay(self, colors: [Color], steadiness: u8) -> List<Int> {
+  var cell = @start
+  for color in @paints {
+    cell = cell_with(fit(List.filled(64, Dot { color, importance: 0 }), colors, cell, steadiness))
+  }
+
+  looks(cell)
+}
+
 // A cell's place in the queue for video memory.
 pub data Place {
   wanted: List<Int> = List.filled(64, 0),
@@ -224,73 +280,17 @@ pub data Place {
 
   // The cell's urgency in each frame that it has waited.
   history: List<Int> = [],
-
-  // Its latest source with no character, and what it wanted then.
-  scenery: List<Dot>,
-  scenery_looks: List<Int> = List.filled(64, 0),
-
-  // The colors of plain scenery since that changed behind a character, and the cell before them.
-  fade: List<Color> = [],
-  before_fade: Cell = Cell {},
-}
-
-pub fn Place.new(colors: [Color]) -> Place {
-  Place { scenery: List.filled(64, Dot { color: colors[0], importance: 0 }) }
 }
 
 pub fn Place.priority(self) -> Int { @history.sum() + @history.size * @history.size }
 
-pub fn Place.redraw(edit self, dots: [Dot], colors: [Color], current: Cell, steadiness: u8) {
+// The wanted looks are those that were fitted to these dots.
+pub fn Place.want(edit self, wanted: [Int], dots: [Dot], colors: [Color], current: Cell) {
+  @wanted = wanted
   @wanted_importance = dots.map(dot => dot.importance).max() else panic("a cell has pixels")
-  has_character = @wanted_importance > 0
-  if @fade.is_empty() {
-    @before_fade = if @shown_importance > 0 { cell_with(@scenery_looks) } else { current }
-  }
-
-  paints = Set.of(dots.filter(dot => dot.importance == 0).map(dot => dot.color)).keys()
-  has_changed =
-    List.filled_by(64, at => dots[at].importance == 0 and dots[at] != @scenery[at]).has(true)
-  if paints.size == 1 and (not @fade.is_empty() or (has_character and has_changed)) {
-    @fade.push(paints[0])
-  }
-
-  if has_character {
-    @wanted = fit(dots, colors, current, steadiness)
-  } else {
-    if paints.size > 1 { @fade.clear() }
-    if dots != @scenery {
-      @scenery_looks = @looks_after_fade(dots, colors, current, steadiness)
-      @scenery = dots
-      @fade.clear()
-    }
-
-    @wanted = @scenery_looks
-  }
-
   var difference = 0
-  for at, index in looks(current) { difference += distance(colors[index], colors[@wanted[at]]) }
+  for at, index in looks(current) { difference += distance(colors[index], colors[wanted[at]]) }
   @urgency = (1 + max(@shown_importance, @wanted_importance)) * (1 + difference.isqrt() / 16)
-}
-
-// Plays the fade again with no character, or if there's none, goes straight to the new scenery.
-fn Place.looks_after_fade(
-  self,
-  dots: [Dot],
-  colors: [Color],
-  current: Cell,
-  steadiness: u8,
-) -> List<Int> {
-  if @fade.is_empty() {
-    steady = if @shown_importance > 0 { cell_with(@scenery_looks) } else { current }
-    return fit(dots, colors, steady, steadiness)
-  }
-
-  var cell = @before_fade
-  for color in @fade {
-    cell = cell_with(fit(List.filled(64, Dot { color, importance: 0 }), colors, cell, steadiness))
-  }
-
-  looks(cell)
 }
 
 pub fn Place.serve(edit self) {
