@@ -1,15 +1,10 @@
 // Draws sprites as a caller would, and looks at the frames and the pictures.
 
 import random
+import ./tests/support/cga { black, blue, green, red, white, yellow }
 import ./tests/support/model { Dot }
-import ./twocolor { Animator, Color, Frame, Machine, Palette, Sprite }
-
-const black: Color = 0x000000
-const blue: Color = 0x0000aa
-const green: Color = 0x00aa00
-const red: Color = 0xaa0000
-const yellow: Color = 0xffff55
-const white: Color = 0xffffff
+import ./tests/support/pictures { one_cell_animator, picture_after, picture_of }
+import ./twocolor { Color, Frame, Machine, Picture, Sprite }
 
 fn grass() -> Frame { Frame.new(Machine.new(8, 8), green) }
 
@@ -135,31 +130,19 @@ test "any sprites are drawn as the model draws them" (seed: u32) {
   }
 }
 
-fn new_animator(steadiness: u8 = 12) -> Animator {
-  Animator.new(Machine.new(8, 8), Palette.cga(), 9, steadiness)
-}
-
-// A letter for each of the CGA colors above. Black is #, and green is a dot.
-const letters = "#b.?r?????????yw"
-
-// Steps once, and returns the lines of the next picture.
-fn next_picture(edit animator: Animator, frame: Frame) -> List<Text> {
-  _ = animator.step(frame)
-  pixels = animator.hold().shown.pixels
-  pixels.chunks(8).map(line => line.map(index => "{Char(letters[index])}").join(""))
+// A cell's lines, with a letter for each of the CGA colors that are used here. Black is #, and
+// green is a dot.
+fn in_letters(picture: Picture) -> List<Text> {
+  letters = "#b.?r?????????yw"
+  picture.pixels.chunks(8).map(line => line.map(index => "{Char(letters[index])}").join(""))
 }
 
 fn lines_of(count: Size, line: Str) -> List<Text> { List<Text>.filled(count, line) }
 
-fn picture_of(frame: Frame) -> List<Text> {
-  var animator = new_animator()
-  next_picture(edit animator, frame)
-}
-
 test "an outline keeps the shape of a sprite that would melt" {
   var frame = grass()
   frame.draw(square(6, yellow, blue), 1, 1, 100)
-  expect picture_of(frame) == [
+  expect in_letters(picture_of([frame])) == [
     "........",
     "........",
     "........",
@@ -171,7 +154,7 @@ test "an outline keeps the shape of a sprite that would melt" {
   ]
 
   frame.draw(square(6, yellow, blue), 1, 1, 100, outline: black)
-  expect picture_of(frame) == [
+  expect in_letters(picture_of([frame])) == [
     "........",
     ".######.",
     ".#....#.",
@@ -184,22 +167,22 @@ test "an outline keeps the shape of a sprite that would melt" {
 }
 
 test "the screen's border makes no edge, and a painted outline isn't one" {
-  var frame = grass(), animator = new_animator()
+  var frame = grass(), animator = one_cell_animator()
   frame.draw(square(16), 2, -4, 100, outline: black)
   expect outline_map(frame) == lines_of(8, "..o.....")
-  expect next_picture(edit animator, frame) == lines_of(8, "..#.....")
+  expect in_letters(picture_after(edit animator, [frame])) == lines_of(8, "..#.....")
   for y in 0..8 { frame.set(2, y, black, importance: 100) }
-  expect next_picture(edit animator, frame) == lines_of(8, "...yyyyy")
+  expect in_letters(picture_after(edit animator, [frame])) == lines_of(8, "...yyyyy")
 }
 
 test "an outline holds in a cell with no scenery, unless its importance is 0" {
   var frame = grass()
   frame.draw(square(16, white, red), 0, -4, 100, outline: black)
-  expect picture_of(frame) == lines_of(4, "#wwwwwww") + lines_of(4, "########")
+  expect in_letters(picture_of([frame])) == lines_of(4, "#wwwwwww") + lines_of(4, "########")
   frame = grass()
   frame.draw(square(16, white, red), 0, -4, 0, outline: black)
   expect outline_map(frame) == lines_of(8, "........") and frame.color(0, 0) == black
-  expect picture_of(frame) == lines_of(4, "rwwwwwww") + lines_of(4, "rrrrrrrr")
+  expect in_letters(picture_of([frame])) == lines_of(4, "rwwwwwww") + lines_of(4, "rrrrrrrr")
 }
 
 // A black outline of importance 1, and a red one.
@@ -214,7 +197,7 @@ test "only outlines vote, and the first color wins a tie" {
   (importance, lead) = each((u8(2), "rr"), (1, "##"))
   var frame = two_squares(green, importance)
   frame.set(7, 7, white, importance: 255)
-  expect picture_of(frame) == [
+  expect in_letters(picture_of([frame])) == [
     "{lead}......",
     "{lead}......",
     "........",
@@ -227,20 +210,22 @@ test "only outlines vote, and the first color wins a tie" {
 }
 
 test "an outline that loses the vote keeps its color in a cell of two colors" {
-  expect picture_of(two_squares(red, 2)) == lines_of(2, "##rrrrrr") + lines_of(6, "rrrrrrrr")
+  expect in_letters(picture_of([two_squares(red, 2)]))
+    == lines_of(2, "##rrrrrr") + lines_of(6, "rrrrrrrr")
 }
 
 test "steadiness doesn't keep an outline from its own color, and it leaves no trace" {
-  var frame = grass(), animator = new_animator(steadiness: 255)
+  var frame = grass(), animator = one_cell_animator(steadiness: 255)
   frame.draw(square(2), 0, 0, 100, outline: 0x005500)
   _ = animator.step(grass())
-  expect next_picture(edit animator, frame) == lines_of(2, "##......") + lines_of(6, "........")
-  expect next_picture(edit animator, grass()) == lines_of(8, "........")
+  expect in_letters(picture_after(edit animator, [frame]))
+    == lines_of(2, "##......") + lines_of(6, "........")
+  expect in_letters(picture_after(edit animator, [grass()])) == lines_of(8, "........")
 }
 
 test "an outline doesn't turn the tree red, or take the tree's color where that ties with its own" {
   var frame = grass()
   frame.draw(square(2), 0, 0, 1, outline: 0x005500)
   frame.draw(square(16, white, white), 4, -4, 100, outline: red)
-  expect picture_of(frame) == lines_of(2, "rr..r...") + lines_of(6, "....r...")
+  expect in_letters(picture_of([frame])) == lines_of(2, "rr..r...") + lines_of(6, "....r...")
 }

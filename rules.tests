@@ -4,6 +4,8 @@
 import random
 import ./cell { Cell }
 import ./tests/support/model { Dot, Place, Scenery }
+import ./tests/support/pictures { one_cell_animator, picture_after, picture_of }
+import ./tests/support/scenes { frame_of, scene }
 import ./twocolor { Animator, Color, ColorIndex, Frame, Machine, Palette, Sprite, Write, rgb }
 
 type Cells = Int where 1 <= it <= 3
@@ -405,11 +407,8 @@ test "any character leaves the scenery its nearest or main colors, whatever was 
 
 // The colors that a new screen of one cell shows for these pixels, with no steadiness.
 fn shown_colors(dots: [Dot], colors: [Color]) -> List<Color> {
-  (machine, palette) = (Machine.new(8, 8), Palette.new(colors))
-  var animator = Animator.new(machine, palette, 9, steadiness: 0), frame = Frame.new(machine, 0)
-  for at, dot in dots { frame.set(at % 8, at / 8, dot.color, dot.importance) }
-  _ = animator.step(frame)
-  animator.hold().shown.colors(palette)
+  palette = Palette.new(colors)
+  picture_of([frame_of(dots)], steadiness: 0, palette: palette).colors(palette)
 }
 
 // Fills the rest of a cell with a character that has more of its lead than of its second color.
@@ -481,9 +480,8 @@ test "any scenery looks the same whether or not characters have passed" (
   var rng = random.new(seed)
   palette = Palette.new(List.filled_by(1 + rng.below(16), _ => coarse_color(edit rng)))
   paints = List.filled_by(4, _ => coarse_color(edit rng))
-  machine = Machine.new(8, 8)
-  var visited = Animator.new(machine, palette, 9, steadiness), alone = copy visited
-  var scenery = Frame.new(machine, palette.color(0))
+  var visited = one_cell_animator(steadiness, palette), alone = copy visited
+  var scenery = scene(palette.color(0))
   for _ in 0..8 {
     if rng.below(2) == 0 {
       paint = paints[rng.below(paints.size)]
@@ -501,9 +499,8 @@ test "any scenery looks the same whether or not characters have passed" (
       _ = visited.step(frame)
     }
 
-    _ = visited.step(scenery)
-    _ = alone.step(scenery)
-    expect visited.hold().shown.pixels == alone.hold().shown.pixels
+    expect picture_after(edit visited, [scenery]).pixels
+      == picture_after(edit alone, [scenery]).pixels
   }
 }
 
@@ -529,7 +526,7 @@ fn colors_and_shades(edit rng: random.Rng) -> (Colors, List<Color>) {
 
 // A cell of one paint. If it may be mixed, its first few pixels often have another.
 fn wall(paints: [Color], may_be_mixed: Bool, edit rng: random.Rng) -> Frame {
-  var frame = Frame.new(Machine.new(8, 8), paints[rng.below(paints.size)])
+  var frame = scene(paints[rng.below(paints.size)])
   if may_be_mixed and rng.below(2) == 0 {
     paint = paints[rng.below(paints.size)]
     for at in 0..1 + rng.below(32) { frame.set(at % 8, at / 8, paint) }
@@ -549,29 +546,24 @@ fn covered(scenery: Frame, count: Int, paints: [Color], edit rng: random.Rng) ->
   frame
 }
 
-fn picture_after(edit animator: Animator, frame: Frame) -> List<ColorIndex> {
-  _ = animator.step(frame)
-  animator.hold().shown.pixels
-}
-
 // Rule 8, for fades.
 test "any plain scenery looks as if no character had come, however often it changes" (seed: u32) {
   var rng = random.new(seed)
   (colors, shades) = colors_and_shades(edit rng)
   steadiness = each(u8(0), 12, 50, 255)
-  var visited = Animator.new(Machine.new(8, 8), Palette.new(colors), 9, steadiness)
+  var visited = one_cell_animator(steadiness, Palette.new(colors))
   var alone = copy visited
   var color_before = colors[0]
   var picture_before = List<ColorIndex>.filled(64, 0)
   for _ in 0..40 {
     scenery = wall(shades, false, edit rng)
-    unvisited = picture_after(edit alone, scenery)
+    unvisited = picture_after(edit alone, [scenery]).pixels
     if rng.below(3) > 0 {
       _ = visited.step(covered(scenery, 1 + rng.below(63), shades, edit rng))
       continue
     }
 
-    picture = picture_after(edit visited, scenery)
+    picture = picture_after(edit visited, [scenery]).pixels
     expect picture == if scenery.color(0, 0) == color_before { picture_before } else { unvisited }
     (color_before, picture_before) = (scenery.color(0, 0), picture)
   }
@@ -582,8 +574,8 @@ test "any scenery that changes once behind a character looks as if none had come
   var rng = random.new(seed)
   (colors, shades) = colors_and_shades(edit rng)
   steadiness = each(u8(0), 12, 50, 255)
-  var visited = Animator.new(Machine.new(8, 8), Palette.new(colors), 9, steadiness)
-  var alone = copy visited, before = Frame.new(visited.machine, colors[0])
+  var visited = one_cell_animator(steadiness, Palette.new(colors))
+  var alone = copy visited, before = scene(colors[0])
   for _ in 0..12 {
     after = wall(shades, true, edit rng)
     for scenery in [before, copy after] {
@@ -592,7 +584,7 @@ test "any scenery that changes once behind a character looks as if none had come
       }
     }
 
-    expect picture_after(edit visited, after) == picture_after(edit alone, after)
+    expect picture_after(edit visited, [after]).pixels == picture_after(edit alone, [after]).pixels
     before = after
   }
 }

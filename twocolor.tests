@@ -1,15 +1,13 @@
-const black = 0
-const green = 2
-const red = 4
-
-fn filled(machine: Machine, index: ColorIndex) -> Frame {
-  Frame.new(machine, Palette.cga().color(index))
+import ./tests/support/cga {
+  black, blue, brown, dark_gray, dark_green, green, index_of, red, sky, white, yellow,
 }
+import ./tests/support/pictures { picture_of, shown_after }
+import ./tests/support/scenes { Run, exactly, scene }
 
 test "a frame is written behind the beam, and shown in the next step" {
   machine = Machine.new(16, 8)
   var animator = Animator.new(machine, Palette.cga(), allowance: Int.max_value())
-  var source = filled(machine, black)
+  var source = Frame.new(machine, black)
   source.set(9, 2, 0xb00008)
   first = animator.step(source)
   expect first.writes == [
@@ -17,10 +15,11 @@ test "a frame is written behind the beam, and shown in the next step" {
     Write { tick: 113, address: 17, value: 0x04 },
   ]
 
-  expect first.postponed == 0 and first.shown.pixels.all(index => index == black)
+  expect first.postponed == 0 and first.shown.pixels.all(index => index == index_of(black))
   second = animator.hold()
   expect second.writes.is_empty()
-  expect second.shown.at(9, 2) == red and second.shown.pixels.count(index => index == black) == 127
+  expect second.shown.at(9, 2) == index_of(red)
+    and second.shown.pixels.count(index => index == index_of(black)) == 127
 }
 
 test "a source of the palette's first color needs no writes, and a black one does" {
@@ -34,20 +33,20 @@ test "a source of the palette's first color needs no writes, and a black one doe
 test "postponed cells catch up while the source is held" {
   machine = Machine.new(32, 40)
   var animator = Animator.new(machine, Palette.cga(), 9)
-  expect animator.step(filled(machine, green)).postponed == 11
+  expect animator.step(Frame.new(machine, green)).postponed == 11
   expect animator.priority(0, 0) == 0
   before = animator.priority(3, 4)
   expect animator.hold().postponed == 2 and animator.priority(3, 4) > before > 0
   expect animator.hold().postponed == 0 and animator.priority(3, 4) == 0
-  expect animator.hold().shown.pixels.all(index => index == green)
+  expect animator.hold().shown.pixels.all(index => index == index_of(green))
 }
 
 test "a character is drawn before the scenery" {
   machine = Machine.new(32, 40)
-  var animator = Animator.new(machine, Palette.cga(), 9), source = filled(machine, green)
-  source.set(30, 38, 0xaa0000, importance: 30)
+  var animator = Animator.new(machine, Palette.cga(), 9), source = Frame.new(machine, green)
+  source.set(30, 38, red, importance: 30)
   _ = animator.step(source)
-  expect animator.hold().shown.at(30, 38) == red
+  expect animator.hold().shown.at(30, 38) == index_of(red)
 }
 
 test "a faint speck is shown in the end, beside a character that takes the whole allowance" {
@@ -93,41 +92,13 @@ test "an allowance has to cover a whole cell" {
 test "a frame of another shape is refused, and no time passes" {
   machine = Machine.new(160, 8)
   var animator = Animator.new(machine, Palette.cga(), 9)
-  _ = animator.step(filled(machine, green))
-  expect animator.step(filled(Machine.new(8, 160), red)) fails WrongSize { width: 8, height: 160 }
-  expect animator.hold().postponed == 2
-}
-
-const yellow = 14
-const white = 15
-
-// Pixels in a row, in reading order: how many, their index in the CGA palette, and their
-// importance.
-type Run = (Size, ColorIndex, u8)
-
-// Writes each source in turn to a screen of one cell, and returns what that then shows, as runs of
-// a count and a color.
-fn shown_after(sources: [List<Run>], steadiness: u8 = 12) -> List<(Int, Int)> {
-  in_full_color = sources.map(runs => runs.map(run => (run.0, Palette.cga().color(run.1), run.2)))
-  shown_after_colors(in_full_color, steadiness)
-}
-
-// The same, for runs of any color.
-fn shown_after_colors(sources: [List<(Size, Color, u8)>], steadiness: u8 = 12) -> List<(Int, Int)> {
-  machine = Machine.new(8, 8)
-  var animator = Animator.new(machine, Palette.cga(), 9, steadiness)
-  for runs in sources {
-    var frame = filled(machine, black), start = 0
-    for (count, color, importance) in runs {
-      for at in start..start + count { frame.set(at % 8, at / 8, color, importance) }
-      start += count
-    }
-
-    expect start == 64 and animator.step(frame).postponed == 0
+  _ = animator.step(Frame.new(machine, green))
+  expect animator.step(Frame.new(Machine.new(8, 160), red)) fails WrongSize {
+    width: 8,
+    height: 160,
   }
 
-  pixels = animator.hold().shown.pixels
-  pixels.chunks_by(index => index).map(run => (run.size, Int(run[0])))
+  expect animator.hold().postponed == 2
 }
 
 test "a character's second color doesn't turn the tree red" {
@@ -176,9 +147,6 @@ test "the tree doesn't borrow the lead color, though other scenery has it" {
     == [(24, red), (20, green), (12, red), (8, green)]
 }
 
-const brown = 6
-const sky = 11
-
 test "the tree doesn't turn red when the character leaves" {
   trunk: List<Run> = [(12, brown, 0), (12, black, 0)]
   open_sky: List<Run> = [(40, sky, 0)]
@@ -188,51 +156,36 @@ test "the tree doesn't turn red when the character leaves" {
 }
 
 // Walks a red character right across a plain wall of one cell, and returns what's then shown.
-fn wall_after_walk(color: Color) -> List<ColorIndex> {
-  machine = Machine.new(8, 8)
-  var animator = Animator.new(machine, Palette.cga(), 9)
+fn wall_after_walk(color: Color) -> List<Color> {
+  var frames = List<Frame>()
   for x in -1..=8 {
-    var frame = Frame.new(machine, color)
-    for y in 0..8 { frame.set(x, y, 0xaa0000, importance: 100) }
-    _ = animator.step(frame)
+    var frame = scene(color)
+    for y in 0..8 { frame.set(x, y, red, importance: 100) }
+    frames.push(frame)
   }
 
-  animator.hold().shown.pixels
+  picture_of(frames).colors(Palette.cga())
 }
 
 test "a character leaves no copy of itself on a brown that's nearly as close to its red" {
-  expect wall_after_walk(0x8b2c13).count(index => index != brown) == 0
+  expect wall_after_walk(0x8b2c13) == exactly(brown)
 }
 
 test "a character leaves no red trail on a dark wall that steadiness had kept black" {
-  expect wall_after_walk(0x580000).count(index => index != black) == 0
+  expect wall_after_walk(0x580000) == exactly(black)
 }
 
-// As near to black as to green.
-const dark_green = 0x005500
-
 test "a character keeps its white on scenery that's as near to its lead as to another color" {
-  lead = each(u8(green), black)
-  source: List<(Size, Color, u8)> = [
-    (20, Palette.cga().color(lead), 100),
-    (12, 0xffffff, 100),
-    (32, dark_green, 0),
-  ]
-  expect shown_after_colors([source]) == [(20, Int(lead)), (12, white), (32, Int(lead))]
+  lead = each(green, black)
+  expect shown_after([[(20, lead, 100), (12, white, 100), (32, dark_green, 0)]])
+    == [(20, lead), (12, white), (32, lead)]
 }
 
 test "a sliver of scenery shows the lead if that ties for its nearest color" {
-  lead = each(u8(green), black)
-  source: List<(Size, Color, u8)> = [
-    (45, Palette.cga().color(lead), 100),
-    (12, 0xffffff, 100),
-    (7, dark_green, 0),
-  ]
-  expect shown_after_colors([source]) == [(45, Int(lead)), (12, white), (7, Int(lead))]
+  lead = each(green, black)
+  expect shown_after([[(45, lead, 100), (12, white, 100), (7, dark_green, 0)]])
+    == [(45, lead), (12, white), (7, lead)]
 }
-
-const blue = 1
-const gray = 8
 
 test "one red berry doesn't turn the tree red" {
   expect shown_after([[(24, white, 100), (22, red, 100), (17, green, 0), (1, red, 0)]])
@@ -240,12 +193,12 @@ test "one red berry doesn't turn the tree red" {
 }
 
 test "two gray specks don't turn the sky and the ground gray" {
-  expect shown_after([[(8, red, 100), (28, sky, 0), (26, brown, 0), (2, gray, 0)]])
+  expect shown_after([[(8, red, 100), (28, sky, 0), (26, brown, 0), (2, dark_gray, 0)]])
     == [(8, red), (56, sky)]
 }
 
 test "one gray star doesn't turn a character's face gray" {
-  expect shown_after([[(30, black, 100), (24, yellow, 100), (9, black, 0), (1, gray, 0)]])
+  expect shown_after([[(30, black, 100), (24, yellow, 100), (9, black, 0), (1, dark_gray, 0)]])
     == [(30, black), (24, yellow), (10, black)]
 }
 
@@ -261,7 +214,7 @@ test "the lead isn't the main color if eight pixels would borrow it" {
 }
 
 test "colors that tie for the most scenery are both main colors" {
-  second = each(u8(red), green)
+  second = each(red, green)
   expect shown_after([[(24, white, 100), (20, second, 100), (10, green, 0), (10, red, 0)]])
-    == [(24, white), (40, Int(second))]
+    == [(24, white), (40, second)]
 }

@@ -1,6 +1,7 @@
 // Short ways to write down a source frame, and to read one back.
 
 import /twocolor { Color, Frame, Machine }
+import ./model { Dot }
 
 pub data Square { left: Int, top: Int, side: Int, color: Color, importance: u8 = 0 }
 
@@ -29,4 +30,20 @@ pub fn halves(column: Size, left: Color, right: Color, importance: u8 = 0) -> Li
 pub fn exactly(scenery: Color, squares: [Square] = []) -> List<Color> {
   frame = scene(scenery, squares)
   List.filled_by(64, at => frame.color(at % 8, at / 8))
+}
+
+// Pixels in a row, in reading order: how many, their color, and their importance.
+pub type Run = (Size, Color, u8)
+
+pub fn dots_of(runs: [Run]) -> List<Dot> {
+  runs.flat_map(((count, color, importance)) => List.filled(count, Dot { color, importance }))
+}
+
+// A frame of one cell, with no outline pixels.
+pub fn frame_of(dots: [Dot]) -> Frame {
+  require dots.size == 64
+
+  var frame = scene(0)
+  for at, dot in dots { frame.set(at % 8, at / 8, dot.color, dot.importance) }
+  frame
 }
