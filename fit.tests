@@ -1,32 +1,11 @@
 import random
-import ./frame { Frame }
-import ./machine { Machine }
 import ./palette { Color, Palette }
+import ./tests/support/cga { black, brown, dark_green, green, index_of, red, sky, white }
 import ./tests/support/model { Dot }
+import ./tests/support/pictures { fitted, runs_of, shown_after }
+import ./tests/support/scenes { Run, dots_of }
 
 type Colors = List<Color> where 1 <= it.size <= 16
-
-const black = 0
-const green = 2
-const red = 4
-const sky = 11
-
-fn fitted(
-  dots: [Dot],
-  current: Cell = Cell {},
-  palette: Palette = Palette.cga(),
-  steadiness: u8 = 0,
-) -> Cell {
-  var frame = Frame.new(Machine.new(8, 8), 0), patch = Patch.new(0)
-  for at, dot in dots { frame.set(at % 8, at / 8, dot.color, dot.importance) }
-  _ = frame.read_cell(0, 0, edit patch)
-  var fitter = Fitter.new(Tables.new(palette), steadiness)
-  fitter.fit(patch, current)
-}
-
-fn dots_of(index: ColorIndex, count: Size, importance: u8 = 0) -> List<Dot> {
-  List.filled(count, Dot { color: Palette.cga().color(index), importance })
-}
 
 // Draws the pixels from a few colors, or from many.
 fn random_dots(edit rng: random.Rng) -> List<Dot> {
@@ -35,7 +14,7 @@ fn random_dots(edit rng: random.Rng) -> List<Dot> {
     importance: u8(rng.below(1 << rng.below(9))),
   })
 
-  List.filled_by(cell_pixels, _ => kinds[rng.below(kinds.size)])
+  List.filled_by(64, _ => kinds[rng.below(kinds.size)])
 }
 
 test "a cell gets the pair with the least error" (colors: Colors, seed: u32) {
@@ -49,9 +28,10 @@ test "a cell gets the pair with the least error" (colors: Colors, seed: u32) {
 }
 
 test "every pair of the palette's colors can be shown exactly" {
-  for a in 0..max_colors {
-    for b in 0..max_colors {
-      cell = fitted(dots_of(u8(a), 63, importance: 255) + dots_of(u8(b), 1))
+  palette = Palette.cga()
+  for a in 0..16 {
+    for b in 0..16 {
+      cell = fitted(dots_of([(63, palette.color(u8(a)), 255), (1, palette.color(u8(b)), 0)]))
       expect model.looks(cell) == List.filled(63, a) + [b]
     }
   }
@@ -65,7 +45,7 @@ test "two colors that fit come out exactly" (
   steadiness: u8,
 ) {
   wanted = model.looks(shape).map(index => colors[index % colors.size])
-  dots = List.filled_by(cell_pixels, at => Dot { color: wanted[at], importance: importance[at] })
+  dots = List.filled_by(64, at => Dot { color: wanted[at], importance: importance[at] })
   palette = Palette.new(colors)
   expect model.looks(fitted(dots, current, palette, steadiness))
       .map(index => palette.color(u8(index)))
@@ -74,33 +54,36 @@ test "two colors that fit come out exactly" (
 
 test "colors that are one level apart are told apart" {
   palette = Palette.new([0x000001, 0x000002, 0x000003])
-  dots = List.filled(63, Dot { color: 3, importance: 255 }) + [Dot { color: 2, importance: 0 }]
+  dots = dots_of([(63, 0x000003, 255), (1, 0x000002, 0)])
   expect model.looks(fitted(dots, Cell {}, palette)) == List.filled(63, 2) + [1]
 }
 
 test "the largest errors don't overflow" {
-  dots = List.filled(cell_pixels, Dot { color: 0xffffff, importance: 255 })
+  dots = dots_of([(64, white, 255)])
   expect model.looks(fitted(dots, Cell {}, Palette.new([0, 0, 0x010101]))) == List.filled(64, 2)
 }
 
 test "a character keeps its color in front of a tree only if it's important" {
-  scenery = dots_of(green, 30) + dots_of(sky, 30)
-  expect not model.looks(fitted(scenery + dots_of(red, 4))).has(red)
-  expect model.looks(fitted(scenery + dots_of(red, 4, importance: 20)))[60..]
-    .all(index => index == red)
+  scenery: List<Run> = [(30, green, 0), (30, sky, 0)]
+  for importance in [u8(0), 20] {
+    character: List<Run> = [(4, red, importance)]
+    shown = shown_after([scenery + character], steadiness: 0)
+    expect if importance == 0 { shown.all(run => run.1 != red) } else { shown.last() == (4, red) }
+  }
 }
 
 test "a cell of one color takes one write" {
-  current = Cell { pattern: 0x0102_0304_0506_0708, ink: red, paper: green }
-  index = each(u8(black), red, sky)
-  expect fitted(dots_of(index, 64), current) == Cell { ..current, ink: index, paper: index }
+  current = Cell { pattern: 0x0102_0304_0506_0708, ink: index_of(red), paper: index_of(green) }
+  color = each(black, red, sky)
+  expect fitted(dots_of([(64, color, 0)]), current)
+    == Cell { ..current, ink: index_of(color), paper: index_of(color) }
 }
 
 test "a recolored shape keeps its pattern" {
   pattern = each(u64(0xffff_ffff), 0xffff_ffff_0000_0000)
-  cell = fitted(dots_of(red, 32) + dots_of(sky, 32), Cell { pattern, ink: green, paper: black })
-  expect cell.pattern == pattern
-    and model.looks(cell) == List.filled(32, red) + List.filled(32, sky)
+  current = Cell { pattern, ink: index_of(green), paper: index_of(black) }
+  cell = fitted(dots_of([(32, red, 0), (32, sky, 0)]), current)
+  expect cell.pattern == pattern and runs_of(model.looks(cell)) == [(32, red), (32, sky)]
 }
 
 test "steadiness agrees with the model" (colors: Colors, seed: u32, steadiness: u8) {
@@ -125,20 +108,16 @@ test "plain scenery looks the same by the short way" (
 ) {
   palette = Palette.new(colors)
   expect model.looks(Fitter.new(Tables.new(palette), steadiness).fit_plain(color, current))
-    == model.looks(
-      fitted(List.filled(64, Dot { color, importance: 0 }), current, palette, steadiness)
-    )
+    == model.looks(fitted(dots_of([(64, color, 0)]), current, palette, steadiness))
 }
 
-fn gray(level: u8) -> List<Dot> {
-  List.filled(32, Dot { color: u32(level) * 0x010101, importance: 0 })
-}
+fn gray(level: u8) -> List<Dot> { dots_of([(32, u32(level) * 0x010101, 0)]) }
 
 test "a shade that wavers between two colors doesn't flicker" {
   palette = Palette.new([0x000000, 0xffffff, 0xff0000])
 
   // The other half of the cell decides whether it's the pair or the pattern that could change.
-  other_half = List.filled(32, Dot { color: each(u32(0xff0000), 0xffffff), importance: 0 })
+  other_half = dots_of([(32, each(u32(0xff0000), 0xffffff), 0)])
   dark = fitted(gray(120) + other_half, Cell {}, palette)
   expect fitted(gray(130) + other_half, dark, palette, steadiness: 0) != dark
   expect fitted(gray(130) + other_half, dark, palette, steadiness: 25) == dark
@@ -146,78 +125,69 @@ test "a shade that wavers between two colors doesn't flicker" {
 }
 
 test "beside a character, a tie between the colors of a kept pair goes to the earlier one" {
-  (ink, paper) = each((u8(black), u8(green)), (green, black))
-  current = Cell { pattern: 0xaaaa_aaaa_aaaa_aaaa, ink, paper }
-  between = List.filled(29, Dot { color: 0x005500, importance: 0 })
-  dots = dots_of(green, 32, importance: 100) + between + dots_of(black, 2) + dots_of(red, 1)
-  expect model.looks(fitted(dots, current)) == List.filled(32, green) + List.filled(32, black)
+  (ink, paper) = each((black, green), (green, black))
+  current = Cell { pattern: 0xaaaa_aaaa_aaaa_aaaa, ink: index_of(ink), paper: index_of(paper) }
+  dots = dots_of([(32, green, 100), (29, dark_green, 0), (2, black, 0), (1, red, 0)])
+  expect runs_of(model.looks(fitted(dots, current))) == [(32, green), (32, black)]
 }
 
 test "a character of two colors doesn't turn the tree red" {
   importance = each(u8(20), 255)
-  character = dots_of(red, 10, importance) + dots_of(15, 8, importance)
-  looks = model.looks(fitted(dots_of(green, 46) + character))
-  expect looks[..56] == List.filled(46, green) + List.filled(10, red)
+  source: List<Run> = [(46, green, 0), (10, red, importance), (8, white, importance)]
+  expect shown_after([source], steadiness: 0) == [(46, green), (10, red), (8, green)]
 }
 
 test "the tree gets its color back while an important character is still in the cell" {
-  character = List.filled(20, Dot { color: 0xd02020, importance: 255 })
-  before = fitted(dots_of(sky, 44) + character)
-  after = fitted(dots_of(green, 44) + character, before, steadiness: 25)
-  expect model.looks(after) == List.filled(44, green) + List.filled(20, red)
+  before: List<Run> = [(44, sky, 0), (20, 0xd02020, 255)]
+  after: List<Run> = [(44, green, 0), (20, 0xd02020, 255)]
+  expect shown_after([before, after], steadiness: 25) == [(44, green), (20, red)]
 }
 
 test "the edge of a tree doesn't borrow the character's red, though it's nearer than the sky" {
-  looks = model.looks(fitted(dots_of(sky, 44) + dots_of(6, 10) + dots_of(red, 10, importance: 20)))
-  expect looks == List.filled(54, sky) + List.filled(10, red)
+  source: List<Run> = [(44, sky, 0), (10, brown, 0), (10, red, 20)]
+  expect shown_after([source], steadiness: 0) == [(54, sky), (10, red)]
 }
 
 test "no specks of a character's color stay behind in a cell that can't be exact" {
-  murky = List.filled(62, Dot { color: 0x409040, importance: 0 })
-  passing = fitted(murky + dots_of(red, 2, importance: 20))
-  expect model.looks(passing)[63] == red
-  expect model.looks(fitted(murky + dots_of(6, 2), passing, steadiness: 255))[63] == 6
+  murky: Run = (62, 0x409040, 0)
+  passing = fitted(dots_of([murky, (2, red, 20)]))
+  expect model.looks(passing)[63] == index_of(red)
+  after = fitted(dots_of([murky, (2, brown, 0)]), passing, steadiness: 255)
+  expect model.looks(after)[63] == index_of(brown)
 }
 
 test "the tree doesn't turn brown as a compromise with the character's second color" {
-  character = dots_of(15, 4, importance: 100) + dots_of(6, 26, 5) + dots_of(red, 18, 5)
-  looks = model.looks(fitted(character + dots_of(green, 16)))
-  expect looks == List.filled(4, 15) + List.filled(60, green)
+  source: List<Run> = [(4, white, 100), (26, brown, 5), (18, red, 5), (16, green, 0)]
+  expect shown_after([source], steadiness: 0) == [(4, white), (60, green)]
 }
 
 test "scenery that's equally near two colors may show either" {
-  second = each(u8(black), green)
-  between = List.filled(8, Dot { color: 0x005500, importance: 0 })
-  looks = model.looks(fitted(dots_of(15, 32, importance: 100) + dots_of(second, 24, 100) + between))
-  expect looks == List.filled(32, 15) + List.filled(32, Int(second))
+  second = each(black, green)
+  source: List<Run> = [(32, white, 100), (24, second, 100), (8, dark_green, 0)]
+  expect shown_after([source], steadiness: 0) == [(32, white), (32, second)]
 }
 
 test "a speck shows the scenery's main color, even if that's as far from it as can be" {
-  character = dots_of(red, 8, importance: 100)
-  looks = model.looks(fitted(character + dots_of(15, 55) + dots_of(black, 1)))
-  expect looks == List.filled(8, red) + List.filled(56, 15)
+  source: List<Run> = [(8, red, 100), (55, white, 0), (1, black, 0)]
+  expect shown_after([source], steadiness: 0) == [(8, red), (56, white)]
 }
 
 test "two colors that aren't main can be the pair, if each pixel of scenery is nearest to one" {
-  // Black is as near to each of these as green or red is, so it's the only main color.
-  dark_green = List.filled(10, Dot { color: 0x005500, importance: 0 })
-  dark_red = List.filled(10, Dot { color: 0x550000, importance: 0 })
-  looks =
-    model.looks(fitted(dots_of(green, 24, 100) + dark_green + dots_of(red, 20, 100) + dark_red))
-  expect looks == List.filled(34, green) + List.filled(30, red)
+  // Black is as near to each dark color as green or red is, so it's the only main color.
+  dark_red: Color = 0x550000
+  source: List<Run> = [(24, green, 100), (10, dark_green, 0), (20, red, 100), (10, dark_red, 0)]
+  expect shown_after([source], steadiness: 0) == [(34, green), (30, red)]
 }
 
 test "a copy of the lead is left out with it" {
-  palette = Palette.new([0xaa0000, 0xffffff, 0x00aa00, 0xaa0000])
-  dots = dots_of(red, 24, 100) + dots_of(red, 12) + dots_of(15, 20, 100) + dots_of(green, 8)
+  palette = Palette.new([red, white, green, red])
+  dots = dots_of([(24, red, 100), (12, red, 0), (20, white, 100), (8, green, 0)])
   expect model.looks(fitted(dots, Cell {}, palette)) == List.filled(36, 0) + List.filled(28, 2)
 }
 
 test "a pixel that ties with a lead that's left out still counts for its other color" {
-  // Green has these 6 pixels, and red has only 5.
-  dark_green = List.filled(6, Dot { color: 0x005500, importance: 0 })
-  scenery = dark_green + dots_of(red, 5) + dots_of(sky, 3)
-  palette = Palette.new([0x000000, 0xaa0000, 0x00aa00, 0x55ffff])
-  looks = model.looks(fitted(dots_of(black, 50, importance: 100) + scenery, Cell {}, palette))
-  expect looks[56..] == List.filled(8, 2)
+  // Green has 6 pixels, and red has only 5.
+  dots = dots_of([(50, black, 100), (6, dark_green, 0), (5, red, 0), (3, sky, 0)])
+  palette = Palette.new([black, red, green, sky])
+  expect model.looks(fitted(dots, Cell {}, palette))[56..] == List.filled(8, 2)
 }

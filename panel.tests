@@ -1,8 +1,8 @@
 // Gives an animator a panel as a caller would, and reads from its writes which cells were served.
 
-import ./tests/support/cga { black, blue, white }
+import ./tests/support/cga { black, blue, green, red, white }
 import ./tests/support/scenes { halves, scene }
-import ./twocolor { Animator, Color, Frame, Palette, Step }
+import ./twocolor { Animator, Frame, Palette, Step }
 
 // The cells are called A, B and C, from the left.
 fn three_cells() -> Machine { Machine.new(24, 8) }
@@ -19,16 +19,8 @@ fn with_panel_on_c(allowance: Int = 9) -> Animator {
 
 // Each of the first few cells takes 9 bytes, and has a higher priority than the next.
 fn striped(cells: Size = 3) -> Frame {
-  paints: List<(Color, u8)> = [(0xffffff, 255), (0xffffff, 100), (0x0000aa, 0)]
-  var frame = Frame.new(three_cells(), 0)
-  for x in 0..8 * cells {
-    (color, importance) = paints[x / 8]
-    for y in 0..8 {
-      frame.set(x, y, if x % 8 < 4 { color } else { 0 }, importance)
-    }
-  }
-
-  frame
+  stripes = [halves(0, white, black, 255), halves(1, white, black, 100), halves(2, blue, black)]
+  scene(black, stripes[..cells].flatten(), cells: 3)
 }
 
 fn written(step: Step) -> Text {
@@ -146,7 +138,7 @@ fn busy(number: Int) -> Frame {
   var frame = striped()
   if number % 2 == 0 {
     for at in 0..64 {
-      frame.set(at % 8, at / 8, if at % 2 == 0 { 0xaa0000 } else { 0x00aa00 })
+      frame.set(at % 8, at / 8, if at % 2 == 0 { red } else { green })
     }
   }
 

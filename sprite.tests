@@ -1,5 +1,4 @@
-const red = 0xaa0000
-const blue = 0x0000aa
+import ./tests/support/cga { blue, red }
 
 fn red_clear_blue() -> Sprite {
   Sprite.from_rgba(3, 1, [0xaa, 0, 0, 255, 0xff, 0xff, 0xff, 127, 0, 0, 0xaa, 128])

@@ -1,7 +1,8 @@
 import twocolor { Animator, Palette }
 
-const black = 0
-const red = 10
+// These are in the demo's palette.
+const black_index = 0
+const red_index = 10
 
 // Walks the character into the first tree. Counts the pixels of its clothes that don't come out
 // red, and those of the scenery that do.
@@ -16,8 +17,8 @@ fn clashes(importance: u8) -> (Int, Int) {
     for y in 0..height {
       for x in 0..width {
         color = source.color(x, y)
-        if color == clothes and shown.at(x, y) != red { lost += 1 }
-        if color != clothes and color != skin and shown.at(x, y) == red { stained += 1 }
+        if color == clothes and shown.at(x, y) != red_index { lost += 1 }
+        if color != clothes and color != skin and shown.at(x, y) == red_index { stained += 1 }
       }
     }
   }
@@ -42,6 +43,6 @@ test "the walker's outline stays black past a tree and the other character" {
       if source.is_outline(at % width, at / width) { outline.push(index) }
     }
 
-    expect outline.size > 40 and outline.all(index => index == black)
+    expect outline.size > 40 and outline.all(index => index == black_index)
   }
 }
