@@ -4,40 +4,19 @@ import random
 import ./tests/support/cga { black, blue, green, red, white, yellow }
 import ./tests/support/model { Dot }
 import ./tests/support/pictures { one_cell_animator, picture_after, picture_of }
+import ./tests/support/scenes { dot_at, sprite_of, square_sprite }
 import ./twocolor { Color, Frame, Machine, Picture, Sprite }
 
 fn grass() -> Frame { Frame.new(Machine.new(8, 8), green) }
 
-fn sprite_of(lines: [List<Color?>]) -> Sprite {
-  var bytes = List<u8>()
-  for line in lines {
-    for paint in line {
-      bytes.put_be32(if paint is some(color) { color * 256 + 255 } else { 0 })
-    }
-  }
-
-  Sprite.from_rgba(lines[0].size, lines.size, bytes)
-}
-
-// A solid square, with a color for each half.
-fn square(side: Size, top: Color = yellow, bottom: Color = yellow) -> Sprite {
-  sprite_of(
-    List.filled_by(side, y => List<Color?>.filled(side, if y < side / 2 { top } else { bottom }))
-  )
-}
-
-fn dots_of(frame: Frame) -> List<List<Dot>> {
-  List.filled_by(frame.height, y => List.filled_by(frame.width, x => Dot {
-    color: frame.color(x, y),
-    importance: frame.importance(x, y),
-    is_outline: frame.is_outline(x, y),
-  }))
+fn dots_by_line(frame: Frame) -> List<List<Dot>> {
+  List.filled_by(frame.height, y => List.filled_by(frame.width, x => dot_at(frame, x, y)))
 }
 
 // Each pixel that's no longer grass, as its position, its color and its importance.
 fn changes(frame: Frame) -> List<(Int, Int, Color, u8)> {
   var found = List<(Int, Int, Color, u8)>()
-  for y, line in dots_of(frame) {
+  for y, line in dots_by_line(frame) {
     for x, dot in line {
       if dot != Dot { color: green, importance: 0 } {
         found.push((x, y, dot.color, dot.importance))
@@ -75,7 +54,7 @@ test "no position is too far away" {
 
 // The first lines of a frame, with an o for each outline pixel.
 fn outline_map(frame: Frame, lines: Size = 8) -> List<Text> {
-  dots_of(frame)[..lines]
+  dots_by_line(frame)[..lines]
     .map(line => line.map(dot => if dot.is_outline { "o" } else { "." }).join(""))
 }
 
@@ -99,22 +78,22 @@ test "an edge goes around a hole, but not its corners, and is mirrored with the 
 
 test "a cut's border makes an edge" {
   var frame = grass()
-  frame.draw(square(16).cut(5, 5, 4, 3), 1, 0, 100, outline: black)
+  frame.draw(square_sprite(16).cut(5, 5, 4, 3), 1, 0, 100, outline: black)
   expect outline_map(frame, lines: 4) == [".oooo...", ".o..o...", ".oooo...", "........"]
 }
 
 test "setting or drawing over an outline pixel replaces it wholly" {
   var frame = grass()
-  frame.draw(square(8), 0, 0, 100, outline: black)
+  frame.draw(square_sprite(8), 0, 0, 100, outline: black)
   frame.set(1, 0, black, importance: 100)
   frame.draw(sprite_of([[black, none, black]]), 3, 0, 100)
-  frame.draw(square(1), 7, 0, 0, outline: black)
+  frame.draw(square_sprite(1), 7, 0, 0, outline: black)
   expect outline_map(frame, lines: 1) == ["o.o.o.o."]
 }
 
 test "any sprites are drawn as the model draws them" (seed: u32) {
   var rng = random.new(seed), frame = Frame.new(Machine.new(24, 16), green)
-  var expected = dots_of(frame)
+  var expected = dots_by_line(frame)
   for _ in 0..6 {
     (width, height) = (1 + rng.below(2 << rng.below(5)), 1 + rng.below(2 << rng.below(5)))
     lines = List.filled_by(height, _ => List<Color?>.filled_by(width, _ => {
@@ -126,7 +105,7 @@ test "any sprites are drawn as the model draws them" (seed: u32) {
     outline: Color? = if rng.below(3) == 0 { none } else { u32(rng.below(1 << 24)) }
     frame.draw(sprite_of(lines), x, y, importance, mirrored, outline)
     model.draw(edit expected, lines, x, y, importance, mirrored, outline)
-    expect dots_of(frame) == expected
+    expect dots_by_line(frame) == expected
   }
 }
 
@@ -141,7 +120,7 @@ fn lines_of(count: Size, line: Str) -> List<Text> { List<Text>.filled(count, lin
 
 test "an outline keeps the shape of a sprite that would melt" {
   var frame = grass()
-  frame.draw(square(6, yellow, blue), 1, 1, 100)
+  frame.draw(square_sprite(6, yellow, blue), 1, 1, 100)
   expect in_letters(picture_of([frame])) == [
     "........",
     "........",
@@ -153,7 +132,7 @@ test "an outline keeps the shape of a sprite that would melt" {
     "........",
   ]
 
-  frame.draw(square(6, yellow, blue), 1, 1, 100, outline: black)
+  frame.draw(square_sprite(6, yellow, blue), 1, 1, 100, outline: black)
   expect in_letters(picture_of([frame])) == [
     "........",
     ".######.",
@@ -168,7 +147,7 @@ test "an outline keeps the shape of a sprite that would melt" {
 
 test "the screen's border makes no edge, and a painted outline isn't one" {
   var frame = grass(), animator = one_cell_animator()
-  frame.draw(square(16), 2, -4, 100, outline: black)
+  frame.draw(square_sprite(16), 2, -4, 100, outline: black)
   expect outline_map(frame) == lines_of(8, "..o.....")
   expect in_letters(picture_after(edit animator, [frame])) == lines_of(8, "..#.....")
   for y in 0..8 { frame.set(2, y, black, importance: 100) }
@@ -177,10 +156,10 @@ test "the screen's border makes no edge, and a painted outline isn't one" {
 
 test "an outline holds in a cell with no scenery, unless its importance is 0" {
   var frame = grass()
-  frame.draw(square(16, white, red), 0, -4, 100, outline: black)
+  frame.draw(square_sprite(16, white, red), 0, -4, 100, outline: black)
   expect in_letters(picture_of([frame])) == lines_of(4, "#wwwwwww") + lines_of(4, "########")
   frame = grass()
-  frame.draw(square(16, white, red), 0, -4, 0, outline: black)
+  frame.draw(square_sprite(16, white, red), 0, -4, 0, outline: black)
   expect outline_map(frame) == lines_of(8, "........") and frame.color(0, 0) == black
   expect in_letters(picture_of([frame])) == lines_of(4, "rwwwwwww") + lines_of(4, "rrrrrrrr")
 }
@@ -188,8 +167,8 @@ test "an outline holds in a cell with no scenery, unless its importance is 0" {
 // A black outline of importance 1, and a red one.
 fn two_squares(scenery: Color, red_importance: u8) -> Frame {
   var frame = Frame.new(Machine.new(8, 8), scenery)
-  frame.draw(square(2), 0, 0, 1, outline: black)
-  frame.draw(square(2), 4, 4, red_importance, outline: red)
+  frame.draw(square_sprite(2), 0, 0, 1, outline: black)
+  frame.draw(square_sprite(2), 4, 4, red_importance, outline: red)
   frame
 }
 
@@ -216,7 +195,7 @@ test "an outline that loses the vote keeps its color in a cell of two colors" {
 
 test "steadiness doesn't keep an outline from its own color, and it leaves no trace" {
   var frame = grass(), animator = one_cell_animator(steadiness: 255)
-  frame.draw(square(2), 0, 0, 100, outline: 0x005500)
+  frame.draw(square_sprite(2), 0, 0, 100, outline: 0x005500)
   _ = animator.step(grass())
   expect in_letters(picture_after(edit animator, [frame]))
     == lines_of(2, "##......") + lines_of(6, "........")
@@ -225,7 +204,7 @@ test "steadiness doesn't keep an outline from its own color, and it leaves no tr
 
 test "an outline doesn't turn the tree red, or take the tree's color where that ties with its own" {
   var frame = grass()
-  frame.draw(square(2), 0, 0, 1, outline: 0x005500)
-  frame.draw(square(16, white, white), 4, -4, 100, outline: red)
+  frame.draw(square_sprite(2), 0, 0, 1, outline: 0x005500)
+  frame.draw(square_sprite(16, white, white), 4, -4, 100, outline: red)
   expect in_letters(picture_of([frame])) == lines_of(2, "rr..r...") + lines_of(6, "....r...")
 }

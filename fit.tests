@@ -1,21 +1,11 @@
 import random
 import ./palette { Color, Palette }
 import ./tests/support/cga { black, brown, dark_green, green, index_of, red, sky, white }
+import ./tests/support/generators { random_dots }
 import ./tests/support/model { Dot }
 import ./tests/support/pictures { fitted, runs_of, shown_after }
 import ./tests/support/scenes { Run, dots_of }
-
-type Colors = List<Color> where 1 <= it.size <= 16
-
-// Draws the pixels from a few colors, or from many.
-fn random_dots(edit rng: random.Rng) -> List<Dot> {
-  kinds = List.filled_by(1 << rng.below(7), _ => Dot {
-    color: u32(rng.below(1 << 24)),
-    importance: u8(rng.below(1 << rng.below(9))),
-  })
-
-  List.filled_by(64, _ => kinds[rng.below(kinds.size)])
-}
+import ./tests/support/setup { Colors }
 
 test "a cell gets the pair with the least error" (colors: Colors, seed: u32) {
   var rng = random.new(seed)

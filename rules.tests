@@ -1,122 +1,16 @@
 // Plays random animations through the package as a caller would, and checks the rules in NOTES.md
-// against a screen that's simulated here, a tick at a time.
+// against a screen that's simulated a tick at a time.
 
 import random
 import ./cell { Cell }
-import ./tests/support/model { Dot, Place, Scenery }
+import ./tests/support/generators { coarse_color, scribble, stamp, stamp_some }
+import ./tests/support/model { Dot, Scenery }
 import ./tests/support/pictures { one_cell_animator, picture_after, picture_of }
-import ./tests/support/scenes { frame_of, scene }
-import ./twocolor { Animator, Color, ColorIndex, Frame, Machine, Palette, Sprite, Write, rgb }
-
-type Cells = Int where 1 <= it <= 3
-type Speed = Int where 1 <= it <= 3
-type Allowance = Int where 9 <= it <= 60
-type Colors = List<Color> where 1 <= it.size <= 16
-
-data Setup {
-  columns: Cells,
-  rows: Cells,
-  speed: Speed,
-  allowance: Allowance,
-  colors: Colors,
-  steadiness: u8,
-}
-
-// The blank is as short as it may be, so that time often runs out before the allowance does.
-fn Setup.blank_lines(self) -> Int { 9.ceil_div(@speed) }
-
-type Screen { setup: Setup, memory: List<u8> }
-
-fn Screen.cell(self, column: Int, row: Int) -> Cell {
-  columns = @setup.columns
-  var pattern: u64 = 0
-  for y in row * 8..row * 8 + 8 { pattern = pattern * 256 + u64(@memory[y * columns + column]) }
-  colors = @memory[8 * columns * @setup.rows + row * columns + column]
-  Cell { pattern, ink: colors % 16, paper: colors / 16 }
-}
-
-fn Screen.line(self, y: Int) -> List<Int> {
-  var line = List<Int>()
-  for column in 0..@setup.columns {
-    line.extend(model.looks(@cell(column, y / 8))[y % 8 * 8..][..8])
-  }
-
-  line
-}
-
-fn Screen.picture(self) -> List<Int> { List.filled_by(@setup.rows * 8, y => @line(y)).flatten() }
-
-// Returns what the beam drew. It has to be the same whenever in a line's time the beam reads it.
-fn Screen.play(edit self, writes: [Write]) -> List<Int> {
-  height = @setup.rows * 8
-  var drawn = List<Int>(), next = 0
-  for y in 0..height + @setup.blank_lines() {
-    line = if y < height { @line(y) } else { [] }
-    drawn.extend(line)
-    for tick in y * @setup.speed..(y + 1) * @setup.speed {
-      if writes.get(next) is some(write) and write.tick == tick {
-        expect @memory[write.address] != write.value
-        @memory[write.address] = write.value
-        next += 1
-        expect y >= height or @line(y) == line
-      }
-    }
-  }
-
-  // Each write had a tick of its own inside the frame.
-  expect next == writes.size
-  drawn
-}
-
-fn dots_in(frame: Frame, column: Int, row: Int) -> List<Dot> {
-  List.filled_by(64, at => {
-    (x, y) = (column * 8 + at % 8, row * 8 + at / 8)
-    Dot {
-      color: frame.color(x, y),
-      importance: frame.importance(x, y),
-      is_outline: frame.is_outline(x, y),
-    }
-  })
-}
-
-// Sprinkles two colors over some cells. They're mostly the palette's, and often cover the cell.
-fn scribble(edit frame: Frame, setup: Setup, edit rng: random.Rng) {
-  for _ in 0..rng.below(2 * setup.columns * setup.rows) {
-    (left, top) = (8 * rng.below(setup.columns), 8 * rng.below(setup.rows))
-    pair: List<Color> = List.filled_by(2, _ => {
-      if rng.below(4) == 0 {
-        u32(rng.below(1 << 24))
-      } else {
-        setup.colors[rng.below(setup.colors.size)]
-      }
-    })
-
-    importance = u8(rng.below(1 << rng.below(9)))
-    sparseness = if rng.below(2) == 0 { 1 } else { 1 + rng.below(30) }
-    for at in 0..64 {
-      if rng.below(sparseness) == 0 {
-        frame.set(left + at % 8, top + at / 8, pair[rng.below(2)], importance)
-      }
-    }
-  }
-}
-
-// Draws a square of one color, with an outline of another, somewhere on the frame or partly off it.
-fn stamp(edit frame: Frame, paints: [Color], importance: u8, edit rng: random.Rng) {
-  (inside, outline) = (paints[rng.below(paints.size)], paints[rng.below(paints.size)])
-  side = 1 + rng.below(12)
-  var bytes = List<u8>()
-  for _ in 0..side * side { bytes.put_be32(inside * 256 + 255) }
-  (x, y) = (rng.below(frame.width) - side / 2, rng.below(frame.height) - side / 2)
-  frame.draw(Sprite.from_rgba(side, side, bytes), x, y, importance, outline: outline)
-}
-
-fn stamp_some(edit frame: Frame, paints: [Color], edit rng: random.Rng) {
-  for _ in 0..rng.below(4) {
-    importance = u8(rng.below(2 << rng.below(8)))
-    stamp(edit frame, paints, importance, edit rng)
-  }
-}
+import ./tests/support/queue { Place, serve_in_order }
+import ./tests/support/scenes { dots_in, frame_of, scene }
+import ./tests/support/screen { Screen }
+import ./tests/support/setup { Colors, Setup }
+import ./twocolor { Animator, Color, ColorIndex, Frame, Machine, Palette, rgb }
 
 // Everything that a caller can see of one cell, between two steps.
 data Seen { dots: List<Dot>, cell: Cell, priority: Int }
@@ -255,16 +149,6 @@ test "any animation keeps every rule" (setup: Setup, seed: u32) {
   expect seen.all(each => each.priority == 0)
 }
 
-// Plays a frame a tick at a time, and sees whether bytes in these rows all get behind the beam.
-fn Setup.has_room_for(self, byte_rows: [Int]) -> Bool {
-  var left = copy byte_rows
-  for tick in 0..(@rows * 8 + @blank_lines()) * @speed {
-    if left.find_where(row => tick / @speed / 8 > row) is some(at) { left.remove(at) }
-  }
-
-  left.is_empty() and byte_rows.size <= @allowance
-}
-
 // Gives the animator any panel, or removes it, or leaves it alone. The list has the panel's cells.
 fn change_panel(edit animator: Animator, edit panel: List<Int>, edit rng: random.Rng) {
   (columns, rows) = (animator.machine.columns, animator.machine.rows)
@@ -281,27 +165,6 @@ fn change_panel(edit animator: Animator, edit panel: List<Int>, edit rng: random
     }
     else => {}
   }
-}
-
-// Goes through the panel's cells by priority, and then the others, and serves each that there's
-// still room for. Returns how many bytes that takes. No wait here is long enough to pass the panel.
-fn serve_in_order(edit places: [Place], screen: Screen, panel: [Int]) -> Int {
-  columns = screen.setup.columns
-  for edit place in places { place.history.push(place.urgency) }
-  var byte_rows = List<Int>()
-  queue = List
-    .filled_by(places.size, at => at)
-    .sorted_by(at => (not panel.has(at), -places[at].priority()))
-  for index in queue {
-    cost = model.cost(screen.cell(index % columns, index / columns), places[index].wanted)
-    with_cell = byte_rows + List.filled(cost, index / columns)
-    if screen.setup.has_room_for(with_cell) {
-      byte_rows = with_cell
-      places[index].serve()
-    }
-  }
-
-  byte_rows.size
 }
 
 // The claims would let an animator serve just one cell in each frame, or in more bytes than it
@@ -337,12 +200,6 @@ test "any animation is served in the model's order, and as cheaply" (setup: Setu
 
     for write in writes { screen.memory[write.address] = write.value }
   }
-}
-
-// With few levels in each channel, colors are often equal, equally near, or as far as can be.
-fn coarse_color(edit rng: random.Rng) -> Color {
-  levels: [u8; 5] = [0, 0x40, 0x80, 0xc0, 0xff]
-  rgb(levels[rng.below(5)], levels[rng.below(5)], levels[rng.below(5)])
 }
 
 // A cell with a character of up to four of these colors, in front of scenery of up to three.

@@ -270,30 +270,3 @@ fn Fade.replay(self, colors: [Color], steadiness: u8) -> List<Int> {
 
   looks(cell)
 }
-
-// A cell's place in the queue for video memory.
-pub data Place {
-  wanted: List<Int> = List.filled(64, 0),
-  wanted_importance: Int = 0,
-  shown_importance: Int = 0,
-  urgency: Int = 0,
-
-  // The cell's urgency in each frame that it has waited.
-  history: List<Int> = [],
-}
-
-pub fn Place.priority(self) -> Int { @history.sum() + @history.size * @history.size }
-
-// The wanted looks are those that were fitted to these dots.
-pub fn Place.want(edit self, wanted: [Int], dots: [Dot], colors: [Color], current: Cell) {
-  @wanted = wanted
-  @wanted_importance = dots.map(dot => dot.importance).max() else panic("a cell has pixels")
-  var difference = 0
-  for at, index in looks(current) { difference += distance(colors[index], colors[wanted[at]]) }
-  @urgency = (1 + max(@shown_importance, @wanted_importance)) * (1 + difference.isqrt() / 16)
-}
-
-pub fn Place.serve(edit self) {
-  @shown_importance = @wanted_importance
-  @history.clear()
-}

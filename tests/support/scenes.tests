@@ -1,6 +1,7 @@
 // Short ways to write down a source frame, and to read one back.
 
-import /twocolor { Color, Frame, Machine }
+import /twocolor { Color, Frame, Machine, Sprite }
+import ./cga { yellow }
 import ./model { Dot }
 
 pub data Square { left: Int, top: Int, side: Int, color: Color, importance: u8 = 0 }
@@ -46,4 +47,36 @@ pub fn frame_of(dots: [Dot]) -> Frame {
   var frame = scene(0)
   for at, dot in dots { frame.set(at % 8, at / 8, dot.color, dot.importance) }
   frame
+}
+
+pub fn dot_at(frame: Frame, x: Int, y: Int) -> Dot {
+  Dot {
+    color: frame.color(x, y),
+    importance: frame.importance(x, y),
+    is_outline: frame.is_outline(x, y),
+  }
+}
+
+// A cell's pixels, in reading order.
+pub fn dots_in(frame: Frame, column: Int, row: Int) -> List<Dot> {
+  List.filled_by(64, at => dot_at(frame, column * 8 + at % 8, row * 8 + at / 8))
+}
+
+// A clear pixel is none.
+pub fn sprite_of(lines: [List<Color?>]) -> Sprite {
+  var bytes = List<u8>()
+  for line in lines {
+    for paint in line {
+      bytes.put_be32(if paint is some(color) { color * 256 + 255 } else { 0 })
+    }
+  }
+
+  Sprite.from_rgba(lines[0].size, lines.size, bytes)
+}
+
+// A solid square, with a color for each half.
+pub fn square_sprite(side: Size, top: Color = yellow, bottom: Color = yellow) -> Sprite {
+  sprite_of(
+    List.filled_by(side, y => List<Color?>.filled(side, if y < side / 2 { top } else { bottom }))
+  )
 }
