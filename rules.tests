@@ -2,168 +2,32 @@
 // against a screen that's simulated a tick at a time.
 
 import random
-import ./cell { Cell }
 import ./tests/support/generators { coarse_color, scribble, stamp, stamp_some }
-import ./tests/support/model { Dot, Scenery }
+import ./tests/support/model { Dot }
 import ./tests/support/pictures { one_cell_animator, picture_after, picture_of }
-import ./tests/support/queue { Place, serve_in_order }
-import ./tests/support/scenes { dots_in, frame_of, scene }
-import ./tests/support/screen { Screen }
+import ./tests/support/rig { Rig }
+import ./tests/support/scenes { frame_of, scene }
 import ./tests/support/setup { Colors, Setup }
-import ./twocolor { Animator, Color, ColorIndex, Frame, Machine, Palette, rgb }
-
-// Everything that a caller can see of one cell, between two steps.
-data Seen { dots: List<Dot>, cell: Cell, priority: Int }
-
-fn redraw(setup: Setup, dots: [Dot], current: Cell, edit scenery: Scenery, edit place: Place) {
-  wanted = scenery.redraw(dots, setup.colors, current, place.shown_importance > 0, setup.steadiness)
-  place.want(wanted, dots, setup.colors, current)
-}
-
-fn check_cell(setup: Setup, before: Seen, after: Seen, edit scenery: Scenery, edit place: Place) {
-  looks = model.looks(after.cell)
-  is_written = after.cell != before.cell
-  is_postponed = after.priority > 0
-
-  // Rule 6.
-  if after.dots == before.dots and before.priority == 0 {
-    expect not is_written and not is_postponed
-    return
-  }
-
-  // Rules 1 and 3: a cell is written whole, or it's left whole and its priority grows.
-  if after.dots != before.dots {
-    redraw(setup, after.dots, before.cell, edit scenery, edit place)
-  }
-
-  if is_postponed {
-    expect not is_written and after.priority > before.priority and looks != place.wanted
-    return
-  }
-
-  expect looks == place.wanted
-  place.serve()
-
-  // Rule 4.
-  source = after.dots.map(dot => dot.color)
-  if Set.of(source).size <= 2 and source.all(color => setup.colors.has(color)) {
-    expect looks.map(index => setup.colors[index]) == source
-  }
-
-  if model.own_looks(after.dots, setup.colors) is some(own) { expect looks == own }
-
-  check_scenery(after.dots, setup.colors, looks)
-  check_outline(after.dots, setup.colors, looks)
-  check_evenness(after.dots, looks)
-}
-
-// Rule 7. This says what scenery may show, and knows nothing of how a pair is chosen.
-fn check_scenery(dots: [Dot], colors: [Color], looks: [Int]) {
-  scenery = dots.filter(dot => dot.importance == 0)
-  if scenery.size < 8 or scenery.size == dots.size { return }
-  var scenery_colors = Set<Color>()
-  for dot in scenery {
-    scenery_colors.extend(model.nearest_colors(dot.color, colors))
-  }
-
-  main = model.main_colors(dots, colors)
-  for at, dot in dots {
-    if dot.importance > 0 { continue }
-    shown = colors[looks[at]]
-    expect scenery_colors.has(shown)
-    expect main.has(shown) or model.nearest_colors(dot.color, colors).has(shown)
-  }
-}
-
-// Rule 9.
-fn check_outline(dots: [Dot], colors: [Color], looks: [Int]) {
-  own_colors = dots.filter(dot => dot.is_outline).map(dot => model.own_color(dot, colors))
-  lead = model.lead_of(dots, colors)
-  for at, dot in dots {
-    if not dot.is_outline { continue }
-    expect own_colors.has(looks[at])
-    expect looks[at] == model.own_color(dot, colors) or looks[at] == lead
-  }
-}
-
-// Rule 12.
-fn check_evenness(dots: [Dot], looks: [Int]) {
-  if dots.all(dot => dot.importance == 0) { return }
-  for at, dot in dots {
-    first = dots.find(dot) else panic("a list has its own items")
-    expect looks[at] == looks[first]
-  }
-}
+import ./twocolor { Color, ColorIndex, Frame, Palette, rgb }
 
 test "any animation keeps every rule" (setup: Setup, seed: u32) {
   set_time_limit(120s)
   (has_outlines, has_panels) = each((false, false), (true, false), (true, true))
-  machine = Machine.new(setup.columns * 8, setup.rows * 8, setup.blank_lines(), setup.speed)
-  var animator = Animator.new(machine, Palette.new(setup.colors), setup.allowance, setup.steadiness)
-  var screen = Screen { setup, memory: List.filled(9 * setup.columns * setup.rows, u8(0)) }
-  var rng = random.new(seed), frame = Frame.new(machine, setup.colors[0])
-  cells = setup.columns * setup.rows
-  var seen = List.filled(cells, Seen { dots: dots_in(frame, 0, 0), cell: Cell {}, priority: 0 })
-  var sceneries = List.filled(cells, Scenery.new(setup.colors))
-  var places = List.filled(cells, Place {}), panel = List<Int>()
+  var rig = Rig.new(setup), rng = random.new(seed), frame = rig.blank_frame()
 
   // Once the animation stops, a frame for each cell is enough to catch up.
   moving_frames = 6
-  for number in 0..moving_frames + cells {
+  last = moving_frames + setup.columns * setup.rows - 1
+  for number in 0..=last {
     if number < moving_frames {
       scribble(edit frame, setup, edit rng)
       if has_outlines { stamp_some(edit frame, setup.colors, edit rng) }
     }
 
-    if has_panels { change_panel(edit animator, edit panel, edit rng) }
-    step = if number < moving_frames or number % 2 == 0 {
-      animator.step(frame)
-    } else {
-      animator.hold()
-    }
-
-    // Rule 2.
-    expect step.writes.size <= setup.allowance
-
-    // Rules 1 and 5: the beam sees none of this frame's writes, and all of the last one's.
-    start = screen.picture()
-    expect screen.play(step.writes) == start
-    expect step.shown.pixels.map(index => Int(index)) == start
-    expect start.all(index => index < setup.colors.size)
-
-    for index in 0..cells {
-      (column, row) = (index % setup.columns, index / setup.columns)
-      now = Seen {
-        dots: dots_in(frame, column, row),
-        cell: screen.cell(column, row),
-        priority: animator.priority(column, row),
-      }
-
-      check_cell(setup, seen[index], now, edit sceneries[index], edit places[index])
-      seen[index] = now
-    }
-
-    expect step.postponed == seen.count(each => each.priority > 0)
-  }
-
-  expect seen.all(each => each.priority == 0)
-}
-
-// Gives the animator any panel, or removes it, or leaves it alone. The list has the panel's cells.
-fn change_panel(edit animator: Animator, edit panel: List<Int>, edit rng: random.Rng) {
-  (columns, rows) = (animator.machine.columns, animator.machine.rows)
-  match rng.below(6) {
-    0 => {
-      animator.remove_panel()
-      panel.clear()
-    }
-    1..=3 => {
-      (left, top) = (rng.below(columns), rng.below(rows))
-      (width, height) = (1 + rng.below(columns - left), 1 + rng.below(rows - top))
-      animator.set_panel(left, top, width, height)
-      panel = List.filled_by(width * height, at => (top + at / width) * columns + left + at % width)
-    }
-    else => {}
+    if has_panels { rig.change_panel(edit rng) }
+    step = if number < moving_frames or number % 2 == 0 { rig.step(frame) } else { rig.hold() }
+    rig.check_rules(step)
+    if number == last { expect step.postponed == 0 }
   }
 }
 
@@ -172,33 +36,13 @@ fn change_panel(edit animator: Animator, edit panel: List<Int>, edit rng: random
 test "any animation is served in the model's order, and as cheaply" (setup: Setup, seed: u32) {
   set_time_limit(120s)
   (has_outlines, has_panels) = each((false, false), (true, false), (true, true))
-  machine = Machine.new(setup.columns * 8, setup.rows * 8, setup.blank_lines(), setup.speed)
-  var animator = Animator.new(machine, Palette.new(setup.colors), setup.allowance, setup.steadiness)
-  cells = setup.columns * setup.rows
-  var screen = Screen { setup, memory: List.filled(9 * cells, u8(0)) }
-  var rng = random.new(seed), frame = Frame.new(machine, setup.colors[0])
-  var sceneries = List.filled(cells, Scenery.new(setup.colors))
-  var places = List.filled(cells, Place {}), panel = List<Int>()
+  var rig = Rig.new(setup), rng = random.new(seed), frame = rig.blank_frame()
   for _ in 0..10 {
-    last = copy frame
     if rng.below(4) > 0 { scribble(edit frame, setup, edit rng) }
     if has_outlines { stamp_some(edit frame, setup.colors, edit rng) }
-    for index, edit place in places {
-      (column, row) = (index % setup.columns, index / setup.columns)
-      dots = dots_in(frame, column, row)
-      if dots != dots_in(last, column, row) {
-        redraw(setup, dots, screen.cell(column, row), edit sceneries[index], edit place)
-      }
-    }
-
-    if has_panels { change_panel(edit animator, edit panel, edit rng) }
-    writes = animator.step(frame).writes
-    expect writes.size == serve_in_order(edit places, screen, panel)
-    for index, place in places {
-      expect animator.priority(index % setup.columns, index / setup.columns) == place.priority()
-    }
-
-    for write in writes { screen.memory[write.address] = write.value }
+    if has_panels { rig.change_panel(edit rng) }
+    step = rig.step(frame)
+    rig.check_order(step)
   }
 }
 
@@ -232,11 +76,7 @@ test "any character leaves the scenery its nearest or main colors, whatever was 
   has_outlines = each(false, true)
   var rng = random.new(seed)
   colors: Colors = List.filled_by(1 + rng.below(16), _ => coarse_color(edit rng))
-  setup = Setup { columns: 1, rows: 1, speed: 1, allowance: 9, colors, steadiness }
-  machine = Machine.new(8, 8, setup.blank_lines(), setup.speed)
-  var animator = Animator.new(machine, Palette.new(colors), setup.allowance, steadiness)
-  var screen = Screen { setup, memory: List.filled(9, u8(0)) }
-  var frame = Frame.new(machine, colors[0]), scenery = Scenery.new(colors), place = Place {}
+  var rig = Rig.of_one_cell(colors, steadiness), frame = rig.blank_frame()
 
   // All the frames are drawn in the same few colors, so that the cell's old pair is often tempting.
   paints: List<Color> = List.filled_by(5, _ => {
@@ -244,21 +84,14 @@ test "any character leaves the scenery its nearest or main colors, whatever was 
   })
 
   for _ in 0..8 {
-    before = Seen { dots: dots_in(frame, 0, 0), cell: screen.cell(0, 0), priority: 0 }
     for at, dot in character_and_scenery(paints, edit rng) {
       frame.set(at % 8, at / 8, dot.color, dot.importance)
     }
 
     if has_outlines { stamp_some(edit frame, paints, edit rng) }
-    dots = dots_in(frame, 0, 0)
-    _ = screen.play(animator.step(frame).writes)
-    check_cell(
-      setup,
-      before,
-      Seen { dots, cell: screen.cell(0, 0), priority: 0 },
-      edit scenery,
-      edit place,
-    )
+    step = rig.step(frame)
+    rig.check_rules(step)
+    expect step.postponed == 0
   }
 }
 
@@ -450,20 +283,15 @@ test "any scenery that changes behind a character is fitted as the model fits it
   set_time_limit(120s)
   var rng = random.new(seed)
   (colors, shades) = colors_and_shades(edit rng)
-  setup = Setup { columns: 1, rows: 1, speed: 1, allowance: 9, colors, steadiness: 50 }
-  machine = Machine.new(8, 8, setup.blank_lines(), setup.speed)
-  var animator = Animator.new(machine, Palette.new(colors), setup.allowance, setup.steadiness)
-  var screen = Screen { setup, memory: List.filled(9, u8(0)) }
-  var frame = Frame.new(machine, colors[0]), scenery = Scenery.new(colors), place = Place {}
+  var rig = Rig.of_one_cell(colors, steadiness: 50)
   for _ in 0..20 {
-    before = Seen { dots: dots_in(frame, 0, 0), cell: screen.cell(0, 0), priority: 0 }
-    frame = wall(shades, true, edit rng)
+    var frame = wall(shades, true, edit rng)
     if rng.below(3) > 0 {
       frame = covered(frame, min(1 + rng.below(80), 64), shades, edit rng)
     }
 
-    _ = screen.play(animator.step(frame).writes)
-    after = Seen { dots: dots_in(frame, 0, 0), cell: screen.cell(0, 0), priority: 0 }
-    check_cell(setup, before, after, edit scenery, edit place)
+    step = rig.step(frame)
+    rig.check_rules(step)
+    expect step.postponed == 0
   }
 }
