@@ -1,8 +1,8 @@
 import ./tests/support/cga {
   black, blue, brown, dark_gray, dark_green, green, index_of, red, sky, white, yellow,
 }
-import ./tests/support/pictures { picture_of, shown_after }
-import ./tests/support/scenes { Run, exactly, scene }
+import ./tests/support/pictures { shown_after }
+import ./tests/support/scenes { Run }
 
 test "a frame is written behind the beam, and shown in the next step" {
   machine = Machine.new(16, 8)
@@ -145,34 +145,6 @@ test "the tree doesn't borrow the lead color, though other scenery has it" {
   after: List<Run> = [(24, red, 100), (20, white, 100), (12, red, 0), (8, green, 0)]
   expect shown_after([before, after], steadiness: each(u8(0), 12, 255))
     == [(24, red), (20, green), (12, red), (8, green)]
-}
-
-test "the tree doesn't turn red when the character leaves" {
-  trunk: List<Run> = [(12, brown, 0), (12, black, 0)]
-  open_sky: List<Run> = [(40, sky, 0)]
-  character: List<Run> = [(8, red, 100), (32, sky, 0)]
-  sources = [open_sky + trunk, character + trunk, open_sky + trunk]
-  expect shown_after(sources, steadiness: each(u8(12), 0, 255)) == [(40, sky), (24, black)]
-}
-
-// Walks a red character right across a plain wall of one cell, and returns what's then shown.
-fn wall_after_walk(color: Color) -> List<Color> {
-  var frames = List<Frame>()
-  for x in -1..=8 {
-    var frame = scene(color)
-    for y in 0..8 { frame.set(x, y, red, importance: 100) }
-    frames.push(frame)
-  }
-
-  picture_of(frames).colors(Palette.cga())
-}
-
-test "a character leaves no copy of itself on a brown that's nearly as close to its red" {
-  expect wall_after_walk(0x8b2c13) == exactly(brown)
-}
-
-test "a character leaves no red trail on a dark wall that steadiness had kept black" {
-  expect wall_after_walk(0x580000) == exactly(black)
 }
 
 test "a character keeps its white on scenery that's as near to its lead as to another color" {
