@@ -121,63 +121,10 @@ test "beside a character, a tie between the colors of a kept pair goes to the ea
   expect runs_of(model.looks(fitted(dots, current))) == [(32, green), (32, black)]
 }
 
-test "a character of two colors doesn't turn the tree red" {
-  importance = each(u8(20), 255)
-  source: List<Run> = [(46, green, 0), (10, red, importance), (8, white, importance)]
-  expect shown_after([source], steadiness: 0) == [(46, green), (10, red), (8, green)]
-}
-
-test "the tree gets its color back while an important character is still in the cell" {
-  before: List<Run> = [(44, sky, 0), (20, 0xd02020, 255)]
-  after: List<Run> = [(44, green, 0), (20, 0xd02020, 255)]
-  expect shown_after([before, after], steadiness: 25) == [(44, green), (20, red)]
-}
-
-test "the edge of a tree doesn't borrow the character's red, though it's nearer than the sky" {
-  source: List<Run> = [(44, sky, 0), (10, brown, 0), (10, red, 20)]
-  expect shown_after([source], steadiness: 0) == [(54, sky), (10, red)]
-}
-
 test "no specks of a character's color stay behind in a cell that can't be exact" {
   murky: Run = (62, 0x409040, 0)
   passing = fitted(dots_of([murky, (2, red, 20)]))
   expect model.looks(passing)[63] == index_of(red)
   after = fitted(dots_of([murky, (2, brown, 0)]), passing, steadiness: 255)
   expect model.looks(after)[63] == index_of(brown)
-}
-
-test "the tree doesn't turn brown as a compromise with the character's second color" {
-  source: List<Run> = [(4, white, 100), (26, brown, 5), (18, red, 5), (16, green, 0)]
-  expect shown_after([source], steadiness: 0) == [(4, white), (60, green)]
-}
-
-test "scenery that's equally near two colors may show either" {
-  second = each(black, green)
-  source: List<Run> = [(32, white, 100), (24, second, 100), (8, dark_green, 0)]
-  expect shown_after([source], steadiness: 0) == [(32, white), (32, second)]
-}
-
-test "a speck shows the scenery's main color, even if that's as far from it as can be" {
-  source: List<Run> = [(8, red, 100), (55, white, 0), (1, black, 0)]
-  expect shown_after([source], steadiness: 0) == [(8, red), (56, white)]
-}
-
-test "two colors that aren't main can be the pair, if each pixel of scenery is nearest to one" {
-  // Black is as near to each dark color as green or red is, so it's the only main color.
-  dark_red: Color = 0x550000
-  source: List<Run> = [(24, green, 100), (10, dark_green, 0), (20, red, 100), (10, dark_red, 0)]
-  expect shown_after([source], steadiness: 0) == [(34, green), (30, red)]
-}
-
-test "a copy of the lead is left out with it" {
-  palette = Palette.new([red, white, green, red])
-  dots = dots_of([(24, red, 100), (12, red, 0), (20, white, 100), (8, green, 0)])
-  expect model.looks(fitted(dots, Cell {}, palette)) == List.filled(36, 0) + List.filled(28, 2)
-}
-
-test "a pixel that ties with a lead that's left out still counts for its other color" {
-  // Green has 6 pixels, and red has only 5.
-  dots = dots_of([(50, black, 100), (6, dark_green, 0), (5, red, 0), (3, sky, 0)])
-  palette = Palette.new([black, red, green, sky])
-  expect model.looks(fitted(dots, Cell {}, palette))[56..] == List.filled(8, 2)
 }

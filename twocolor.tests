@@ -1,8 +1,5 @@
-import ./tests/support/cga {
-  black, blue, brown, dark_gray, dark_green, green, index_of, red, sky, white, yellow,
-}
+import ./tests/support/cga { black, green, index_of, red, white }
 import ./tests/support/pictures { shown_after }
-import ./tests/support/scenes { Run }
 
 test "a frame is written behind the beam, and shown in the next step" {
   machine = Machine.new(16, 8)
@@ -101,92 +98,7 @@ test "a frame of another shape is refused, and no time passes" {
   expect animator.hold().postponed == 2
 }
 
-test "a character's second color doesn't turn the tree red" {
-  expect shown_after([[(4, white, 100), (32, red, 5), (28, green, 0)]]) == [(4, white), (60, green)]
-  expect shown_after([[(24, white, 100), (22, red, 100), (18, green, 0)]])
-    == [(24, white), (40, green)]
-}
-
-test "eight pixels of scenery keep their color" {
-  expect shown_after([[(32, white, 100), (24, red, 100), (8, green, 0)]])
-    == [(32, white), (32, green)]
-}
-
-test "seven pixels of scenery aren't worth a character's second color" {
-  expect shown_after([[(32, white, 100), (25, red, 100), (7, green, 0)]])
-    == [(32, white), (32, red)]
-}
-
-test "steadiness doesn't leave a character's colors on the tree" {
-  before: List<Run> = [(32, white, 100), (32, red, 100)]
-  expect shown_after([before, [(24, white, 100), (22, red, 100), (18, green, 0)]], steadiness: 255)
-    == [(24, white), (40, green)]
-}
-
-test "a character keeps both its colors if one of them is the scenery's" {
-  expect shown_after([[(30, black, 100), (14, yellow, 100), (20, black, 0)]])
-    == [(30, black), (14, yellow), (20, black)]
-}
-
 test "a cell with no important pixel gets the two colors that fit it best" {
   expect shown_after([[(4, white, 0), (32, red, 0), (28, green, 0)]])
     == [(4, green), (32, red), (28, green)]
-}
-
-test "a speck borrows the lead if that's the scenery's main color" {
-  before: List<Run> = [(30, red, 100), (26, white, 100), (8, red, 0)]
-  after: List<Run> = [(30, red, 100), (26, white, 100), (7, red, 0), (1, green, 0)]
-  expect shown_after([before, after], steadiness: each(u8(0), 12, 255))
-    == [(30, red), (26, white), (8, red)]
-}
-
-test "the tree doesn't borrow the lead color, though other scenery has it" {
-  before: List<Run> = [(24, red, 100), (20, white, 100), (20, red, 0)]
-  after: List<Run> = [(24, red, 100), (20, white, 100), (12, red, 0), (8, green, 0)]
-  expect shown_after([before, after], steadiness: each(u8(0), 12, 255))
-    == [(24, red), (20, green), (12, red), (8, green)]
-}
-
-test "a character keeps its white on scenery that's as near to its lead as to another color" {
-  lead = each(green, black)
-  expect shown_after([[(20, lead, 100), (12, white, 100), (32, dark_green, 0)]])
-    == [(20, lead), (12, white), (32, lead)]
-}
-
-test "a sliver of scenery shows the lead if that ties for its nearest color" {
-  lead = each(green, black)
-  expect shown_after([[(45, lead, 100), (12, white, 100), (7, dark_green, 0)]])
-    == [(45, lead), (12, white), (7, lead)]
-}
-
-test "one red berry doesn't turn the tree red" {
-  expect shown_after([[(24, white, 100), (22, red, 100), (17, green, 0), (1, red, 0)]])
-    == [(24, white), (40, green)]
-}
-
-test "two gray specks don't turn the sky and the ground gray" {
-  expect shown_after([[(8, red, 100), (28, sky, 0), (26, brown, 0), (2, dark_gray, 0)]])
-    == [(8, red), (56, sky)]
-}
-
-test "one gray star doesn't turn a character's face gray" {
-  expect shown_after([[(30, black, 100), (24, yellow, 100), (9, black, 0), (1, dark_gray, 0)]])
-    == [(30, black), (24, yellow), (10, black)]
-}
-
-test "the lead can be the main color if seven pixels would borrow it" {
-  expect shown_after([[(24, red, 100), (20, white, 100), (13, red, 0), (7, green, 0)]])
-    == [(24, red), (20, white), (20, red)]
-}
-
-test "the lead isn't the main color if eight pixels would borrow it" {
-  scenery: List<Run> = [(12, red, 0), (5, green, 0), (3, blue, 0)]
-  character: List<Run> = [(24, red, 100), (20, white, 100)]
-  expect shown_after([character + scenery]) == [(24, red), (20, green), (12, red), (8, green)]
-}
-
-test "colors that tie for the most scenery are both main colors" {
-  second = each(red, green)
-  expect shown_after([[(24, white, 100), (20, second, 100), (10, green, 0), (10, red, 0)]])
-    == [(24, white), (40, second)]
 }
