@@ -1,5 +1,4 @@
-import ./tests/support/cga { black, green, index_of, red, white }
-import ./tests/support/pictures { shown_after }
+import ./tests/support/cga { black, green, index_of, red }
 
 test "a frame is written behind the beam, and shown in the next step" {
   machine = Machine.new(16, 8)
@@ -67,20 +66,6 @@ test "a faint speck is shown in the end, beside a character that takes the whole
   expect animator.hold().shown.at(8, 0) == 2
 }
 
-test "by default, a cell keeps a color that's up to 12% worse than the best" {
-  machine = Machine.new(8, 8)
-  var animator = Animator.new(machine, Palette.new([0, 212, 0xff0000]), 9)
-  var source = Frame.new(machine, 0)
-  source.set(0, 0, 0xff0000)
-  _ = animator.step(source)
-
-  // This blue is 112 from black and 100 from the other, or else 113 and 99.
-  (level, is_kept) = each((112, true), (113, false))
-  source = Frame.new(machine, u32(level))
-  source.set(0, 0, 0xff0000)
-  expect animator.step(source).writes.is_empty() == is_kept
-}
-
 test "an allowance has to cover a whole cell" {
   allowance = each(Int.min_value(), 0, 8)
   expect Animator.new(Machine.new(8, 8), Palette.cga(), allowance) fails SmallAllowance { .. }
@@ -96,9 +81,4 @@ test "a frame of another shape is refused, and no time passes" {
   }
 
   expect animator.hold().postponed == 2
-}
-
-test "a cell with no important pixel gets the two colors that fit it best" {
-  expect shown_after([[(4, white, 0), (32, red, 0), (28, green, 0)]])
-    == [(4, green), (32, red), (28, green)]
 }

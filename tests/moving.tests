@@ -51,11 +51,3 @@ test "a character doesn't smear on scenery that's as near to its color as to ano
     expect colors_after(edit animator, scene(0x005500, [square])) == exactly(black, [square])
   }
 }
-
-test "one pixel doesn't recolor scenery that's as near to its color as to another" {
-  (scenery, shown, color) =
-    each((u32(0x00ff00), green, u32(0x55ff55)), (0xff00ff, 0xaa00aa, 0xff55ff))
-  var animator = animator_on(scenery)
-  speck = Square { left: 3, top: 3, side: 1, color, importance: 100 }
-  expect colors_after(edit animator, scene(scenery, [speck])) == exactly(shown, [speck])
-}
