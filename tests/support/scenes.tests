@@ -80,3 +80,13 @@ pub fn square_sprite(side: Size, top: Color = yellow, bottom: Color = yellow) ->
     List.filled_by(side, y => List<Color?>.filled(side, if y < side / 2 { top } else { bottom }))
   )
 }
+
+pub fn dots_by_line(frame: Frame) -> List<List<Dot>> {
+  List.filled_by(frame.height, y => List.filled_by(frame.width, x => dot_at(frame, x, y)))
+}
+
+// The first lines of a frame, with an o for each outline pixel.
+pub fn outline_map(frame: Frame, lines: Size = 8) -> List<Text> {
+  dots_by_line(frame)[..lines]
+    .map(line => line.map(dot => if dot.is_outline { "o" } else { "." }).join(""))
+}

@@ -1,8 +1,9 @@
-// Gives an animator a panel as a caller would, and reads from its writes which cells were served.
+// Rule 11: a panel's cells go first. These tests read from the writes which cells were served, and
+// backlog.tests has more on the exception for a long wait.
 
-import ./tests/support/cga { black, blue, green, red, white }
-import ./tests/support/scenes { halves, scene }
-import ./twocolor { Animator, Frame, Palette, Step }
+import /twocolor { Animator, BadPanel, Frame, Machine, Palette, Step }
+import ./support/cga { black, blue, green, red, white }
+import ./support/scenes { halves, scene }
 
 // The cells are called A, B and C, from the left.
 fn three_cells() -> Machine { Machine.new(24, 8) }

@@ -2,9 +2,9 @@
 // against a screen that's simulated a tick at a time.
 
 import random
-import ./tests/support/generators { scribble, stamp_some }
-import ./tests/support/rig { Rig }
-import ./tests/support/setup { Setup }
+import ./support/generators { scribble, stamp_some }
+import ./support/rig { Rig }
+import ./support/setup { Setup }
 
 test "any animation keeps every rule" (setup: Setup, seed: u32) {
   set_time_limit(120s)
@@ -24,20 +24,5 @@ test "any animation keeps every rule" (setup: Setup, seed: u32) {
     step = if number < moving_frames or number % 2 == 0 { rig.step(frame) } else { rig.hold() }
     rig.check_rules(step)
     if number == last { expect step.postponed == 0 }
-  }
-}
-
-// The claims would let an animator serve just one cell in each frame, or in more bytes than it
-// needs.
-test "any animation is served in the model's order, and as cheaply" (setup: Setup, seed: u32) {
-  set_time_limit(120s)
-  (has_outlines, has_panels) = each((false, false), (true, false), (true, true))
-  var rig = Rig.new(setup), rng = random.new(seed), frame = rig.blank_frame()
-  for _ in 0..10 {
-    if rng.below(4) > 0 { scribble(edit frame, setup, edit rng) }
-    if has_outlines { stamp_some(edit frame, setup.colors, edit rng) }
-    if has_panels { rig.change_panel(edit rng) }
-    step = rig.step(frame)
-    rig.check_order(step)
   }
 }

@@ -1,7 +1,7 @@
 // Reads each failure's message as a caller would, from the call that fails. No two numbers in a
 // message are equal, so one can't stand in for another.
 
-import ./twocolor { Animator, Color, Frame, Machine, Palette, Sprite, VideoUnit, Write }
+import /twocolor { Animator, Color, Frame, Machine, Palette, Sprite, VideoUnit, Write }
 
 fn message_of<T, E: Shown>(call: fn() -> T fails E) -> Text? {
   _ = call() catch problem { return "{problem}" }
