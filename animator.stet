@@ -19,7 +19,7 @@ import ./palette { Palette }
 import ./panel { BadPanel, Panel, is_in_panel }
 import ./timetable { is_well_timed }
 import ./video { Picture, VideoUnit, Write, after_writes, color_at, shows_line }
-import ./wait { decisive_lead }
+import ./wait { decisive_head_start }
 
 // One frame of the video unit's time.
 pub data Step {
@@ -52,7 +52,9 @@ pub type Animator {
   claim waits_only_if_pending(@entries) and is_fair(@entries)
 
   // Each frame that postpones a cell adds to its wait, so every cell is served in the end.
-  claim every entry in @entries { entry.wait.frames < decisive_lead + @machine.cell_count() }
+  claim every entry in @entries {
+    entry.wait.frames < decisive_head_start + @machine.cell_count()
+  }
   claim every method {
     @machine == old @machine and @allowance == old @allowance and @palette() == (old self).palette()
   }

@@ -9,7 +9,7 @@ import ./machine { Machine, cell_bytes }
 import ./panel { Panel, is_in_panel }
 import ./timetable { Change, Timetable, is_well_timed }
 import ./video { Write, after_writes, is_written }
-import ./wait { Urgency, Wait, decisive_lead, long_wait_wins, urgency }
+import ./wait { Urgency, Wait, decisive_head_start, long_wait_wins, urgency }
 
 // With less, a cell that changed in every byte could never be written.
 pub type Allowance = Int where it >= cell_bytes
@@ -80,12 +80,12 @@ pub spec fn raises_postponed(before: [Entry], after: [Entry]) -> Bool {
 
 // Some cell has waited so long that it may go ahead of a panel in the next frame.
 spec fn has_overdue(entries: [Entry]) -> Bool {
-  any entry in entries { entry.wait.frames >= decisive_lead }
+  any entry in entries { entry.wait.frames >= decisive_head_start }
 }
 
-// A cell is only postponed in a frame that writes one over which it has no decisive lead. That one
-// has at least its priority, or else is in the panel. Between two of the panel's cells, priority
-// still decides, unless a cell is overdue.
+// A cell is only postponed in a frame that writes one over which it has no decisive head start.
+// That one has at least its priority, or else is in the panel. Between two of the panel's cells,
+// priority still decides, unless a cell is overdue.
 pub spec fn serves_highest(
   before: [Entry],
   after: [Entry],
@@ -97,7 +97,7 @@ pub spec fn serves_highest(
       any index, served in after {
         not served.is_pending()
           and served.current.cell != before[index].current.cell
-          and before[index].wait.frames + decisive_lead >= entry.wait.frames
+          and before[index].wait.frames + decisive_head_start >= entry.wait.frames
           and (before[index].wait.next_priority(served.urgency) >= entry.wait.priority()
             or (is_in_panel(panel, machine, index)
               and (not is_in_panel(panel, machine, at) or has_overdue(before))))
@@ -134,14 +134,14 @@ spec fn Entry.cost(self) -> Int { @wanted.cell.cost_from(@current.cell) }
 
 // How many cells could go ahead of one that has waited so many frames, counting that cell too.
 spec fn rivals(entries: [Entry], frames: Int) -> Int {
-  entries.count(entry => entry.wait.frames + decisive_lead > frames)
+  entries.count(entry => entry.wait.frames + decisive_head_start > frames)
 }
 
-// Once a cell has waited for the decisive lead, each frame that postpones it serves a rival, which
-// is then too far behind to be one again. So it runs out of rivals.
+// Once a cell has waited for the decisive head start, each frame that postpones it serves a rival,
+// which is then too far behind to be one again. So it runs out of rivals.
 pub spec fn is_fair(entries: [Entry]) -> Bool {
   every entry in entries {
-    entry.wait.frames + rivals(entries, entry.wait.frames) <= decisive_lead + entries.size
+    entry.wait.frames + rivals(entries, entry.wait.frames) <= decisive_head_start + entries.size
   }
 }
 
@@ -272,13 +272,13 @@ fn serving_order(entries: [Entry], machine: Machine, panel: Panel?) -> List<Size
     if entry.is_pending() { entry.wait.frames > 0 }
   }
 
-  spec is_overdue = any entry in entries { entry.wait.frames > decisive_lead }
+  spec is_overdue = any entry in entries { entry.wait.frames > decisive_head_start }
 
   claim every index in result { index < entries.size and entries[index].is_pending() }
   claim every index, entry in entries {
     if entry.is_pending() {
       result.size > 0
-        and entries[result[0]].wait.frames + decisive_lead > entry.wait.frames
+        and entries[result[0]].wait.frames + decisive_head_start > entry.wait.frames
         and (entries[result[0]].wait.priority() >= entry.wait.priority()
           or (is_in_panel(panel, machine, result[0])
             and (not is_in_panel(panel, machine, index) or is_overdue)))
@@ -300,11 +300,13 @@ fn serving_order(entries: [Entry], machine: Machine, panel: Panel?) -> List<Size
   ranked = by_priority(entries)
   prove every entry in entries {
     if entry.is_pending() {
-      entries[ranked[0]].wait.frames + decisive_lead > entry.wait.frames
+      entries[ranked[0]].wait.frames + decisive_head_start > entry.wait.frames
     }
   } by {
     highest = entries[ranked[0]].wait
-    if entry.wait.frames >= highest.frames + decisive_lead { long_wait_wins(entry.wait, highest) }
+    if entry.wait.frames >= highest.frames + decisive_head_start {
+      long_wait_wins(entry.wait, highest)
+    }
   }
 
   if panel is none { return ranked }
@@ -340,9 +342,9 @@ fn panel_first(cells: [Size], machine: Machine, panel: Panel?) -> List<Size> {
     + cells.filter(index => not is_in_panel(panel, machine, index))
 }
 
-// Some cell has a decisive lead over this one.
+// Some cell has a decisive head start over this one.
 fn is_far_behind(entry: Entry, entries: [Entry]) -> Bool {
-  entries.any(other => other.wait.frames >= entry.wait.frames + decisive_lead)
+  entries.any(other => other.wait.frames >= entry.wait.frames + decisive_head_start)
 }
 
 // The positions of the pending entries, with the highest priority first.

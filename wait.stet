@@ -16,9 +16,9 @@ pub fn urgency(importance: u8, difference: u16) -> Urgency {
 }
 
 // A head start of this many frames is more than any urgency can make up for.
-pub const decisive_lead = 2048
+pub const decisive_head_start = 2048
 
-// This is far beyond the longest wait, which is the decisive lead and a frame for each cell.
+// This is far beyond the longest wait, which is the decisive head start and a frame for each cell.
 type Frames = Int where 0 <= it <= 1 << 31
 
 pub type Wait { pub readonly frames: Frames, total_urgency: Size }
@@ -46,10 +46,10 @@ pub spec fn Wait.next_priority(self, urgency: Urgency) -> Int {
 
 // A cell that has waited 2,048 frames longer than another goes first, however urgent the other is.
 pub proof fn long_wait_wins(a: Wait, b: Wait) {
-  require a.frames >= b.frames + decisive_lead
+  require a.frames >= b.frames + decisive_head_start
 
   claim a.priority() > b.priority()
   claim every urgency: Urgency {
-    if a.frames > b.frames + decisive_lead { a.priority() > b.next_priority(urgency) }
+    if a.frames > b.frames + decisive_head_start { a.priority() > b.next_priority(urgency) }
   }
 }

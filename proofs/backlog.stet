@@ -5,7 +5,7 @@ part of backlog
 pub proof fn fair_waits_are_short(entries: [Entry]) {
   require is_fair(entries)
 
-  claim every entry in entries { entry.wait.frames < decisive_lead + entries.size }
+  claim every entry in entries { entry.wait.frames < decisive_head_start + entries.size }
 }
 
 pub proof fn wanting_is_fair(before: [Entry], after: [Entry]) {
@@ -22,7 +22,7 @@ pub proof fn serving_is_fair(before: [Entry], after: [Entry], machine: Machine, 
   claim is_fair(after)
 
   prove every entry in after {
-    if entry.wait.frames > decisive_lead {
+    if entry.wait.frames > decisive_head_start {
       rivals(after, entry.wait.frames) < rivals(before, entry.wait.frames - 1)
     }
   } by {
@@ -32,8 +32,8 @@ pub proof fn serving_is_fair(before: [Entry], after: [Entry], machine: Machine, 
     count_falls(
       before,
       after,
-      each => each.wait.frames + decisive_lead > frames - 1,
-      each => each.wait.frames + decisive_lead > frames,
+      each => each.wait.frames + decisive_head_start > frames - 1,
+      each => each.wait.frames + decisive_head_start > frames,
     )
   }
 }
