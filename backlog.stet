@@ -1,4 +1,7 @@
 // Keeps what each cell holds and what it should hold, and serves those that differ by priority.
+//
+// A panel's cells go ahead of the others, with one exception for a long wait. `panel_must_yield`
+// says when that applies, and `long_wait_first` says what it does.
 
 must only panic explicitly
 
@@ -78,7 +81,8 @@ pub spec fn raises_postponed(before: [Entry], after: [Entry]) -> Bool {
   }
 }
 
-// Some cell has waited so long that it may go ahead of a panel in the next frame.
+// A cell is overdue if it begins a frame with a decisive head start over one that hasn't waited at
+// all. The claims only allow the exception for a long wait in such a frame.
 spec fn has_overdue(entries: [Entry]) -> Bool {
   any entry in entries { entry.wait.frames >= decisive_head_start }
 }
@@ -272,7 +276,8 @@ fn serving_order(entries: [Entry], machine: Machine, panel: Panel?) -> List<Size
     if entry.is_pending() { entry.wait.frames > 0 }
   }
 
-  spec is_overdue = any entry in entries { entry.wait.frames > decisive_head_start }
+  // This is `has_overdue` of the entries as they were before this frame was counted.
+  spec had_overdue = any entry in entries { entry.wait.frames - 1 >= decisive_head_start }
 
   claim every index in result { index < entries.size and entries[index].is_pending() }
   claim every index, entry in entries {
@@ -281,7 +286,7 @@ fn serving_order(entries: [Entry], machine: Machine, panel: Panel?) -> List<Size
         and entries[result[0]].wait.frames + decisive_head_start > entry.wait.frames
         and (entries[result[0]].wait.priority() >= entry.wait.priority()
           or (is_in_panel(panel, machine, result[0])
-            and (not is_in_panel(panel, machine, index) or is_overdue)))
+            and (not is_in_panel(panel, machine, index) or had_overdue)))
     }
   }
 
@@ -291,7 +296,7 @@ fn serving_order(entries: [Entry], machine: Machine, panel: Panel?) -> List<Size
       if is_in_panel(panel, machine, inside)
           and not is_in_panel(panel, machine, outside)
           and entry.is_pending()
-          and (entry.wait.frames == entries[outside].wait.frames or not is_overdue) {
+          and (entry.wait.frames == entries[outside].wait.frames or not had_overdue) {
         any earlier in 0..at { result[earlier] == inside }
       }
     }
@@ -311,10 +316,37 @@ fn serving_order(entries: [Entry], machine: Machine, panel: Panel?) -> List<Size
 
   if panel is none { return ranked }
   queue = panel_first(ranked, machine, panel)
-  if queue.is_empty() or not is_far_behind(entries[queue[0]], entries) { return queue }
+  if panel_must_yield(queue, entries) {
+    long_wait_first(queue, ranked, entries, machine, panel)
+  } else {
+    queue
+  }
+}
 
-  // A busy panel mustn't keep the others waiting forever, so the cell of the highest priority goes
-  // ahead of it. If one of the panel's began to wait in the same frame, that goes instead.
+// A busy panel mustn't keep the others waiting forever, so it yields while some cell has a decisive
+// head start over the first in the queue.
+//
+// Such a cell is always overdue, which is all that the claims say. But an overdue cell isn't
+// enough, since the first in the queue may have waited too.
+fn panel_must_yield(queue: [Size], entries: [Entry]) -> Bool {
+  proved require every index in queue { index < entries.size }
+
+  first = queue.first() else return false
+  frames = entries[first].wait.frames
+  entries.any(other => other.wait.frames >= frames + decisive_head_start)
+}
+
+// Moves the cell of the highest priority to the front of the queue, ahead of the panel. If one of
+// the panel's began to wait in the same frame, that goes instead, so that rule 11 still holds.
+fn long_wait_first(
+  queue: [Size],
+  ranked: [Size],
+  entries: [Entry],
+  machine: Machine,
+  panel: Panel?,
+) -> List<Size> {
+  proved require ranked.size > 0 and every index in ranked { index < entries.size }
+
   frames = entries[ranked[0]].wait.frames
   first = ranked.first_where(
     index => is_in_panel(panel, machine, index) and entries[index].wait.frames == frames
@@ -340,11 +372,6 @@ fn panel_first(cells: [Size], machine: Machine, panel: Panel?) -> List<Size> {
 
   cells.filter(index => is_in_panel(panel, machine, index))
     + cells.filter(index => not is_in_panel(panel, machine, index))
-}
-
-// Some cell has a decisive head start over this one.
-fn is_far_behind(entry: Entry, entries: [Entry]) -> Bool {
-  entries.any(other => other.wait.frames >= entry.wait.frames + decisive_head_start)
 }
 
 // The positions of the pending entries, with the highest priority first.
