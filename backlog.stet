@@ -317,10 +317,10 @@ fn serving_order(entries: [Entry], machine: Machine, panel: Panel?) -> List<Size
   if panel is none { return ranked }
   queue = panel_first(ranked, machine, panel)
   if panel_must_yield(queue, entries) {
-    long_wait_first(queue, ranked, entries, machine, panel)
-  } else {
-    queue
+    return long_wait_first(queue, ranked, entries, machine, panel)
   }
+
+  queue
 }
 
 // A busy panel mustn't keep the others waiting forever, so it yields while some cell has a decisive
