@@ -13,8 +13,8 @@ import ./cell { Cell, cheapest_form }
 import ./distance { Distance, Tables, max_distance }
 import ./fidelity {
   are_alike, gap, has_character_and_scenery, has_two_own_colors, is_copy, is_even, is_exact,
-  is_faithful, is_own_color, is_lead, is_left_out, is_main_color, is_nearest, is_only_scenery,
-  is_outline_color, is_own_or_lead, is_scenery, is_scenery_color, is_two_colored, is_voter,
+  is_faithful, is_lead, is_left_out, is_main_color, is_nearest, is_only_scenery, is_outline_color,
+  is_own_color, is_own_or_lead, is_scenery, is_scenery_color, is_two_colored, is_voter,
   keeps_outline, keeps_own_colors, may_show, share_of, spares_scenery, votes_for,
 }
 import ./frame { Patch, Pixel, cell_pixels, color_of, highest_importance, importance_of }
