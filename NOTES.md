@@ -33,11 +33,11 @@
 ## Other rules
 - The allowance counts only the bytes that are written to video memory. The address and the time that
   come with each byte are free, so a caller that stores or sends the updates needs more room.
-- A frame's writes also have to fit in its time. The bottom row has only the blank lines, so cells
-  can be postponed while some of the allowance is unused. What's unused isn't carried over.
+- The bottom row can only be written during the blank lines, so cells can be postponed for lack of
+  time while some of the allowance is unused. What's unused isn't carried over.
 - A cell that doesn't fit is postponed whole, and a cheaper one that's later in the order may go
   instead.
-- A postponed cell is written from its latest source, and keeps its priority when that changes.
+- A postponed cell is written from its latest source.
 - A change of importance alone counts as a change of a cell's source. So does a pixel's becoming or
   ceasing to be an outline pixel.
 - If plain scenery changes behind a character and ends as it began, the cell looks as it did before,
@@ -60,5 +60,4 @@
 - `frame.set` ignores a pixel that's outside the frame.
 - A cut's border makes an edge, even where the sheet was solid beyond it.
 - A sprite with a bad side is refused for that, whatever its number of bytes.
-- In a palette of fewer than 16 colors, the spare indexes mean the first color. The animator never
-  uses them.
+- In a palette of fewer than 16 colors, the spare indexes mean the first color.
