@@ -316,6 +316,12 @@ fn serving_order(entries: [Entry], machine: Machine, panel: Panel?) -> List<Size
 
   if panel is none { return ranked }
   queue = panel_first(ranked, machine, panel)
+
+  // Without this step, the search for rule 11's proof is a long one.
+  prove every index, entry in entries {
+    if entry.is_pending() { queue.has(index) }
+  }
+
   if panel_must_yield(queue, entries) {
     return long_wait_first(queue, ranked, entries, machine, panel)
   }
