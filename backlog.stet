@@ -303,6 +303,9 @@ fn serving_order(entries: [Entry], machine: Machine, panel: Panel?) -> List<Size
   }
 
   ranked = by_priority(entries)
+
+  // By priority alone, no cell has a decisive head start over the first. So only a panel needs the
+  // exception for a long wait.
   prove every entry in entries {
     if entry.is_pending() {
       entries[ranked[0]].wait.frames + decisive_head_start > entry.wait.frames
